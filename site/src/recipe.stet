@@ -1,0 +1,55 @@
+// A recipe is a set, a dish or any part of one, written out in full down to its ingredients.
+import json { Json }
+
+pub type Id = Int
+
+// Prices are in whole baht. None is negative, so adding to an order never makes it cheaper.
+pub type Price = Int where 0 <= it <= 999_999, "A price is a whole number from 0 to 999,999."
+
+// An ingredient that nobody has checked never counts as vegetarian. A request is something to ask
+// for that isn't food, such as "Mild".
+pub table Source | label: Str       | is_vegetarian: Bool {
+  seafood        | "From the sea"   | false
+  meat           | "Meat"           | false
+  egg_or_dairy   | "Egg and dairy"  | true
+  plant          | "Plants"         | true
+  request        | "Just a request" | true
+  unchecked      | "Not checked"    | false
+}
+
+Source is Json
+
+// How many different options a guest has to pick, and how many they may.
+pub data Rule { least: Size, most: Size } where least <= most and most >= 1
+
+Rule is Json
+
+pub type Kind = section | set | dish | sauce | choice(Rule) | ingredient(Source)
+
+Kind is Json
+
+// `price` is what this adds to an order in the place where it stands.
+pub data Recipe { id: Id, name: Text, kind: Kind, price: Price = 0, parts: List<Recipe> = [] }
+
+// A choice takes as many parts as its rule says. Anything else takes all of them.
+pub fn Recipe.least(self) -> Size {
+  if @kind is :choice(rule) { rule.least } else { @parts.size }
+}
+
+pub fn Recipe.most(self) -> Size {
+  if @kind is :choice(rule) { rule.most } else { @parts.size }
+}
+
+pub fn Recipe.is_choice(self) -> Bool { @kind is :choice(_) }
+
+pub fn Recipe.is_optional(self) -> Bool { @kind is :choice(rule) and rule.least == 0 }
+
+// Says whether a vegetarian could have this, if its parts were all right. Nothing is known about a
+// dish that lists no more than optional extras, so that doesn't pass.
+pub fn Recipe.is_vegetarian_itself(self) -> Bool {
+  match @kind {
+    :ingredient(source) => source.is_vegetarian
+    :choice(_) => true
+    else => @parts.any(part => not part.is_optional())
+  }
+}
