@@ -10,6 +10,26 @@ pub fn Terms.allows(self, recipe: Recipe) -> Bool {
   not @sold_out.has(recipe.id) and (not @is_vegetarian or recipe.is_vegetarian_itself())
 }
 
+// The terms allow the recipe, and enough of its parts can be made to meet its rule.
+pub spec fn is_makeable(recipe: Recipe, terms: Terms) -> Bool {
+  terms.allows(recipe) and count_makeable(recipe.parts, terms) >= recipe.least()
+}
+
+pub spec fn count_makeable(parts: [Recipe], terms: Terms) -> Int {
+  parts.count(part => is_makeable(part, terms))
+}
+
 pub fn can_make(recipe: Recipe, terms: Terms) -> Bool {
-  terms.allows(recipe) and recipe.parts.count(part => can_make(part, terms)) >= recipe.least()
+  claim result == is_makeable(recipe, terms)
+
+  if not terms.allows(recipe) { return false }
+
+  var left = 0
+  for at, part in recipe.parts {
+    invariant left == count_makeable(recipe.parts[..at], terms)
+
+    if can_make(part, terms) { left += 1 }
+  }
+
+  left >= recipe.least()
 }
