@@ -1,0 +1,66 @@
+// What must never happen to a guest or to the owner, stated from their side. These look at what's
+// on the plate, and not at how the rules got it there.
+import ./order { Order, is_complete }
+import ./recipe { Id, Recipe }
+import ./terms { Terms }
+
+spec fn uses(order: Order, id: Id) -> Bool {
+  order.id == id or any pick in order.picks { pick is some(part) and uses(part, id) }
+}
+
+spec fn may_have_animal(order: Order) -> Bool {
+  order.kind is :ingredient(:meat | :seafood | :unchecked)
+    or any pick in order.picks { pick is some(part) and may_have_animal(part) }
+}
+
+// Nobody is sold something that has run out, however deep in a sauce it is.
+pub proof fn nothing_sold_out_is_served(recipe: Recipe, order: Order, terms: Terms, id: Id) {
+  require is_complete(recipe, order, terms) and terms.sold_out.has(id)
+  claim not uses(order, id)
+
+  prove every i in 0..order.picks.size {
+    not (order.picks[i] is some(pick) and uses(pick, id))
+  } by {
+    if order.picks[i] is some(pick) { nothing_sold_out_is_served(recipe.parts[i], pick, terms, id) }
+  }
+}
+
+// A vegetarian is never served meat, seafood or anything that hasn't been checked.
+pub proof fn vegetarians_get_no_animal(recipe: Recipe, order: Order, terms: Terms) {
+  require is_complete(recipe, order, terms) and terms.is_vegetarian
+  claim not may_have_animal(order)
+
+  prove every i in 0..order.picks.size {
+    not (order.picks[i] is some(pick) and may_have_animal(pick))
+  } by {
+    if order.picks[i] is some(pick) { vegetarians_get_no_animal(recipe.parts[i], pick, terms) }
+  }
+}
+
+// Only a choice leaves anything out, so a dish is never made vegetarian or kept on the menu by
+// quietly dropping its sauce.
+pub proof fn nothing_is_dropped(recipe: Recipe, order: Order, terms: Terms) {
+  require is_complete(recipe, order, terms) and not recipe.is_choice()
+  claim every pick in order.picks { pick is not none }
+}
+
+// An order stays good unless something that it uses runs out. So no sale is lost to an ingredient
+// that the guest wasn't going to have, and restocking never takes an order away.
+pub proof fn only_its_own_ingredients_matter(
+  recipe: Recipe,
+  order: Order,
+  before: Terms,
+  after: Terms,
+) {
+  require is_complete(recipe, order, before) and before.is_vegetarian == after.is_vegetarian
+  require every id in after.sold_out { not uses(order, id) }
+  claim is_complete(recipe, order, after)
+
+  prove every i in 0..order.picks.size {
+    if order.picks[i] is some(pick) { is_complete(recipe.parts[i], pick, after) }
+  } by {
+    if order.picks[i] is some(pick) {
+      only_its_own_ingredients_matter(recipe.parts[i], pick, before, after)
+    }
+  }
+}
