@@ -33,3 +33,15 @@ pub fn can_make(recipe: Recipe, terms: Terms) -> Bool {
 
   left >= recipe.least()
 }
+
+// The parts that a guest can still be offered, in their order on the menu.
+pub fn open_parts(recipe: Recipe, terms: Terms) -> List<Recipe> {
+  claim result == recipe.parts.filter(part => is_makeable(part, terms))
+
+  var open = List<Recipe>()
+  for part in recipe.parts {
+    if can_make(part, terms) { open.push(part) }
+  }
+
+  open
+}

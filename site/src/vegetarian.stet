@@ -1,0 +1,78 @@
+// Says by which choices a dish can be made vegetarian.
+import ./order { Order, is_complete }
+import ./recipe { Id, Recipe }
+import ./terms { Terms, can_make, is_makeable, open_parts }
+import ./cheapest { complete_can_be_made }
+import ./wording { listed }
+
+// Every part that's on offer is vegetarian, all the way down.
+pub spec fn has_no_pitfall(recipe: Recipe, terms: Terms) -> Bool {
+  recipe.is_vegetarian_itself()
+    and every part in recipe.parts { not is_makeable(part, terms) or has_no_pitfall(part, terms) }
+}
+
+// Says whether the recipe is vegetarian today whatever a guest picks.
+pub fn is_always_vegetarian(recipe: Recipe, terms: Terms) -> Bool {
+  claim result == has_no_pitfall(recipe, terms)
+
+  if not recipe.is_vegetarian_itself() { return false }
+  for part in recipe.parts {
+    if can_make(part, terms) and not is_always_vegetarian(part, terms) { return false }
+  }
+
+  true
+}
+
+pub proof fn any_order_is_vegetarian(recipe: Recipe, order: Order, terms: Terms) {
+  require has_no_pitfall(recipe, terms) and is_complete(recipe, order, terms)
+  claim is_complete(recipe, order, terms.for_vegetarian())
+
+  prove every i in 0..order.picks.size {
+    if order.picks[i] is some(pick) { is_complete(recipe.parts[i], pick, terms.for_vegetarian()) }
+  } by {
+    if order.picks[i] is some(pick) {
+      complete_can_be_made(recipe.parts[i], pick, terms)
+      any_order_is_vegetarian(recipe.parts[i], pick, terms)
+    }
+  }
+}
+
+// A choice where a vegetarian has to take care, and the options that they can have.
+pub data Tip { choice: Id, label: Text, options: List<SafeOption> }
+
+// An option may have choices of its own, and so tips of its own.
+pub data SafeOption { id: Id, name: Text, tips: List<Tip> }
+
+// Returns a tip for each choice that matters, in a recipe that can be made vegetarian today.
+pub fn tips(recipe: Recipe, terms: Terms) -> List<Tip> {
+  if is_always_vegetarian(recipe, terms) { return [] }
+  if recipe.is_choice() {
+    options = open_parts(recipe, terms.for_vegetarian())
+      .map(option => SafeOption { id: option.id, name: option.name, tips: tips(option, terms) })
+    return [Tip { choice: recipe.id, label: recipe.name, options }]
+  }
+
+  var found = List<Tip>()
+  for part in recipe.parts {
+    for tip in tips(part, terms) {
+      // Two dishes in a set may each have a choice of protein.
+      found.push(
+        if part.kind == :dish { Tip { ..tip, label: "{part.name}, {tip.label}" } } else { tip }
+      )
+    }
+  }
+
+  found
+}
+
+// Gives a text such as "Tofu or Som tam (Seasoning: Soy sauce)".
+pub fn Tip.advice(self) -> Text {
+  if @options.is_empty() { return "none" }
+  listed(@options.map(option => option.text()), "or")
+}
+
+pub fn Tip.text(self) -> Text { "{@label}: {@advice()}" }
+
+fn SafeOption.text(self) -> Text {
+  if @tips.is_empty() { @name } else { "{@name} ({@tips.map(tip => tip.text()).join("; ")})" }
+}
