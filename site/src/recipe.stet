@@ -24,7 +24,7 @@ pub data Rule { least: Size, most: Size } where least <= most and most >= 1
 
 Rule is Json
 
-pub type Kind = section | set | dish | sauce | choice(Rule) | ingredient(Source)
+pub type Kind = menu | section | set | dish | sauce | choice(Rule) | ingredient(Source)
 
 Kind is Json
 

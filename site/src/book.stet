@@ -1,0 +1,97 @@
+// The recipe book is what the owner edits and the page saves. Each dish, sauce or choice is in it
+// once, however many others use it.
+import json { Json }
+import ./kinds { can_run_out }
+import ./recipe { Id, Kind, Price, Recipe }
+import ./terms { Terms }
+
+// The price belongs to the line, so a dish can cost ฿120 by itself and come free in a set.
+pub data Line is Json { part: Id, price: Price = 0 }
+
+pub data Entry is Json {
+  name: Text,
+  kind: Kind,
+  emoji: Text = "",
+  note: Text = "",
+  lines: List<Line> = [],
+  is_sold_out: Bool = false,
+}
+
+pub data Book is Json { entries: Map<Id, Entry> }
+
+// The menu itself is an entry. It has the café's name, and its lines are the sections.
+pub const menu_id: Id = 0
+
+pub fn Book.new(cafe_name: Str) -> Book {
+  var entries = Map<Id, Entry>()
+  entries[menu_id] = Entry { name: cafe_name, kind: :menu }
+  Book { entries }
+}
+
+pub fn Book.entry(self, id: Id) -> edit Entry {
+  @entries.get(id) else panic("a sound book has an entry for each id that it uses")
+}
+
+// Adds an entry that nothing uses yet.
+pub fn Book.add(edit self, take entry: Entry) -> Id {
+  claim not (old @entries).has(result) and @entries.has(result)
+
+  var id = @entries.size
+  while @entries.has(id) { id += 1 }
+  @entries[id] = entry
+  id
+}
+
+pub fn Book.today(self) -> Terms {
+  claim not result.is_vegetarian
+  claim every id, entry in @entries { result.sold_out.has(id) == entry.has_run_out() }
+
+  var sold_out = Set<Id>()
+  for id, entry in @entries {
+    invariant every other, it in @entries {
+      sold_out.has(other) == (not _rest.has(other) and it.has_run_out())
+    }
+
+    if entry.has_run_out() { sold_out.add(id) }
+  }
+
+  Terms { sold_out }
+}
+
+pub fn Entry.has_run_out(self) -> Bool { @is_sold_out and can_run_out(@kind) }
+
+pub fn Entry.uses(self, id: Id) -> Bool { @lines.any(line => line.part == id) }
+
+// The entries that have a line for this one.
+pub fn Book.users(self, id: Id) -> List<Id> {
+  @entries.keys().filter(user => @entry(user).uses(id))
+}
+
+// The recipe has just what the book says, with nothing added, dropped or repriced at any level.
+pub spec fn is_written_out(recipe: Recipe, book: Book, line: Line) -> Bool {
+  entry = book.entries.get(line.part) else return false
+  recipe.id == line.part
+    and recipe.price == line.price
+    and recipe.name == entry.name
+    and recipe.kind == entry.kind
+    and recipe.parts.size == entry.lines.size
+    and every i in 0..recipe.parts.size { is_written_out(recipe.parts[i], book, entry.lines[i]) }
+}
+
+// The book has to be sound, or this may never end. See soundness.stet.
+pub fn Book.write_out(self, line: Line) -> Recipe {
+  claim is_written_out(result, self, line)
+
+  entry = @entry(line.part)
+  var parts = List<Recipe>()
+  for at, inner in entry.lines {
+    invariant parts.size == at
+    invariant every i in 0..at { is_written_out(parts[i], self, entry.lines[i]) }
+
+    parts.push(@write_out(inner))
+  }
+
+  Recipe { id: line.part, name: entry.name, kind: entry.kind, price: line.price, parts }
+}
+
+pub fn Book.whole_menu(self) -> Recipe { @write_out(Line { part: menu_id }) }
