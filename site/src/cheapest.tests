@@ -1,8 +1,7 @@
 import ./fixtures { choice, curry, dish, food, grill, out_of, supper }
+import ./listing { starting_price }
 import ./model { every_plate, random_day }
 import ./terms { can_make }
-
-fn starting_price(recipe: Recipe, terms: Terms) -> Int? { cheapest(recipe, terms)?.total() }
 
 test "pick two starts at the two cheapest that are left, with no optional topping" {
   expect starting_price(grill(), out_of([])) == 200 + 10 + 25

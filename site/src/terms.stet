@@ -5,6 +5,8 @@ pub data Terms { sold_out: Set<Id> = Set(), is_vegetarian: Bool = false }
 
 pub fn Terms.for_vegetarian(self) -> Terms { Terms { ..self, is_vegetarian: true } }
 
+pub fn Terms.for_anyone(self) -> Terms { Terms { ..self, is_vegetarian: false } }
+
 // This looks only at the recipe itself, and not at its parts.
 pub fn Terms.allows(self, recipe: Recipe) -> Bool {
   not @sold_out.has(recipe.id) and (not @is_vegetarian or recipe.is_vegetarian_itself())
