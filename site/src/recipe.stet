@@ -53,3 +53,8 @@ pub fn Recipe.is_vegetarian_itself(self) -> Bool {
     else => @parts.any(part => not part.is_optional())
   }
 }
+
+// Two dishes in a set may each have a choice of protein, so a choice's label names its dish.
+pub fn Recipe.label_within(self, label: Str) -> Text {
+  if @kind == :dish { "{@name}, {label}" } else { label }
+}

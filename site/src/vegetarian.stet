@@ -1,9 +1,9 @@
 // Says by which choices a dish can be made vegetarian.
 import ./order { Order, is_complete }
-import ./recipe { Id, Recipe }
+import ./recipe { Id, Recipe, Rule }
 import ./terms { Terms, can_make, is_makeable, open_parts }
 import ./cheapest { complete_can_be_made }
-import ./wording { listed }
+import ./wording { listed, rule_text }
 
 // Every part that's on offer is vegetarian, all the way down.
 pub spec fn has_no_pitfall(recipe: Recipe, terms: Terms) -> Bool {
@@ -38,7 +38,7 @@ pub proof fn any_order_is_vegetarian(recipe: Recipe, order: Order, terms: Terms)
 }
 
 // A choice where a vegetarian has to take care, and the options that they can have.
-pub data Tip { choice: Id, label: Text, options: List<SafeOption> }
+pub data Tip { choice: Id, label: Text, rule: Rule, options: List<SafeOption> }
 
 // An option may have choices of its own, and so tips of its own.
 pub data SafeOption { id: Id, name: Text, tips: List<Tip> }
@@ -46,19 +46,16 @@ pub data SafeOption { id: Id, name: Text, tips: List<Tip> }
 // Returns a tip for each choice that matters, in a recipe that can be made vegetarian today.
 pub fn tips(recipe: Recipe, terms: Terms) -> List<Tip> {
   if is_always_vegetarian(recipe, terms) { return [] }
-  if recipe.is_choice() {
+  if recipe.kind is :choice(rule) {
     options = open_parts(recipe, terms.for_vegetarian())
       .map(option => SafeOption { id: option.id, name: option.name, tips: tips(option, terms) })
-    return [Tip { choice: recipe.id, label: recipe.name, options }]
+    return [Tip { choice: recipe.id, label: recipe.name, rule, options }]
   }
 
   var found = List<Tip>()
   for part in recipe.parts {
     for tip in tips(part, terms) {
-      // Two dishes in a set may each have a choice of protein.
-      found.push(
-        if part.kind == :dish { Tip { ..tip, label: "{part.name}, {tip.label}" } } else { tip }
-      )
+      found.push(Tip { ..tip, label: part.label_within(tip.label) })
     }
   }
 
@@ -66,13 +63,16 @@ pub fn tips(recipe: Recipe, terms: Terms) -> List<Tip> {
 }
 
 // Gives a text such as "Tofu or Som tam (Seasoning: Soy sauce)".
-pub fn Tip.advice(self) -> Text {
-  if @options.is_empty() { return "none" }
-  listed(@options.map(option => option.text()), "or")
+fn Tip.advice(self) -> Text {
+  options = @options.map(option => option.text())
+  if @rule.least == 0 { return listed(options + ["none"], "or") }
+  if @rule.least == 1 { return listed(options, "or") }
+  if @rule.least == options.size { return listed(options, "and") }
+  "{rule_text(@rule)} of {listed(options, "and")}"
 }
 
 pub fn Tip.text(self) -> Text { "{@label}: {@advice()}" }
 
-fn SafeOption.text(self) -> Text {
+pub fn SafeOption.text(self) -> Text {
   if @tips.is_empty() { @name } else { "{@name} ({@tips.map(tip => tip.text()).join("; ")})" }
 }

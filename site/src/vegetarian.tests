@@ -6,17 +6,18 @@ fn advice(recipe: Recipe, sold_out: [Str]) -> List<Text> {
 }
 
 test "only the choices that matter get a tip" {
-  expect advice(grill(), []) == ["Skewers: Corn or Tofu"]
+  expect advice(grill(), []) == ["Skewers: Corn and Tofu"]
 }
 
 test "a tip goes down into the options' own choices" {
-  expect advice(supper(), []) == ["Main: Grill (Skewers: Corn or Tofu) or Curry (Paste: Jay paste)"]
+  expect advice(supper(), [])
+    == ["Main: Grill (Skewers: Corn and Tofu) or Curry (Paste: Jay paste)"]
   expect advice(supper(), ["Corn"]) == ["Main: Curry (Paste: Jay paste)"]
 }
 
 test "a tip names the dish that its choice is in, when a set includes that dish" {
   both = Recipe { ..supper(), parts: [grill(), curry()] }
-  expect advice(both, []) == ["Grill, Skewers: Corn or Tofu", "Curry, Paste: Jay paste"]
+  expect advice(both, []) == ["Grill, Skewers: Corn and Tofu", "Curry, Paste: Jay paste"]
 }
 
 test "an optional choice with nothing vegetarian has to be skipped" {

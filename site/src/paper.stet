@@ -1,0 +1,130 @@
+// Today's menu, as it's shown and printed.
+import icons { Icon }
+import locale
+import ./book { menu_id }
+import ./cafe
+import ./card { Section }
+import ./listing { Listing }
+import ./terms { Terms }
+import ./vegetarian { tips }
+import ./wording { baht }
+
+pub view TodaysMenu() {
+  var is_vegetarian = false
+  live terms = Terms { ..cafe.terms, is_vegetarian: @is_vegetarian }
+
+  <div class="row toolbar">
+    <label>
+      <input type="checkbox" role="switch" checked={edit @is_vegetarian}/>
+      "Vegetarian menu"
+    </label>
+    <button class="primary end" on.click={Window.print()}>
+      <Icon name={icons.printer}/>"Print"
+    </button>
+  </div>
+  <Paper terms={@terms}/>
+}
+
+view Paper(terms: Terms) {
+  live sections = card.sections(cafe.menu, terms)
+
+  <article class="paper">
+    <Masthead is_vegetarian={terms.is_vegetarian}/>
+    if @sections.is_empty() { <p class="nothing">"There's nothing to order today."</p> }
+    <div class="sections">
+      for section in @sections { <MenuSection section={section} terms={terms}/> }
+    </div>
+    <footer>
+      "Every starting price is for a complete order that we can make today. Dishes in a set come "
+      "with their own choices and extras. Our vegetarian food may have egg or dairy."
+    </footer>
+  </article>
+}
+
+view Masthead(is_vegetarian: Bool) {
+  var day = locale.local_date(Clock.now())
+  live heading = cafe.book.entry(menu_id)
+
+  // The page may be left open at the counter overnight.
+  task follow_date {
+    loop {
+      await sleep(1m)
+      @day = locale.local_date(Clock.now())
+    }
+  }
+
+  <header>
+    <svg class="sunset" viewBox="0 0 120 44" aria-hidden="true">
+      <path class="sun" d="M38 26a22 22 0 0 1 44 0z"/>
+      <path class="wave" d="M6 31q6.75-5 13.5 0t13.5 0 13.5 0 13.5 0 13.5 0 13.5 0 13.5 0 13.5 0"/>
+      <path class="wave" d="M33 39q6.75-5 13.5 0t13.5 0 13.5 0 13.5 0"/>
+    </svg>
+    <h1>{@heading.name}</h1>
+    <p>{@heading.note}</p>
+    <p class="date">
+      if is_vegetarian { "Vegetarian menu" } else { "Menu" }
+      if @day is some(day) { " for {locale.date(day, :full)}" }
+    </p>
+  </header>
+}
+
+view MenuSection(section: Section, terms: Terms) {
+  live note = cafe.book.entries.get(section.id)?.note else ""
+
+  <section>
+    <h2>{section.name}</h2>
+    if not @note.is_blank() { <p class="note">{@note}</p> }
+    for listing in section.listings key listing.recipe.id {
+      <Dish listing={listing} terms={terms}/>
+    }
+  </section>
+}
+
+view Dish(listing: Listing, terms: Terms) {
+  live recipe = listing.recipe
+  live entry = cafe.book.entries.get(@recipe.id)
+
+  <div class="dish" data-dish={@recipe.name}>
+    <div class="title">
+      <span class="emoji" aria-hidden="true">{@entry?.emoji else ""}</span>
+      <h3>{@recipe.name}</h3>
+      <span class="price">
+        if card.price_varies(listing, terms) { <small>"from "</small> }
+        {baht(listing.price)}
+      </span>
+    </div>
+    <p class="note">
+      <span>{@entry?.note else ""}</span>
+      if card.base_note(listing) is some(base) { <span class="base">{base}</span> }
+    </p>
+    if card.included(@recipe) is some(included) { <p class="included">{included}</p> }
+    for i, choice in card.shown_choices(@recipe, terms) key i {
+      <p class="choice">
+        <b>{choice.label}</b>
+        <small>" {choice.rule} "</small>
+        for at, option in choice.options key at {
+          if at > 0 { " · " }
+          {option.text}
+          if option.extra > 0 {
+            <span class="extra">"\u{a0}+{option.extra.with_commas()}"</span>
+          }
+        }
+      </p>
+    }
+    if not terms.is_vegetarian { <VegetarianLine listing={listing} terms={terms}/> }
+  </div>
+}
+
+view VegetarianLine(listing: Listing, terms: Terms) {
+  match listing.vegetarian {
+    :no => {}
+    :always => <p class="vegetarian"><Icon name={icons.leaf}/><b>"Vegetarian"</b></p>
+    :by_choice(price) => <p class="vegetarian">
+      <Icon name={icons.leaf}/>
+      <span>
+        <b>"Vegetarian from {baht(price)}."</b>
+        for i, tip in tips(listing.recipe, terms) key i { " {tip.text()}." }
+      </span>
+    </p>
+  }
+}
