@@ -10,9 +10,23 @@
 
 body { background: var(--sand) }
 
-.workspace { max-width: 88rem; margin-inline: auto; padding: 1.25rem }
+.workspace {
+  display: grid;
+  grid-template-columns: 21rem minmax(0, 1fr);
+  align-items: start;
+  gap: 1rem 2rem;
+  max-width: 88rem;
+  margin-inline: auto;
+  padding: 1.25rem;
+}
+
+.workspace > .alert { grid-column: 1 / -1 }
+
+@media (width < 52rem) {
+  .workspace { grid-template-columns: minmax(0, 1fr); padding: .75rem }
+}
 
 @media print {
   body { background: none }
-  .workspace { padding: 0 }
+  .workspace { display: block; padding: 0 }
 }

@@ -7,3 +7,8 @@ pub fn dishes(tab: BrowserTab) -> List<Text> { tab.texts(css(".dish h3")) }
 pub fn printed(tab: BrowserTab, dish: Str, part: Str) -> List<Text> {
   tab.texts(css("[data-dish=\"{dish}\"] {part}")).map(text => text.replace("\u{a0}", " "))
 }
+
+// Marks each of these as sold out, or as back in stock.
+pub fn toggle(tab: BrowserTab, names: [Str]) {
+  for name in names { tab.click("{name} is sold out") }
+}

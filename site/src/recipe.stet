@@ -8,13 +8,13 @@ pub type Price = Int where 0 <= it <= 999_999, "A price is a whole number from 0
 
 // An ingredient that nobody has checked never counts as vegetarian. A request is something to ask
 // for that isn't food, such as "Mild".
-pub table Source | label: Str       | is_vegetarian: Bool {
-  seafood        | "From the sea"   | false
-  meat           | "Meat"           | false
-  egg_or_dairy   | "Egg and dairy"  | true
-  plant          | "Plants"         | true
-  request        | "Just a request" | true
-  unchecked      | "Not checked"    | false
+pub table Source | label: Str      | is_vegetarian: Bool {
+  seafood        | "From the sea"  | false
+  meat           | "Meat"          | false
+  egg_or_dairy   | "Egg and dairy" | true
+  plant          | "Plants"        | true
+  request        | "Requests"      | true
+  unchecked      | "Not checked"   | false
 }
 
 Source is Json

@@ -11,6 +11,7 @@ const max_written_parts = 100_000
 
 pub type Fault =
   | unreadable
+  | gone
   | blank_name
   | same_name(Text)
   | listed_twice(part: Text, outer: Text)
@@ -21,6 +22,7 @@ pub type Fault =
 pub fn Fault.message(self) -> Text {
   match self {
     :unreadable => "That isn't a recipe book from this page."
+    :gone => "That has been deleted."
     :blank_name => "Everything needs a name."
     :same_name(name) => "The pantry already has {name}."
     :listed_twice(part, outer) => "{outer} already has {part}."
@@ -43,6 +45,10 @@ pub fn read(text: Str) -> Book fails Fault {
   book = json.try_decode<Book>(text) else fail Fault.unreadable
   check(book)
   book
+}
+
+pub fn try_read(text: Str) -> Book? {
+  read(text) catch _ { return none }
 }
 
 // With two entries for squid, the owner could mark one as sold out and go on selling the other.

@@ -1,0 +1,59 @@
+// The panel where the owner marks what has run out.
+import ./cafe
+import ./shelves { Jar, shelves }
+
+pub view Pantry() {
+  var search = ""
+  live shown = shelves(cafe.book, @search)
+
+  <aside class="pantry" aria-label="Pantry">
+    <header class="row">
+      <h2>"What has run out?"</h2>
+      <button
+        class="small end"
+        disabled={cafe.terms.sold_out.is_empty()}
+        on.click={cafe.change(:restock)}
+      >
+        "Restock all"
+      </button>
+    </header>
+    <input
+      type="search"
+      aria-label="Search the pantry"
+      placeholder="Search the pantry"
+      value={edit @search}
+    />
+    <div class="shelves">
+      for shelf in @shown {
+        <section>
+          <h3>{shelf.label}</h3>
+          <div class="jars">
+            for jar in shelf.jars { <JarButton jar={jar}/> }
+          </div>
+        </section>
+      }
+      if @shown.is_empty() {
+        <p class="muted">
+          if @search.is_blank() {
+            "The pantry is empty. Add ingredients in the recipe book."
+          } else {
+            "Nothing here is called that."
+          }
+        </p>
+      }
+    </div>
+  </aside>
+}
+
+view JarButton(jar: Jar) {
+  <button
+    class="jar {jar.stock.name}"
+    aria-pressed={jar.stock == :sold_out}
+    aria-label="{jar.name} is sold out"
+    on.click={cafe.change(:mark(jar.id, jar.stock != :sold_out))}
+  >
+    if not jar.emoji.is_empty() { <span class="emoji">{jar.emoji}</span> }
+    <span class="name">{jar.name}</span>
+    if jar.stock == :blocked { <small>"can't make"</small> }
+  </button>
+}
