@@ -10,6 +10,20 @@
 
 body { background: var(--sand) }
 
+.top-bar {
+  display: flex;
+  flex-wrap: wrap;
+  align-items: center;
+  gap: 0 2rem;
+  padding-inline: max(1.25rem, (100% - 85.5rem) / 2);
+  background: var(--card);
+  border-block-end: 1px solid var(--border);
+}
+
+.top-bar .brand { display: flex; align-items: center; gap: .6rem; width: 21rem; font: 700 1.1rem var(--font-heading) }
+.top-bar [role=tablist] { border: 0; box-shadow: none }
+.top-bar [role=tab] { height: 3.25rem; gap: .4rem }
+
 .workspace {
   display: grid;
   grid-template-columns: 21rem minmax(0, 1fr);
@@ -20,13 +34,16 @@ body { background: var(--sand) }
   padding: 1.25rem;
 }
 
-.workspace > .alert { grid-column: 1 / -1 }
+.notice { margin: 1rem 1.25rem 0 }
 
 @media (width < 52rem) {
+  .top-bar { gap: 0; padding-inline: .5rem }
+  .top-bar .brand, .top-bar [role=tab] svg { display: none }
   .workspace { grid-template-columns: minmax(0, 1fr); padding: .75rem }
 }
 
 @media print {
   body { background: none }
+  .top-bar, .notice { display: none }
   .workspace { display: block; padding: 0 }
 }

@@ -1,20 +1,62 @@
+import icons { Icon }
 import site
+import widgets/tabs
 import widgets/toasts
 import ./cafe
 import ./pantry { Pantry }
 import ./paper { TodaysMenu }
+import ./ripple { Ripple, Summary }
 
 const config = site.Config { base: "./" }
 
+table Screen | label: Str {
+  menu       | "Today's menu"
+  ripple     | "Ripple"
+}
+
+var screen = Screen.menu
+
 view Page() {
-  <main class="workspace">
+  <div>
+    <TopBar/>
     if cafe.is_unreadable {
-      <p class="alert warning">
+      <p class="alert warning notice">
         "The saved recipe book couldn't be read, so this is the sample café."
       </p>
     }
-    <Pantry/>
-    <div><TodaysMenu/></div>
-  </main>
-  <toasts.ToastList/>
+    <main>
+      <tabs.Panel id="screens" class="workspace">
+        <Pantry/>
+        if @screen == :menu {
+          <div><TodaysMenu><Summary on.open={@screen = :ripple}/></TodaysMenu></div>
+        } else {
+          <Ripple/>
+        }
+      </tabs.Panel>
+    </main>
+    <toasts.ToastList/>
+  </div>
+}
+
+view TopBar() {
+  <header class="top-bar">
+    <span class="brand">
+      <img src="./icon.svg" alt="" width="28" height="28"/>"Café Menu With Choices"
+    </span>
+    <tabs.Tabs
+      id="screens"
+      aria-label="Screens"
+      items={Screen.all}
+      selected={@screen}
+      on.select={@screen = value}
+    >
+      view label(it) {
+        match it {
+          :menu => <Icon name={icons.scroll_text}/>
+          :ripple => <Icon name={icons.waves}/>
+        }
+        {it.label}
+      }
+    </tabs.Tabs>
+  </header>
 }

@@ -9,16 +9,18 @@ import ./terms { Terms }
 import ./vegetarian { tips }
 import ./wording { baht }
 
-pub view TodaysMenu() {
+// `children` goes at the start of the toolbar.
+pub view TodaysMenu(children: view()) {
   var is_vegetarian = false
   live terms = Terms { ..cafe.terms, is_vegetarian: @is_vegetarian }
 
   <div class="row toolbar">
+    children()
     <label>
       <input type="checkbox" role="switch" checked={edit @is_vegetarian}/>
       "Vegetarian menu"
     </label>
-    <button class="primary end" on.click={Window.print()}>
+    <button class="primary" on.click={Window.print()}>
       <Icon name={icons.printer}/>"Print"
     </button>
   </div>

@@ -1,0 +1,77 @@
+// How today's menu differs from the one that a full pantry would give.
+import ./card { shown_choices }
+import ./listing { starting_price }
+import ./reasons { why_not }
+import ./recipe { Recipe }
+import ./terms { Terms }
+import ./wording { baht, listed }
+
+pub table Outcome | heading: Str           | tone: Literal {
+  off             | "Off the menu"         | "danger"
+  dearer          | "Starting higher"      | "warning"
+  not_vegetarian  | "No longer vegetarian" | "warning"
+  fewer_options   | "With fewer options"   | "success"
+}
+
+pub data Effect { outcome: Outcome, dish: Text, detail: Text }
+
+pub fn effects(menu: Recipe, today: Terms) -> List<Effect> {
+  menu.parts.flat_map(section => section.parts.flat_map(dish => effects_on(dish, today)))
+}
+
+fn effects_on(dish: Recipe, today: Terms) -> List<Effect> {
+  var found = List<Effect>()
+  for outcome in Outcome.all {
+    detail = describe(outcome, dish, today) else continue
+    found.push(Effect { outcome, dish: dish.name, detail })
+    if outcome == :off { break }
+  }
+
+  found
+}
+
+fn describe(outcome: Outcome, dish: Recipe, today: Terms) -> Text? {
+  match outcome {
+    :off => obstacles(dish, today)
+    :dearer => price_rise(dish, today)
+    :not_vegetarian => {
+      _ = try starting_price(dish, Terms { is_vegetarian: true })
+      obstacles(dish, today.for_vegetarian())
+    }
+    :fewer_options => lost_options(dish, today)
+  }
+}
+
+fn obstacles(dish: Recipe, terms: Terms) -> Text? {
+  reasons = why_not(dish, terms)
+  if reasons.is_empty() { none } else { reasons.join(" ") }
+}
+
+fn price_rise(dish: Recipe, today: Terms) -> Text? {
+  if rise(dish, today) is some(text) { return text }
+  "Vegetarian {try rise(dish, today.for_vegetarian())}"
+}
+
+fn rise(dish: Recipe, terms: Terms) -> Text? {
+  usual = try starting_price(dish, Terms { is_vegetarian: terms.is_vegetarian })
+  now = try starting_price(dish, terms)
+  if now == usual { none } else { "{baht(usual)} → {baht(now)}" }
+}
+
+// This names only options that are usually printed under the dish.
+fn lost_options(dish: Recipe, today: Terms) -> Text? {
+  left = printed_options(dish, today)
+  lost = printed_options(dish, Terms {}).filter(name => not left.has(name))
+  if lost.is_empty() { none } else { "No {listed(lost, "or")}." }
+}
+
+fn printed_options(dish: Recipe, terms: Terms) -> List<Text> {
+  var names = List<Text>()
+  for choice in shown_choices(dish, terms) {
+    for option in choice.options {
+      if not names.has(option.text) { names.push(option.text) }
+    }
+  }
+
+  names
+}

@@ -1,0 +1,55 @@
+// Explains why a recipe can't be made, or can't be made vegetarian.
+import ./recipe { Recipe, Rule }
+import ./terms { Terms, can_make, open_parts }
+import ./wording { listed }
+
+// Gives a sentence for each thing that's in the way, and none if the recipe can be made.
+pub fn why_not(recipe: Recipe, terms: Terms) -> List<Text> {
+  var sentences = List<Text>()
+  for obstacle in obstacles(recipe, terms) {
+    // The outermost place is the recipe itself, which the reader is already looking at.
+    places = obstacle.inside[..max(obstacle.inside.size - 1, 0)].map(name => "in {name}")
+    aside = if places.is_empty() { "" } else { " ({places.join(", ")})" }
+    sentences.push("{obstacle.trouble}{aside}.")
+  }
+
+  sentences
+}
+
+// `inside` names what holds it, from the innermost outward.
+data Obstacle { trouble: Text, inside: List<Text> = [] }
+
+fn obstacles(recipe: Recipe, terms: Terms) -> List<Obstacle> {
+  if can_make(recipe, terms) { return [] }
+  if own_trouble(recipe, terms) is some(trouble) { return [Obstacle { trouble }] }
+
+  var found = List<Obstacle>()
+  for part in recipe.parts {
+    for obstacle in obstacles(part, terms) {
+      if found.any(earlier => earlier.trouble == obstacle.trouble) { continue }
+      found.push(Obstacle { ..obstacle, inside: obstacle.inside + [recipe.name] })
+    }
+  }
+
+  found
+}
+
+// For a recipe that can't be made, this is none if the trouble is further down.
+fn own_trouble(recipe: Recipe, terms: Terms) -> Text? {
+  if terms.sold_out.has(recipe.id) { return "We're out of {recipe.name}" }
+  if recipe.kind is :choice(rule) { return shortage(recipe, rule, terms) }
+  if terms.allows(recipe) { return none }
+
+  match recipe.kind {
+    :ingredient(:unchecked) => "{recipe.name} hasn't been checked"
+    :ingredient(_) => "{recipe.name} isn't vegetarian"
+    else => "{recipe.name} has no ingredients listed"
+  }
+}
+
+fn shortage(choice: Recipe, rule: Rule, terms: Terms) -> Text {
+  left = open_parts(choice, terms).map(option => option.name)
+  option = if terms.is_vegetarian { "vegetarian option" } else { "option" }
+  if left.is_empty() { return "{choice.name} has no {option} today" }
+  "{choice.name} needs {rule.least} {option}s, and has only {listed(left, "and")}"
+}

@@ -1,0 +1,49 @@
+import test_tabs { css, open_tab }
+import ./reading { toggle }
+
+with test_tabs
+
+test "the summary counts what coconut does, and the next screen says why" {
+  tab = open_tab("/")
+  expect tab.is_visible("Tap something in the pantry to mark it sold out.")
+  toggle(tab, ["Coconut"])
+  expect tab.texts(css(".summary .badge"))
+    == ["6 off the menu", "1 starting higher", "1 no longer vegetarian", "4 with fewer options"]
+
+  tab.click("See why")
+  expect tab.texts(css(".outcomes .off li"))[..3] == [
+    "Sunset for two Dessert has no option today.",
+    "Satay We're out of Coconut (in Coconut milk, in Peanut sauce).",
+    "Green curry We're out of Coconut (in Coconut milk).",
+  ]
+  expect tab.texts(css(".dearer li")) == ["Hammock lunch ฿160 → ฿170"]
+  expect tab.texts(css(".not_vegetarian li"))
+    == ["Beach skewers Dip has no vegetarian option today."]
+  expect tab.texts(css(".fewer_options li")) == [
+    "Hammock lunch No Young coconut.",
+    "Fisherman's supper No Coconut rice.",
+    "Beach skewers No Peanut sauce.",
+    "Pad kra pao No Coconut rice.",
+  ]
+}
+
+test "a set goes when pick two has one option left" {
+  tab = open_tab("/")
+  tab.click("Ripple")
+  expect tab.is_visible("The sea is calm")
+  toggle(tab, ["Squid", "Prawns"])
+  expect tab.texts(css(".outcomes .off li")) == [
+    "Fisherman's supper From the boat needs 2 options, and has only Lime sea bass.",
+    "Grilled squid We're out of Squid.",
+    "Tamarind prawns We're out of Prawns.",
+  ]
+}
+
+test "a rise in just the vegetarian price is reported" {
+  tab = open_tab("/")
+  tab.click("Ripple")
+  toggle(tab, ["Green curry", "Jay paste"])
+  expect tab.texts(css(".dearer li")) == ["Sunset for two ฿420 → ฿440"]
+  toggle(tab, ["Green curry"])
+  expect tab.texts(css(".dearer li")) == ["Sunset for two Vegetarian ฿430 → ฿440"]
+}
