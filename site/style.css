@@ -9,6 +9,7 @@
 }
 
 body { background: var(--sand) }
+h2 { font-family: var(--font-heading); font-weight: 700 }
 
 .top-bar {
   display: flex;

@@ -2,11 +2,13 @@
 import icons { Icon }
 import ./cafe
 import ./effects { Outcome, effects }
+import ./ripple_map { RippleMap }
 
 live all = effects(cafe.menu, cafe.terms)
 
 pub view Ripple() {
   <div class="stack">
+    if not cafe.terms.sold_out.is_empty() { <RippleMap/> }
     if @all.is_empty() {
       <div class="empty">
         <Icon name={icons.waves}/>

@@ -1,0 +1,75 @@
+// Follows what has run out up through the book, for as far as it makes a difference.
+import ./book { Book, Line }
+import ./listing { starting_price }
+import ./recipe { Id, Recipe }
+import ./terms { Terms, can_make, open_parts }
+import ./wording { baht }
+
+// The wave goes on from anything that it has changed, and stops at whatever `holds`.
+pub type State = sold_out | blocked | changed | holds
+
+// An entry that the wave has reached. `level` is one more than the highest of its causes'.
+pub data Mark {
+  id: Id,
+  name: Text,
+  emoji: Text,
+  state: State,
+  caption: Text,
+  causes: List<Id>,
+  level: Size,
+}
+
+// Every mark comes after its causes.
+pub fn marks(book: Book) -> List<Mark> {
+  var seen = Map<Id, Mark?>()
+  today = book.today()
+  for id, entry in book.entries {
+    if entry.kind is not (:menu | :section) { visit(book, today, id, edit seen) }
+  }
+
+  seen.values().filter_map(mark => mark)
+}
+
+fn visit(book: Book, today: Terms, id: Id, edit seen: Map<Id, Mark?>) {
+  if seen.has(id) { return }
+
+  entry = book.entry(id)
+  var causes = List<Id>(), level: Size = 0
+  for line in entry.lines {
+    visit(book, today, line.part, edit seen)
+    if seen.get(line.part) is some(some(cause)) and cause.state != :holds {
+      causes.push(cause.id)
+      level = max(level, cause.level + 1)
+    }
+  }
+
+  if causes.is_empty() and not entry.has_run_out() {
+    seen[id] = none
+    return
+  }
+
+  (state, caption) = fate(book.write_out(Line { part: id }), today)
+  seen[id] = Mark { id, name: entry.name, emoji: entry.emoji, state, caption, causes, level }
+}
+
+fn fate(recipe: Recipe, today: Terms) -> (State, Text) {
+  if today.sold_out.has(recipe.id) { return (:sold_out, "sold out") }
+
+  left = open_parts(recipe, today).size
+  price = starting_price(recipe, today)
+    else return (
+      :blocked,
+      if recipe.is_choice() { "{left} left, needs {recipe.least()}" } else { "can't make" },
+    )
+
+  var news = List<Text>()
+  usual = starting_price(recipe, Terms {}) else panic("restocking never takes an order away")
+  if price > usual { news.push("up {baht(price - usual)}") }
+  if can_make(recipe, Terms { is_vegetarian: true })
+      and not can_make(recipe, today.for_vegetarian()) {
+    news.push("no veggie")
+  }
+
+  if not news.is_empty() { return (:changed, news.join(", ")) }
+  (:holds, if recipe.is_choice() { "{left} of {recipe.parts.size} left" } else { "still on" })
+}
