@@ -33,7 +33,7 @@ fn effects_on(dish: Recipe, today: Terms) -> List<Effect> {
 fn describe(outcome: Outcome, dish: Recipe, today: Terms) -> Text? {
   match outcome {
     :off => obstacles(dish, today)
-    :dearer => price_rise(dish, today)
+    :dearer => higher_start(dish, today)
     :not_vegetarian => {
       _ = try starting_price(dish, Terms { is_vegetarian: true })
       obstacles(dish, today.for_vegetarian())
@@ -47,15 +47,17 @@ fn obstacles(dish: Recipe, terms: Terms) -> Text? {
   if reasons.is_empty() { none } else { reasons.join(" ") }
 }
 
-fn price_rise(dish: Recipe, today: Terms) -> Text? {
-  if rise(dish, today) is some(text) { return text }
-  "Vegetarian {try rise(dish, today.for_vegetarian())}"
+fn higher_start(dish: Recipe, today: Terms) -> Text? {
+  if price_rise(dish, today) is some((usual, now)) { return "{baht(usual)} → {baht(now)}" }
+  (usual, now) = try price_rise(dish, today.for_vegetarian())
+  "Vegetarian {baht(usual)} → {baht(now)}"
 }
 
-fn rise(dish: Recipe, terms: Terms) -> Text? {
-  usual = try starting_price(dish, Terms { is_vegetarian: terms.is_vegetarian })
-  now = try starting_price(dish, terms)
-  if now == usual { none } else { "{baht(usual)} → {baht(now)}" }
+// Returns the starting price with a full pantry and then today's, if today's is higher.
+pub fn price_rise(recipe: Recipe, terms: Terms) -> (Int, Int)? {
+  usual = try starting_price(recipe, Terms { is_vegetarian: terms.is_vegetarian })
+  now = try starting_price(recipe, terms)
+  if now > usual { (usual, now) } else { none }
 }
 
 // This names only options that are usually printed under the dish.

@@ -1,6 +1,6 @@
 // Follows what has run out up through the book, for as far as it makes a difference.
 import ./book { Book, Line }
-import ./listing { starting_price }
+import ./effects { price_rise }
 import ./recipe { Id, Recipe }
 import ./terms { Terms, can_make, open_parts }
 import ./wording { baht }
@@ -56,20 +56,23 @@ fn fate(recipe: Recipe, today: Terms) -> (State, Text) {
   if today.sold_out.has(recipe.id) { return (:sold_out, "sold out") }
 
   left = open_parts(recipe, today).size
-  price = starting_price(recipe, today)
-    else return (
-      :blocked,
-      if recipe.is_choice() { "{left} left, needs {recipe.least()}" } else { "can't make" },
-    )
-
-  var news = List<Text>()
-  usual = starting_price(recipe, Terms {}) else panic("restocking never takes an order away")
-  if price > usual { news.push("up {baht(price - usual)}") }
-  if can_make(recipe, Terms { is_vegetarian: true })
-      and not can_make(recipe, today.for_vegetarian()) {
-    news.push("no veggie")
+  if not can_make(recipe, today) {
+    needs = "{left} left, needs {recipe.least()}"
+    return (:blocked, if recipe.is_choice() { needs } else { "can't make" })
   }
 
-  if not news.is_empty() { return (:changed, news.join(", ")) }
+  if change(recipe, today) is some(caption) { return (:changed, caption) }
   (:holds, if recipe.is_choice() { "{left} of {recipe.parts.size} left" } else { "still on" })
+}
+
+fn change(recipe: Recipe, today: Terms) -> Text? {
+  is_vegetarian_lost =
+    can_make(recipe, Terms { is_vegetarian: true }) and not can_make(recipe, today.for_vegetarian())
+  if price_rise(recipe, today) is some((usual, now)) {
+    return "up {baht(now - usual)}{if is_vegetarian_lost { ", no veggie" } else { "" }}"
+  }
+
+  if is_vegetarian_lost { return "no veggie" }
+  (usual, now) = try price_rise(recipe, today.for_vegetarian())
+  "veggie up {baht(now - usual)}"
 }

@@ -28,6 +28,16 @@ test "the wave stops at a choice that has a cheaper option left" {
   ]
 }
 
+test "the wave carries a loss that only vegetarians would notice" {
+  changed = marks(without(["Jay paste"])).filter(mark => mark.state == :changed)
+  expect changed.map(mark => "{mark.name}: {mark.caption}") == [
+    "Curry paste: no veggie",
+    "Green curry: no veggie",
+    "Mains: veggie up ฿10",
+    "Sunset for two: veggie up ฿10",
+  ]
+}
+
 test "boxes never overlap or leave the picture, and each cause has a line" (picks: List<u8>) {
   var book = sample_book()
   for pick in picks { book.entry(pick % book.entries.size).is_sold_out = true }
