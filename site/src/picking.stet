@@ -1,0 +1,60 @@
+// Puts an order together, one pick at a time.
+import ./cheapest { cheapest }
+import ./order { Order, count_picks, is_complete }
+import ./recipe { Id, Recipe }
+import ./terms { Terms, is_makeable }
+
+// `path` has the ids that lead down from the dish to a choice.
+pub data Step { path: List<Id>, option: Id, is_picked: Bool }
+
+// Starts from the cheapest order, and takes the steps that still make sense. The page keeps the
+// steps and not the order, so an order never holds something that has since run out.
+pub fn replay(recipe: Recipe, terms: Terms, steps: [Step]) -> Order? {
+  var order = try cheapest(recipe, terms)
+  for step in steps { take_step(recipe, edit order, terms, step.path, step) }
+  order
+}
+
+fn take_step(recipe: Recipe, edit order: Order, terms: Terms, path: [Id], step: Step) {
+  at = recipe.parts.find_where(part => part.id == (path.first() else step.option)) else return
+  if not path.is_empty() {
+    if edit order.picks[at] is some(inner) {
+      take_step(recipe.parts[at], edit inner, terms, path[1..], step)
+    }
+  } else if step.is_picked {
+    pick(recipe, edit order, terms, at)
+  } else {
+    order.picks[at] = none
+  }
+}
+
+// Picks an option, with its own choices filled as cheaply as they can be. If the choice is full,
+// the first of its picks makes way.
+pub fn pick(choice: Recipe, edit order: Order, terms: Terms, at: Size) {
+  require at < choice.parts.size and at < order.picks.size
+
+  // An option that's on offer is never a dead end.
+  claim if is_complete(choice, old order, terms) and is_makeable(choice.parts[at], terms) {
+    is_complete(choice, order, terms) and order.picks[at] is not none
+  }
+
+  if order.picks[at] is not none { return }
+  option = cheapest(choice.parts[at], terms) else return
+  if count_picks(order.picks) >= choice.most() {
+    if order.picks.find_where(it => it is not none) is some(first) { order.picks[first] = none }
+  }
+
+  order.picks[at] = option
+}
+
+pub fn is_ready(recipe: Recipe, order: Order, terms: Terms) -> Bool {
+  claim result == is_complete(recipe, order, terms)
+
+  if not order.is_for(recipe) or not terms.allows(recipe) { return false }
+  if not recipe.least() <= count_picks(order.picks) <= recipe.most() { return false }
+  for at, part in recipe.parts {
+    if order.picks[at] is some(picked) and not is_ready(part, picked, terms) { return false }
+  }
+
+  true
+}
