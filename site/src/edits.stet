@@ -1,9 +1,24 @@
 // Every change that the owner can make to the book.
-import ./book { Book, Entry }
-import ./recipe { Id }
+import unicode
+import ./book { Book, Entry, Line }
+import ./kinds { noun }
+import ./recipe { Id, Kind, Price, Rule, Source }
 import ./soundness { Fault }
 
-pub type Edit = mark(id: Id, is_sold_out: Bool) | restock
+pub type Edit =
+  | mark(id: Id, is_sold_out: Bool)
+  | restock
+  | rename(id: Id, name: Text)
+  | set_note(id: Id, note: Text)
+  | set_emoji(id: Id, emoji: Text)
+  | set_rule(id: Id, rule: Rule)
+  | set_source(id: Id, source: Source)
+  | add_line(outer: Id, part: Id)
+  | add_new(outer: Id, name: Text, kind: Kind)
+  | set_price(outer: Id, part: Id, price: Price)
+  | move_line(outer: Id, part: Id, before: Id?)
+  | remove_line(outer: Id, part: Id)
+  | delete(id: Id)
 
 // A change that would leave the book unsound is refused whole.
 pub fn apply(edit book: Book, change: Edit) fails Fault {
@@ -19,7 +34,49 @@ fn make(edit book: Book, change: Edit) fails Fault {
   match change {
     :mark(id, is_sold_out) => existing(edit book, id).is_sold_out = is_sold_out
     :restock => for _, edit entry in book.entries { entry.is_sold_out = false }
+    :rename(id, name) => existing(edit book, id).name = unicode.trim(name)
+    :set_note(id, note) => existing(edit book, id).note = unicode.trim(note)
+    :set_emoji(id, emoji) => existing(edit book, id).emoji = unicode.trim(emoji)
+    :set_rule(id, rule) => refine(edit existing(edit book, id), :choice(rule))
+    :set_source(id, source) => refine(edit existing(edit book, id), :ingredient(source))
+    :add_line(outer, part) => {
+      if not book.entries.has(part) { fail Fault.gone }
+      existing(edit book, outer).lines.push(Line { part })
+    }
+    :add_new(outer, name, kind) => {
+      part = book.add(Entry { name: unicode.trim(name), kind })
+      existing(edit book, outer).lines.push(Line { part })
+    }
+    :set_price(outer, part, price) => {
+      edit entry = existing(edit book, outer)
+      entry.lines[position(entry, part)].price = price
+    }
+    :move_line(outer, part, before) => move_line(edit existing(edit book, outer), part, before)
+    :remove_line(outer, part) => existing(edit book, outer).lines.retain(line => line.part != part)
+    :delete(id) => delete(edit book, id)
   }
+}
+
+// Changes a choice's rule or an ingredient's source, but never what kind of thing an entry is.
+fn refine(edit entry: Entry, kind: Kind) fails Fault {
+  if noun(entry.kind) != noun(kind) { fail Fault.gone }
+  entry.kind = kind
+}
+
+fn move_line(edit entry: Entry, part: Id, before: Id?) fails Fault {
+  line = entry.lines.remove(position(entry, part))
+  at = if before is some(next) { position(entry, next) } else { entry.lines.size }
+  entry.lines.insert(at, line)
+}
+
+// If deleting the fish sauce took it out of every dish, they would all turn vegetarian unnoticed.
+fn delete(edit book: Book, id: Id) fails Fault {
+  if book.users(id).first() is some(user) { fail Fault.in_use(book.entry(user).name) }
+  book.entries.retain((other, _) => other != id)
+}
+
+fn position(entry: Entry, part: Id) -> Size fails Fault {
+  entry.lines.find_where(line => line.part == part) else fail Fault.gone
 }
 
 // Another tab may have deleted the entry.

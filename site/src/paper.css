@@ -45,6 +45,12 @@ h2 {
 .title { display: flex; align-items: baseline; gap: .5rem }
 h3 { font: 700 1.1rem/1.4 var(--font-heading) }
 
+/* The whole dish is one button. */
+h3 button { all: unset; cursor: pointer }
+h3 button::after { content: ""; position: absolute; inset: .2rem -.6rem 0; border-radius: 8px }
+h3 button:hover::after { background: #0d6b6b10 }
+h3 button:focus-visible::after { outline: 2px solid var(--sea) }
+
 /* These are the dots that lead from a name to its price. */
 .title::after { content: ""; order: 1; flex: 1; border-block-end: 2px dotted #d5c7a6 }
 

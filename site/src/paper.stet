@@ -5,13 +5,24 @@ import ./book { menu_id }
 import ./cafe
 import ./card { Section }
 import ./listing { Listing }
+import ./order_dialog { OrderDialog }
+import ./recipe { Id, Recipe }
 import ./terms { Terms }
 import ./vegetarian { tips }
 import ./wording { baht }
 
+// A dish may be in several sections, at different prices.
+data Place { section: Id, dish: Id }
+
+fn find(menu: Recipe, place: Place) -> Recipe? {
+  section = try menu.parts.first_where(it => it.id == place.section)
+  section.parts.first_where(it => it.id == place.dish)
+}
+
 // `children` goes at the start of the toolbar.
 pub view TodaysMenu(children: view()) {
   var is_vegetarian = false
+  var opened: Place? = none
   live terms = Terms { ..cafe.terms, is_vegetarian: @is_vegetarian }
 
   <div class="row toolbar">
@@ -24,17 +35,26 @@ pub view TodaysMenu(children: view()) {
       <Icon name={icons.printer}/>"Print"
     </button>
   </div>
-  <Paper terms={@terms}/>
+  <Paper terms={@terms} on.open={@opened = value}/>
+  if @opened is some(place) and find(cafe.menu, place) is some(recipe) {
+    <OrderDialog recipe={recipe} starts_vegetarian={@is_vegetarian} on.close={@opened = none}/>
+  }
 }
 
-view Paper(terms: Terms) {
+view Paper(terms: Terms, on.open: Place) {
   live sections = card.sections(cafe.menu, terms)
 
   <article class="paper">
     <Masthead is_vegetarian={terms.is_vegetarian}/>
     if @sections.is_empty() { <p class="nothing">"There's nothing to order today."</p> }
     <div class="sections">
-      for section in @sections { <MenuSection section={section} terms={terms}/> }
+      for section in @sections {
+        <MenuSection
+          section={section}
+          terms={terms}
+          on.open={on.open(Place { section: section.id, dish: value })}
+        />
+      }
     </div>
     <footer>
       "Every starting price is for a complete order that we can make today. Dishes in a set come "
@@ -70,26 +90,26 @@ view Masthead(is_vegetarian: Bool) {
   </header>
 }
 
-view MenuSection(section: Section, terms: Terms) {
+view MenuSection(section: Section, terms: Terms, on.open: Id) {
   live note = cafe.book.entries.get(section.id)?.note else ""
 
   <section>
     <h2>{section.name}</h2>
     if not @note.is_blank() { <p class="note">{@note}</p> }
     for listing in section.listings key listing.recipe.id {
-      <Dish listing={listing} terms={terms}/>
+      <Dish listing={listing} terms={terms} on.open={on.open(listing.recipe.id)}/>
     }
   </section>
 }
 
-view Dish(listing: Listing, terms: Terms) {
+view Dish(listing: Listing, terms: Terms, on.open) {
   live recipe = listing.recipe
   live entry = cafe.book.entries.get(@recipe.id)
 
   <div class="dish" data-dish={@recipe.name}>
     <div class="title">
       <span class="emoji" aria-hidden="true">{@entry?.emoji else ""}</span>
-      <h3>{@recipe.name}</h3>
+      <h3><button class="plain" on.click={on.open()}>{@recipe.name}</button></h3>
       <span class="price">
         if card.price_varies(listing, terms) { <small>"from "</small> }
         {baht(listing.price)}

@@ -37,7 +37,9 @@ pub view Ripple() {
 pub view Summary(on.open) {
   <div class="summary row" role="status">
     if @all.is_empty() {
-      <span class="muted">{calm_text(cafe.terms.sold_out.size)}</span>
+      <span class="muted">
+        {calm_text(cafe.terms.sold_out.size)} " Tap a dish to price an order."
+      </span>
     } else {
       for outcome in Outcome.all {
         count = @all.count(effect => effect.outcome == outcome)
@@ -52,7 +54,7 @@ pub view Summary(on.open) {
 
 fn calm_text(sold_out: Int) -> Str {
   if sold_out == 0 {
-    "Tap something in the pantry to mark it sold out."
+    "Tap an ingredient to mark it sold out."
   } else {
     "What has run out changes nothing on the menu."
   }

@@ -5,7 +5,7 @@ with test_tabs
 
 test "the summary counts what coconut does, and the next screen says why" {
   tab = open_tab("/")
-  expect tab.is_visible("Tap something in the pantry to mark it sold out.")
+  expect tab.is_visible("Tap an ingredient to mark it sold out. Tap a dish to price an order.")
   toggle(tab, ["Coconut"])
   expect tab.texts(css(".summary .badge"))
     == ["6 off the menu", "1 starting higher", "1 no longer vegetarian", "4 with fewer options"]

@@ -12,6 +12,7 @@ const max_written_parts = 100_000
 pub type Fault =
   | unreadable
   | gone
+  | in_use(by: Text)
   | blank_name
   | same_name(Text)
   | listed_twice(part: Text, outer: Text)
@@ -23,6 +24,7 @@ pub fn Fault.message(self) -> Text {
   match self {
     :unreadable => "That isn't a recipe book from this page."
     :gone => "That has been deleted."
+    :in_use(user) => "Take it out of {user} before you delete it."
     :blank_name => "Everything needs a name."
     :same_name(name) => "The pantry already has {name}."
     :listed_twice(part, outer) => "{outer} already has {part}."

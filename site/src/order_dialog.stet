@@ -1,0 +1,151 @@
+// Shows the order behind a starting price, and lets someone change its picks.
+import icons { Icon }
+import widgets/dialog
+import ./cafe
+import ./order { Order }
+import ./picking { Step, is_ready, replay }
+import ./questions { Answer, Question, questions, receipt }
+import ./reasons { why_not }
+import ./recipe { Recipe }
+import ./terms { Terms }
+import ./wording { baht, rule_text }
+
+pub view OrderDialog(recipe: Recipe, starts_vegetarian: Bool, on.close) {
+  var is_vegetarian = starts_vegetarian
+  var steps = List<Step>()
+  live terms = Terms { ..cafe.terms, is_vegetarian: @is_vegetarian }
+  live order = replay(recipe, @terms, @steps)
+
+  <dialog.Dialog class="ordering" aria-label={recipe.name} on.close={on.close()}>
+    <header class="row">
+      <h2>{recipe.name}</h2>
+      <label class="end">
+        <input type="checkbox" role="switch" checked={edit @is_vegetarian} on.change={@steps = []}/>
+        "Make it vegetarian"
+      </label>
+      <button class="ghost icon" aria-label="Close" on.click={on.close()}>
+        <Icon name={icons.x}/>
+      </button>
+    </header>
+    if @order is some(order) {
+      asked = questions(recipe, order, @terms)
+      <div class="body">
+        <div class="questions">
+          if asked.is_empty() {
+            <p class="muted">"It comes just as it is, with nothing to pick."</p>
+          }
+          for question in asked {
+            // A form keeps its radio buttons apart from the other questions'.
+            <form><Choice question={question} on.step={@steps.push(value)}/></form>
+          }
+        </div>
+        <aside class="receipt">
+          <h3>
+            if @steps.is_empty() { "The starting price buys" } else { "Your order" }
+          </h3>
+          <Receipt order={order}/>
+          <Verdict recipe={recipe} order={order} asked={asked}/>
+          if not @steps.is_empty() {
+            <button class="link" on.click={@steps = []}>"Back to the cheapest"</button>
+          }
+        </aside>
+      </div>
+    } else {
+      <div class="alert warning obstacles">
+        <b>
+          if @is_vegetarian {
+            "This can't be made vegetarian today."
+          } else {
+            "This can't be made today."
+          }
+        </b>
+        for i, reason in why_not(recipe, @terms) key i { <p>{reason}</p> }
+      </div>
+    }
+  </dialog.Dialog>
+}
+
+view Choice(question: Question, on.step: Step) {
+  <fieldset
+    style.margin-inline-start="{min(question.depth, 4)}rem"
+    class.inner={question.depth > 0}
+  >
+    <legend>{question.label} <small>" {rule_text(question.rule)}"</small></legend>
+    <div class="answers">
+      for answer in question.answers {
+        <label class="answer" class.gone={answer.offer is none}>
+          <Tick question={question} answer={answer} on.step={on.step(value)}/>
+          <AnswerText answer={answer}/>
+        </label>
+      }
+    </div>
+    if question.is_full()
+        and question.answers.any(it => it.offer is not none and not it.is_picked) {
+      <small class="hint">"Untick one to swap it for another."</small>
+    }
+  </fieldset>
+}
+
+view Tick(question: Question, answer: Answer, on.step: Step) {
+  live label = "{question.label}: {answer.name}"
+  live step = Step { path: question.path, option: answer.id, is_picked: not answer.is_picked }
+
+  if question.rule.least == 1 and question.rule.most == 1 {
+    <input
+      type="radio"
+      name="pick"
+      aria-label={@label}
+      checked={answer.is_picked}
+      disabled={answer.offer is none}
+      on.change={on.step(@step)}
+    />
+  } else {
+    <input
+      type="checkbox"
+      aria-label={@label}
+      checked={answer.is_picked}
+      disabled={answer.offer is none or question.is_full() and not answer.is_picked}
+      on.change={on.step(@step)}
+    />
+  }
+}
+
+view AnswerText(answer: Answer) {
+  <span class="name">{answer.name}</span>
+  if answer.offer is some(offer) {
+    if offer.vegetarian == :always {
+      <span class="leaf" title="Vegetarian"><Icon name={icons.leaf}/></span>
+    }
+    if offer.price > 0 { <span class="extra">"+{baht(offer.price)}"</span> }
+  } else {
+    <small>{answer.reason}</small>
+  }
+}
+
+view Receipt(order: Order) {
+  <ul>
+    for i, line in receipt(order) key i {
+      <li style.padding-inline-start="{min(line.depth, 4) * 12}px">
+        <span>{line.name}</span>
+        if line.price > 0 or line.depth == 0 { " " <span>{baht(line.price)}</span> }
+      </li>
+    }
+  </ul>
+}
+
+// An unfinished order gets no total, since that would be a price that nobody can have.
+view Verdict(recipe: Recipe, order: Order, asked: List<Question>) {
+  <div role="status">
+    if is_ready(recipe, order, cafe.terms) {
+      <p class="total"><span>"Total"</span> " " <span>{baht(order.total())}</span></p>
+      if is_ready(recipe, order, cafe.terms.for_vegetarian()) {
+        <p class="diet success"><Icon name={icons.leaf}/>"Vegetarian"</p>
+      } else {
+        <p class="diet muted">"Not vegetarian"</p>
+      }
+    }
+    for question in asked if question.missing() > 0 {
+      <p class="missing warning">"Pick {question.missing()} more for {question.label}."</p>
+    }
+  </div>
+}

@@ -1,0 +1,93 @@
+import test_tabs { BrowserTab, css, open_tab, wait }
+import ./reading { dishes, printed, toggle }
+
+with test_tabs
+
+fn open_dish(tab: BrowserTab, name: Str) { tab.click(css("[data-dish=\"{name}\"] button")) }
+
+fn bill(tab: BrowserTab) -> List<Text> { tab.texts(css(".receipt li, .receipt p")) }
+
+test "every starting price opens a complete order at that price" {
+  tab = open_tab("/")
+  toggle(tab, ["Squid", "Coconut"])
+  expect dishes(tab).size == 13
+  for dish in dishes(tab) {
+    price = printed(tab, dish, ".price")[0].replace("from ", "")
+    open_dish(tab, dish)
+    expect tab.texts(css(".total")) == ["Total {price}"]
+    tab.click("Close")
+  }
+}
+
+test "picks inside a set's dishes add to its total, and decide whether it's vegetarian" {
+  tab = open_tab("/")
+  open_dish(tab, "Hammock lunch")
+  expect bill(tab) == [
+    "Hammock lunch ฿160", "Pad thai", "Tofu", "Fish sauce", "Young coconut", "Total ฿160",
+    "Not vegetarian",
+  ]
+  tab.click("Pad thai, Seasoning: Soy sauce")
+  expect tab.texts(css(".diet")) == ["Vegetarian"]
+  tab.click("Pad thai, Toppings: Dried shrimp")
+  tab.click("Drink: Thai iced tea")
+  expect tab.texts(css(".total, .diet")) == ["Total ฿185", "Not vegetarian"]
+
+  // The shrimp goes with the dish that it was on.
+  tab.click("Main: Pad kra pao")
+  expect tab.texts(css(".total")) == ["Total ฿170"]
+  tab.click("Back to the cheapest")
+  expect tab.texts(css(".total")) == ["Total ฿160"] and tab.is_checked("Main: Pad thai")
+}
+
+test "pick two has no total while it's short, and takes no more when it's full" {
+  tab = open_tab("/")
+  open_dish(tab, "Fisherman's supper")
+  expect tab.is_disabled("From the boat: Lime sea bass")
+  tab.click("From the boat: Tamarind prawns")
+  expect tab.texts(css(".total, .missing")) == ["Pick 1 more for From the boat."]
+  tab.click("From the boat: Lime sea bass")
+  expect tab.texts(css(".total, .missing")) == ["Total ฿680"]
+}
+
+test "the vegetarian switch starts over, and shuts the other options" {
+  tab = open_tab("/")
+  open_dish(tab, "Green curry")
+  tab.click("Protein: Pork")
+  tab.click("Make it vegetarian")
+  expect bill(tab)
+    == ["Green curry ฿130", "Tofu", "Jay paste ฿10", "Jasmine rice", "Total ฿140", "Vegetarian"]
+  expect tab.is_disabled("Curry paste: House paste")
+  expect tab.texts(css(".gone small")).last() == "Shrimp paste isn't vegetarian."
+}
+
+test "a dish that can't be vegetarian says why" {
+  tab = open_tab("/")
+  open_dish(tab, "Tom yum")
+  tab.click("Make it vegetarian")
+  expect tab.texts(css(".obstacles p"))
+    == ["Dried shrimp isn't vegetarian (in Chilli jam, in Tom yum broth)."]
+}
+
+test "an open order follows what another tab sells out" {
+  (counter, kitchen) = (open_tab("/"), open_tab("/"))
+  open_dish(counter, "Green curry")
+  counter.click("Protein: Squid")
+  counter.click("Rice: Coconut rice")
+  expect counter.texts(css(".total")) == ["Total ฿185"]
+  toggle(kitchen, ["Squid"])
+  wait(1s)
+  expect counter.texts(css(".total")) == ["Total ฿145"] and counter.is_checked("Protein: Tofu")
+  toggle(kitchen, ["Coconut"])
+  wait(1s)
+  expect counter.is_visible("This can't be made today.")
+}
+
+test "a dish opens afresh, and as vegetarian from the vegetarian menu" {
+  tab = open_tab("/")
+  open_dish(tab, "Green curry")
+  tab.click("Protein: Pork")
+  tab.press("escape")
+  tab.click("Vegetarian menu")
+  open_dish(tab, "Green curry")
+  expect tab.texts(css(".total, .diet")) == ["Total ฿140", "Vegetarian"]
+}
