@@ -3,6 +3,7 @@ import site
 import widgets/tabs
 import widgets/toasts
 import ./cafe
+import ./editor { Editor }
 import ./pantry { Pantry }
 import ./paper { TodaysMenu }
 import ./ripple { Ripple, Summary }
@@ -12,6 +13,7 @@ const config = site.Config { base: "./" }
 table Screen | label: Str {
   menu       | "Today's menu"
   ripple     | "Ripple"
+  book       | "Recipe book"
 }
 
 var screen = Screen.menu
@@ -26,11 +28,11 @@ view Page() {
     }
     <main>
       <tabs.Panel id="screens" class="workspace">
-        <Pantry/>
-        if @screen == :menu {
-          <div><TodaysMenu><Summary on.open={@screen = :ripple}/></TodaysMenu></div>
-        } else {
-          <Ripple/>
+        if @screen != :book { <Pantry/> }
+        match @screen {
+          :menu => <div><TodaysMenu><Summary on.open={@screen = :ripple}/></TodaysMenu></div>
+          :ripple => <Ripple/>
+          :book => <Editor/>
         }
       </tabs.Panel>
     </main>
@@ -54,6 +56,7 @@ view TopBar() {
         match it {
           :menu => <Icon name={icons.scroll_text}/>
           :ripple => <Icon name={icons.waves}/>
+          :book => <Icon name={icons.book_open}/>
         }
         {it.label}
       }

@@ -1,5 +1,5 @@
 // Reads figures back from the page, for the page tests.
-import test_tabs { BrowserTab, css }
+import test_tabs { BrowserTab, css, role }
 
 pub fn dishes(tab: BrowserTab) -> List<Text> { tab.texts(css(".dish h3")) }
 
@@ -11,4 +11,18 @@ pub fn printed(tab: BrowserTab, dish: Str, part: Str) -> List<Text> {
 // Marks each of these as sold out, or as back in stock.
 pub fn toggle(tab: BrowserTab, names: [Str]) {
   for name in names { tab.click("{name} is sold out") }
+}
+
+// Opens the recipe book, and goes down its tree by these rows, such as "Pad thai ฿110".
+pub fn open_entry(tab: BrowserTab, rows: [Str]) {
+  tab.click(role(:tab, "Recipe book"))
+  for row in rows { tab.click(role(:treeitem, row)) }
+}
+
+pub fn show_menu(tab: BrowserTab) { tab.click(role(:tab, "Today's menu")) }
+
+// Types in a field and then leaves it, which is when it's saved.
+pub fn enter(tab: BrowserTab, field: Str, text: Str) {
+  tab.type(field, text)
+  tab.press_in(field, "tab")
 }

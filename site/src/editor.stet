@@ -1,0 +1,44 @@
+// The recipe book's screen: the tree on one side, and the entry that's open on the other.
+import extra/tree_view
+import ./cafe
+import ./entry_form { EntryForm }
+import ./outline { crumbs, menu_path, outline }
+
+var selected: Text = menu_path
+
+pub view Editor() {
+  live trail = crumbs(cafe.book, @selected)
+  live current = @trail[@trail.size - 1]
+
+  // A click on a folder only opens it.
+  fn select(path: Str) {
+    if path.has('/') or path == menu_path { @selected = path }
+  }
+
+  <aside class="contents">
+    <h2>"Recipe book"</h2>
+    <tree_view.Tree
+      class="tree"
+      items={outline(cafe.book)}
+      label="Recipe book"
+      selected={@current.path}
+      selects_branches={true}
+      on.select={select(value)}
+    />
+  </aside>
+  <div class="stack open-entry">
+    <nav class="crumbs" aria-label="Where this is">
+      for i, crumb in @trail {
+        name = cafe.book.entries.get(crumb.id)?.name else ""
+        if i + 1 < @trail.size {
+          <button class="link" on.click={@selected = crumb.path}>{name}</button> " › "
+        } else {
+          <span>{name}</span>
+        }
+      }
+    </nav>
+    if cafe.book.entries.get(@current.id) is some(entry) {
+      <EntryForm key={@current.id} id={@current.id} entry={entry} on.go={@selected = value}/>
+    }
+  </div>
+}

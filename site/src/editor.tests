@@ -1,0 +1,72 @@
+import test_tabs { css, open_tab }
+import ./reading { dishes, enter, open_entry, printed, show_menu, toggle }
+
+with test_tabs
+
+test "a shared choice is renamed in every dish that has it" {
+  tab = open_tab("/")
+  open_entry(tab, ["Wok and curry section", "Pad thai ฿110", "Protein pick 1"])
+  expect tab.texts(css(".crumbs")) == ["Sabai Sabai › Wok and curry › Pad thai › Protein"]
+  expect tab.texts(css(".uses button")) == ["Pad thai", "Green curry", "Pad kra pao"]
+  enter(tab, "Name of the choice", "Made with")
+  show_menu(tab)
+  expect printed(tab, "Green curry", ".choice b")[0] == "Made with"
+}
+
+test "a name that's blank or taken is refused, and the old one comes back" {
+  tab = open_tab("/")
+  open_entry(tab, ["Pantry 43", "Banana ingredient"])
+  enter(tab, "Name of the ingredient", "  ")
+  expect tab.is_visible("Everything needs a name.")
+  enter(tab, "Name of the ingredient", "squid")
+  expect tab.is_visible("The pantry already has squid.")
+  expect tab.value("Name of the ingredient") == "Banana"
+}
+
+test "a stricter rule raises the starting price, and one that can't be met hides the dish" {
+  tab = open_tab("/")
+  open_entry(tab, ["From the grill section", "Beach skewers ฿60", "Skewers pick 2 to 3"])
+  enter(tab, "Pick at least", "4")
+  expect tab.value("Pick at most") == "4"
+  show_menu(tab)
+  expect printed(tab, "Beach skewers", ".price") == ["from ฿{60 + 30 + 35 + 45 + 50}"]
+
+  open_entry(tab, [])
+  enter(tab, "Pick at least", "6")
+  expect tab.has_text(css(".today"), "Not available today. Skewers needs 6 options")
+  show_menu(tab)
+  expect not dishes(tab).has("Beach skewers")
+}
+
+test "a rule that makes no sense isn't saved" {
+  tab = open_tab("/")
+  open_entry(tab, ["From the grill section", "Beach skewers ฿60", "Skewers pick 2 to 3"])
+  enter(tab, "Pick at most", "0")
+  enter(tab, "Pick at least", "-1")
+  expect tab.texts(css(".rule")) == ["The menu says “pick 2 to 3”."]
+  enter(tab, "Pick at most", "1")
+  expect tab.texts(css(".rule")) == ["The menu says “pick 1”."]
+}
+
+test "an ingredient that's found to have fish in it takes the leaf off what it's nested in" {
+  tab = open_tab("/")
+  open_entry(tab, ["Wok and curry section", "Pad thai ฿110", "Pad thai sauce sauce"])
+  expect tab.texts(css(".today p"))
+    == ["Available today.", "Can be vegetarian. Seasoning: Soy sauce."]
+  open_entry(tab, ["Tamarind ingredient"])
+  tab.type("What is it?", "seafood")
+  expect tab.texts(css(".today p"))[1] == "No vegetarian version. Tamarind isn't vegetarian."
+  show_menu(tab)
+  expect printed(tab, "Pad thai", ".vegetarian").is_empty()
+  expect printed(tab, "Satay", ".vegetarian").is_empty()
+  expect printed(tab, "Som tam", ".vegetarian").size == 1
+}
+
+test "an entry leads to what uses it, which says why it's off" {
+  tab = open_tab("/")
+  toggle(tab, ["Banana"])
+  open_entry(tab, ["Pantry 43", "Banana ingredient"])
+  tab.click(css(".uses button", text: "Banana roti"))
+  expect tab.texts(css(".crumbs")) == ["Sabai Sabai › Sweets › Banana roti"]
+  expect tab.texts(css(".today p")) == ["Not available today. We're out of Banana."]
+}

@@ -1,0 +1,13 @@
+.card { --gap: .75rem; margin: 0 }
+.fields { display: flex; flex-wrap: wrap; align-items: end; gap: .75rem }
+.name { flex: 1 1 10rem }
+.name input { font: 700 1.2rem var(--font-heading) }
+.emoji input { width: 4.5rem; text-align: center; font-size: 1.2rem }
+input[type=number] { width: 7rem }
+.rule { margin: 0 0 .45rem }
+
+.today { display: grid; gap: .25rem; padding: .6rem .75rem; border-radius: var(--radius); background: var(--muted) }
+.today p { display: flex; gap: .5rem; margin: 0; overflow-wrap: anywhere }
+.today :global(svg) { flex: none; margin-block-start: .15rem }
+
+.uses { --gap: .4rem; padding-block: .9rem }

@@ -1,0 +1,127 @@
+// The form for one entry in the recipe book. Each field is saved as it's left.
+import icons { Icon }
+import ./book { Entry, Line, menu_id }
+import ./cafe
+import ./kinds { noun }
+import ./listing { vegetarian_label }
+import ./outline { path_to }
+import ./reasons { why_not }
+import ./recipe { Id, Rule, Source }
+import ./vegetarian { tips }
+import ./wording { rule_text }
+
+pub view EntryForm(id: Id, entry: Entry, on.go: Text) {
+  live is_heading = entry.kind is :menu | :section
+
+  <section class="card stack">
+    <div class="fields">
+      <label class="name">
+        "Name of the {if entry.kind == :menu { "café" } else { noun(entry.kind) }}"
+        <input id="entry-name" value={entry.name} on.change={cafe.change(:rename(id, value))}/>
+      </label>
+      if not @is_heading and entry.kind is not :choice(_) {
+        <label class="emoji">
+          "Emoji"
+          <input maxlength="8" value={entry.emoji} on.change={cafe.change(:set_emoji(id, value))}/>
+        </label>
+      }
+    </div>
+    if entry.kind is :choice(rule) {
+      <RuleFields rule={rule} on.change={cafe.change(:set_rule(id, value))}/>
+    } else {
+      <label>
+        "Description"
+        <input value={entry.note} on.change={cafe.change(:set_note(id, value))}/>
+      </label>
+    }
+    if entry.kind is :ingredient(source) {
+      <label>
+        "What is it?"
+        <select value={source} on.change={cafe.change(:set_source(id, value))}>
+          for it in Source.all {
+            <option value={it.name}>
+              "{it.label} ({if it.is_vegetarian { "" } else { "not " }}vegetarian)"
+            </option>
+          }
+        </select>
+      </label>
+    }
+    if not @is_heading { <Today id={id}/> }
+  </section>
+  if id != menu_id { <Uses id={id} on.go={on.go(value)}/> }
+}
+
+type AtLeastOne = Size where it >= 1, "A guest has to be allowed at least one."
+
+// Each field takes the other along with it, so that the rule can always be met in principle.
+view RuleFields(rule: Rule, on.change: Rule) {
+  live most: AtLeastOne = rule.most
+
+  <div class="fields">
+    <label>
+      "Pick at least"
+      <input
+        type="number"
+        min="0"
+        value={rule.least}
+        on.change={on.change(Rule { least: value, most: max(rule.most, value) })}
+      />
+    </label>
+    <label>
+      "Pick at most"
+      <input
+        type="number"
+        min="1"
+        value={@most}
+        on.change={on.change(Rule { least: min(rule.least, value), most: value })}
+      />
+    </label>
+    <p class="rule muted">"The menu says “{rule_text(rule)}”."</p>
+  </div>
+}
+
+// Says whether the entry can be made today, and made vegetarian, so a gap shows while it's edited.
+view Today(id: Id) {
+  live recipe = cafe.book.write_out(Line { part: id })
+  live obstacles = why_not(@recipe, cafe.terms)
+
+  <div class="today" role="status">
+    if not @obstacles.is_empty() {
+      <p class="danger">
+        <Icon name={icons.circle_x}/>"Not available today. {@obstacles.join(" ")}"
+      </p>
+    } else {
+      <p><Icon name={icons.circle_check}/>"Available today."</p>
+      match vegetarian_label(@recipe, cafe.terms) {
+        :always => <p class="success"><Icon name={icons.leaf}/>"Vegetarian."</p>
+        :by_choice(_) => <p class="success">
+          <Icon name={icons.leaf}/>
+          "Can be vegetarian. {tips(@recipe, cafe.terms).map(tip => tip.text()).join(". ")}."
+        </p>
+        :no => <p class="muted">
+          <Icon name={icons.info}/>
+          "No vegetarian version. {why_not(@recipe, cafe.terms.for_vegetarian()).join(" ")}"
+        </p>
+      }
+    }
+  </div>
+}
+
+view Uses(id: Id, on.go: Text) {
+  live users = cafe.book.users(id)
+
+  <section class="card row uses">
+    if @users.is_empty() {
+      <span class="muted">"Nothing uses this, so it isn't on the menu."</span>
+      <button class="danger end" on.click={cafe.change(:delete(id))}>"Delete for good"</button>
+    } else {
+      <span class="muted">"Used in"</span>
+      for user in @users {
+        <button class="small" on.click={on.go(path_to(cafe.book, user))}>
+          {cafe.book.entries.get(user)?.name else ""}
+        </button>
+      }
+      if @users.size > 1 { <span class="muted">"A change here shows in each."</span> }
+    }
+  </section>
+}
