@@ -8,7 +8,7 @@
   --sand: light-dark(#f4ecdb, #1a1d1c);
 }
 
-body { background: var(--sand) }
+html, body { background: var(--sand) }
 h2 { font-family: var(--font-heading); font-weight: 700 }
 
 .top-bar {
@@ -44,7 +44,7 @@ h2 { font-family: var(--font-heading); font-weight: 700 }
 }
 
 @media print {
-  body { background: none }
+  html, body { background: none }
   .top-bar, .notice { display: none }
   .workspace { display: block; padding: 0 }
 }

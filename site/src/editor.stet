@@ -38,7 +38,13 @@ pub view Editor() {
       }
     </nav>
     if cafe.book.entries.get(@current.id) is some(entry) {
-      <EntryForm key={@current.id} id={@current.id} entry={entry} on.go={@selected = value}/>
+      <EntryForm
+        key={@current.id}
+        id={@current.id}
+        entry={entry}
+        path={@current.path}
+        on.go={@selected = value}
+      />
     }
   </div>
 }

@@ -3,6 +3,7 @@ import icons { Icon }
 import ./book { Entry, Line, menu_id }
 import ./cafe
 import ./kinds { noun }
+import ./lines_form { LinesForm }
 import ./listing { vegetarian_label }
 import ./outline { path_to }
 import ./reasons { why_not }
@@ -10,14 +11,14 @@ import ./recipe { Id, Rule, Source }
 import ./vegetarian { tips }
 import ./wording { rule_text }
 
-pub view EntryForm(id: Id, entry: Entry, on.go: Text) {
+pub view EntryForm(id: Id, entry: Entry, path: Str, on.go: Text) {
   live is_heading = entry.kind is :menu | :section
 
   <section class="card stack">
     <div class="fields">
       <label class="name">
         "Name of the {if entry.kind == :menu { "café" } else { noun(entry.kind) }}"
-        <input id="entry-name" value={entry.name} on.change={cafe.change(:rename(id, value))}/>
+        <input value={entry.name} on.change={cafe.change(:rename(id, value))}/>
       </label>
       if not @is_heading and entry.kind is not :choice(_) {
         <label class="emoji">
@@ -48,6 +49,9 @@ pub view EntryForm(id: Id, entry: Entry, on.go: Text) {
     }
     if not @is_heading { <Today id={id}/> }
   </section>
+  if entry.kind is not :ingredient(_) {
+    <LinesForm id={id} entry={entry} on.open={on.go("{path}/{value}")}/>
+  }
   if id != menu_id { <Uses id={id} on.go={on.go(value)}/> }
 }
 

@@ -1,0 +1,93 @@
+import test_tabs { BrowserTab, css, open_tab, role, wait }
+import ./reading { dishes, enter, open_entry, printed, show_menu, toggle }
+
+with test_tabs
+
+fn add(tab: BrowserTab, typed: Str, suggestion: Str) {
+  tab.type("Add", typed)
+  tab.click(role(:option, suggestion))
+}
+
+test "a new dish is nested from scratch, and is vegetarian only once all of it is checked" {
+  tab = open_tab("/")
+  open_entry(tab, ["Wok and curry section"])
+  add(tab, "Morning glory", "New dish “Morning glory”")
+  expect tab.value("Add") == "" and tab.texts(css(".line .badge")) == ["empty"]
+  enter(tab, "Price of Morning glory", "85")
+  tab.click("Open Morning glory")
+  add(tab, "Water spinach", "New ingredient “Water spinach”")
+  add(tab, "wok", "Wok sauce choice: Oyster sauce, Soy sauce")
+  show_menu(tab)
+  expect printed(tab, "Morning glory", ".price") == ["฿85"]
+  expect printed(tab, "Morning glory", ".vegetarian").is_empty()
+
+  open_entry(tab, [])
+  tab.click("Open Water spinach")
+  tab.type("What is it?", "plant")
+  show_menu(tab)
+  expect printed(tab, "Morning glory", ".vegetarian")
+    == ["Vegetarian from ฿85. Wok sauce: Soy sauce."]
+  toggle(tab, ["Water spinach"])
+  expect not dishes(tab).has("Morning glory")
+}
+
+test "a new choice keeps its dish off the menu until it has an option" {
+  tab = open_tab("/")
+  open_entry(tab, ["Sweets section", "Banana roti ฿60"])
+  add(tab, "Drizzle", "New choice “Drizzle”")
+  expect tab.texts(css(".today p")) == ["Not available today. Drizzle has no option today."]
+  tab.click("Open Drizzle")
+  tab.type("Add", "mango")
+  tab.press("enter")
+  enter(tab, "Price of Mango", "20")
+  show_menu(tab)
+  expect printed(tab, "Banana roti", ".price") == ["฿80"]
+}
+
+test "a price that isn't a whole number of baht isn't saved" {
+  tab = open_tab("/")
+  open_entry(tab, ["Sweets section"])
+  for mistake in ["-5", "12.5", "cheap", "", "1000000"] {
+    enter(tab, "Price of Banana roti", mistake)
+  }
+
+  show_menu(tab)
+  expect printed(tab, "Banana roti", ".price") == ["฿60"]
+}
+
+test "a dish can't be one of its own options" {
+  tab = open_tab("/")
+  open_entry(tab, ["Wok and curry section", "Pad thai ฿110", "Protein pick 1"])
+  add(tab, "Pad thai", "Pad thai dish")
+  expect tab.has_text(css(".toast"), "would end up inside itself.")
+  expect tab.count(css(".line")) == 5
+}
+
+test "a dish that's taken out is kept until it's deleted" {
+  tab = open_tab("/")
+  open_entry(tab, ["Sweets section"])
+  tab.click("Take out Banana roti")
+  open_entry(tab, ["Not in use 1", "Banana roti dish"])
+  tab.click("Delete for good")
+  expect tab.texts(css(".crumbs")) == ["Sabai Sabai"]
+  show_menu(tab)
+  expect dishes(tab).size == 19 and not dishes(tab).has("Banana roti")
+}
+
+test "dragging a dish changes its place on the menu" {
+  tab = open_tab("/")
+  open_entry(tab, ["Set meals section"])
+  tab.drag(css(".lines li:first-child > button"), css(".lines li:last-child"))
+  wait(1s)
+  show_menu(tab)
+  expect dishes(tab)[..3] == ["Sunset for two", "Fisherman's supper", "Hammock lunch"]
+}
+
+test "a form closes when another tab takes its entry away" {
+  (first, second) = (open_tab("/"), open_tab("/"))
+  open_entry(first, ["Sweets section", "Banana roti ฿60"])
+  open_entry(second, ["Sweets section"])
+  second.click("Take out Banana roti")
+  wait(1s)
+  expect first.texts(css(".crumbs")) == ["Sabai Sabai › Sweets"]
+}

@@ -1,0 +1,78 @@
+// What to offer when the owner types the name of something to add.
+import text_search
+import unicode
+import ./book { Book }
+import ./edits { Edit }
+import ./kinds { can_hold, is_in_pantry, noun }
+import ./recipe { Id, Kind, Rule }
+
+const most_matches = 30
+
+// A new ingredient isn't vegetarian until the owner says what it is.
+const new_kinds: List<Kind> = [
+  :section,
+  :dish,
+  :set,
+  :ingredient(:unchecked),
+  :sauce,
+  :choice(Rule { least: 1, most: 1 }),
+]
+
+pub data Suggestion { label: Text, detail: Text, change: Edit }
+
+// What the book has already comes first, so that dishes share it.
+pub fn suggestions(book: Book, outer: Id, typed: Str) -> List<Suggestion> {
+  name = unicode.trim(typed)
+  matches(book, outer, name) + new_entries(book, outer, name)
+}
+
+fn matches(book: Book, outer: Id, name: Str) -> List<Suggestion> {
+  holder = book.entries.get(outer) else return []
+  var ids = book.entries.keys().filter(
+    id => id != outer
+      and not holder.uses(id)
+      and can_hold(holder.kind, book.entry(id).kind)
+      and text_search.contains(book.entry(id).name, name)
+  )
+
+  // Names that begin with what's typed come first, and a whole match is then the first of those.
+  ids.sort_by(id => {
+    key = unicode.name_key(book.entry(id).name)
+    (not key.starts_with(unicode.name_key(name)), key)
+  })
+
+  ids.truncate(most_matches)
+  ids.map(id => Suggestion {
+    label: book.entry(id).name,
+    detail: detail(book, id),
+    change: :add_line(outer, id),
+  })
+}
+
+// Two choices may have the same name, so a choice lists its options.
+fn detail(book: Book, id: Id) -> Text {
+  entry = book.entry(id)
+  if entry.kind is not :choice(_) { return "{noun(entry.kind)}" }
+  "choice: {entry.lines.map(line => book.entry(line.part).name).join(", ")}"
+}
+
+fn new_entries(book: Book, outer: Id, name: Str) -> List<Suggestion> {
+  holder = book.entries.get(outer) else return []
+  if name.is_empty() { return [] }
+
+  is_stocked =
+    book.entries.any((_, entry) => is_in_pantry(entry.kind) and is_same_name(entry.name, name))
+  var kinds = new_kinds.filter(
+    kind => can_hold(holder.kind, kind) and not (is_stocked and is_in_pantry(kind))
+  )
+
+  // Inside a dish, a new name is likelier to be an ingredient than another dish.
+  if holder.kind is not (:section | :set) { kinds.sort_by(kind => kind == :dish) }
+  kinds.map(kind => Suggestion {
+    label: "New {noun(kind)}",
+    detail: "“{name}”",
+    change: :add_new(outer, name, kind),
+  })
+}
+
+fn is_same_name(a: Str, b: Str) -> Bool { unicode.name_key(a) == unicode.name_key(b) }
