@@ -22,6 +22,7 @@ h2 { font-family: var(--font-heading); font-weight: 700 }
 }
 
 .top-bar .brand { display: flex; align-items: center; gap: .6rem; width: 21rem; font: 700 1.1rem var(--font-heading) }
+.top-bar .tools { display: flex; margin-inline-start: auto }
 .top-bar [role=tablist] { border: 0; box-shadow: none }
 .top-bar [role=tab] { height: 3.25rem; gap: .4rem }
 

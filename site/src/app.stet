@@ -1,7 +1,10 @@
 import icons { Icon }
 import site
+import widgets/dialog
+import widgets/shortcuts { Command }
 import widgets/tabs
 import widgets/toasts
+import ./book_menu { BookMenu }
 import ./cafe
 import ./editor { Editor }
 import ./pantry { Pantry }
@@ -18,8 +21,25 @@ table Screen | label: Str {
 
 var screen = Screen.menu
 
+type Shortcut = undo | redo
+
+const commands: List<Command<Shortcut>> = [
+  Command { id: Shortcut.undo, label: "Undo", keys: "mod+z" },
+  Command { id: Shortcut.redo, label: "Redo", keys: "mod+shift+z" },
+]
+
 view Page() {
-  <div>
+  var listener = shortcuts.Listener()
+
+  fn press(event: KeyEvent) {
+    shortcut = @listener.press(event, commands) else return
+    match shortcut {
+      :undo => cafe.undo()
+      :redo => cafe.redo()
+    }
+  }
+
+  <div on.keydown={press(event)}>
     <TopBar/>
     if cafe.is_unreadable {
       <p class="alert warning notice">
@@ -36,6 +56,7 @@ view Page() {
         }
       </tabs.Panel>
     </main>
+    <dialog.ConfirmDialog/>
     <toasts.ToastList/>
   </div>
 }
@@ -61,5 +82,24 @@ view TopBar() {
         {it.label}
       }
     </tabs.Tabs>
+    <div class="tools">
+      <button
+        class="ghost icon"
+        aria-label="Undo"
+        disabled={not cafe.can_undo}
+        on.click={cafe.undo()}
+      >
+        <Icon name={icons.undo_2}/>
+      </button>
+      <button
+        class="ghost icon"
+        aria-label="Redo"
+        disabled={not cafe.can_redo}
+        on.click={cafe.redo()}
+      >
+        <Icon name={icons.redo_2}/>
+      </button>
+      <BookMenu/>
+    </div>
   </header>
 }

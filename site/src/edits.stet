@@ -19,6 +19,7 @@ pub type Edit =
   | move_line(outer: Id, part: Id, before: Id?)
   | remove_line(outer: Id, part: Id)
   | delete(id: Id)
+  | replace(Book)
 
 // A change that would leave the book unsound is refused whole.
 pub fn apply(edit book: Book, change: Edit) fails Fault {
@@ -54,6 +55,7 @@ fn make(edit book: Book, change: Edit) fails Fault {
     :move_line(outer, part, before) => move_line(edit existing(edit book, outer), part, before)
     :remove_line(outer, part) => existing(edit book, outer).lines.retain(line => line.part != part)
     :delete(id) => delete(edit book, id)
+    :replace(other) => book = other
   }
 }
 
