@@ -5,7 +5,7 @@
 :root {
   --font-heading: "Iowan Old Style", "Palatino Linotype", Palatino, Georgia, "Liberation Serif", serif;
   --radius: 10px;
-  --sand: light-dark(#f4ecdb, #1a1d1c);
+  --sand: light-dark(#f4ecdb, #0e0d0c);
 }
 
 html, body { background: var(--sand) }

@@ -72,3 +72,36 @@ test "a file that isn't a recipe book changes nothing" {
   expect tab.is_visible("That isn't a recipe book from this page.")
   expect dishes(tab).size == 20 and tab.is_disabled("Undo")
 }
+
+test "a printout has just the menu" {
+  tab = open_tab("/")
+  for is_printing in [false, true] {
+    tab.set_printing(is_printing)
+    expect tab.is_visible("Sabai Sabai")
+    for control in ["What has run out?", "Print", "Ripple"] {
+      expect tab.is_visible(control) == not is_printing
+    }
+  }
+}
+
+test "every screen fits a phone" {
+  tab = open_tab("/")
+  tab.resize(360, 740)
+  toggle(tab, ["Squid", "Coconut"])
+  for screen in ["Ripple", "Recipe book", "Today's menu"] {
+    tab.click(role(:tab, screen))
+    expect not tab.overflows_horizontally(css("html"))
+  }
+
+  tab.click("Fisherman's supper")
+  expect not tab.overflows_horizontally(css("dialog"))
+}
+
+test "random clicks and typing never break the page" {
+  set_time_limit(120s)
+  tab = open_tab("/")
+  tab.run_random_steps(60)
+  tab.reload()
+  open_entry(tab, [])
+  tab.run_random_steps(60)
+}

@@ -31,7 +31,13 @@ li:first-child { font-weight: 700 }
 .obstacles p { margin: .25rem 0 0 }
 
 @media (width < 44rem) {
-  .body { grid-template-columns: minmax(0, 1fr) }
+  .body { display: block }
+  .questions { margin-block-end: 1.25rem }
+
+  /* The receipt is far down, so its total stays at the foot of the dialog. */
+  .receipt { display: contents }
+  .verdict { position: sticky; inset-block-end: -1rem; padding: .5rem .75rem .1rem; border-radius: var(--radius); background: var(--sand) }
+
   h2 { flex: 1 1 70% }
   header label.end { order: 1; margin-inline-start: 0 }
 }

@@ -135,7 +135,7 @@ view Receipt(order: Order) {
 
 // An unfinished order gets no total, since that would be a price that nobody can have.
 view Verdict(recipe: Recipe, order: Order, asked: List<Question>) {
-  <div role="status">
+  <div class="verdict" role="status">
     if is_ready(recipe, order, cafe.terms) {
       <p class="total"><span>"Total"</span> " " <span>{baht(order.total())}</span></p>
       if is_ready(recipe, order, cafe.terms.for_vegetarian()) {

@@ -24,6 +24,7 @@ input { flex: none }
   font-size: .85rem;
   font-weight: 400;
   white-space: normal;
+  border: 1px solid var(--border);
   background: var(--card);
 }
 
@@ -33,13 +34,11 @@ input { flex: none }
 .blocked { background: var(--destructive-soft); border: 1px dashed var(--destructive); color: var(--destructive) }
 small { color: inherit; font-size: .7rem }
 
-/* On a phone the shelves stand side by side, so that the menu stays in sight. */
+/* On a phone the shelves scroll in a short box, so that the menu stays in sight. */
 @media (width < 52rem) {
   .pantry { position: static; max-height: none }
-  .shelves { display: flex; overflow-x: auto; padding-block-end: .5rem }
-  section { flex: none }
-  .jars { display: grid; grid-auto-flow: column; grid-template-rows: repeat(3, auto) }
-  .jar { white-space: nowrap; justify-content: start; min-height: 2.25rem }
+  .shelves { max-height: 12.25rem; border-block-end: 1px solid var(--input) }
+  .jar { min-height: 2.25rem }
 }
 
 @media print { .pantry { display: none } }

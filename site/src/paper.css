@@ -60,6 +60,7 @@ small { font-size: .76rem; font-weight: 400; color: var(--faint) }
 .base { white-space: nowrap; font-style: normal; font-size: .76rem }
 .choice, .included { margin-block-start: .15rem; line-height: 1.45 }
 .choice small { margin-inline-end: .15rem; font-style: italic }
+.option { display: inline-block }
 .extra { color: var(--coral) }
 
 .vegetarian { display: flex; gap: .35rem; margin-block-start: .3rem; color: var(--leaf); font-size: .8rem; line-height: 1.4 }
@@ -70,6 +71,6 @@ footer { text-align: center; font-size: .76rem; color: var(--faint); max-width: 
 
 @media print {
   .toolbar { display: none }
-  .paper { background: none; box-shadow: none; border: 0; padding: 0 }
+  .paper { background: none; box-shadow: none; border: 0; padding: 0 .5rem; zoom: .85 }
   .sections { columns: 2; column-gap: 2rem }
 }

@@ -3,7 +3,7 @@ import icons { Icon }
 import locale
 import ./book { menu_id }
 import ./cafe
-import ./card { Section }
+import ./card { Section, ShownChoice }
 import ./listing { Listing }
 import ./order_dialog { OrderDialog }
 import ./recipe { Id, Recipe }
@@ -120,21 +120,24 @@ view Dish(listing: Listing, terms: Terms, on.open) {
       if card.base_note(listing) is some(base) { <span class="base">{base}</span> }
     </p>
     if card.included(@recipe) is some(included) { <p class="included">{included}</p> }
-    for i, choice in card.shown_choices(@recipe, terms) key i {
-      <p class="choice">
-        <b>{choice.label}</b>
-        <small>" {choice.rule} "</small>
-        for at, option in choice.options key at {
-          if at > 0 { " · " }
-          {option.text}
-          if option.extra > 0 {
-            <span class="extra">"\u{a0}+{option.extra.with_commas()}"</span>
-          }
-        }
-      </p>
-    }
+    for i, choice in card.shown_choices(@recipe, terms) key i { <ChoiceLine choice={choice}/> }
     if not terms.is_vegetarian { <VegetarianLine listing={listing} terms={terms}/> }
   </div>
+}
+
+view ChoiceLine(choice: ShownChoice) {
+  <p class="choice">
+    <b>{choice.label}</b>
+    <small>" {choice.rule}"</small>
+    for at, option in choice.options key at {
+      " "
+      <span class="option">
+        {option.text}
+        if option.extra > 0 { <span class="extra">" +{option.extra.with_commas()}"</span> }
+        if at + 1 < choice.options.size { " ·" }
+      </span>
+    }
+  </p>
 }
 
 view VegetarianLine(listing: Listing, terms: Terms) {

@@ -5,7 +5,7 @@ pub fn dishes(tab: BrowserTab) -> List<Text> { tab.texts(css(".dish h3")) }
 
 // The texts of some part of one dish on the printed menu, such as its ".price".
 pub fn printed(tab: BrowserTab, dish: Str, part: Str) -> List<Text> {
-  tab.texts(css("[data-dish=\"{dish}\"] {part}")).map(text => text.replace("\u{a0}", " "))
+  tab.texts(css("[data-dish=\"{dish}\"] {part}"))
 }
 
 // Marks each of these as sold out, or as back in stock.

@@ -6,7 +6,7 @@
   background: linear-gradient(#14666b, #0a3542);
 }
 
-.wave-map { display: block; width: 100%; height: auto }
+.wave-map { display: block; width: 100%; height: auto; overflow: visible }
 
 .sold_out { --fill: #d63c26; --edge: #ff9a85; --words: #fff }
 .blocked { --fill: #ffdcd3; --edge: #ff9a85; --words: #7d1d0c }

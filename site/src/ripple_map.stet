@@ -15,7 +15,11 @@ pub view RippleMap() {
 
   <figure class="sea">
     <Zoomable label="How the shortage spreads">
-      <svg class="wave-map" viewBox="0 0 {@drawing.width} {@drawing.height}">
+      <svg
+        class="wave-map"
+        viewBox="0 0 {@drawing.width} {@drawing.height}"
+        style.max-height="{@drawing.height * 9 / 8}px"
+      >
         for link in @drawing.links key (link.from.id, link.to) {
           <path
             class="line {link.from.state.name}"

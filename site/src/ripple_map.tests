@@ -11,6 +11,6 @@ test "the picture follows mango up to a dessert choice that holds" with test_tab
 
   // Mango is at the bottom. Fruit and the dish are side by side above it, and Dessert is on top.
   expect tab.count(css(".line")) == 3
-  expect tab.attribute(css(".mark.blocked"), "transform") == "translate(524 150)"
-  expect tab.attribute(css(".line.blocked"), "d") == "M524 150C524 118 450 118 450 86"
+  expect tab.attribute(css(".mark.blocked"), "transform") == "translate(262 150)"
+  expect tab.attribute(css(".line.blocked"), "d") == "M262 150C262 118 188 118 188 86"
 }

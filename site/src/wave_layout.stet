@@ -9,7 +9,6 @@ const gap = 12
 const lane_width = 8
 const row_pitch = 110
 const margin = 40
-const least_width = 900
 
 // `x` is the middle of the box, and `y` its top.
 pub data Placed { mark: Mark, x: Int, y: Int }
@@ -23,7 +22,7 @@ pub fn lay_out(marks: [Mark]) -> Drawing {
   var places = Map<(Int, Id), Int>(), widest = 0
   for level in 0..=top_level { widest = max(widest, place_row(marks, level, edit places)) }
 
-  grid = Grid { places, top_level, width: max(least_width, widest + 2 * margin) }
+  grid = Grid { places, top_level, width: widest + 2 * margin }
   var links = List<Link>()
   for mark in marks {
     for cause in marks.filter(other => mark.causes.has(other.id)) {
