@@ -2,6 +2,7 @@
 import browser
 import icons { Icon }
 import json
+import uploads
 import widgets/dialog
 import widgets/menus
 import widgets/toasts
@@ -28,14 +29,12 @@ pub view BookMenu() {
     <dialog.Dialog aria-label="Open a recipe book" on.close={@is_choosing_file = false}>
       <div class="stack">
         <h2>"Open a recipe book"</h2>
-        <label>
-          "A file that was downloaded from this page"
-          <input
-            type="file"
-            accept=".json,application/json"
-            on.change={if event.files.first() is some(file) { open(file) }}
-          />
-        </label>
+        <uploads.DropZone class="empty" on.files={open_first(value)}>
+          <p>"Drop a file that was downloaded from this page."</p>
+          <uploads.FileButton accept=".json,application/json" on.files={open_first(value)}>
+            "Choose a file"
+          </uploads.FileButton>
+        </uploads.DropZone>
         <button class="end" on.click={@is_choosing_file = false}>"Cancel"</button>
       </div>
     </dialog.Dialog>
@@ -46,9 +45,10 @@ fn download() {
   Files.download(File([json.encode(cafe.book)], "recipe-book.json"))
 }
 
-action open(file: File) {
+action open_first(files: List<File>) {
   restart if running
 
+  file = files.first() else return
   text = await Files.read_text(file) else ""
   @is_choosing_file = false
   opened = soundness.read(text) catch fault {
