@@ -73,4 +73,5 @@ footer { text-align: center; font-size: .76rem; color: var(--faint); max-width: 
   .toolbar { display: none }
   .paper { background: none; box-shadow: none; border: 0; padding: 0 .5rem; zoom: .85 }
   .sections { columns: 2; column-gap: 2rem }
+  section { break-inside: auto }
 }
