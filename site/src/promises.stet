@@ -1,7 +1,7 @@
 // What must never happen to a guest or to the owner, stated from their side. These look at what's
 // on the plate, and not at how the rules got it there.
 import ./order { Order, is_complete }
-import ./recipe { Id, Recipe }
+import ./recipe { Id, Recipe, Rule }
 import ./terms { Terms }
 
 spec fn uses(order: Order, id: Id) -> Bool {
@@ -63,4 +63,36 @@ pub proof fn only_its_own_ingredients_matter(
       only_its_own_ingredients_matter(recipe.parts[i], pick, before, after)
     }
   }
+}
+
+// A guest gets as many picks as the rule asks for, and no more than it allows.
+pub proof fn rules_are_kept(recipe: Recipe, order: Order, terms: Terms) {
+  require is_complete(recipe, order, terms)
+  claim if recipe.kind is :choice(rule) {
+    rule.least <= order.picks.count(pick => pick is not none) <= rule.most
+  }
+}
+
+// The promises above would all hold if every order were refused. This one says that nothing else
+// is asked of an order: it's in stock, its rule is met, and it suits the guest.
+pub proof fn filling_the_choices_is_enough(recipe: Recipe, order: Order, terms: Terms) {
+  require (order.id, order.price, order.kind) == (recipe.id, recipe.price, recipe.kind)
+  require order.name == recipe.name and order.picks.size == recipe.parts.size
+  require not terms.sold_out.has(recipe.id)
+  require every i in 0..order.picks.size {
+    if order.picks[i] is some(pick) { is_complete(recipe.parts[i], pick, terms) }
+  }
+
+  require match recipe.kind {
+    :choice(rule) => rule.least <= order.picks.count(pick => pick is not none) <= rule.most
+    else => every pick in order.picks { pick is not none }
+  }
+
+  require not terms.is_vegetarian or match recipe.kind {
+    :ingredient(source) => source is :plant | :egg_or_dairy | :request
+    :choice(_) => true
+    else => any part in recipe.parts { part.kind is not :choice(Rule { least: 0, .. }) }
+  }
+
+  claim is_complete(recipe, order, terms)
 }

@@ -3,9 +3,17 @@ import ./recipe { Id, Recipe }
 
 pub data Terms { sold_out: Set<Id> = Set(), is_vegetarian: Bool = false }
 
-pub fn Terms.for_vegetarian(self) -> Terms { Terms { ..self, is_vegetarian: true } }
+pub fn Terms.for_vegetarian(self) -> Terms {
+  claim result.is_vegetarian and result.sold_out == @sold_out
 
-pub fn Terms.for_anyone(self) -> Terms { Terms { ..self, is_vegetarian: false } }
+  Terms { ..self, is_vegetarian: true }
+}
+
+pub fn Terms.for_anyone(self) -> Terms {
+  claim not result.is_vegetarian and result.sold_out == @sold_out
+
+  Terms { ..self, is_vegetarian: false }
+}
 
 // This looks only at the recipe itself, and not at its parts.
 pub fn Terms.allows(self, recipe: Recipe) -> Bool {
