@@ -72,6 +72,9 @@ footer { text-align: center; font-size: .76rem; color: var(--faint); max-width: 
 @media print {
   .toolbar { display: none }
   .paper { background: none; box-shadow: none; border: 0; padding: 0 .5rem; zoom: .85 }
-  .sections { columns: 2; column-gap: 2rem }
-  section { break-inside: auto }
+
+  /* Chromium leaves the last sheet's columns uneven, so on paper each section has its own pair. */
+  .sections { columns: auto }
+  section { columns: 2; column-gap: 2rem; padding-block-end: .9rem }
+  h2, section > .note { column-span: all }
 }
