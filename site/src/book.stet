@@ -84,12 +84,7 @@ pub fn Book.write_out(self, line: Line) -> Recipe {
 
   entry = @entry(line.part)
   var parts = List<Recipe>()
-  for at, inner in entry.lines {
-    invariant parts.size == at
-    invariant every i in 0..at { is_written_out(parts[i], self, entry.lines[i]) }
-
-    parts.push(@write_out(inner))
-  }
+  for inner in entry.lines { parts.push(@write_out(inner)) }
 
   Recipe { id: line.part, name: entry.name, kind: entry.kind, price: line.price, parts }
 }

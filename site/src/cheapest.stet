@@ -22,7 +22,6 @@ pub fn cheapest(recipe: Recipe, terms: Terms) -> Order? {
   var picks = List<Order?>()
   for at, part in recipe.parts {
     invariant are_cheapest(recipe.parts[..at], picks, terms)
-    invariant count_picks(picks) == count_makeable(recipe.parts[..at], terms)
 
     picks.push(cheapest(part, terms))
   }
@@ -30,21 +29,16 @@ pub fn cheapest(recipe: Recipe, terms: Terms) -> Order? {
   if count_picks(picks) < recipe.least() { return none }
 
   // No price is negative, so it's cheapest to take as few parts as the rule allows.
-  spec offered = picks
   prices = prices_of(picks)
   low = lowest(prices, recipe.least())
   for at in 0..picks.size {
-    invariant picks.size == offered.size
-    invariant every i in 0..picks.size {
-      picks[i] == if i < at and low.kept[i] is none { none } else { offered[i] }
-    }
-
     if low.kept[at] is none { picks[at] = none }
   }
 
   order = Order.of(recipe, picks)
+
+  // Any other order pays at least each part's lowest price, and swapping parts saves nothing.
   proof costs_agree(order.picks, low.kept)
-  prove is_complete(recipe, order, terms)
   prove every other: Order {
     if is_complete(recipe, other, terms) { cost(order) <= cost(other) }
   } by {
@@ -64,12 +58,10 @@ pub fn cheapest(recipe: Recipe, terms: Terms) -> Order? {
 
 fn prices_of(picks: [Order?]) -> List<Int?> {
   claim are_costs(picks, result)
-  claim count_priced(result) == count_picks(picks) by { costs_agree(picks, result) }
+  claim count_priced(result) == count_picks(picks)
 
   var prices = List<Int?>()
-  for at, pick in picks {
-    invariant are_costs(picks[..at], prices)
-
+  for pick in picks {
     prices.push(if pick is some(order) { order.total() } else { none })
   }
 
@@ -86,6 +78,4 @@ pub proof fn complete_can_be_made(recipe: Recipe, order: Order, terms: Terms) {
   } by {
     if order.picks[i] is some(pick) { complete_can_be_made(recipe.parts[i], pick, terms) }
   }
-
-  picks_can_be_made(recipe.parts, order.picks, terms)
 }

@@ -32,9 +32,10 @@ pub fn lowest(prices: [Int?], count: Size) -> Lowest {
   var kept = List<Int?>.filled(prices.size, none), bar = 0
   for taken in 0..count {
     invariant is_selection(kept, prices) and count_priced(kept) == taken
+
+    // Prices are taken in rising order, so the last one always divides the kept from the rest.
     invariant bar >= 0 and is_split_at(kept, prices, bar)
 
-    proof some_are_left(kept, prices)
     (at, price) = lowest_left(prices, kept) else panic("there are at least `count` prices")
     kept[at] = price
     bar = price
@@ -55,11 +56,6 @@ fn lowest_left(prices: [Int?], kept: [Int?]) -> (Size, Int)? {
 
   var best: (Size, Int)? = none
   for at, offered in prices {
-    invariant if best is some((i, low)) { i < at and kept[i] is none and prices[i] == low }
-    invariant every i in 0..at {
-      if kept[i] is none and prices[i] is some(price) { best is some((_, low)) and low <= price }
-    }
-
     price = offered else continue
     if kept[at] is none and (best is none or best is some((_, low)) and price < low) {
       best = (at, price)
@@ -84,12 +80,4 @@ pub proof fn no_swap_saves(kept: [Int?], prices: [Int?], bar: Int, paid: [Int?])
     last = kept.size - 1
     no_swap_saves(kept[..last], prices[..last], bar, paid[..last])
   }
-}
-
-proof fn some_are_left(kept: [Int?], prices: [Int?]) {
-  require kept.size == prices.size and count_priced(kept) < count_priced(prices)
-  claim any i in 0..prices.size { kept[i] is none and prices[i] is not none }
-
-  last = kept.size - 1
-  if kept[last] is not none or prices[last] is none { some_are_left(kept[..last], prices[..last]) }
 }

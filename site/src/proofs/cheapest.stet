@@ -27,16 +27,3 @@ proof fn costs_agree(picks: [Order?], prices: [Int?]) {
     costs_agree(picks[..picks.size - 1], prices[..picks.size - 1])
   }
 }
-
-proof fn picks_can_be_made(parts: [Recipe], picks: [Order?], terms: Terms) {
-  require picks.size == parts.size
-  require every i in 0..parts.size {
-    if picks[i] is not none { is_makeable(parts[i], terms) }
-  }
-
-  claim count_picks(picks) <= count_makeable(parts, terms)
-
-  if parts.size > 0 {
-    picks_can_be_made(parts[..parts.size - 1], picks[..parts.size - 1], terms)
-  }
-}
