@@ -91,3 +91,11 @@ test "a form closes when another tab takes its entry away" {
   wait(1s)
   expect first.texts(css(".crumbs")) == ["Sabai Sabai › Sweets"]
 }
+
+test "a section marks just the dishes that are off today" {
+  tab = open_tab("/")
+  toggle(tab, ["Squid"])
+  open_entry(tab, ["From the grill section"])
+  expect tab.texts(css(".what:has(.badge) button")) == ["🦑 Grilled squid"]
+  expect tab.texts(css(".line .badge")) == ["not today"]
+}

@@ -82,3 +82,13 @@ test "a saved book that's damaged is reported" {
   tab.reload()
   expect tab.is_visible("The saved recipe book couldn't be read, so this is the sample café.")
 }
+
+test "a vegetarian is never pointed to an option that has run out" {
+  tab = open_tab("/")
+  toggle(tab, ["Peanuts"])
+  expect printed(tab, "Som tam", ".vegetarian")
+    == ["Vegetarian from ฿90. Seasoning: Soy sauce. Toppings: none."]
+  toggle(tab, ["Soy sauce"])
+  expect printed(tab, "Som tam", ".price") == ["from ฿90"]
+  expect printed(tab, "Som tam", ".vegetarian").is_empty()
+}
