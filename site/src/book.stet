@@ -58,7 +58,11 @@ pub fn Book.today(self) -> Terms {
   Terms { sold_out }
 }
 
-pub fn Entry.has_run_out(self) -> Bool { @is_sold_out and can_run_out(@kind) }
+pub fn Entry.has_run_out(self) -> Bool {
+  claim result == (@is_sold_out and @kind is :ingredient(_) | :sauce | :dish)
+
+  @is_sold_out and can_run_out(@kind)
+}
 
 pub fn Entry.uses(self, id: Id) -> Bool { @lines.any(line => line.part == id) }
 
