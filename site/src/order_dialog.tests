@@ -68,6 +68,23 @@ test "a dish that can't be vegetarian says why" {
     == ["Dried shrimp isn't vegetarian (in Chilli jam, in Tom yum broth)."]
 }
 
+test "the vegetarian switch offers nothing that has run out" {
+  tab = open_tab("/")
+  toggle(tab, ["Peanuts"])
+  open_dish(tab, "Pad thai")
+  tab.click("Make it vegetarian")
+  expect tab.texts(css(".answer:not(.gone) .name")) == ["Tofu", "Soy sauce"]
+  expect tab.is_disabled("Toppings: Peanuts")
+  tab.click("Close")
+
+  toggle(tab, ["Tofu"])
+  open_dish(tab, "Pad thai")
+  tab.click("Make it vegetarian")
+  expect tab.texts(css(".obstacles b, .obstacles p"))
+    == ["This can't be made vegetarian today.", "Protein has no vegetarian option today."]
+  expect tab.count(css(".answer, .total")) == 0
+}
+
 test "an open order follows what another tab sells out" {
   (counter, kitchen) = (open_tab("/"), open_tab("/"))
   open_dish(counter, "Green curry")

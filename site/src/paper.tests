@@ -1,5 +1,5 @@
 import test_tabs { css, open_tab, wait }
-import ./reading { dishes, printed }
+import ./reading { dishes, printed, toggle }
 
 with test_tabs
 
@@ -44,6 +44,39 @@ test "the vegetarian menu has only vegetarian dishes, options and prices" {
     == ["Skewers pick 2 Sweetcorn +35 · Mushrooms +45", "Dip pick 1 Peanut sauce"]
   expect printed(tab, "Sunset for two", ".choice")[0]
     == "Starter pick 1 Satay (On the stick: Tofu) · Spring rolls"
+}
+
+test "the vegetarian menu loses the dishes whose vegetarian version has run out" {
+  tab = open_tab("/")
+  toggle(tab, ["Soy sauce"])
+  expect dishes(tab).size == 20
+  tab.click("Vegetarian menu")
+  expect dishes(tab) == [
+    "Spring rolls", "Satay", "Beach skewers", "Mango sticky rice", "Coconut ice cream",
+    "Banana roti", "Young coconut", "Thai iced tea", "Fruit shake",
+  ]
+}
+
+test "the vegetarian menu's advice for an option leaves out what has run out" {
+  tab = open_tab("/")
+  tab.click("Vegetarian menu")
+  toggle(tab, ["Peanuts"])
+  expect printed(tab, "Hammock lunch", ".choice")[0]
+    == "Main pick 1 Pad thai (Protein: Tofu; Seasoning: Soy sauce; Toppings: none) · "
+      + "Pad kra pao (Protein: Tofu; Wok sauce: Soy sauce)"
+}
+
+test "the advice for pick two says so while there are more than two to pick from" {
+  tab = open_tab("/")
+  start = "Starter: Satay (On the stick: Tofu) or Spring rolls."
+  curry = "Green curry (Protein: Tofu; Curry paste: Jay paste)"
+  noodles = "Pad thai (Protein: Tofu; Seasoning: Soy sauce; Toppings: Peanuts or none)"
+  basil = "Pad kra pao (Protein: Tofu; Wok sauce: Soy sauce)"
+  expect printed(tab, "Sunset for two", ".vegetarian")
+    == ["Vegetarian from ฿430. {start} Mains: pick 2 of {curry}, {noodles} and {basil}."]
+  toggle(tab, ["Jay paste"])
+  expect printed(tab, "Sunset for two", ".vegetarian")
+    == ["Vegetarian from ฿440. {start} Mains: {noodles} and {basil}."]
 }
 
 test "the date moves on overnight" {
