@@ -1,6 +1,6 @@
 import ./fixtures { choice, curry, dish, food, grill, out_of, supper }
 import ./listing { starting_price }
-import ./model { every_plate, random_day }
+import ./model { every_plate, random_days }
 import ./terms { can_make }
 
 test "pick two starts at the two cheapest that are left, with no optional topping" {
@@ -32,11 +32,12 @@ test "a tie goes to the option that's listed first" {
 }
 
 test "starting prices match a list of every order" (seed: u32) {
-  (recipe, terms) = random_day(seed)
-  plates = every_plate(recipe, terms.sold_out)
-  expect can_make(recipe, terms) == not plates.is_empty()
-  expect starting_price(recipe, terms) == plates.map(plate => plate.price).min()
+  for (recipe, terms) in random_days(seed) {
+    plates = every_plate(recipe, terms.sold_out)
+    expect can_make(recipe, terms) == not plates.is_empty()
+    expect starting_price(recipe, terms) == plates.map(plate => plate.price).min()
 
-  vegetarian = plates.filter(plate => plate.is_vegetarian).map(plate => plate.price)
-  expect starting_price(recipe, terms.for_vegetarian()) == vegetarian.min()
+    vegetarian = plates.filter(plate => plate.is_vegetarian).map(plate => plate.price)
+    expect starting_price(recipe, terms.for_vegetarian()) == vegetarian.min()
+  }
 }

@@ -1,5 +1,5 @@
 import ./fixtures { curry, grill, out_of, supper }
-import ./model { every_plate, random_day }
+import ./model { every_plate, random_days }
 
 fn summary(terms: Terms) -> List<(Text, Int, Vegetarian)> {
   section = Recipe { id: 1, name: "All", kind: :section, parts: [supper(), grill(), curry()] }
@@ -20,7 +20,8 @@ test "a dish with only vegetarian options left is just vegetarian" {
 }
 
 test "the highest price matches a list of every order" (seed: u32) {
-  (recipe, terms) = random_day(seed)
-  dearest = every_plate(recipe, terms.sold_out).map(plate => plate.price).max() else return
-  expect highest_price(recipe, terms) == dearest
+  for (recipe, terms) in random_days(seed) {
+    dearest = every_plate(recipe, terms.sold_out).map(plate => plate.price).max() else continue
+    expect highest_price(recipe, terms) == dearest
+  }
 }

@@ -1,11 +1,15 @@
 // A slow model that lists every complete order, and small random recipes to try it on. It shares
 // no code with the rules, apart from their types.
 import random
+import ./book { Line }
+import ./order { Order }
+import ./random_books { random_book }
 import ./recipe { Id, Kind, Recipe, Rule, Source }
+import ./soundness
 import ./terms { Terms }
 
-// One complete order, flattened.
-pub data Plate { price: Int, ids: List<Id>, is_vegetarian: Bool }
+// One complete order, with its price and its diet worked out.
+pub data Plate { order: Order, price: Int, is_vegetarian: Bool }
 
 pub fn every_plate(recipe: Recipe, sold_out: Set<Id>) -> List<Plate> {
   if sold_out.has(recipe.id) { return [] }
@@ -21,16 +25,21 @@ pub fn every_plate(recipe: Recipe, sold_out: Set<Id>) -> List<Plate> {
     if not is_allowed { continue }
 
     var so_far: List<Plate> = [
-      Plate { price: recipe.price, ids: [recipe.id], is_vegetarian: is_safe(recipe) },
+      Plate { order: with_no_picks(recipe), price: recipe.price, is_vegetarian: is_safe(recipe) },
     ]
     for i in taken {
-      so_far = combine(so_far, every_plate(recipe.parts[i], sold_out))
+      so_far = combine(so_far, i, every_plate(recipe.parts[i], sold_out))
     }
 
     plates.append(so_far)
   }
 
   plates
+}
+
+pub fn with_no_picks(recipe: Recipe) -> Order {
+  picks = List<Order?>.filled(recipe.parts.size, none)
+  Order { id: recipe.id, name: recipe.name, kind: recipe.kind, price: recipe.price, picks }
 }
 
 fn is_safe(recipe: Recipe) -> Bool {
@@ -41,16 +50,30 @@ fn is_safe(recipe: Recipe) -> Bool {
   }
 }
 
-fn combine(firsts: [Plate], seconds: [Plate]) -> List<Plate> {
-  firsts.flat_map(a => seconds.map(b => Plate {
-    price: a.price + b.price,
-    ids: a.ids + b.ids,
-    is_vegetarian: a.is_vegetarian and b.is_vegetarian,
+fn combine(outers: [Plate], at: Size, inners: [Plate]) -> List<Plate> {
+  outers.flat_map(outer => inners.map(inner => {
+    var order = copy outer.order
+    order.picks[at] = inner.order
+    is_vegetarian = outer.is_vegetarian and inner.is_vegetarian
+    Plate { order, price: outer.price + inner.price, is_vegetarian }
   }))
 }
 
+// Gives a dish of any shape, and then the sets and dishes of a book, which share their parts.
+pub fn random_days(seed: u32) -> List<(Recipe, Terms)> {
+  book = random_book(seed)
+  var days: List<(Recipe, Terms)> = [random_day(seed)]
+  for id, entry in book.entries {
+    if entry.kind is :set | :dish {
+      days.push((book.write_out(Line { part: id, price: 100 }), book.today()))
+    }
+  }
+
+  days
+}
+
 // Makes a dish whose parts all have different ids, and sells out about one in eight of them.
-pub fn random_day(seed: u32) -> (Recipe, Terms) {
+fn random_day(seed: u32) -> (Recipe, Terms) {
   var rng = random.new(seed), count = 0
   var dish = random_recipe(edit rng, edit count, :dish, 3)
   var terms = Terms {}
@@ -83,4 +106,26 @@ fn random_kind(edit rng: random.Rng, is_leaf: Bool) -> Kind {
     4 | 5 => :sauce
     else => :choice(Rule { least, most: max(1, least + rng.below(2)) })
   }
+}
+
+fn choices_in(recipe: Recipe) -> List<Id> {
+  inner = recipe.parts.flat_map(part => choices_in(part))
+  if recipe.kind is :choice(_) { inner + [recipe.id] } else { inner }
+}
+
+test "a random book is one that the owner could have written" (seed: u32) {
+  soundness.check(random_book(seed))
+}
+
+test "random dishes often have one choice twice, in an order that takes care to make vegetarian" {
+  var found = 0
+  for seed in 0..50 {
+    for (recipe, terms) in random_days(u32(seed)) {
+      choices = choices_in(recipe)
+      diets = Set.of(every_plate(recipe, terms.sold_out).map(plate => plate.is_vegetarian))
+      if Set.of(choices).size < choices.size and diets.size == 2 { found += 1 }
+    }
+  }
+
+  expect found >= 25
 }

@@ -1,5 +1,5 @@
-import ./fixtures { grill, id_of, out_of, supper }
-import ./model { every_plate, random_day }
+import ./fixtures { choice, dish, food, grill, id_of, out_of, sauce, supper }
+import ./model { every_plate, random_days }
 import ./questions { questions, receipt }
 
 fn step(path: [Str], option: Str, is_picked: Bool = true) -> Step {
@@ -18,12 +18,28 @@ test "a step is passed over if its option has run out" {
   expect replay(grill(), out_of(["Peanuts"]), steps)?.total() == 235
 }
 
+test "a choice that's in two places is answered in each by itself" {
+  seasoning = choice("Seasoning", 1, 1, [food("Salt", :plant), food("Miso", :plant, price: 5)])
+  soup = dish("Soup", 60, [sauce("Broth", [seasoning]), sauce("Dip", [seasoning])])
+  order = replay(soup, out_of([]), [step(["Dip", "Seasoning"], "Miso")]) else panic("it's on")
+  expect receipt(order).map(line => line.name) == ["Soup", "Salt", "Miso"]
+}
+
 test "whatever is pressed, the receipt adds up, and a ready order is a real one" (
   seed: u32,
   presses: List<(u8, u8)>,
 ) {
-  (recipe, terms) = random_day(seed)
-  var order = replay(recipe, terms, []) else return
+  for (recipe, terms) in random_days(seed) {
+    order = after_presses(recipe, terms, presses) else continue
+    expect receipt(order).sum(line => line.price) == order.total()
+    is_answered = questions(recipe, order, terms).all(question => question.missing() == 0)
+    expect is_ready(recipe, order, terms) == is_answered
+    expect every_plate(recipe, terms.sold_out).any(plate => plate.order == order) == is_answered
+  }
+}
+
+fn after_presses(recipe: Recipe, terms: Terms, presses: [(u8, u8)]) -> Order? {
+  var order = try replay(recipe, terms, [])
   var steps = List<Step>()
   for (row, column) in presses {
     asked = questions(recipe, order, terms)
@@ -34,12 +50,5 @@ test "whatever is pressed, the receipt adds up, and a ready order is a real one"
     order = replay(recipe, terms, steps) else panic("it could be made before")
   }
 
-  expect receipt(order).sum(line => line.price) == order.total()
-  is_answered = questions(recipe, order, terms).all(question => question.missing() == 0)
-  expect is_ready(recipe, order, terms) == is_answered
-  expect every_plate(recipe, terms.sold_out).any(plate => plate.ids == ids_in(order)) == is_answered
-}
-
-fn ids_in(order: Order) -> List<Id> {
-  [order.id] + order.picks.filter_map(pick => pick).flat_map(pick => ids_in(pick))
+  order
 }

@@ -1,5 +1,5 @@
 import ./fixtures { curry, dish, food, grill, out_of, sauce }
-import ./model { random_day }
+import ./model { random_days }
 
 test "a reason says where the missing thing goes" {
   expect why_not(curry(), out_of(["Coconut"])) == ["We're out of Coconut (in Coconut milk)."]
@@ -27,7 +27,8 @@ test "a vegetarian is told what's hidden, and what isn't known" {
 }
 
 test "there's a reason exactly when a recipe can't be made" (seed: u32, is_vegetarian: Bool) {
-  (recipe, day) = random_day(seed)
-  terms = Terms { ..day, is_vegetarian }
-  expect why_not(recipe, terms).is_empty() == can_make(recipe, terms)
+  for (recipe, day) in random_days(seed) {
+    terms = Terms { ..day, is_vegetarian }
+    expect why_not(recipe, terms).is_empty() == can_make(recipe, terms)
+  }
 }

@@ -1,5 +1,5 @@
 import ./fixtures { choice, curry, dish, food, grill, out_of, supper }
-import ./model { every_plate, random_day }
+import ./model { every_plate, random_days }
 
 fn advice(recipe: Recipe, sold_out: [Str]) -> List<Text> {
   tips(recipe, out_of(sold_out)).map(tip => tip.text())
@@ -31,29 +31,26 @@ test "a dish is always vegetarian once its last meat option has run out" {
   expect advice(grill(), ["Prawn", "Squid"]).is_empty()
 }
 
-// Says whether a plate keeps to the tips. The random recipes' ids are all different.
-fn follows(ids: [Id], given: [Tip], dish: Recipe) -> Bool {
-  given.all(tip => {
-    picked = part_with_id(dish, tip.choice)?.parts.filter(part => ids.has(part.id)) else []
-    picked.all(
-      part => tip.options.any(safe => safe.id == part.id and follows(ids, safe.tips, dish))
+// Says whether an order keeps to each tip, wherever it meets that tip's choice.
+fn keeps_to(order: Order, given: [Tip]) -> Bool {
+  picked = order.picks.filter_map(pick => pick)
+  if order.kind is not :choice(_) { return picked.all(part => keeps_to(part, given)) }
+  given
+    .filter(tip => tip.choice == order.id)
+    .all(
+      tip => picked.all(
+        part => tip.options.any(safe => safe.id == part.id and keeps_to(part, safe.tips))
+      )
     )
-  })
-}
-
-fn part_with_id(recipe: Recipe, id: Id) -> Recipe? {
-  if recipe.id == id { return recipe }
-  recipe.parts.filter_map(part => part_with_id(part, id)).first()
 }
 
 test "the orders that follow the tips are exactly the vegetarian ones" (seed: u32) {
-  (recipe, terms) = random_day(seed)
-  plates = every_plate(recipe, terms.sold_out)
-  if not plates.any(plate => plate.is_vegetarian) { return }
+  for (recipe, terms) in random_days(seed) {
+    plates = every_plate(recipe, terms.sold_out)
+    if not plates.any(plate => plate.is_vegetarian) { continue }
 
-  expect is_always_vegetarian(recipe, terms) == plates.all(plate => plate.is_vegetarian)
-  given = tips(recipe, terms)
-  for plate in plates {
-    expect follows(plate.ids, given, recipe) == plate.is_vegetarian
+    expect is_always_vegetarian(recipe, terms) == plates.all(plate => plate.is_vegetarian)
+    given = tips(recipe, terms)
+    for plate in plates { expect keeps_to(plate.order, given) == plate.is_vegetarian }
   }
 }

@@ -1,0 +1,75 @@
+// Small random recipe books. As in a real one, a sauce, a choice or a dish is used in many places.
+import random
+import ./book { Book, Entry, Line, menu_id }
+import ./kinds { can_hold, can_run_out, charges_for_parts, noun }
+import ./recipe { Id, Kind, Rule, Source }
+
+// The slow model lists every order, so no entry may have more than this many.
+const most_orders = 1000
+
+// Each entry is made from earlier ones. About one in ten of the things that can run out has.
+pub fn random_book(seed: u32) -> Book {
+  var writer = Writer { rng: random.new(seed), book: Book("Café") }
+  for source in [Source.plant, :plant, :plant, :egg_or_dairy, :seafood, :meat] {
+    _ = writer.add(:ingredient(source), 0)
+  }
+
+  _ = writer.add(:ingredient(Source.all[writer.rng.below(Source.all.size)]), 0)
+  for _ in 0..3 {
+    for _ in 0..2 { writer.add_choice() }
+    _ = writer.add(:sauce, 1 + writer.rng.below(2))
+    for _ in 0..2 { _ = writer.add(:dish, writer.one_of([0, 1, 2, 2, 2, 3, 3])) }
+  }
+
+  writer.add_choice()
+  _ = writer.add(:set, 2 + writer.rng.below(2))
+  for _ in 0..3 {
+    section = writer.add(:section, 1 + writer.rng.below(4))
+    writer.book.entry(menu_id).lines.push(Line { part: section })
+  }
+
+  writer.book
+}
+
+// `orders` has a limit on the number of orders that each entry has.
+type Writer { rng: random.Rng, book: Book, orders: Map<Id, Int> = Map() }
+
+fn Writer.one_of(edit self, numbers: [Int]) -> Int { numbers[@rng.below(numbers.size)] }
+
+fn Writer.add_choice(edit self) {
+  least = @one_of([0, 1, 1, 2])
+  most = max(1, least + @one_of([0, 0, 1, 2]))
+  _ = @add(:choice(Rule { least, most }), least + @one_of([0, 1, 2, 2, 3]))
+}
+
+fn Writer.add(edit self, kind: Kind, wanted: Int) -> Id {
+  var lines = List<Line>(), orders = 1
+  for part in @candidates(kind) {
+    if lines.size == wanted { break }
+
+    more = orders * (@orders[part] + if kind is :choice(_) { 1 } else { 0 })
+    if kind != :section {
+      if more > most_orders { continue }
+      orders = more
+    }
+
+    lines.push(Line { part, price: if charges_for_parts(kind) { @rng.below(4) * 10 } else { 0 } })
+  }
+
+  name = "{noun(kind)}{@book.entries.size}"
+  is_sold_out = can_run_out(kind) and @rng.below(10) == 0
+  id = @book.add(Entry { name, kind, lines, is_sold_out })
+  @orders[id] = orders
+  id
+}
+
+// Ingredients come last more often than not, so that the recipes are deep and overlap.
+fn Writer.candidates(edit self, outer: Kind) -> List<Id> {
+  var ids = @orders.keys().filter(id => can_hold(outer, @book.entry(id).kind))
+  @rng.shuffle(edit ids)
+  if outer is not :choice(_) and @rng.below(4) > 0 {
+    ids.sort_by(id => @book.entry(id).kind is :ingredient(_))
+  }
+
+  ids
+}
