@@ -1,0 +1,181 @@
+// Opens the page on random books, and compares all that a guest reads with the slow model.
+import json
+import test_tabs { BrowserTab, css, open_blank_tab }
+import ./book { Book }
+import ./model { every_plate }
+import ./random_books { random_book }
+import ./reading { toggle }
+import ./recipe { Id, Recipe, Rule }
+
+with test_tabs
+
+// Each book takes a page load, and about a third of a second.
+const book_count = 50
+
+data Day { sold_out: Set<Id>, is_vegetarian: Bool }
+
+fn day_of(book: Book, is_vegetarian: Bool) -> Day {
+  marked = book.entries.keys().filter(id => book.entry(id).is_sold_out)
+  Day { sold_out: Set.of(marked), is_vegetarian }
+}
+
+// Has the price of each order that can be had.
+fn Day.prices(self, recipe: Recipe) -> List<Int> {
+  every_plate(recipe, @sold_out)
+    .filter(plate => plate.is_vegetarian or not @is_vegetarian)
+    .map(plate => plate.price)
+}
+
+fn Day.on_offer(self, outer: Recipe) -> List<Recipe> {
+  outer.parts.filter(part => not @prices(part).is_empty())
+}
+
+fn Day.start(self, recipe: Recipe) -> Int { @prices(recipe).min() else panic("it's on offer") }
+
+fn Day.vegetarian(self) -> Day { Day { ..self, is_vegetarian: true } }
+
+fn Day.takes_care(self, recipe: Recipe) -> Bool {
+  every_plate(recipe, @sold_out).any(plate => not plate.is_vegetarian)
+}
+
+// The choices that every order meets, each with the label that it's printed under.
+fn first_choices(recipe: Recipe, prefix: Str = "") -> List<(Text, Rule, Recipe)> {
+  if recipe.kind is :choice(rule) { return [("{prefix}{recipe.name}", rule, recipe)] }
+  recipe.parts.flat_map(
+    part => first_choices(
+      part,
+      prefix: if part.kind == :dish { "{prefix}{part.name}, " } else { prefix },
+    )
+  )
+}
+
+fn Day.menu(self, menu: Recipe) -> List<Text> {
+  var lines = List<Text>()
+  for section in menu.parts {
+    dishes = @on_offer(section)
+    if not dishes.is_empty() { lines.push(section.name) }
+    for dish in dishes { lines.append(@dish(dish)) }
+  }
+
+  lines
+}
+
+fn Day.dish(self, dish: Recipe) -> List<Text> {
+  start = @start(dish)
+  from = if @prices(dish).any(price => price != start) { "from " } else { "" }
+  var lines: List<Text> = [dish.name, "{from}฿{start}"]
+  if start > dish.price { lines.push("฿{dish.price} plus your picks") }
+
+  fixed = dish.parts.filter(part => part.kind is not :choice(_)).map(part => part.name)
+  if dish.kind == :set and not fixed.is_empty() { lines.push("With {series(fixed, "and")}") }
+
+  for (label, rule, choice) in first_choices(dish) {
+    options = @on_offer(choice).map(option => @option(option))
+    if options.is_empty() { continue }
+    lines.push("{label} {how_many(rule.least, min(rule.most, options.size))} {options.join(" · ")}")
+  }
+
+  if not @is_vegetarian and @vegetarian().prices(dish).min() is some(price) {
+    advised = "Vegetarian from ฿{price}. {@advice(dish).join(". ")}."
+    lines.push(if @takes_care(dish) { advised } else { "Vegetarian" })
+  }
+
+  lines
+}
+
+fn Day.option(self, option: Recipe) -> Text {
+  name = if @is_vegetarian { @with_advice(option) } else { option.name }
+  if @start(option) == 0 { name } else { "{name} +{@start(option)}" }
+}
+
+fn Day.with_advice(self, option: Recipe) -> Text {
+  if @takes_care(option) { "{option.name} ({@advice(option).join("; ")})" } else { option.name }
+}
+
+fn Day.advice(self, recipe: Recipe) -> List<Text> {
+  var sentences = List<Text>()
+  for (label, rule, choice) in first_choices(recipe) {
+    if not @takes_care(choice) { continue }
+
+    safe = @vegetarian().on_offer(choice).map(option => @with_advice(option))
+    words = match rule.least {
+      0 => series(safe + ["none"], "or")
+      1 => series(safe, "or")
+      needed if needed == safe.size => series(safe, "and")
+      else => "{how_many(rule.least, rule.most)} of {series(safe, "and")}"
+    }
+
+    sentences.push("{label}: {words}")
+  }
+
+  sentences
+}
+
+table how_many(least: Int, most: Int) -> Text {
+  0 | 1 => "optional"
+  0 | _ => "up to {most}"
+  _ | _ => if least == most { "pick {least}" } else { "pick {least} to {most}" }
+}
+
+fn series(words: [Text], joint: Str) -> Text {
+  match words {
+    [only] => only
+    [first, last] => "{first} {joint} {last}"
+    else => "{words[0]}, {series(words[1..], joint)}"
+  }
+}
+
+fn open_with(book: Book) -> BrowserTab {
+  tab = open_blank_tab()
+  tab.store(:local, "book", json.encode(book))
+  tab.visit("/")
+  tab
+}
+
+fn printout(tab: BrowserTab) -> List<Text> {
+  tab.texts(css(".paper :is(h2, h3, .price, .base, .included, .choice, .vegetarian)"))
+}
+
+test "both menus print just what can be ordered, as an ingredient goes and comes back" {
+  seed = u32(each(0..book_count))
+  var book = random_book(seed)
+  tab = open_with(book)
+  ingredient = 1 + seed % 7
+  for is_vegetarian in [false, true] {
+    if is_vegetarian { tab.click("Vegetarian menu") }
+    expect printout(tab) == day_of(book, is_vegetarian).menu(book.whole_menu())
+
+    toggle(tab, [book.entry(ingredient).name])
+    book.entry(ingredient).is_sold_out = not book.entry(ingredient).is_sold_out
+    expect printout(tab) == day_of(book, is_vegetarian).menu(book.whole_menu())
+  }
+}
+
+// A dish is often in two sections, at different prices.
+test "each printed dish opens at its own price, and offers just what can be had" {
+  seed = u32(each(0..book_count))
+  book = random_book(seed)
+  tab = open_with(book)
+  today = day_of(book, false)
+  for row, section in book.whole_menu().parts.filter(it => not today.on_offer(it).is_empty()) {
+    for dish in today.on_offer(section) {
+      tab.click(css(".sections > :nth-child({row + 1}) [data-dish={dish.name}] button"))
+      expect_order(tab, dish, today)
+      tab.click("Make it vegetarian")
+      expect_order(tab, dish, today.vegetarian())
+      tab.click("Close")
+    }
+  }
+}
+
+fn expect_order(tab: BrowserTab, dish: Recipe, day: Day) {
+  price = day.prices(dish).min() else {
+    expect tab.texts(css(".obstacles b, .total")) == ["This can't be made vegetarian today."]
+    return
+  }
+
+  expect tab.texts(css(".total")) == ["Total ฿{price}"]
+  offered = first_choices(dish).flat_map(((_, _, choice)) => day.on_offer(choice))
+  expect tab.texts(css("fieldset:not(.inner) .answer:not(.gone) .name"))
+    == offered.map(option => option.name)
+}
