@@ -1,4 +1,4 @@
-import test_tabs { css, open_tab, role, wait }
+import test_tabs { BrowserTab, css, open_tab, role, wait }
 import ./reading { dishes, enter, open_entry, printed, show_menu, toggle }
 
 with test_tabs
@@ -28,6 +28,43 @@ test "undo can't erase what another tab has done" {
   toggle(second, ["Mango"])
   wait(1s)
   expect first.is_disabled("Undo")
+}
+
+// Another tab saves a book with these sold out, and this one hasn't heard of that yet.
+fn mark_unheard(tab: BrowserTab, names: [Str]) {
+  other = open_tab("/", browser: "other")
+  toggle(other, names)
+  tab.store(:local, "book", other.stored(:local, "book"), is_heard: false)
+}
+
+fn marked_after_reload(tab: BrowserTab) -> List<Text> {
+  tab.reload()
+  tab.texts(css(".jar.sold_out .name"))
+}
+
+test "undoing a mark keeps one that another tab made just before it" {
+  tab = open_tab("/")
+  mark_unheard(tab, ["Squid"])
+  toggle(tab, ["Mango"])
+  tab.click("Undo")
+  expect marked_after_reload(tab) == ["Squid"]
+}
+
+test "undo can't erase a mark that this tab hasn't heard of yet" {
+  tab = open_tab("/")
+  toggle(tab, ["Mango"])
+  mark_unheard(tab, ["Mango", "Squid"])
+  tab.click("Undo")
+  expect marked_after_reload(tab) == ["Squid", "Mango"]
+}
+
+test "redo can't erase a mark that this tab hasn't heard of yet" {
+  tab = open_tab("/")
+  toggle(tab, ["Mango"])
+  tab.click("Undo")
+  mark_unheard(tab, ["Squid"])
+  tab.click("Redo")
+  expect marked_after_reload(tab) == ["Squid"]
 }
 
 test "an empty menu is started only after a yes, and each screen says what to do" {

@@ -9,7 +9,8 @@ import ./soundness
 
 var history = History<Book>.new(max_steps: 200)
 
-// Undoing past another tab's change would erase it.
+// Undoing past another tab's change would erase it. A tab that was frozen may not have heard of
+// that change, so each function below reads the book again before it uses the history.
 live saved = storage.slot(
   "book",
   sample_book(),
@@ -26,6 +27,7 @@ pub live can_redo = @history.can_redo()
 
 // Returns false, and tells the owner why, if the change is refused.
 pub fn change(wanted: Edit) -> ignorable Bool {
+  @saved.read_again()
   before = copy @book
   @saved.change(it => edits.apply(edit it, wanted)) catch fault {
     toasts.show(fault.message(), kind: :warning)
@@ -37,11 +39,13 @@ pub fn change(wanted: Edit) -> ignorable Bool {
 }
 
 pub fn undo() {
+  @saved.read_again()
   var earlier = copy @book
   if @history.undo(edit earlier) { @saved.set(earlier) }
 }
 
 pub fn redo() {
+  @saved.read_again()
   var later = copy @book
   if @history.redo(edit later) { @saved.set(later) }
 }
