@@ -1,9 +1,11 @@
 // Checks that a book makes sense. Every edit, every opened file and whatever was saved has to pass.
 import json
 import unicode
-import ./book { Book, Entry, menu_id }
+import ./book { Book, Entry, Line, menu_id }
 import ./kinds { can_hold, charges_for_parts, is_in_pantry }
 import ./recipe { Id }
+
+part proofs/soundness
 
 // A few entries that each use the next one twice would take for ever to write out.
 const max_levels = 24
@@ -34,29 +36,103 @@ pub fn Fault.message(self) -> Text {
   }
 }
 
+// The book has its menu, good names and lines, no loops, and a size that can be worked out.
+pub spec fn is_sound(book: Book) -> Bool {
+  book.entries.get(menu_id)?.kind == :menu
+    and has_good_names(book)
+    and every _, entry in book.entries { has_good_lines(book, entry) }
+    and every id, _ in book.entries { fits(book, id, 24) }
+    and book.entries.keys().sum(id => count_parts(book, id, 24)) <= 100_000
+}
+
+pub spec fn has_good_names(book: Book) -> Bool {
+  every id, entry in book.entries {
+    not unicode.trim(entry.name).is_empty() and every other_id, other in book.entries {
+      other_id == id or not are_namesakes(entry, other)
+    }
+  }
+}
+
+pub spec fn are_namesakes(a: Entry, b: Entry) -> Bool {
+  is_in_pantry(a.kind)
+    and is_in_pantry(b.kind)
+    and unicode.name_key(a.name) == unicode.name_key(b.name)
+}
+
+// Each line names something that exists, belongs there and isn't there already.
+pub spec fn has_good_lines(book: Book, entry: Entry) -> Bool {
+  every at, line in entry.lines {
+    book.entries.get(line.part) is some(part)
+      and can_hold(entry.kind, part.kind)
+      and (line.price == 0 or charges_for_parts(entry.kind))
+      and every earlier in 0..at { entry.lines[earlier].part != line.part }
+  }
+}
+
+pub spec fn lines_of(book: Book, id: Id) -> [Line] {
+  if book.entries.get(id) is some(entry) { entry.lines } else { [] }
+}
+
+// Every way down from the entry ends within this many levels, so none of them is a loop.
+pub spec fn fits(book: Book, id: Id, levels: Int) -> Bool {
+  decreases levels
+
+  levels > 0 and every line in lines_of(book, id) { fits(book, line.part, levels - 1) }
+}
+
+// Counts the entry and its parts, as they're written out down to this many levels.
+pub spec fn count_parts(book: Book, id: Id, levels: Int) -> Int {
+  claim result >= 0
+  decreases levels
+
+  if levels <= 0 { return 0 }
+  1 + lines_of(book, id).sum(line => count_parts(book, line.part, levels - 1))
+}
+
 pub fn check(book: Book) fails Fault {
+  claim succeeds == is_sound(book)
+
   if book.entries.get(menu_id)?.kind != :menu { fail Fault.unreadable }
   check_names(book)
-  for _, entry in book.entries { check_lines(book, entry) }
+  for _, entry in book.entries {
+    invariant every id, done in book.entries { _rest.has(id) or has_good_lines(book, done) }
+
+    check_lines(book, entry)
+  }
 
   var path = List<Id>(), parts = 0
-  for id, _ in book.entries { walk(book, id, edit path, edit parts) }
+  for id, _ in book.entries {
+    invariant path.is_empty() and 0 <= parts <= max_written_parts
+    invariant every done, _ in book.entries { _rest.has(done) or fits(book, done, max_levels) }
+    invariant parts + _rest.keys().sum(it => count_parts(book, it, max_levels))
+      == book.entries.keys().sum(it => count_parts(book, it, max_levels))
+
+    walk(book, id, edit path, edit parts)
+  }
 }
 
 pub fn read(text: Str) -> Book fails Fault {
+  claim if succeeds { is_sound(result) }
+
   book = json.try_decode<Book>(text) else fail Fault.unreadable
   check(book)
   book
 }
 
 pub fn try_read(text: Str) -> Book? {
+  claim if result is some(book) { is_sound(book) }
+
   read(text) catch _ { return none }
 }
 
 // With two entries for squid, the owner could mark one as sold out and go on selling the other.
 fn check_names(book: Book) fails Fault {
+  claim succeeds == has_good_names(book)
+
   var in_pantry = Set<Text>()
   for _, entry in book.entries {
+    invariant are_names_checked(book, _rest, in_pantry)
+
     if unicode.trim(entry.name).is_empty() { fail Fault.blank_name }
     if not is_in_pantry(entry.kind) { continue }
 
@@ -67,8 +143,14 @@ fn check_names(book: Book) fails Fault {
 }
 
 fn check_lines(book: Book, entry: Entry) fails Fault {
+  claim succeeds == has_good_lines(book, entry)
+
   var seen = Set<Id>()
-  for line in entry.lines {
+  for at, line in entry.lines {
+    invariant every id: Id {
+      seen.has(id) == any earlier in 0..at { entry.lines[earlier].part == id }
+    }
+
     part = book.entries.get(line.part) else fail Fault.unreadable
     if line.price > 0 and not charges_for_parts(entry.kind) { fail Fault.unreadable }
     if not can_hold(entry.kind, part.kind) { fail Fault.misplaced(part.name, entry.name) }
@@ -78,11 +160,43 @@ fn check_lines(book: Book, entry: Entry) fails Fault {
 }
 
 fn walk(book: Book, id: Id, edit path: List<Id>, edit parts: Int) fails Fault {
-  if path.has(id) { fail Fault.contains_itself(book.entry(id).name) }
+  proved require parts >= 0
+
+  // Whatever is on the path has this entry somewhere inside it.
+  proved require every outer in path {
+    every levels in 0..=max_levels {
+      if fits(book, outer, levels) { fits(book, id, levels - 1) }
+    }
+  }
+
+  spec room = max_levels - old path.size
+  spec total = old parts + count_parts(book, id, room)
+  claim succeeds == (fits(book, id, room) and total <= max_written_parts)
+  claim if succeeds { path == old path and parts == total }
+
+  if path.has(id) {
+    proof never_fits(book, id, room)
+    fail Fault.contains_itself(book.entry(id).name)
+  }
+
   parts += 1
   if path.size >= max_levels or parts > max_written_parts { fail Fault.too_large }
 
   path.push(id)
-  for line in book.entry(id).lines { walk(book, line.part, edit path, edit parts) }
+  lines = book.entry(id).lines
+  for at, line in lines {
+    invariant path == old path + [id] and parts <= max_written_parts
+    invariant every done in lines[..at] { fits(book, done.part, room - 1) }
+    invariant parts == old parts + 1 + lines[..at].sum(it => count_parts(book, it.part, room - 1))
+
+    prove every levels in 0..=max_levels {
+      if fits(book, id, levels - 1) { fits(book, line.part, levels - 1) }
+    } by {
+      fits_in_more(book, line.part, levels - 2)
+    }
+
+    walk(book, line.part, edit path, edit parts)
+  }
+
   _ = path.pop()
 }

@@ -1,5 +1,5 @@
-import ./book { Line }
-import ./recipe { Kind }
+import ./kinds { noun }
+import ./recipe { Kind, Rule }
 
 fn add(edit book: Book, name: Str, kind: Kind, parts: [Id]) -> Id {
   book.add(Entry { name, kind, lines: parts.map(part => Line { part }) })
@@ -55,4 +55,37 @@ test "a book reads back, and other text doesn't" {
   expect read(json.encode(Book("Café"))) == Book("Café")
   expect read(json.encode(Book(" "))) fails Fault.blank_name
   expect read(each("", "[]", `{"entries":[]}`)) fails Fault.unreadable
+}
+
+test "only a section or a choice can put a price on a line" {
+  var book = Book("Café")
+  lime = add(edit book, "Lime", :ingredient(:plant), [])
+  soup = add(edit book, "Soup", :dish, [lime])
+  book.entry(soup).lines[0].price = 1
+  expect check(book) fails Fault.unreadable
+}
+
+// The claims share `can_hold` with the check, so this says what it should be.
+test "each kind of entry holds just the kinds that belong in it" {
+  kinds: List<Kind> = [
+    :menu,
+    :section,
+    :set,
+    :dish,
+    :sauce,
+    :choice(Rule { least: 1, most: 1 }),
+    :ingredient(:plant),
+  ]
+  held = kinds.map(
+    outer => "{noun(outer)}: {kinds.filter(inner => can_hold(outer, inner)).map(it => "{noun(it)}").join(" ")}"
+  )
+  expect held == [
+    "menu: section",
+    "section: set dish sauce ingredient",
+    "set: dish sauce choice ingredient",
+    "dish: dish sauce choice ingredient",
+    "sauce: sauce choice ingredient",
+    "choice: dish sauce ingredient",
+    "ingredient: ",
+  ]
 }
