@@ -34,7 +34,8 @@ pub fn Book.entry(self, id: Id) -> edit Entry {
 
 // Adds an entry that nothing uses yet.
 pub fn Book.add(edit self, take entry: Entry) -> Id {
-  claim not (old @entries).has(result) and @entries.has(result)
+  claim not (old @entries).has(result) and @entries.get(result) == old entry
+  claim every id: Id { id == result or @entries.get(id) == (old @entries).get(id) }
 
   var id = @entries.size
   while @entries.has(id) { id += 1 }

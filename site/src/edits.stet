@@ -1,9 +1,10 @@
 // Every change that the owner can make to the book.
 import unicode
 import ./book { Book, Entry, Line }
+import ./edit_rules { is_made, makes_sense }
 import ./kinds { noun }
 import ./recipe { Id, Kind, Price, Rule, Source }
-import ./soundness { Fault }
+import ./soundness { Fault, is_sound }
 
 pub type Edit =
   | mark(id: Id, is_sold_out: Bool)
@@ -24,6 +25,15 @@ pub type Edit =
 // A change that would leave the book unsound is refused whole.
 pub fn apply(edit book: Book, change: Edit) fails Fault {
   claim if fails { identical(book, old book) }
+  claim if succeeds { is_sound(book) }
+  claim if succeeds and is_sound(old book) {
+    makes_sense(change, old book) and is_made(change, old book, book)
+  }
+
+  // An edit that makes sense is refused only if the book that it asks for isn't sound.
+  claim if fails and is_sound(old book) and makes_sense(change, old book) {
+    any after: Book { is_made(change, old book, after) and not is_sound(after) }
+  }
 
   var changed = copy book
   make(edit changed, change)
@@ -32,6 +42,9 @@ pub fn apply(edit book: Book, change: Edit) fails Fault {
 }
 
 fn make(edit book: Book, change: Edit) fails Fault {
+  claim if is_sound(old book) { succeeds == makes_sense(change, old book) }
+  claim if succeeds and is_sound(old book) { is_made(change, old book, book) }
+
   match change {
     :mark(id, is_sold_out) => existing(edit book, id).is_sold_out = is_sold_out
     :restock => for _, edit entry in book.entries { entry.is_sold_out = false }
@@ -45,6 +58,7 @@ fn make(edit book: Book, change: Edit) fails Fault {
       existing(edit book, outer).lines.push(Line { part })
     }
     :add_new(outer, name, kind) => {
+      if not book.entries.has(outer) { fail Fault.gone }
       part = book.add(Entry { name: unicode.trim(name), kind })
       existing(edit book, outer).lines.push(Line { part })
     }

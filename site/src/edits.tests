@@ -34,6 +34,15 @@ test "only what nothing uses can be deleted, and never the menu itself" {
   expect book.entries.size == sample_book().entries.size
 }
 
+test "nothing can be added to an entry that another tab has just deleted" {
+  var book = Book("Café")
+  soup = book.add(Entry { name: "Soup", kind: :dish })
+  apply(edit book, :delete(soup))
+
+  // The new entry would get the soup's old id.
+  expect apply(edit book, :add_new(soup, "Broth", :sauce)) fails Fault.gone
+}
+
 test "a line moves with its price" {
   var book = sample_book()
   rice = named(book, "Rice")

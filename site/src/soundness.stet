@@ -47,16 +47,17 @@ pub spec fn is_sound(book: Book) -> Bool {
 
 pub spec fn has_good_names(book: Book) -> Bool {
   every id, entry in book.entries {
-    not unicode.trim(entry.name).is_empty() and every other_id, other in book.entries {
-      other_id == id or not are_namesakes(entry, other)
-    }
+    not unicode.trim(entry.name).is_empty()
+      and every other_id, other in book.entries { other_id == id or are_told_apart(entry, other) }
   }
 }
 
-pub spec fn are_namesakes(a: Entry, b: Entry) -> Bool {
-  is_in_pantry(a.kind)
-    and is_in_pantry(b.kind)
-    and unicode.name_key(a.name) == unicode.name_key(b.name)
+pub spec fn are_told_apart(a: Entry, b: Entry) -> Bool {
+  if is_in_pantry(a.kind) and is_in_pantry(b.kind) {
+    if unicode.name_key(a.name) returns key {
+      if unicode.name_key(b.name) returns other_key { key != other_key }
+    }
+  }
 }
 
 // Each line names something that exists, belongs there and isn't there already.

@@ -28,15 +28,20 @@ spec fn are_names_checked(book: Book, rest: SpecMap<Id, Entry>, keys: Set<Text>)
   every id, done in book.entries {
     if not rest.has(id) {
       not unicode.trim(done.name).is_empty()
-        and if is_in_pantry(done.kind) { keys.has(unicode.name_key(done.name)) }
+        and if is_in_pantry(done.kind) {
+          unicode.name_key(done.name) returns _ and keys.has(unicode.name_key(done.name))
+        }
         and every other_id, other in book.entries {
-          if other_id != id and not rest.has(other_id) { not are_namesakes(done, other) }
+          if other_id != id and not rest.has(other_id) { are_told_apart(done, other) }
         }
     }
   }
     and every key in keys {
       any id, done in book.entries {
-        not rest.has(id) and is_in_pantry(done.kind) and unicode.name_key(done.name) == key
+        not rest.has(id)
+          and is_in_pantry(done.kind)
+          and unicode.name_key(done.name) returns _
+          and unicode.name_key(done.name) == key
       }
     }
 }
