@@ -46,6 +46,7 @@ pub fn Book.add(edit self, take entry: Entry) -> Id {
 pub fn Book.today(self) -> Terms {
   claim not result.is_vegetarian
   claim every id, entry in @entries { result.sold_out.has(id) == entry.has_run_out() }
+  claim every id in result.sold_out { @entries.has(id) }
 
   var sold_out = Set<Id>()
   for id, entry in @entries {
@@ -94,4 +95,8 @@ pub fn Book.write_out(self, line: Line) -> Recipe {
   Recipe { id: line.part, name: entry.name, kind: entry.kind, price: line.price, parts }
 }
 
-pub fn Book.whole_menu(self) -> Recipe { @write_out(Line { part: menu_id }) }
+pub fn Book.whole_menu(self) -> Recipe {
+  claim is_written_out(result, self, Line { part: menu_id })
+
+  @write_out(Line { part: menu_id })
+}

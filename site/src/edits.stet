@@ -1,6 +1,7 @@
 // Every change that the owner can make to the book.
 import unicode
 import ./book { Book, Entry, Line }
+import ./edit_promises { stock_keeps_a_book_sound }
 import ./edit_rules { is_made, makes_sense }
 import ./kinds { noun }
 import ./recipe { Id, Kind, Price, Rule, Source }
@@ -35,8 +36,17 @@ pub fn apply(edit book: Book, change: Edit) fails Fault {
     any after: Book { is_made(change, old book, after) and not is_sound(after) }
   }
 
+  // The kitchen can always say what has run out, and what's back.
+  claim if is_sound(old book) {
+    if change == :restock or change is :mark(id, _) and (old book).entries.has(id) { succeeds }
+  }
+
   var changed = copy book
   make(edit changed, change)
+  prove if is_sound(book) and change is :mark(_, _) | :restock { is_sound(changed) } by {
+    stock_keeps_a_book_sound(change, book, changed)
+  }
+
   soundness.check(changed)
   book = changed
 }
