@@ -43,18 +43,59 @@ pub data Tip { choice: Id, label: Text, rule: Rule, options: List<SafeOption> }
 // An option may have choices of its own, and so tips of its own.
 pub data SafeOption { id: Id, name: Text, tips: List<Tip> }
 
+// The choices that every order meets, and where some option on offer needs care.
+pub spec fn risky_choices(recipe: Recipe, terms: Terms) -> [Recipe] {
+  if has_no_pitfall(recipe, terms) { return [] }
+  if recipe.is_choice() {
+    [recipe]
+  } else {
+    recipe.parts.flat_map(part => risky_choices(part, terms))
+  }
+}
+
+pub spec fn are_tips_for(given: [Tip], choices: [Recipe], terms: Terms) -> Bool {
+  given.size == choices.size
+    and every i in 0..given.size { is_tip_for(given[i], choices[i], terms) }
+}
+
+// The tip has the choice's name and rule, and just the options that can be made vegetarian today.
+pub spec fn is_tip_for(tip: Tip, choice: Recipe, terms: Terms) -> Bool {
+  safe = choice.parts.filter(part => is_makeable(part, terms.for_vegetarian()))
+  tip.choice == choice.id
+    and tip.label.ends_with(choice.name)
+    and choice.kind == :choice(tip.rule)
+    and tip.options.size == safe.size
+    and every i in 0..safe.size { is_advice_for(tip.options[i], safe[i], terms) }
+}
+
+pub spec fn is_advice_for(option: SafeOption, recipe: Recipe, terms: Terms) -> Bool {
+  option.id == recipe.id
+    and option.name == recipe.name
+    and are_tips_for(option.tips, risky_choices(recipe, terms), terms)
+}
+
 // Returns a tip for each choice that matters, in a recipe that can be made vegetarian today.
+// following.stet proves what a guest gets by keeping to them.
 pub fn tips(recipe: Recipe, terms: Terms) -> List<Tip> {
+  claim are_tips_for(result, risky_choices(recipe, terms), terms)
+
   if is_always_vegetarian(recipe, terms) { return [] }
   if recipe.kind is :choice(rule) {
-    options = open_parts(recipe, terms.for_vegetarian())
-      .map(option => SafeOption { id: option.id, name: option.name, tips: tips(option, terms) })
+    safe = open_parts(recipe, terms.for_vegetarian())
+    var options = List<SafeOption>()
+    for option in safe { options.push(with_tips(option, terms)) }
     return [Tip { choice: recipe.id, label: recipe.name, rule, options }]
   }
 
   var found = List<Tip>()
-  for part in recipe.parts {
-    for tip in tips(part, terms) {
+  for at, part in recipe.parts {
+    spec earlier = recipe.parts[..at].flat_map(it => risky_choices(it, terms))
+
+    invariant are_tips_for(found, earlier, terms)
+
+    for done, tip in tips(part, terms) {
+      invariant are_tips_for(found, earlier + risky_choices(part, terms)[..done], terms)
+
       found.push(Tip { ..tip, label: part.label_within(tip.label) })
     }
   }
@@ -62,8 +103,17 @@ pub fn tips(recipe: Recipe, terms: Terms) -> List<Tip> {
   found
 }
 
+pub fn with_tips(option: Recipe, terms: Terms) -> SafeOption {
+  claim is_advice_for(result, option, terms)
+
+  SafeOption { id: option.id, name: option.name, tips: tips(option, terms) }
+}
+
 // Gives a text such as "Tofu or Som tam (Seasoning: Soy sauce)".
 fn Tip.advice(self) -> Text {
+  // A list reads as one of them or as all of them, so any other number has to be spelled out.
+  claim if 2 <= @rule.least < @options.size { result.starts_with("pick {@rule.least} ") }
+
   options = @options.map(option => option.text())
   if @rule.least == 0 { return listed(options + ["none"], "or") }
   if @rule.least == 1 { return listed(options, "or") }

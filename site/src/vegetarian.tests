@@ -25,6 +25,20 @@ test "an optional choice with nothing vegetarian has to be skipped" {
   expect advice(rice, []) == ["Top: none"]
 }
 
+fn wording(least: Size, most: Size, names: [Str]) -> List<Text> {
+  options = names.map(name => food(name, :plant)) + [food("Pork", :meat)]
+  advice(choice("Side", least, most, options), [])
+}
+
+test wording {
+  0, 1, ["Corn", "Rice"]         => ["Side: Corn, Rice or none"]
+  1, 1, ["Corn"]                 => ["Side: Corn"]
+  1, 2, ["Corn", "Rice", "Taro"] => ["Side: Corn, Rice or Taro"]
+  2, 2, ["Corn", "Rice", "Taro"] => ["Side: pick 2 of Corn, Rice and Taro"]
+  2, 3, ["Corn", "Rice", "Taro"] => ["Side: pick 2 to 3 of Corn, Rice and Taro"]
+  3, 4, ["Corn", "Rice", "Taro"] => ["Side: Corn, Rice and Taro"]
+}
+
 test "a dish is always vegetarian once its last meat option has run out" {
   expect not is_always_vegetarian(grill(), out_of(["Prawn"]))
   expect is_always_vegetarian(grill(), out_of(["Prawn", "Squid"]))
