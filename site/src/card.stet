@@ -1,21 +1,36 @@
 // The words of the printed menu.
-import ./listing { Listing, highest_price, listings }
+import ./listing { Listing, has_order, highest_price, is_honest, listings, starts_at }
 import ./recipe { Id, Recipe, Rule }
-import ./terms { Terms }
-import ./vegetarian { SafeOption, Tip, tips }
-import ./wording { baht, listed, rule_text }
+import ./terms { Terms, is_makeable }
+import ./vegetarian { SafeOption, is_advice_for, with_tips }
+import ./wording { baht, listed }
 
 pub data Section { key id: Id, name: Text, listings: List<Listing> }
 
+// It has just the dishes that have a complete order, in the owner's order, with honest labels.
+pub spec fn is_printed_as(printed: Section, section: Recipe, terms: Terms) -> Bool {
+  printed.id == section.id
+    and printed.name == section.name
+    and printed.listings.map(it => it.recipe)
+      == section.parts.filter(dish => has_order(dish, terms))
+    and every listing in printed.listings { is_honest(listing, terms) }
+}
+
 // A section with nothing left in it isn't printed.
 pub fn sections(menu: Recipe, terms: Terms) -> List<Section> {
-  menu.parts
-    .map(section => Section {
-      id: section.id,
-      name: section.name,
-      listings: listings(section, terms),
-    })
-    .filter(section => not section.listings.is_empty())
+  spec open = menu.parts.filter(section => section.parts.any(dish => has_order(dish, terms)))
+  claim result.size == open.size
+  claim every i in 0..open.size { is_printed_as(result[i], open[i], terms) }
+
+  var printed = List<Section>()
+  for section in menu.parts {
+    dishes = listings(section, terms)
+    if not dishes.is_empty() {
+      printed.push(Section { id: section.id, name: section.name, listings: dishes })
+    }
+  }
+
+  printed
 }
 
 pub fn price_varies(listing: Listing, terms: Terms) -> Bool {
@@ -36,30 +51,84 @@ pub fn included(recipe: Recipe) -> Text? {
   "With {listed(names, "and")}"
 }
 
-pub data ShownChoice { label: Text, rule: Text, options: List<ShownOption> }
+pub data ShownChoice { id: Id, label: Text, rule: Rule, options: List<ShownOption> }
 
 // `extra` is the least that the option adds, with any choices of its own filled.
-pub data ShownOption { text: Text, extra: Int }
+pub data ShownOption { what: SafeOption, extra: Int }
 
-// The choices that every order of this recipe meets, with the options that are left.
-pub fn shown_choices(recipe: Recipe, terms: Terms) -> List<ShownChoice> {
-  if recipe.kind is :choice(rule) {
-    options = listings(recipe, terms).map(option => shown_option(option, terms))
-    if options.is_empty() { return [] }
-    today = Rule { ..rule, most: min(rule.most, options.size) }
-    return [ShownChoice { label: recipe.name, rule: rule_text(today), options }]
+// The choices that every order meets, apart from any with nothing left.
+pub spec fn open_choices(recipe: Recipe, terms: Terms) -> [Recipe] {
+  if not recipe.is_choice() {
+    return recipe.parts.flat_map(part => open_choices(part, terms))
   }
 
-  recipe.parts.flat_map(part => shown_choices(part, terms)
-    .map(choice => ShownChoice { ..choice, label: part.label_within(choice.label) }))
+  if recipe.parts.any(part => is_makeable(part, terms)) { [recipe] } else { [] }
+}
+
+pub spec fn are_shown_as(shown: [ShownChoice], choices: [Recipe], terms: Terms) -> Bool {
+  shown.size == choices.size
+    and every i in 0..shown.size { is_shown_as(shown[i], choices[i], terms) }
+}
+
+// It has just the options that are left, and never invites more picks than there are of those.
+pub spec fn is_shown_as(shown: ShownChoice, choice: Recipe, terms: Terms) -> Bool {
+  left = choice.parts.filter(part => is_makeable(part, terms))
+  shown.id == choice.id
+    and shown.label.ends_with(choice.name)
+    and shown.rule.least == choice.least()
+    and shown.rule.most == min(choice.most(), left.size)
+    and shown.options.size == left.size
+    and every i in 0..left.size { is_offered_as(shown.options[i], left[i], terms) }
+}
+
+pub spec fn is_offered_as(shown: ShownOption, option: Recipe, terms: Terms) -> Bool {
+  starts_at(option, shown.extra, terms)
+    and if terms.is_vegetarian {
+      is_advice_for(shown.what, option, terms.for_anyone())
+    } else {
+      shown.what.id == option.id and shown.what.name == option.name and shown.what.tips.is_empty()
+    }
+}
+
+// This is for a recipe that can be made. following.stet proves what a guest gets by picking from
+// them.
+pub fn shown_choices(recipe: Recipe, terms: Terms) -> List<ShownChoice> {
+  claim are_shown_as(result, open_choices(recipe, terms), terms)
+
+  if recipe.kind is :choice(rule) {
+    var options = List<ShownOption>()
+    for option in listings(recipe, terms) { options.push(shown_option(option, terms)) }
+    if options.is_empty() { return [] }
+    today = Rule { ..rule, most: min(rule.most, options.size) }
+    return [ShownChoice { id: recipe.id, label: recipe.name, rule: today, options }]
+  }
+
+  var found = List<ShownChoice>()
+  for at, part in recipe.parts {
+    spec earlier = recipe.parts[..at].flat_map(it => open_choices(it, terms))
+
+    invariant are_shown_as(found, earlier, terms)
+
+    for done, choice in shown_choices(part, terms) {
+      invariant are_shown_as(found, earlier + open_choices(part, terms)[..done], terms)
+
+      found.push(ShownChoice { ..choice, label: part.label_within(choice.label) })
+    }
+  }
+
+  found
 }
 
 // An option's own choices aren't printed, so a vegetarian menu says how to make them.
 fn shown_option(option: Listing, terms: Terms) -> ShownOption {
+  claim if is_honest(option, terms) { is_offered_as(result, option.recipe, terms) }
+
   recipe = option.recipe
-  advice: List<Tip> = if terms.is_vegetarian { tips(recipe, terms.for_anyone()) } else { [] }
-  ShownOption {
-    text: SafeOption { id: recipe.id, name: recipe.name, tips: advice }.text(),
-    extra: option.price,
+  what = if terms.is_vegetarian {
+    with_tips(recipe, terms.for_anyone())
+  } else {
+    SafeOption { id: recipe.id, name: recipe.name, tips: [] }
   }
+
+  ShownOption { what, extra: option.price }
 }

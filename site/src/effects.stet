@@ -71,7 +71,7 @@ fn printed_options(dish: Recipe, terms: Terms) -> List<Text> {
   var names = List<Text>()
   for choice in shown_choices(dish, terms) {
     for option in choice.options {
-      if not names.has(option.text) { names.push(option.text) }
+      if not names.has(option.what.name) { names.push(option.what.name) }
     }
   }
 

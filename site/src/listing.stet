@@ -38,6 +38,7 @@ pub spec fn is_honest(listing: Listing, terms: Terms) -> Bool {
 
 pub fn starting_price(recipe: Recipe, terms: Terms) -> Int? {
   claim (result is not none) == has_order(recipe, terms)
+  claim (result is not none) == is_makeable(recipe, terms)
   claim if result is some(price) { starts_at(recipe, price, terms) }
 
   prove every order: Order {
@@ -69,6 +70,7 @@ pub fn vegetarian_label(recipe: Recipe, terms: Terms) -> Vegetarian {
 
 pub fn listing(recipe: Recipe, terms: Terms) -> Listing? {
   claim (result is not none) == has_order(recipe, terms)
+  claim (result is not none) == is_makeable(recipe, terms)
   claim if result is some(found) { found.recipe == recipe and is_honest(found, terms) }
 
   price = try starting_price(recipe, terms)
@@ -78,6 +80,7 @@ pub fn listing(recipe: Recipe, terms: Terms) -> Listing? {
 // Lists exactly those of a section's dishes, or a choice's options, that have a complete order.
 pub fn listings(outer: Recipe, terms: Terms) -> List<Listing> {
   claim result.map(it => it.recipe) == outer.parts.filter(part => has_order(part, terms))
+  claim result.map(it => it.recipe) == outer.parts.filter(part => is_makeable(part, terms))
   claim every found in result { is_honest(found, terms) }
 
   var found = List<Listing>()

@@ -9,7 +9,7 @@ import ./order_dialog { OrderDialog }
 import ./recipe { Id, Recipe }
 import ./terms { Terms }
 import ./vegetarian { tips }
-import ./wording { baht }
+import ./wording { baht, rule_text }
 
 // A dish may be in several sections, at different prices.
 data Place { section: Id, dish: Id }
@@ -128,11 +128,11 @@ view Dish(listing: Listing, terms: Terms, on.open) {
 view ChoiceLine(choice: ShownChoice) {
   <p class="choice">
     <b>{choice.label}</b>
-    <small>" {choice.rule}"</small>
+    <small>" {rule_text(choice.rule)}"</small>
     for at, option in choice.options key at {
       " "
       <span class="option">
-        {option.text}
+        {option.what.text()}
         if option.extra > 0 { <span class="extra">" +{option.extra.with_commas()}"</span> }
         if at + 1 < choice.options.size { " ·" }
       </span>
