@@ -1,6 +1,7 @@
-// What a guest gets by following the vegetarian advice. One choice may be in several places in a
-// recipe, and the guest keeps to the first tip that names it, wherever they meet it.
+// What a guest gets by following the printed menu and its vegetarian advice. One choice may be in
+// several places in a recipe, and the guest keeps to the first line that names it, wherever it is.
 import ./book { Book, Line, is_written_out }
+import ./card { ShownChoice, are_shown_as, is_offered_as, is_shown_as, open_choices }
 import ./cheapest { complete_can_be_made }
 import ./order { Order, count_picks, is_complete }
 import ./recipe { Recipe }
@@ -51,4 +52,48 @@ pub proof fn the_advice_is_right(
 
   risky_are_from(book, recipe, today)
   advice_covers(book, recipe, given, risky_choices(recipe, today), order, today)
+}
+
+// The guest picks among the printed options, as many as the printed rule says, and skips a choice
+// that isn't printed. An option's own choices aren't printed either, so there a vegetarian follows
+// its tips, and anyone else picks from what's on today.
+pub spec fn keeps_to(recipe: Recipe, order: Order, shown: [ShownChoice], terms: Terms) -> Bool {
+  if not order.is_for(recipe) { return false }
+  if not recipe.is_choice() {
+    return every i in 0..recipe.parts.size {
+      order.picks[i] is some(pick) and keeps_to(recipe.parts[i], pick, shown, terms)
+    }
+  }
+
+  line = shown.first_where(it => it.id == recipe.id) else return count_picks(order.picks) == 0
+  line.rule.least <= count_picks(order.picks) <= line.rule.most
+    and every i in 0..recipe.parts.size {
+      if order.picks[i] is some(pick) { is_printed_pick(recipe.parts[i], pick, line, terms) }
+    }
+}
+
+pub spec fn is_printed_pick(part: Recipe, pick: Order, line: ShownChoice, terms: Terms) -> Bool {
+  option = line.options.first_where(it => it.what.id == part.id) else return false
+  if terms.is_vegetarian {
+    follows(part, pick, option.what.tips, terms.for_anyone())
+  } else {
+    is_complete(part, pick, terms)
+  }
+}
+
+// On either menu, the orders that keep to a dish's printed choices are exactly its complete ones.
+// `shown` is what `shown_choices` is proved to return.
+pub proof fn the_printed_choices_are_right(
+  book: Book,
+  recipe: Recipe,
+  shown: [ShownChoice],
+  order: Order,
+  terms: Terms,
+) {
+  require is_from(book, recipe) and is_makeable(recipe, terms)
+  require are_shown_as(shown, open_choices(recipe, terms), terms)
+  claim keeps_to(recipe, order, shown, terms) == is_complete(recipe, order, terms)
+
+  open_are_from(book, recipe, terms)
+  choices_cover(book, recipe, shown, open_choices(recipe, terms), order, terms)
 }

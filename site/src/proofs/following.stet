@@ -1,7 +1,7 @@
 part of following
 
 // An entry is the same wherever it's used, apart from its price.
-pub proof fn same_everywhere(book: Book, a: Recipe, b: Recipe) {
+proof fn same_everywhere(book: Book, a: Recipe, b: Recipe) {
   require is_from(book, a) and is_from(book, b) and a.id == b.id
   claim a.name == b.name and a.kind == b.kind and a.parts == b.parts
 
@@ -10,7 +10,7 @@ pub proof fn same_everywhere(book: Book, a: Recipe, b: Recipe) {
   }
 }
 
-pub proof fn parts_are_from(book: Book, recipe: Recipe) {
+proof fn parts_are_from(book: Book, recipe: Recipe) {
   require is_from(book, recipe)
   claim every part in recipe.parts { is_from(book, part) }
 }
@@ -139,4 +139,123 @@ proof fn twins_agree(book: Book, a: Recipe, b: Recipe, today: Terms) {
 
   same_everywhere(book, a, b)
   prove has_no_pitfall(a, today) == has_no_pitfall(b, today)
+}
+
+proof fn open_are_from(book: Book, recipe: Recipe, terms: Terms) {
+  require is_from(book, recipe)
+  claim every choice in open_choices(recipe, terms) { is_from(book, choice) }
+
+  parts_are_from(book, recipe)
+  prove every part in recipe.parts {
+    every choice in open_choices(part, terms) { is_from(book, choice) }
+  } by {
+    open_are_from(book, part, terms)
+  }
+}
+
+// `shown` may have lines for other parts of the dish too, and `printed` has all of their choices.
+proof fn choices_cover(
+  book: Book,
+  recipe: Recipe,
+  shown: [ShownChoice],
+  printed: [Recipe],
+  order: Order,
+  terms: Terms,
+) {
+  require is_from(book, recipe) and is_makeable(recipe, terms)
+  require are_shown_as(shown, printed, terms) and every choice in printed { is_from(book, choice) }
+  require are_named_in(open_choices(recipe, terms), printed)
+  claim keeps_to(recipe, order, shown, terms) == is_complete(recipe, order, terms)
+
+  if not order.is_for(recipe) { return }
+  parts_are_from(book, recipe)
+  if not recipe.is_choice() {
+    prove every i in 0..recipe.parts.size {
+      if order.picks[i] is some(pick) {
+        keeps_to(recipe.parts[i], pick, shown, terms) == is_complete(recipe.parts[i], pick, terms)
+      }
+    } by {
+      if order.picks[i] is some(pick) {
+        prove is_makeable(recipe.parts[i], terms)
+        prove every choice in open_choices(recipe.parts[i], terms) {
+          open_choices(recipe, terms).has(choice)
+        }
+
+        choices_cover(book, recipe.parts[i], shown, printed, pick, terms)
+      }
+    }
+
+    return
+  }
+
+  if is_complete(recipe, order, terms) { picks_are_left(recipe, order, terms) }
+  if shown.find_where(it => it.id == recipe.id) is some(at) {
+    prove shown.first_where(it => it.id == recipe.id) == shown[at]
+    prove is_shown_as(shown[at], printed[at], terms)
+    same_everywhere(book, recipe, printed[at])
+    prove is_shown_as(shown[at], Recipe { ..printed[at], price: recipe.price }, terms)
+    prove every i in 0..recipe.parts.size {
+      if order.picks[i] is some(pick) {
+        is_printed_pick(recipe.parts[i], pick, shown[at], terms)
+          == is_complete(recipe.parts[i], pick, terms)
+      }
+    } by {
+      if order.picks[i] is some(pick) {
+        printed_pick_is_complete(book, recipe, i, pick, shown[at], terms)
+      }
+    }
+  } else {
+    prove every other in printed { other.id != recipe.id }
+    prove not recipe.parts.any(part => is_makeable(part, terms))
+  }
+}
+
+proof fn picks_are_left(recipe: Recipe, order: Order, terms: Terms) {
+  require is_complete(recipe, order, terms)
+  claim count_picks(order.picks) <= recipe.parts.filter(part => is_makeable(part, terms)).size
+
+  prove every i in 0..recipe.parts.size {
+    if order.picks[i] is not none { is_makeable(recipe.parts[i], terms) }
+  } by {
+    if order.picks[i] is some(pick) { complete_can_be_made(recipe.parts[i], pick, terms) }
+  }
+}
+
+proof fn printed_pick_is_complete(
+  book: Book,
+  choice: Recipe,
+  at: Size,
+  pick: Order,
+  line: ShownChoice,
+  terms: Terms,
+) {
+  require is_from(book, choice) and is_shown_as(line, choice, terms) and at < choice.parts.size
+  claim is_printed_pick(choice.parts[at], pick, line, terms)
+    == is_complete(choice.parts[at], pick, terms)
+
+  part = choice.parts[at]
+  today = terms.for_anyone()
+  left = choice.parts.filter(it => is_makeable(it, terms))
+  parts_are_from(book, choice)
+  if line.options.find_where(it => it.what.id == part.id) is some(j) {
+    prove line.options.first_where(it => it.what.id == part.id) == line.options[j]
+    prove is_offered_as(line.options[j], left[j], terms)
+    if terms.is_vegetarian {
+      prove identical(today.for_vegetarian(), terms)
+      twins_agree(book, part, left[j], today)
+      risky_are_from(book, left[j], today)
+      advice_covers(
+        book,
+        part,
+        line.options[j].what.tips,
+        risky_choices(left[j], today),
+        pick,
+        today,
+      )
+    }
+  } else {
+    prove every j in 0..left.size { left[j].id == line.options[j].what.id }
+    prove not left.has(part)
+    if is_complete(part, pick, terms) { complete_can_be_made(part, pick, terms) }
+  }
 }
