@@ -1,5 +1,7 @@
 // The words of the printed menu.
-import ./listing { Listing, has_order, highest_price, is_honest, listings, starts_at }
+import ./highest { highest_price }
+import ./listing { Listing, has_order, is_honest, listings, starts_at }
+import ./order { Order, cost, is_complete }
 import ./recipe { Id, Recipe, Rule }
 import ./terms { Terms, is_makeable }
 import ./vegetarian { SafeOption, is_advice_for, with_tips }
@@ -34,6 +36,13 @@ pub fn sections(menu: Recipe, terms: Terms) -> List<Section> {
 }
 
 pub fn price_varies(listing: Listing, terms: Terms) -> Bool {
+  // A price that's printed without "from" is what the guest pays, whatever they pick.
+  claim if not result and is_honest(listing, terms) {
+    every order: Order {
+      if is_complete(listing.recipe, order, terms) { cost(order) == listing.price }
+    }
+  }
+
   highest_price(listing.recipe, terms) > listing.price
 }
 

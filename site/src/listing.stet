@@ -2,7 +2,7 @@
 import ./cheapest { cheapest, complete_can_be_made, is_cheapest }
 import ./order { Order, cost, is_complete }
 import ./recipe { Recipe }
-import ./terms { Terms, is_makeable, open_parts }
+import ./terms { Terms, is_makeable }
 import ./vegetarian { any_order_is_vegetarian, is_always_vegetarian }
 
 // `by_choice` has the vegetarian version's starting price.
@@ -89,11 +89,4 @@ pub fn listings(outer: Recipe, terms: Terms) -> List<Listing> {
   }
 
   found
-}
-
-// The most that an order can come to, for a recipe that can be made. The menu says "from" only if
-// this is more than the starting price.
-pub fn highest_price(recipe: Recipe, terms: Terms) -> Int {
-  prices = open_parts(recipe, terms).map(part => highest_price(part, terms)).sorted().reversed()
-  recipe.price + prices[..min(prices.size, recipe.most())].sum()
 }

@@ -1,5 +1,4 @@
 import ./fixtures { curry, grill, out_of, supper }
-import ./model { every_plate, random_days }
 
 fn summary(terms: Terms) -> List<(Text, Int, Vegetarian)> {
   section = Recipe { id: 1, name: "All", kind: :section, parts: [supper(), grill(), curry()] }
@@ -17,11 +16,4 @@ test "a vegetarian menu has the vegetarian prices" {
 
 test "a dish with only vegetarian options left is just vegetarian" {
   expect vegetarian_label(curry(), out_of(["Shrimp"])) == :always
-}
-
-test "the highest price matches a list of every order" (seed: u32) {
-  for (recipe, terms) in random_days(seed) {
-    dearest = every_plate(recipe, terms.sold_out).map(plate => plate.price).max() else continue
-    expect highest_price(recipe, terms) == dearest
-  }
 }
