@@ -1,5 +1,5 @@
 // Puts an order together, one pick at a time.
-import ./cheapest { cheapest }
+import ./cheapest { cheapest, complete_can_be_made, is_cheapest }
 import ./order { Order, count_picks, is_complete }
 import ./recipe { Id, Recipe }
 import ./terms { Terms, is_makeable }
@@ -7,15 +7,33 @@ import ./terms { Terms, is_makeable }
 // `path` has the ids that lead down from the dish to a choice.
 pub data Step { path: List<Id>, option: Id, is_picked: Bool }
 
+// The order may be short of picks. But all that's in it can be made on these terms, and no choice
+// has more picks than its rule allows.
+pub spec fn is_under_way(recipe: Recipe, order: Order, terms: Terms) -> Bool {
+  order.is_for(recipe)
+    and is_makeable(recipe, terms)
+    and count_picks(order.picks) <= recipe.most()
+    and every i in 0..recipe.parts.size {
+      if order.picks[i] is some(pick) { is_under_way(recipe.parts[i], pick, terms) }
+    }
+}
+
 // Starts from the cheapest order, and takes the steps that still make sense. The page keeps the
 // steps and not the order, so an order never holds something that has since run out.
 pub fn replay(recipe: Recipe, terms: Terms, steps: [Step]) -> Order? {
+  claim (result is not none) == is_makeable(recipe, terms)
+  claim if result is some(order) { is_under_way(recipe, order, terms) }
+  claim if result is some(order) and steps.is_empty() { is_cheapest(recipe, order, terms) }
+
   var order = try cheapest(recipe, terms)
+  proof complete_is_under_way(recipe, order, terms)
   for step in steps { take_step(recipe, edit order, terms, step.path, step) }
   order
 }
 
 fn take_step(recipe: Recipe, edit order: Order, terms: Terms, path: [Id], step: Step) {
+  claim if is_under_way(recipe, old order, terms) { is_under_way(recipe, order, terms) }
+
   at = recipe.parts.find_where(part => part.id == (path.first() else step.option)) else return
   if not path.is_empty() {
     if edit order.picks[at] is some(inner) {
@@ -38,8 +56,11 @@ pub fn pick(choice: Recipe, edit order: Order, terms: Terms, at: Size) {
     is_complete(choice, order, terms) and order.picks[at] is not none
   }
 
+  claim if is_under_way(choice, old order, terms) { is_under_way(choice, order, terms) }
+
   if order.picks[at] is not none { return }
   option = cheapest(choice.parts[at], terms) else return
+  proof complete_is_under_way(choice.parts[at], option, terms)
   if count_picks(order.picks) >= choice.most() {
     if order.picks.find_where(it => it is not none) is some(first) { order.picks[first] = none }
   }
@@ -57,4 +78,16 @@ pub fn is_ready(recipe: Recipe, order: Order, terms: Terms) -> Bool {
   }
 
   true
+}
+
+proof fn complete_is_under_way(recipe: Recipe, order: Order, terms: Terms) {
+  require is_complete(recipe, order, terms)
+  claim is_under_way(recipe, order, terms)
+
+  complete_can_be_made(recipe, order, terms)
+  prove every i in 0..recipe.parts.size {
+    if order.picks[i] is some(pick) { is_under_way(recipe.parts[i], pick, terms) }
+  } by {
+    if order.picks[i] is some(pick) { complete_is_under_way(recipe.parts[i], pick, terms) }
+  }
 }

@@ -37,6 +37,13 @@ pub proof fn vegetarians_get_no_animal(recipe: Recipe, order: Order, terms: Term
   }
 }
 
+// A dish or a sauce is never called vegetarian just because nobody has said what's in it.
+pub proof fn the_unknown_is_not_vegetarian(recipe: Recipe, order: Order, terms: Terms) {
+  require recipe.kind is :set | :dish | :sauce and terms.is_vegetarian
+  require every part in recipe.parts { part.kind is :choice(Rule { least: 0, .. }) }
+  claim not is_complete(recipe, order, terms)
+}
+
 // Only a choice leaves anything out, so a dish is never made vegetarian or kept on the menu by
 // quietly dropping its sauce.
 pub proof fn nothing_is_dropped(recipe: Recipe, order: Order, terms: Terms) {

@@ -1,6 +1,6 @@
 // Spreads a nested order out into a list of questions, and into a receipt.
 import ./listing { Listing, listing }
-import ./order { Order, count_picks }
+import ./order { Order, cost, count_picks }
 import ./reasons { why_not }
 import ./recipe { Id, Recipe, Rule }
 import ./terms { Terms }
@@ -73,12 +73,17 @@ pub data ReceiptLine { name: Text, depth: Int, price: Int }
 // Lists the dishes and the picks. What they're always made of is left out, since it's never
 // charged.
 pub fn receipt(order: Order) -> List<ReceiptLine> {
+  claim result.sum(line => line.price) == cost(order)
+
   var lines: List<ReceiptLine> = [ReceiptLine { name: order.name, depth: 0, price: order.price }]
   add_parts(order, 1, edit lines)
   lines
 }
 
 fn add_parts(order: Order, depth: Int, edit lines: List<ReceiptLine>) {
+  claim lines.sum(line => line.price)
+    == (old lines).sum(line => line.price) + cost(order) - order.price
+
   for pick in order.picks {
     part = pick else continue
     is_shown = order.kind is :choice(_) or part.kind == :dish or part.price > 0

@@ -1,10 +1,12 @@
 // Explains why a recipe can't be made, or can't be made vegetarian.
 import ./recipe { Recipe, Rule }
-import ./terms { Terms, can_make, open_parts }
+import ./terms { Terms, can_make, is_makeable, open_parts }
 import ./wording { listed }
 
 // Gives a sentence for each thing that's in the way, and none if the recipe can be made.
 pub fn why_not(recipe: Recipe, terms: Terms) -> List<Text> {
+  claim result.is_empty() == is_makeable(recipe, terms)
+
   var sentences = List<Text>()
   for obstacle in obstacles(recipe, terms) {
     // The outermost place is the recipe itself, which the reader is already looking at.
@@ -20,12 +22,19 @@ pub fn why_not(recipe: Recipe, terms: Terms) -> List<Text> {
 data Obstacle { trouble: Text, inside: List<Text> = [] }
 
 fn obstacles(recipe: Recipe, terms: Terms) -> List<Obstacle> {
+  claim result.is_empty() == is_makeable(recipe, terms)
+
   if can_make(recipe, terms) { return [] }
   if own_trouble(recipe, terms) is some(trouble) { return [Obstacle { trouble }] }
 
   var found = List<Obstacle>()
-  for part in recipe.parts {
-    for obstacle in obstacles(part, terms) {
+  for at, part in recipe.parts {
+    invariant found.is_empty() == recipe.parts[..at].all(it => is_makeable(it, terms))
+
+    spec had_none = found.is_empty()
+    for done, obstacle in obstacles(part, terms) {
+      invariant found.is_empty() == (had_none and done == 0)
+
       if found.any(earlier => earlier.trouble == obstacle.trouble) { continue }
       found.push(Obstacle { ..obstacle, inside: obstacle.inside + [recipe.name] })
     }
