@@ -70,3 +70,35 @@ test "an entry leads to what uses it, which says why it's off" {
   expect tab.texts(css(".crumbs")) == ["Sabai Sabai › Sweets › Banana roti"]
   expect tab.texts(css(".today p")) == ["Not available today. We're out of Banana."]
 }
+
+test "what an entry's form says about vegetarians goes by today's pantry" {
+  tab = open_tab("/")
+  toggle(tab, ["Peanuts"])
+  open_entry(tab, ["Small plates section", "Som tam ฿90"])
+  expect tab.texts(css(".today p"))
+    == ["Available today.", "Can be vegetarian. Seasoning: Soy sauce. Toppings: none."]
+
+  show_menu(tab)
+  toggle(tab, ["Soy sauce"])
+  open_entry(tab, [])
+  expect tab.texts(css(".today p"))
+    == ["Available today.", "No vegetarian version. Seasoning has no vegetarian option today."]
+}
+
+test "the list of what an ingredient can be says which are vegetarian" {
+  tab = open_tab("/")
+  open_entry(tab, ["Pantry 43", "Banana ingredient"])
+  expect tab.texts(css("select option")) == [
+    "From the sea (not vegetarian)", "Meat (not vegetarian)", "Egg and dairy (vegetarian)",
+    "Plants (vegetarian)", "Requests (vegetarian)", "Not checked (not vegetarian)",
+  ]
+}
+
+test "a dish's emoji and description are printed with it" {
+  tab = open_tab("/")
+  open_entry(tab, ["Sweets section", "Banana roti ฿60"])
+  enter(tab, "Emoji", "🍌")
+  enter(tab, "Description", "Crisp and hot")
+  show_menu(tab)
+  expect printed(tab, "Banana roti", ":is(.emoji, .note)") == ["🍌", "Crisp and hot"]
+}

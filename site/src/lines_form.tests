@@ -61,6 +61,7 @@ test "a dish can't be one of its own options" {
   add(tab, "Pad thai", "Pad thai dish")
   expect tab.has_text(css(".toast"), "would end up inside itself.")
   expect tab.count(css(".line")) == 5
+  expect tab.value("Add") == "Pad thai"
 }
 
 test "a dish that's taken out is kept until it's deleted" {

@@ -85,6 +85,48 @@ test "the vegetarian switch offers nothing that has run out" {
   expect tab.count(css(".answer, .total")) == 0
 }
 
+test "a dish inside a set offers only what's in stock, and then only what's vegetarian" {
+  tab = open_tab("/")
+  toggle(tab, ["Squid", "Peanuts"])
+  open_dish(tab, "Hammock lunch")
+  on_offer = css(".inner .answer:not(.gone) .name")
+  expect tab.texts(on_offer)
+    == ["Tofu", "Chicken", "Pork", "Prawns", "Fish sauce", "Soy sauce", "Dried shrimp"]
+  tab.click("Make it vegetarian")
+  expect tab.texts(on_offer) == ["Tofu", "Soy sauce"]
+}
+
+test "an optional pick can be taken back" {
+  tab = open_tab("/")
+  open_dish(tab, "Pad kra pao")
+  expect tab.texts(css("legend"))
+    == ["Protein pick 1", "Wok sauce pick 1", "Rice pick 1", "On top optional"]
+  tab.click("On top: Egg")
+  expect tab.texts(css(".total")) == ["Total ฿115"]
+  tab.click("On top: Egg")
+  expect tab.texts(css(".total")) == ["Total ฿100"]
+}
+
+test "pick one to two takes a second, and then either can go" {
+  tab = open_tab("/")
+  open_dish(tab, "Fruit shake")
+  expect tab.texts(css("legend")) == ["Fruit pick 1 to 2"]
+  tab.click("Fruit: Mango")
+  expect tab.texts(css(".total")) == ["Total ฿{50 + 10 + 25}"]
+    and tab.is_disabled("Fruit: Pineapple")
+  tab.click("Fruit: Banana")
+  expect tab.texts(css(".total")) == ["Total ฿{50 + 25}"]
+}
+
+test "a dish with nothing to pick is called vegetarian only if it is" {
+  tab = open_tab("/")
+  for (dish, diet) in [("Grilled squid", "Not vegetarian"), ("Spring rolls", "Vegetarian")] {
+    open_dish(tab, dish)
+    expect tab.texts(css(".diet")) == [diet]
+    tab.click("Close")
+  }
+}
+
 test "an open order follows what another tab sells out" {
   (counter, kitchen) = (open_tab("/"), open_tab("/"))
   open_dish(counter, "Green curry")

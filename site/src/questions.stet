@@ -1,5 +1,5 @@
 // Spreads a nested order out into a list of questions, and into a receipt.
-import ./listing { Listing, listing }
+import ./listing { Listing, has_order, is_honest, listing }
 import ./order { Order, cost, count_picks }
 import ./reasons { why_not }
 import ./recipe { Id, Recipe, Rule }
@@ -23,8 +23,17 @@ pub fn Question.missing(self) -> Int { max(@rule.least - @picked, 0) }
 // With room for just one, another pick replaces it. With more, it isn't clear which should go.
 pub fn Question.is_full(self) -> Bool { @rule.most > 1 and @picked >= @rule.most }
 
+// Whatever is offered has a complete order on these terms, at the price that's shown.
+pub spec fn offers_honestly(answers: [Answer], terms: Terms) -> Bool {
+  every answer in answers {
+    if answer.offer is some(offer) { offer.recipe.id == answer.id and is_honest(offer, terms) }
+  }
+}
+
 // Each choice is followed by those inside the options that have been picked for it.
 pub fn questions(recipe: Recipe, order: Order, terms: Terms) -> List<Question> {
+  claim every question in result { offers_honestly(question.answers, terms) }
+
   var found = List<Question>()
   if recipe.kind is :choice(rule) and not recipe.parts.is_empty() {
     answers =
@@ -59,6 +68,8 @@ pub fn questions(recipe: Recipe, order: Order, terms: Terms) -> List<Question> {
 }
 
 fn answer(option: Recipe, picked: Order?, terms: Terms) -> Answer {
+  claim (result.offer is not none) == has_order(option, terms)
+
   Answer {
     id: option.id,
     name: option.name,

@@ -57,12 +57,15 @@ test "a book reads back, and other text doesn't" {
   expect read(each("", "[]", `{"entries":[]}`)) fails Fault.unreadable
 }
 
+// The menu prints a price for nothing else, so a guest would have no warning of one.
 test "only a section or a choice can put a price on a line" {
   var book = Book("Café")
   lime = add(edit book, "Lime", :ingredient(:plant), [])
-  soup = add(edit book, "Soup", :dish, [lime])
-  book.entry(soup).lines[0].price = 1
+  outer = add(edit book, "Soup", each(Kind.set, Kind.dish, Kind.sauce), [lime])
+  book.entry(outer).lines[0].price = 1
   expect check(book) fails Fault.unreadable
+  book.entry(outer).kind = each(Kind.section, Kind.choice(Rule { least: 1, most: 1 }))
+  check(book)
 }
 
 // The claims share `can_hold` with the check, so this says what it should be.
