@@ -13,6 +13,9 @@ import ./ripple { Ripple, Summary }
 
 const config = site.Config { base: "./" }
 
+// No screen saves anything by itself, so none can get round the check on an edit.
+claim never uses Storage.set except [cafe.change, cafe.undo, cafe.redo]
+
 table Screen | label: Str {
   menu       | "Today's menu"
   ripple     | "Ripple"
