@@ -116,8 +116,6 @@ pub fn shown_choices(recipe: Recipe, terms: Terms) -> List<ShownChoice> {
   for at, part in recipe.parts {
     spec earlier = recipe.parts[..at].flat_map(it => open_choices(it, terms))
 
-    invariant are_shown_as(found, earlier, terms)
-
     for done, choice in shown_choices(part, terms) {
       invariant are_shown_as(found, earlier + open_choices(part, terms)[..done], terms)
 

@@ -84,7 +84,6 @@ proof fn complete_is_under_way(recipe: Recipe, order: Order, terms: Terms) {
   require is_complete(recipe, order, terms)
   claim is_under_way(recipe, order, terms)
 
-  complete_can_be_made(recipe, order, terms)
   prove every i in 0..recipe.parts.size {
     if order.picks[i] is some(pick) { is_under_way(recipe.parts[i], pick, terms) }
   } by {

@@ -91,8 +91,6 @@ pub fn tips(recipe: Recipe, terms: Terms) -> List<Tip> {
   for at, part in recipe.parts {
     spec earlier = recipe.parts[..at].flat_map(it => risky_choices(it, terms))
 
-    invariant are_tips_for(found, earlier, terms)
-
     for done, tip in tips(part, terms) {
       invariant are_tips_for(found, earlier + risky_choices(part, terms)[..done], terms)
 

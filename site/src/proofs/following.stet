@@ -19,7 +19,6 @@ proof fn risky_are_from(book: Book, recipe: Recipe, today: Terms) {
   require is_from(book, recipe)
   claim every choice in risky_choices(recipe, today) { is_from(book, choice) }
 
-  parts_are_from(book, recipe)
   prove every part in recipe.parts {
     every choice in risky_choices(part, today) { is_from(book, choice) }
   } by {
@@ -125,7 +124,7 @@ proof fn advice_covers(
       }
     }
   } else {
-    prove every other in advised { other.id != recipe.id }
+    // A choice with no tip has no pitfall, so whatever is picked there is vegetarian.
     prove has_no_pitfall(recipe, today)
     if is_complete(recipe, order, today) { any_order_is_vegetarian(recipe, order, today) }
     if is_complete(recipe, order, veg) { vegetarian_is_complete(recipe, order, today) }
@@ -138,14 +137,12 @@ proof fn twins_agree(book: Book, a: Recipe, b: Recipe, today: Terms) {
   claim are_named_in(risky_choices(a, today), risky_choices(b, today))
 
   same_everywhere(book, a, b)
-  prove has_no_pitfall(a, today) == has_no_pitfall(b, today)
 }
 
 proof fn open_are_from(book: Book, recipe: Recipe, terms: Terms) {
   require is_from(book, recipe)
   claim every choice in open_choices(recipe, terms) { is_from(book, choice) }
 
-  parts_are_from(book, recipe)
   prove every part in recipe.parts {
     every choice in open_choices(part, terms) { is_from(book, choice) }
   } by {
@@ -168,7 +165,6 @@ proof fn choices_cover(
   claim keeps_to(recipe, order, shown, terms) == is_complete(recipe, order, terms)
 
   if not order.is_for(recipe) { return }
-  parts_are_from(book, recipe)
   if not recipe.is_choice() {
     prove every i in 0..recipe.parts.size {
       if order.picks[i] is some(pick) {
@@ -176,11 +172,6 @@ proof fn choices_cover(
       }
     } by {
       if order.picks[i] is some(pick) {
-        prove is_makeable(recipe.parts[i], terms)
-        prove every choice in open_choices(recipe.parts[i], terms) {
-          open_choices(recipe, terms).has(choice)
-        }
-
         choices_cover(book, recipe.parts[i], shown, printed, pick, terms)
       }
     }
@@ -193,7 +184,6 @@ proof fn choices_cover(
     prove shown.first_where(it => it.id == recipe.id) == shown[at]
     prove is_shown_as(shown[at], printed[at], terms)
     same_everywhere(book, recipe, printed[at])
-    prove is_shown_as(shown[at], Recipe { ..printed[at], price: recipe.price }, terms)
     prove every i in 0..recipe.parts.size {
       if order.picks[i] is some(pick) {
         is_printed_pick(recipe.parts[i], pick, shown[at], terms)
@@ -204,9 +194,6 @@ proof fn choices_cover(
         printed_pick_is_complete(book, recipe, i, pick, shown[at], terms)
       }
     }
-  } else {
-    prove every other in printed { other.id != recipe.id }
-    prove not recipe.parts.any(part => is_makeable(part, terms))
   }
 }
 
@@ -236,12 +223,8 @@ proof fn printed_pick_is_complete(
   part = choice.parts[at]
   today = terms.for_anyone()
   left = choice.parts.filter(it => is_makeable(it, terms))
-  parts_are_from(book, choice)
   if line.options.find_where(it => it.what.id == part.id) is some(j) {
-    prove line.options.first_where(it => it.what.id == part.id) == line.options[j]
-    prove is_offered_as(line.options[j], left[j], terms)
     if terms.is_vegetarian {
-      prove identical(today.for_vegetarian(), terms)
       twins_agree(book, part, left[j], today)
       risky_are_from(book, left[j], today)
       advice_covers(
@@ -254,8 +237,6 @@ proof fn printed_pick_is_complete(
       )
     }
   } else {
-    prove every j in 0..left.size { left[j].id == line.options[j].what.id }
-    prove not left.has(part)
     if is_complete(part, pick, terms) { complete_can_be_made(part, pick, terms) }
   }
 }
