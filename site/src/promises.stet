@@ -37,7 +37,7 @@ pub proof fn vegetarians_get_no_animal(recipe: Recipe, order: Order, terms: Term
   }
 }
 
-// A dish or a sauce is never called vegetarian just because nobody has said what's in it.
+// What lists nothing, or only optional extras, is never called vegetarian.
 pub proof fn the_unknown_is_not_vegetarian(recipe: Recipe, order: Order, terms: Terms) {
   require recipe.kind is :set | :dish | :sauce and terms.is_vegetarian
   require every part in recipe.parts { part.kind is :choice(Rule { least: 0, .. }) }
