@@ -31,6 +31,19 @@ test "a new dish is nested from scratch, and is vegetarian only once all of it i
   expect not dishes(tab).has("Morning glory")
 }
 
+test "a dish that lists its heat and no food isn't called vegetarian" {
+  tab = open_tab("/")
+  open_entry(tab, ["Wok and curry section"])
+  add(tab, "Pork larb", "New dish “Pork larb”")
+  tab.click("Open Pork larb")
+  add(tab, "Heat", "Heat choice: Mild, Medium, Thai hot")
+  show_menu(tab)
+  expect printed(tab, "Pork larb", ":is(.choice, .vegetarian)")
+    == ["Heat pick 1 Mild · Medium · Thai hot"]
+  tab.click("Vegetarian menu")
+  expect dishes(tab).size == 15 and not dishes(tab).has("Pork larb")
+}
+
 test "a new choice keeps its dish off the menu until it has an option" {
   tab = open_tab("/")
   open_entry(tab, ["Sweets section", "Banana roti ฿60"])
