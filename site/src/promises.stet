@@ -13,6 +13,16 @@ spec fn may_have_animal(order: Order) -> Bool {
     or any pick in order.picks { pick is some(part) and may_have_animal(part) }
 }
 
+spec fn has_food(order: Order) -> Bool {
+  order.kind is :ingredient(source) and source != :request
+    or any pick in order.picks { pick is some(part) and has_food(part) }
+}
+
+spec fn has_mystery(order: Order) -> Bool {
+  order.kind is :set | :dish | :sauce and not has_food(order)
+    or any pick in order.picks { pick is some(part) and has_mystery(part) }
+}
+
 // Nobody is sold something that has run out, however deep in a sauce it is.
 pub proof fn nothing_sold_out_is_served(recipe: Recipe, order: Order, terms: Terms, id: Id) {
   require is_complete(recipe, order, terms) and terms.sold_out.has(id)
@@ -34,6 +44,22 @@ pub proof fn vegetarians_get_no_animal(recipe: Recipe, order: Order, terms: Term
     not (order.picks[i] is some(pick) and may_have_animal(pick))
   } by {
     if order.picks[i] is some(pick) { vegetarians_get_no_animal(recipe.parts[i], pick, terms) }
+  }
+}
+
+// Each set, dish and sauce on a vegetarian's plate has some listed food in it, whatever was picked.
+pub proof fn vegetarians_get_no_mystery(recipe: Recipe, order: Order, terms: Terms) {
+  require is_complete(recipe, order, terms) and terms.is_vegetarian
+  claim not has_mystery(order)
+  claim if recipe.kind is not (:choice(_) | :ingredient(:request)) { has_food(order) }
+
+  prove every i in 0..order.picks.size {
+    if order.picks[i] is some(pick) {
+      not has_mystery(pick)
+        and if recipe.parts[i].kind is not (:choice(_) | :ingredient(:request)) { has_food(pick) }
+    }
+  } by {
+    if order.picks[i] is some(pick) { vegetarians_get_no_mystery(recipe.parts[i], pick, terms) }
   }
 }
 
