@@ -46,8 +46,13 @@ fn is_safe(recipe: Recipe) -> Bool {
   match recipe.kind {
     :ingredient(:seafood | :meat | :unchecked) => false
     :ingredient(_) | :choice(_) => true
-    else => not recipe.parts.all(part => part.kind is :choice(Rule { least: 0, .. }))
+    else => not recipe.parts.all(part => can_add_no_food(part))
   }
+}
+
+fn can_add_no_food(part: Recipe) -> Bool {
+  :choice(rule) = part.kind else return part.kind == :ingredient(:request)
+  part.parts.count(option => option.kind is :ingredient(:request) | :choice(_)) >= rule.least
 }
 
 fn combine(outers: [Plate], at: Size, inners: [Plate]) -> List<Plate> {

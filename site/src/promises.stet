@@ -51,16 +51,24 @@ pub proof fn vegetarians_get_no_animal(recipe: Recipe, order: Order, terms: Term
 pub proof fn vegetarians_get_no_mystery(recipe: Recipe, order: Order, terms: Terms) {
   require is_complete(recipe, order, terms) and terms.is_vegetarian
   claim not has_mystery(order)
-  claim if recipe.kind is not (:choice(_) | :ingredient(:request)) { has_food(order) }
+  claim if recipe.brings_food() { has_food(order) }
 
   prove every i in 0..order.picks.size {
     if order.picks[i] is some(pick) {
-      not has_mystery(pick)
-        and if recipe.parts[i].kind is not (:choice(_) | :ingredient(:request)) { has_food(pick) }
+      not has_mystery(pick) and if recipe.parts[i].brings_food() { has_food(pick) }
     }
   } by {
     if order.picks[i] is some(pick) { vegetarians_get_no_mystery(recipe.parts[i], pick, terms) }
   }
+
+  if recipe.is_choice() and recipe.brings_food() {
+    prove any i in 0..order.picks.size { order.picks[i] is not none and recipe.parts[i].is_food() }
+  } else if recipe.kind is not (:choice(_) | :ingredient(_)) {
+    nothing_is_dropped(recipe, order, terms)
+    prove any i in 0..order.picks.size { recipe.parts[i].brings_food() }
+  }
+
+  prove if recipe.brings_food() { has_food(order) }
 }
 
 // What lists nothing, or only optional extras, is never called vegetarian.
@@ -124,7 +132,13 @@ pub proof fn filling_the_choices_is_enough(recipe: Recipe, order: Order, terms: 
   require not terms.is_vegetarian or match recipe.kind {
     :ingredient(source) => source is :plant | :egg_or_dairy | :request
     :choice(_) => true
-    else => any part in recipe.parts { part.kind is not :choice(Rule { least: 0, .. }) }
+    else => any part in recipe.parts {
+      if part.kind is :choice(rule) {
+        part.parts.count(it => it.kind is :choice(_) | :ingredient(:request)) < rule.least
+      } else {
+        part.kind != :ingredient(:request)
+      }
+    }
   }
 
   claim is_complete(recipe, order, terms)

@@ -52,7 +52,8 @@ fn own_trouble(recipe: Recipe, terms: Terms) -> Text? {
   match recipe.kind {
     :ingredient(:unchecked) => "{recipe.name} hasn't been checked"
     :ingredient(_) => "{recipe.name} isn't vegetarian"
-    else => "{recipe.name} has no ingredients listed"
+    _ if recipe.parts.is_empty() => "{recipe.name} has no ingredients listed"
+    else => "{recipe.name} has no fixed ingredients listed"
   }
 }
 

@@ -26,6 +26,11 @@ test "a vegetarian is told what's hidden, and what isn't known" {
   ]
 }
 
+test "a dish that lists only a request is told apart from one that lists nothing" {
+  larb = dish("Larb", 90, [food("Mild", :request)])
+  expect why_not(larb, out_of([]).for_vegetarian()) == ["Larb has no fixed ingredients listed."]
+}
+
 test "there's a reason exactly when a recipe can't be made" (seed: u32, is_vegetarian: Bool) {
   for (recipe, day) in random_days(seed) {
     terms = Terms { ..day, is_vegetarian }

@@ -42,15 +42,21 @@ pub fn Recipe.most(self) -> Size {
 
 pub fn Recipe.is_choice(self) -> Bool { @kind is :choice(_) }
 
-pub fn Recipe.is_optional(self) -> Bool { @kind is :choice(rule) and rule.least == 0 }
+// A request isn't food, and a choice is only a way to hold something.
+pub fn Recipe.is_food(self) -> Bool { @kind is not (:choice(_) | :ingredient(:request)) }
+
+// A choice is sure to put food on the plate only if its rule can't be met without any.
+pub fn Recipe.brings_food(self) -> Bool {
+  if @is_choice() { @parts.count(part => not part.is_food()) < @least() } else { @is_food() }
+}
 
 // Says whether a vegetarian could have this, if its parts were all right. Nothing is known about a
-// dish that lists no more than optional extras, so that doesn't pass.
+// dish that lists no more than requests and optional extras, so that doesn't pass.
 pub fn Recipe.is_vegetarian_itself(self) -> Bool {
   match @kind {
     :ingredient(source) => source.is_vegetarian
     :choice(_) => true
-    else => @parts.any(part => not part.is_optional())
+    else => @parts.any(part => part.brings_food())
   }
 }
 

@@ -1,4 +1,4 @@
-import ./fixtures { choice, curry, dish, food, grill, out_of, supper }
+import ./fixtures { choice, curry, dish, food, grill, out_of, sauce, supper }
 
 test "pick two needs two options to be left" {
   expect can_make(grill(), out_of(["Squid", "Prawn"]))
@@ -27,9 +27,19 @@ test "what nobody has described or checked can be sold, but not as vegetarian" {
     dish("Burger", 90, []),
     dish("Burger", 90, [extras]),
     dish("Soup", 60, [food("Cube", :unchecked)]),
+    dish("Larb", 90, [food("Mild", :request), extras]),
+    dish("Larb", 90, [food("Lime", :plant), sauce("Dressing", [food("Mild", :request)])]),
+    dish("Larb", 90, [choice("Herbs", 1, 1, [food("Mint", :plant), food("Plain", :request)])]),
   ]
   for unknown in unknowns {
     expect can_make(unknown, Terms {})
     expect not can_make(unknown, Terms { is_vegetarian: true })
   }
+}
+
+test "a request doesn't stop a dish that lists its food from being vegetarian" {
+  (mint, plain) = (food("Mint", :plant), food("Plain", :request))
+  vegetarian = Terms { is_vegetarian: true }
+  expect can_make(dish("Tea", 30, [mint, plain]), vegetarian)
+  expect can_make(dish("Tea", 30, [choice("Herbs", 2, 2, [mint, plain])]), vegetarian)
 }
