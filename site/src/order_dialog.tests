@@ -141,6 +141,27 @@ test "an open order follows what another tab sells out" {
   expect counter.is_visible("This can't be made today.")
 }
 
+test "an open order gains nothing when a skewer that it left out sells out" {
+  (counter, kitchen) = (open_tab("/"), open_tab("/"))
+  open_dish(counter, "Beach skewers")
+  counter.click("Skewers: Squid")
+  counter.click("Skewers: Pork")
+  toggle(kitchen, ["Squid"])
+  wait(1s)
+  expect bill(counter)
+    == ["Beach skewers ฿60", "Sweetcorn ฿35", "Pork ฿50", "Nam jim", "Total ฿145", "Not vegetarian"]
+}
+
+test "squid that's restocked doesn't get into an open order that was vegetarian" {
+  (counter, kitchen) = (open_tab("/"), open_tab("/"))
+  toggle(counter, ["Squid"])
+  open_dish(counter, "Beach skewers")
+  counter.click("Dip: Peanut sauce")
+  toggle(kitchen, ["Squid"])
+  wait(1s)
+  expect counter.texts(css(".total, .diet")) == ["Total ฿140", "Vegetarian"]
+}
+
 test "a dish opens afresh, and as vegetarian from the vegetarian menu" {
   tab = open_tab("/")
   open_dish(tab, "Green curry")
