@@ -1,0 +1,75 @@
+// Puts random orders together on the page, and then changes the pantry from another tab.
+import json
+import random
+import test_tabs { BrowserTab, css, open_blank_tab, wait }
+import ./book { Book }
+import ./recipe { Id, Recipe }
+import ./sample { sample_book }
+
+with test_tabs
+
+const dishes: List<Text> = [
+  "Beach skewers", "Fisherman's supper", "Fruit shake", "Green curry", "Hammock lunch",
+  "Sunset for two",
+]
+
+fn stock(tab: BrowserTab, sold_out: [Id]) {
+  var book = sample_book()
+  for id in sold_out { book.entry(id).is_sold_out = true }
+  tab.store(:local, "book", json.encode(book))
+  wait(1s)
+}
+
+fn press_any(tab: BrowserTab, edit rng: random.Rng) {
+  var inputs = List<Text>()
+  for row in 1..=tab.count(css(".questions form")) {
+    answer = ".questions form:nth-child({row}) .answer"
+    for column in 1..=tab.count(css(answer)) {
+      input = css("{answer}:nth-child({column}) input:enabled:not([type=radio]:checked)")
+      if tab.count(input) == 1 { inputs.push(input) }
+    }
+  }
+
+  if not inputs.is_empty() { tab.click(inputs[rng.below(inputs.size)]) }
+}
+
+// All that may be on the plate, given the names on the receipt.
+fn on_plate(recipe: Recipe, names: [Text]) -> List<Id> {
+  taken = recipe.parts.filter(part => not recipe.is_choice() or names.has(part.name))
+  [recipe.id] + taken.flat_map(part => on_plate(part, names))
+}
+
+test "an order stays as it is while other things run out and come back" {
+  name = dishes[each(0..dishes.size)]
+  var rng = random.new(u32(each(0..2)))
+  book = sample_book()
+  dish = book.whole_menu().parts.flat_map(it => it.parts).first_where(it => it.name == name)
+    else panic("it's in the sample")
+  tab = open_blank_tab()
+  tab.visit("/")
+  tab.click(name)
+
+  // One of the cheapest picks is out at first, so that a restock has something better to offer.
+  cheapest = tab.texts(css(".answer:has(:checked) .name"))
+  missing = cheapest[rng.below(cheapest.size)]
+  stock(tab, book.entries.keys().filter(id => book.entry(id).name == missing))
+
+  receipt = css(".receipt li, .receipt p")
+  for _ in 0..4 {
+    press_any(tab, edit rng)
+    before = tab.texts(receipt)
+
+    // An unfinished order may need anything, so for that one everything comes back.
+    used = on_plate(dish, tab.texts(css(".receipt li > :first-child")))
+    options = tab.texts(css(".answer .name"))
+    is_finished = tab.count(css(".total")) == 1
+    var sold_out = List<Id>()
+    for id, entry in book.entries {
+      is_passed_over = options.has(entry.name) and not used.has(id)
+      if is_finished and is_passed_over and rng.below(2) == 0 { sold_out.push(id) }
+    }
+
+    stock(tab, sold_out)
+    expect tab.texts(receipt) == before
+  }
+}
