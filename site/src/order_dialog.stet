@@ -3,7 +3,7 @@ import icons { Icon }
 import widgets/dialog
 import ./cafe
 import ./order { Order }
-import ./picking { Step, is_ready, replay }
+import ./picking { Step, current_order, is_ready, take_step }
 import ./questions { Answer, Question, questions, receipt }
 import ./reasons { why_not }
 import ./recipe { Recipe }
@@ -12,15 +12,26 @@ import ./wording { baht, rule_text }
 
 pub view OrderDialog(recipe: Recipe, starts_vegetarian: Bool, on.close) {
   var is_vegetarian = starts_vegetarian
-  var steps = List<Step>()
+  var chosen: Order? = none
   live terms = Terms { ..cafe.terms, is_vegetarian: @is_vegetarian }
-  live order = replay(recipe, @terms, @steps)
+  live order = current_order(recipe, @terms, @chosen)
+
+  fn press(step: Step) {
+    var changed = copy (@order else return)
+    take_step(recipe, edit changed, @terms, step)
+    @chosen = changed
+  }
 
   <dialog.Dialog class="ordering" aria-label={recipe.name} on.close={on.close()}>
     <header class="row">
       <h2>{recipe.name}</h2>
       <label class="end">
-        <input type="checkbox" role="switch" checked={edit @is_vegetarian} on.change={@steps = []}/>
+        <input
+          type="checkbox"
+          role="switch"
+          checked={edit @is_vegetarian}
+          on.change={@chosen = none}
+        />
         "Make it vegetarian"
       </label>
       <button class="ghost icon" aria-label="Close" on.click={on.close()}>
@@ -36,17 +47,17 @@ pub view OrderDialog(recipe: Recipe, starts_vegetarian: Bool, on.close) {
           }
           for question in asked {
             // A form keeps its radio buttons apart from the other questions'.
-            <form><Choice question={question} on.step={@steps.push(value)}/></form>
+            <form><Choice question={question} on.step={press(value)}/></form>
           }
         </div>
         <aside class="receipt">
           <h3>
-            if @steps.is_empty() { "The starting price buys" } else { "Your order" }
+            if @chosen is none { "The starting price buys" } else { "Your order" }
           </h3>
           <Receipt order={order}/>
           <Verdict recipe={recipe} order={order} asked={asked}/>
-          if not @steps.is_empty() {
-            <button class="link" on.click={@steps = []}>"Back to the cheapest"</button>
+          if @chosen is not none {
+            <button class="link" on.click={@chosen = none}>"Back to the cheapest"</button>
           }
         </aside>
       </div>

@@ -2,7 +2,7 @@
 import ./cheapest { cheapest, complete_can_be_made, is_cheapest }
 import ./order { Order, count_picks, is_complete }
 import ./recipe { Id, Recipe }
-import ./terms { Terms, is_makeable }
+import ./terms { Terms, can_make, is_makeable }
 
 // `path` has the ids that lead down from the dish to a choice.
 pub data Step { path: List<Id>, option: Id, is_picked: Bool }
@@ -18,26 +18,73 @@ pub spec fn is_under_way(recipe: Recipe, order: Order, terms: Terms) -> Bool {
     }
 }
 
-// Starts from the cheapest order, and takes the steps that still make sense. The page keeps the
-// steps and not the order, so an order never holds something that has since run out.
-pub fn replay(recipe: Recipe, terms: Terms, steps: [Step]) -> Order? {
+// This is the cheapest order until the guest has chosen one. Another tab may have changed the
+// pantry or the recipe since then.
+pub fn current_order(recipe: Recipe, terms: Terms, chosen: Order?) -> Order? {
   claim (result is not none) == is_makeable(recipe, terms)
   claim if result is some(order) { is_under_way(recipe, order, terms) }
-  claim if result is some(order) and steps.is_empty() { is_cheapest(recipe, order, terms) }
+  claim if result is some(order) and chosen is none { is_cheapest(recipe, order, terms) }
 
-  var order = try cheapest(recipe, terms)
+  // An order that can still be had is never changed behind the guest's back.
+  claim if chosen is some(order) and is_complete(recipe, order, terms) { result == chosen }
+
+  if chosen is some(earlier) and not is_ready(recipe, earlier, terms) {
+    return carry_over(recipe, earlier, terms)
+  }
+
+  order = chosen else try cheapest(recipe, terms)
   proof complete_is_under_way(recipe, order, terms)
-  for step in steps { take_step(recipe, edit order, terms, step.path, step) }
   order
 }
 
-fn take_step(recipe: Recipe, edit order: Order, terms: Terms, path: [Id], step: Step) {
+// Keeps the picks that can still be had, and makes up for the others as cheaply as it can.
+fn carry_over(recipe: Recipe, earlier: Order, terms: Terms) -> Order? {
+  claim (result is not none) == is_makeable(recipe, terms)
+  claim if result is some(order) { is_under_way(recipe, order, terms) }
+
+  if not can_make(recipe, terms) { return none }
+
+  var order = Order.of(recipe, List<Order?>.filled(recipe.parts.size, none))
+  for at, part in recipe.parts {
+    invariant is_under_way(recipe, order, terms)
+
+    if count_picks(order.picks) >= recipe.most() { break }
+    if earlier.picks.first_where(it => it?.id == part.id) is some(some(kept)) {
+      order.picks[at] = carry_over(part, kept, terms)
+    }
+  }
+
+  // A choice that the guest has left short is still theirs to finish.
+  wanted = if recipe.is_choice() {
+    min(recipe.least(), count_picks(earlier.picks))
+  } else {
+    recipe.least()
+  }
+
+  if count_picks(order.picks) < wanted { fill(recipe, edit order, terms, wanted) }
+  order
+}
+
+fn fill(recipe: Recipe, edit order: Order, terms: Terms, wanted: Size) {
+  claim if is_under_way(recipe, old order, terms) { is_under_way(recipe, order, terms) }
+
+  prices = recipe.parts.map(part => cheapest(part, terms)?.total())
+  for at in List.filled_by(prices.size, it => it).sorted_by(it => prices[it] else Int.max_value()) {
+    if count_picks(order.picks) < wanted { pick(recipe, edit order, terms, at) }
+  }
+}
+
+pub fn take_step(recipe: Recipe, edit order: Order, terms: Terms, step: Step) {
+  step_along(recipe, edit order, terms, step.path, step)
+}
+
+fn step_along(recipe: Recipe, edit order: Order, terms: Terms, path: [Id], step: Step) {
   claim if is_under_way(recipe, old order, terms) { is_under_way(recipe, order, terms) }
 
   at = recipe.parts.find_where(part => part.id == (path.first() else step.option)) else return
   if not path.is_empty() {
     if edit order.picks[at] is some(inner) {
-      take_step(recipe.parts[at], edit inner, terms, path[1..], step)
+      step_along(recipe.parts[at], edit inner, terms, path[1..], step)
     }
   } else if step.is_picked {
     pick(recipe, edit order, terms, at)

@@ -6,6 +6,41 @@ fn step(path: [Str], option: Str, is_picked: Bool = true) -> Step {
   Step { path: path.map(name => id_of(name)), option: id_of(option), is_picked }
 }
 
+// Presses each in turn, as the dialog does.
+fn replay(recipe: Recipe, terms: Terms, steps: [Step]) -> Order? {
+  var order = try current_order(recipe, terms, none)
+  for next in steps {
+    take_step(recipe, edit order, terms, next)
+    order = try current_order(recipe, terms, order)
+  }
+
+  order
+}
+
+fn names(order: Order?) -> List<Text> { receipt(order else return []).map(line => line.name) }
+
+test "a pick that has run out gives way to the cheapest that's left, and the others stay" {
+  chosen = replay(grill(), out_of([]), [step(["Skewers"], "Prawn"), step(["Topping"], "Peanuts")])
+  expect names(chosen) == ["Grill", "Prawn", "Corn", "Peanuts"]
+  expect names(current_order(grill(), out_of(["Corn"]), chosen))
+    == ["Grill", "Prawn", "Squid", "Peanuts"]
+  expect names(current_order(grill(), out_of(["Prawn", "Peanuts"]), chosen))
+    == ["Grill", "Squid", "Corn"]
+}
+
+test "an order follows its recipe when that's reordered, repriced or given a new part or rule" {
+  chosen = replay(grill(), out_of([]), [step(["Skewers"], "Tofu")])
+  var changed = grill()
+  changed.parts[0].parts.reverse()
+  changed.parts[0].parts[0].price = 45
+  changed.parts.insert(0, choice("Rice", 1, 1, [food("Sticky", :plant, price: 7)]))
+  order = current_order(changed, out_of([]), chosen)
+  expect names(order) == ["Grill", "Sticky", "Tofu", "Corn"] and order?.total() == 200 + 7 + 45 + 25
+
+  changed.parts[1] = choice("Skewers", 1, 1, changed.parts[1].parts)
+  expect names(current_order(changed, out_of([]), chosen)) == ["Grill", "Sticky", "Tofu"]
+}
+
 test "a pick replaces the last one, and brings its own choices" {
   order = replay(supper(), out_of([]), [step(["Main"], "Grill")]) else panic("it can be made")
   expect receipt(order).map(line => (line.depth, line.name, line.price))
