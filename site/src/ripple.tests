@@ -1,5 +1,5 @@
 import test_tabs { css, open_tab }
-import ./reading { toggle }
+import ./reading { open_entry, printed, show_menu, toggle }
 
 with test_tabs
 
@@ -46,4 +46,18 @@ test "a rise in just the vegetarian price is reported" {
   expect tab.texts(css(".dearer li")) == ["Sunset for two ฿420 → ฿440"]
   toggle(tab, ["Green curry"])
   expect tab.texts(css(".dearer li")) == ["Sunset for two Vegetarian ฿430 → ฿440"]
+}
+
+test "an option that's lost inside a set's dish is counted, since the printed advice changes" {
+  tab = open_tab("/")
+  open_entry(tab, ["Wok and curry section"])
+  tab.click("Take out Pad kra pao")
+  show_menu(tab)
+  advice = printed(tab, "Hammock lunch", ".vegetarian")
+  toggle(tab, ["Oyster sauce"])
+  expect printed(tab, "Hammock lunch", ".vegetarian") != advice
+  expect tab.texts(css(".summary")) == ["2 with fewer options See why"]
+  tab.click("See why")
+  expect tab.texts(css(".outcomes li"))
+    == ["Hammock lunch No Oyster sauce.", "Sunset for two No Oyster sauce."]
 }
