@@ -1,9 +1,8 @@
 // How today's menu differs from the one that a full pantry would give.
-import ./card { shown_choices }
 import ./listing { starting_price }
 import ./reasons { why_not }
 import ./recipe { Recipe }
-import ./terms { Terms }
+import ./terms { Terms, can_make }
 import ./wording { baht, listed }
 
 pub table Outcome | heading: Str           | tone: Literal {
@@ -60,20 +59,19 @@ pub fn price_rise(recipe: Recipe, terms: Terms) -> (Int, Int)? {
   if now > usual { (usual, now) } else { none }
 }
 
-// This names only options that are usually printed under the dish.
 fn lost_options(dish: Recipe, today: Terms) -> Text? {
-  left = printed_options(dish, today)
-  lost = printed_options(dish, Terms {}).filter(name => not left.has(name))
+  var lost = List<Text>()
+  add_lost_options(dish, today, edit lost)
   if lost.is_empty() { none } else { "No {listed(lost, "or")}." }
 }
 
-fn printed_options(dish: Recipe, terms: Terms) -> List<Text> {
-  var names = List<Text>()
-  for choice in shown_choices(dish, terms) {
-    for option in choice.options {
-      if not names.has(option.what.name) { names.push(option.what.name) }
+// This goes down into the options' own choices, since a set's dish may be sold nowhere else.
+fn add_lost_options(recipe: Recipe, today: Terms, edit lost: List<Text>) {
+  for part in recipe.parts {
+    if can_make(part, today) {
+      add_lost_options(part, today, edit lost)
+    } else if can_make(part, Terms {}) and not lost.has(part.name) {
+      lost.push(part.name)
     }
   }
-
-  names
 }

@@ -20,7 +20,7 @@ test "the summary counts what coconut does, and the next screen says why" {
   expect tab.texts(css(".not_vegetarian li"))
     == ["Beach skewers Dip has no vegetarian option today."]
   expect tab.texts(css(".fewer_options li")) == [
-    "Hammock lunch No Young coconut.",
+    "Hammock lunch No Coconut rice or Young coconut.",
     "Fisherman's supper No Coconut rice.",
     "Beach skewers No Peanut sauce.",
     "Pad kra pao No Coconut rice.",
