@@ -57,6 +57,18 @@ test "a new choice keeps its dish off the menu until it has an option" {
   expect printed(tab, "Banana roti", ".price") == ["฿80"]
 }
 
+test "an option that's typed in twice is listed once, and goes when it sells out" {
+  tab = open_tab("/")
+  open_entry(tab, ["Wok and curry section", "Pad thai ฿110", "Protein pick 1"])
+  tab.type("Add", "Tofu")
+  tab.press("enter")
+  expect tab.count(css(".line")) == 5
+  expect tab.is_visible("Protein already has Tofu.")
+  show_menu(tab)
+  toggle(tab, ["Tofu"])
+  expect printed(tab, "Pad thai", ".price") == ["from ฿130"]
+}
+
 test "a price that isn't a whole number of baht isn't saved" {
   tab = open_tab("/")
   open_entry(tab, ["Sweets section"])
