@@ -1,5 +1,8 @@
 import ./book { menu_id }
+import ./edits { apply }
+import ./random_books { random_book }
 import ./sample { sample_book }
+import ./soundness { Fault }
 
 fn offered(outer: Str, typed: Str) -> List<Text> {
   book = sample_book()
@@ -17,4 +20,29 @@ test "only what fits is offered as new" {
   expect offered("Protein", "Duck") == ["New ingredient", "New sauce", "New dish"]
   expect offered("Protein", " egg ") == ["Egg", "New dish"]
   expect offered("Sabai Sabai", " ").is_empty()
+}
+
+// Enter takes the first suggestion.
+fn expect_no_repeats(book: Book) {
+  for outer, holder in book.entries {
+    for line in holder.lines {
+      name = book.entry(line.part).name
+      first = suggestions(book, outer, " {name.upper_ascii()}")[0]
+      var after = copy book
+      expect apply(edit after, first.change) fails Fault.listed_twice(name, holder.name)
+    }
+  }
+}
+
+test "typing any name again in the sample adds nothing, and says why" {
+  expect_no_repeats(sample_book())
+}
+
+test "typing any name again adds nothing, even if other entries have that name too" (seed: u32) {
+  var book = random_book(seed)
+  for id, edit entry in book.entries {
+    if entry.kind is :dish | :set { entry.name = "ingredient{1 + id % 7}" }
+  }
+
+  expect_no_repeats(book)
 }
