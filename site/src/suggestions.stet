@@ -23,7 +23,20 @@ pub data Suggestion { label: Text, detail: Text, change: Edit }
 // What the book has already comes first, so that dishes share it.
 pub fn suggestions(book: Book, outer: Id, typed: Str) -> List<Suggestion> {
   name = unicode.trim(typed)
-  matches(book, outer, name) + new_entries(book, outer, name)
+  repeats(book, outer, name) + matches(book, outer, name) + new_entries(book, outer, name)
+}
+
+// Enter takes the first suggestion. For a name that's here already, that has to be one which is
+// refused, and not a new, empty entry of the same name.
+fn repeats(book: Book, outer: Id, name: Str) -> List<Suggestion> {
+  holder = book.entries.get(outer) else return []
+  holder.lines
+    .filter(line => is_same_name(book.entry(line.part).name, name))
+    .map(line => Suggestion {
+      label: book.entry(line.part).name,
+      detail: "already here",
+      change: :add_line(outer, line.part),
+    })
 }
 
 fn matches(book: Book, outer: Id, name: Str) -> List<Suggestion> {
