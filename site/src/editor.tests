@@ -23,6 +23,14 @@ test "a name that's blank or taken is refused, and the old one comes back" {
   expect tab.value("Name of the ingredient") == "Banana"
 }
 
+test "a second space doesn't get a name into the pantry twice" {
+  tab = open_tab("/")
+  open_entry(tab, ["Pantry 43", "Banana ingredient"])
+  enter(tab, "Name of the ingredient", "Fish  sauce")
+  show_menu(tab)
+  expect tab.texts(css(".jar .name")).count(name => name == "Fish sauce") == 1
+}
+
 test "a stricter rule raises the starting price, and one that can't be met hides the dish" {
   tab = open_tab("/")
   open_entry(tab, ["From the grill section", "Beach skewers ฿60", "Skewers pick 2 to 3"])
