@@ -1,7 +1,10 @@
 import json
+import random
 import ./book { menu_id }
 import ./effects { effects }
+import ./kinds { is_in_pantry }
 import ./sample { sample_book }
+import ./suggestions { suggestions }
 
 fn named(book: Book, name: Str) -> Id {
   book.entries.keys().first_where(id => book.entry(id).name == name) else panic("no {name}")
@@ -41,6 +44,36 @@ test "nothing can be added to an entry that another tab has just deleted" {
 
   // The new entry would get the soup's old id.
   expect apply(edit book, :add_new(soup, "Broth", :sauce)) fails Fault.gone
+}
+
+// Spells a name in some other way that looks the same on the page.
+fn lookalike(name: Str, edit rng: random.Rng) -> Text {
+  spaces: List<Text> = [" ", "  ", "\t", "\u{a0}", " \u{202f}"]
+  unseen: List<Text> = ["\u{ad}", "\u{200b}", "\u{200e}", "\u{200f}", "\u{2060}", "\u{feff}"]
+  var spelled = ""
+  for letter in " {name} ".chars {
+    if letter == ' ' {
+      spelled += spaces[rng.below(spaces.size)]
+    } else {
+      spelled.push_char(letter)
+    }
+
+    if rng.below(8) == 0 { spelled += unseen[rng.below(unseen.size)] }
+  }
+
+  spelled
+}
+
+test "a name that looks like one in the pantry is taken for that one" (seed: u32) {
+  var book = sample_book(), rng = random.new(seed)
+  stocked = book.entries.keys().filter(id => is_in_pantry(book.entry(id).kind))
+  id = stocked[rng.below(stocked.size)]
+  typed = lookalike(book.entry(id).name, edit rng)
+  other = book.add(Entry { name: "Other", kind: :sauce })
+  expect apply(edit book, :rename(other, typed)) fails Fault.same_name(_)
+  expect apply(edit book, :add_new(other, typed, :sauce)) fails Fault.same_name(_)
+  expect suggestions(book, other, typed)[0].change == :add_line(other, id)
+  expect apply(edit book, :rename(other, lookalike("", edit rng))) fails Fault.blank_name
 }
 
 test "a line moves with its price" {
