@@ -2,6 +2,7 @@
 import unicode
 import ./book { Book, Entry, Line }
 import ./edits { Edit }
+import ./names { tidy }
 import ./recipe { Id }
 
 // The edit names things that are still there, and deletes nothing that's in use.
@@ -36,7 +37,7 @@ pub spec fn is_made(change: Edit, before: Book, after: Book) -> Bool {
     }
     :add_new(outer, name, kind) => any part: Id {
       not before.entries.has(part)
-        and after.entries.get(part) == Entry { name: unicode.trim(name), kind }
+        and after.entries.get(part) == Entry { name: tidy(name), kind }
         and has_changed(outer, :add_line(outer, part), before, after)
         and every id: Id {
           id == outer or id == part or after.entries.get(id) == before.entries.get(id)
@@ -67,7 +68,7 @@ pub spec fn has_changed(id: Id, change: Edit, before: Book, after: Book) -> Bool
   has_only_new_lines = now == Entry { ..was, lines: now.lines }
   match change {
     :mark(_, is_sold_out) => now == Entry { ..was, is_sold_out }
-    :rename(_, name) => now == Entry { ..was, name: unicode.trim(name) }
+    :rename(_, name) => now == Entry { ..was, name: tidy(name) }
     :set_note(_, note) => now == Entry { ..was, note: unicode.trim(note) }
     :set_emoji(_, emoji) => now == Entry { ..was, emoji: unicode.trim(emoji) }
     :set_rule(_, rule) => now == Entry { ..was, kind: :choice(rule) }

@@ -4,6 +4,7 @@ import ./book { Book, Entry, Line }
 import ./edit_promises { stock_keeps_a_book_sound }
 import ./edit_rules { is_made, makes_sense }
 import ./kinds { noun }
+import ./names { tidy }
 import ./recipe { Id, Kind, Price, Rule, Source }
 import ./soundness { Fault, is_sound }
 
@@ -58,7 +59,7 @@ fn make(edit book: Book, change: Edit) fails Fault {
   match change {
     :mark(id, is_sold_out) => existing(edit book, id).is_sold_out = is_sold_out
     :restock => for _, edit entry in book.entries { entry.is_sold_out = false }
-    :rename(id, name) => existing(edit book, id).name = unicode.trim(name)
+    :rename(id, name) => existing(edit book, id).name = tidy(name)
     :set_note(id, note) => existing(edit book, id).note = unicode.trim(note)
     :set_emoji(id, emoji) => existing(edit book, id).emoji = unicode.trim(emoji)
     :set_rule(id, rule) => refine(edit existing(edit book, id), :choice(rule))
@@ -69,7 +70,7 @@ fn make(edit book: Book, change: Edit) fails Fault {
     }
     :add_new(outer, name, kind) => {
       if not book.entries.has(outer) { fail Fault.gone }
-      part = book.add(Entry { name: unicode.trim(name), kind })
+      part = book.add(Entry { name: tidy(name), kind })
       existing(edit book, outer).lines.push(Line { part })
     }
     :set_price(outer, part, price) => {

@@ -4,6 +4,7 @@ import unicode
 import ./book { Book }
 import ./edits { Edit }
 import ./kinds { can_hold, is_in_pantry, noun }
+import ./names { tidy }
 import ./recipe { Id, Kind, Rule }
 
 const most_matches = 30
@@ -22,7 +23,7 @@ pub data Suggestion { label: Text, detail: Text, change: Edit }
 
 // What the book has already comes first, so that dishes share it.
 pub fn suggestions(book: Book, outer: Id, typed: Str) -> List<Suggestion> {
-  name = unicode.trim(typed)
+  name = tidy(typed)
   repeats(book, outer, name) + matches(book, outer, name) + new_entries(book, outer, name)
 }
 
@@ -45,13 +46,13 @@ fn matches(book: Book, outer: Id, name: Str) -> List<Suggestion> {
     id => id != outer
       and not holder.uses(id)
       and can_hold(holder.kind, book.entry(id).kind)
-      and text_search.contains(book.entry(id).name, name)
+      and text_search.contains(tidy(book.entry(id).name), name)
   )
 
   // Names that begin with what's typed come first, and a whole match is then the first of those.
   ids.sort_by(id => {
-    key = unicode.name_key(book.entry(id).name)
-    (not key.starts_with(unicode.name_key(name)), key)
+    key = name_key(book.entry(id).name)
+    (not key.starts_with(name_key(name)), key)
   })
 
   ids.truncate(most_matches)
@@ -88,4 +89,7 @@ fn new_entries(book: Book, outer: Id, name: Str) -> List<Suggestion> {
   })
 }
 
-fn is_same_name(a: Str, b: Str) -> Bool { unicode.name_key(a) == unicode.name_key(b) }
+fn is_same_name(a: Str, b: Str) -> Bool { name_key(a) == name_key(b) }
+
+// A name from a file, or from an older book, may never have been tidied.
+fn name_key(name: Str) -> Text { unicode.name_key(tidy(name)) }

@@ -1,4 +1,4 @@
-import ./book { menu_id }
+import ./book { Entry, menu_id }
 import ./edits { apply }
 import ./random_books { random_book }
 import ./sample { sample_book }
@@ -45,4 +45,12 @@ test "typing any name again adds nothing, even if other entries have that name t
   }
 
   expect_no_repeats(book)
+}
+
+test "a name that was saved with a stray space is still found" {
+  var book = Book("Café")
+  sauce = book.add(Entry { name: "Fish  sauce", kind: :ingredient(:seafood) })
+  broth = book.add(Entry { name: "Broth", kind: :sauce })
+  expect suggestions(book, broth, "fish sauce").map(it => it.change)
+    == [:add_line(broth, sauce), :add_new(broth, "fish sauce", :choice(Rule { least: 1, most: 1 }))]
 }
