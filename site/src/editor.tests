@@ -110,3 +110,11 @@ test "a dish's emoji and description are printed with it" {
   show_menu(tab)
   expect printed(tab, "Banana roti", ":is(.emoji, .note)") == ["🍌", "Crisp and hot"]
 }
+
+test "the browser asks before a reload loses a price that's just been typed" {
+  tab = open_tab("/")
+  open_entry(tab, ["Sweets section"])
+  tab.type("Price of Banana roti", "75")
+  tab.reload()
+  expect tab.browser_messages() == ["Leave site?"]
+}
