@@ -118,3 +118,31 @@ test "the browser asks before a reload loses a price that's just been typed" {
   tab.reload()
   expect tab.browser_messages() == ["Leave site?"]
 }
+
+test "each kind of field holds the page while it's unsaved, and only then" {
+  forms: List<(List<Text>, Text, Text)> = [
+    ([], "Name of the café", "Sabai"),
+    (["Sweets section"], "Description", "After the sun"),
+    (["Sweets section", "Banana roti ฿60"], "Emoji", "🍌"),
+    (["Drinks section", "Fruit shake ฿50", "Fruit pick 1 to 2"], "Pick at least", "2"),
+    (["Drinks section", "Fruit shake ฿50", "Fruit pick 1 to 2"], "Pick at most", "3"),
+    (["Drinks section", "Fruit shake ฿50", "Fruit pick 1 to 2"], "Price of Mango", "30"),
+  ]
+  (rows, field, text) = forms[each(0..forms.size)]
+  tab = open_tab("/")
+  open_entry(tab, rows.map(row => row[..]))
+  tab.type(field, text)
+  last_key = each("end", "enter", "tab")
+  tab.press(last_key)
+  tab.reload()
+  expect tab.browser_messages().size == if last_key == "end" { 1 } else { 0 }
+}
+
+test "adding a part leaves nothing unsaved" {
+  tab = open_tab("/")
+  open_entry(tab, ["Sweets section", "Banana roti ฿60"])
+  tab.type("Add", "Mango")
+  tab.press("enter")
+  tab.reload()
+  expect tab.browser_messages().is_empty()
+}
