@@ -1,4 +1,5 @@
 // The recipe book's screen: the tree on one side, and the entry that's open on the other.
+import router
 import extra/tree_view
 import ./cafe
 import ./entry_form { EntryForm }
@@ -7,8 +8,16 @@ import ./outline { crumbs, menu_path, outline }
 var selected: Text = menu_path
 
 pub view Editor() {
+  var is_typing = false
   live trail = crumbs(cafe.book, @selected)
   live current = @trail[@trail.size - 1]
+
+  // A field is saved as it's left, and a reload doesn't leave it.
+  task hold_page {
+    run while @is_typing
+
+    await router.ask_before_leaving("Leave without saving what you've typed?")
+  }
 
   // A click on a folder only opens it.
   fn select(path: Str) {
@@ -26,7 +35,12 @@ pub view Editor() {
       on.select={select(value)}
     />
   </aside>
-  <div class="stack open-entry">
+  <div
+    class="stack open-entry"
+    on.input={@is_typing = true}
+    on.change={@is_typing = false}
+    on.focusout={@is_typing = false}
+  >
     <nav class="crumbs" aria-label="Where this is">
       for i, crumb in @trail {
         name = cafe.book.entries.get(crumb.id)?.name else ""

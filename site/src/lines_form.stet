@@ -46,19 +46,22 @@ pub view LinesForm(id: Id, entry: Entry, on.open: Id) {
         <LineRow outer={id} kind={entry.kind} row={it} on.open={on.open(it.line.part)}/>
       }
     </Sortable>
-    <combobox.Combobox
-      aria-label="Add"
-      placeholder="{@words.1}…"
-      mode={:auto_highlight}
-      text={@typed}
-      options={suggestions(cafe.book, id, @typed)}
-      on.input={@typed = value}
-      on.pick={add(value)}
-    >
-      view row(it) {
-        <span class="suggestion">{it.label} " " <small>{it.detail}</small></span>
-      }
-    </combobox.Combobox>
+    // What's typed here is only a search, so the editor needn't hear of it as unsaved.
+    <div class="stack" on.input={event.stop_propagation()}>
+      <combobox.Combobox
+        aria-label="Add"
+        placeholder="{@words.1}…"
+        mode={:auto_highlight}
+        text={@typed}
+        options={suggestions(cafe.book, id, @typed)}
+        on.input={@typed = value}
+        on.pick={add(value)}
+      >
+        view row(it) {
+          <span class="suggestion">{it.label} " " <small>{it.detail}</small></span>
+        }
+      </combobox.Combobox>
+    </div>
   </section>
 }
 
