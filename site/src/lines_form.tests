@@ -118,6 +118,21 @@ test "a form closes when another tab takes its entry away" {
   expect first.texts(css(".crumbs")) == ["Sabai Sabai › Sweets"]
 }
 
+test "after an undo closes a new dish, the next dishes still go in the section" {
+  tab = open_tab("/")
+  open_entry(tab, ["Sweets section"])
+  add(tab, "Cake", "New dish “Cake”")
+  tab.click("Open Cake")
+  tab.click("Undo")
+  for name in ["Pie", "Tart"] {
+    tab.type("Add", name)
+    tab.press("enter")
+  }
+
+  show_menu(tab)
+  expect dishes(tab).has("Pie") and dishes(tab).has("Tart")
+}
+
 test "a section marks just the dishes that are off today" {
   tab = open_tab("/")
   toggle(tab, ["Squid"])

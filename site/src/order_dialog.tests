@@ -1,5 +1,5 @@
 import test_tabs { BrowserTab, css, open_tab, wait }
-import ./reading { dishes, printed, toggle }
+import ./reading { dishes, open_entry, printed, toggle }
 
 with test_tabs
 
@@ -160,6 +160,18 @@ test "squid that's restocked doesn't get into an open order that was vegetarian"
   toggle(kitchen, ["Squid"])
   wait(1s)
   expect counter.texts(css(".total, .diet")) == ["Total ฿140", "Vegetarian"]
+}
+
+test "a dialog that closed when its dish was taken out doesn't come back by itself" {
+  (counter, office) = (open_tab("/"), open_tab("/"))
+  open_dish(counter, "Banana roti")
+  expect counter.count(css("dialog")) == 1
+  open_entry(office, ["Sweets section"])
+  for button in ["Take out Banana roti", "Undo"] {
+    office.click(button)
+    wait(1s)
+    expect counter.count(css("dialog")) == 0
+  }
 }
 
 test "a dish opens afresh, and as vegetarian from the vegetarian menu" {
