@@ -1,4 +1,4 @@
-import test_tabs { css, open_tab }
+import test_tabs { css, open_tab, wait }
 import ./reading { dishes, enter, open_entry, printed, show_menu, toggle }
 
 with test_tabs
@@ -145,4 +145,20 @@ test "adding a part leaves nothing unsaved" {
   tab.press("enter")
   tab.reload()
   expect tab.browser_messages().is_empty()
+}
+
+test "however an open entry goes, the editor stays where it is when that entry comes back" {
+  (tab, other) = (open_tab("/"), open_tab("/"))
+  rows = ["Drinks section", "Fruit shake ฿50", "Fruit pick 1 to 2", "Mango ฿25"]
+  names = ["Drinks", "Fruit shake", "Fruit", "Mango"]
+  level = each(0..rows.size)
+  open_entry(tab, rows)
+  open_entry(other, rows[..level])
+  other.click("Take out {names[level]}")
+  wait(1s)
+  left_at = [(["Sabai Sabai"] + names[..level]).join(" › ")]
+  expect tab.texts(css(".crumbs")) == left_at
+  other.click("Undo")
+  wait(1s)
+  expect tab.texts(css(".crumbs")) == left_at
 }
