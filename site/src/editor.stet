@@ -12,6 +12,13 @@ pub view Editor() {
   live trail = crumbs(cafe.book, @selected)
   live current = @trail[@trail.size - 1]
 
+  // What has gone may come back, or its id may go to a new entry. Neither should open by itself.
+  task forget_what_has_gone {
+    run while @selected != @current.path
+
+    @selected = @current.path
+  }
+
   // A field is saved as it's left, and a reload doesn't leave it.
   task hold_page {
     run while @is_typing

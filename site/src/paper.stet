@@ -24,6 +24,14 @@ pub view TodaysMenu(children: view()) {
   var is_vegetarian = false
   var opened: Place? = none
   live terms = Terms { ..cafe.terms, is_vegetarian: @is_vegetarian }
+  live open_dish = if @opened is some(place) { find(cafe.menu, place) } else { none }
+
+  // A dish that has been taken out may come back, and shouldn't then open by itself.
+  task forget_what_has_gone {
+    run while @opened is not none and @open_dish is none
+
+    @opened = none
+  }
 
   <div class="row toolbar">
     children()
@@ -36,7 +44,7 @@ pub view TodaysMenu(children: view()) {
     </button>
   </div>
   <Paper terms={@terms} on.open={@opened = value}/>
-  if @opened is some(place) and find(cafe.menu, place) is some(recipe) {
+  if @open_dish is some(recipe) {
     <OrderDialog recipe={recipe} starts_vegetarian={@is_vegetarian} on.close={@opened = none}/>
   }
 }
