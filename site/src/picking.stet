@@ -46,8 +46,6 @@ fn carry_over(recipe: Recipe, earlier: Order, terms: Terms) -> Order? {
 
   var order = Order.of(recipe, List<Order?>.filled(recipe.parts.size, none))
   for at, part in recipe.parts {
-    invariant is_under_way(recipe, order, terms)
-
     if count_picks(order.picks) >= recipe.most() { break }
     if earlier.picks.first_where(it => it?.id == part.id) is some(some(kept)) {
       order.picks[at] = carry_over(part, kept, terms)

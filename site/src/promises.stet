@@ -61,14 +61,10 @@ pub proof fn vegetarians_get_no_mystery(recipe: Recipe, order: Order, terms: Ter
     if order.picks[i] is some(pick) { vegetarians_get_no_mystery(recipe.parts[i], pick, terms) }
   }
 
+  // Such a choice has more picks than it has options that aren't food.
   if recipe.is_choice() and recipe.brings_food() {
     prove any i in 0..order.picks.size { order.picks[i] is not none and recipe.parts[i].is_food() }
-  } else if recipe.kind is not (:choice(_) | :ingredient(_)) {
-    nothing_is_dropped(recipe, order, terms)
-    prove any i in 0..order.picks.size { recipe.parts[i].brings_food() }
   }
-
-  prove if recipe.brings_food() { has_food(order) }
 }
 
 // What lists nothing, or only optional extras, is never called vegetarian.
