@@ -1,5 +1,5 @@
 import test_tabs { css, open_tab, wait }
-import ./reading { dishes, printed, toggle }
+import ./reading { dishes, open_entry, printed, show_menu, toggle }
 
 with test_tabs
 
@@ -21,6 +21,52 @@ test "a set shows what it comes with, and the choices inside that" {
     "From the boat pick 2 Grilled squid · Tamarind prawns +40 · Lime sea bass +120",
     "Rice pick 1 Jasmine rice · Sticky rice · Coconut rice +15",
   ]
+}
+
+test "an extra inside a set's dish is printed once, under that dish" {
+  tab = open_tab("/")
+  toggle(tab, ["Tofu"])
+  expect printed(tab, "Hammock lunch", ":is(.price, .base)")
+    == ["from ฿180", "฿160 plus your picks"]
+  expect printed(tab, "Hammock lunch", ".choice")[0] == "Main pick 1 Pad thai · Pad kra pao"
+  expect printed(tab, "Pad thai", ".option")[0] == "Chicken +20 ·"
+  expect printed(tab, "Sunset for two", ".price") == ["from ฿460"]
+  expect printed(tab, "Sunset for two", ".choice")[1]
+    == "Mains pick 2 Green curry · Pad thai · Pad kra pao +20"
+
+  tab.click("Restock all")
+  tab.click("Vegetarian menu")
+  expect printed(tab, "Sunset for two", ":is(.price, .base)")
+    == ["from ฿430", "฿420 plus your picks"]
+  charged = printed(tab, "Sunset for two", ".option:has(.extra)")
+  expect charged.size == 2 and not charged.any(option => option.starts_with("Green curry"))
+  expect printed(tab, "Green curry", ".choice")[1] == "Curry paste pick 1 Jay paste +10"
+}
+
+test "a dish that's sold only in sets has its choices printed there" {
+  tab = open_tab("/")
+  open_entry(tab, ["Wok and curry section"])
+  tab.click("Take out Pad kra pao")
+  show_menu(tab)
+  expect printed(tab, "Hammock lunch", ":is(.price, .base, .choice)") == [
+    "from ฿160",
+    "Main pick 1 Pad thai · Pad kra pao",
+    "Pad kra pao, Protein pick 1 Tofu · Chicken +20 · Pork +20 · Squid +40 · Prawns +60",
+    "Pad kra pao, Wok sauce pick 1 Oyster sauce · Soy sauce",
+    "Pad kra pao, Rice pick 1 Jasmine rice · Sticky rice · Coconut rice +15",
+    "Pad kra pao, On top optional Egg +15",
+    "Drink pick 1 Young coconut · Thai iced tea +10",
+  ]
+
+  tab.click("Hammock lunch")
+  tab.click("Main: Pad kra pao")
+  for pick in ["Protein: Prawns", "Rice: Coconut rice", "On top: Egg"] {
+    tab.click("Pad kra pao, {pick}")
+  }
+
+  tab.click("Drink: Thai iced tea")
+  expect tab.is_checked("Pad kra pao, Wok sauce: Oyster sauce")
+  expect tab.texts(css(".total")) == ["Total ฿{160 + 60 + 15 + 15 + 10}"]
 }
 
 test "a vegetarian version names its choices, and a hidden shrimp rules one out" {
