@@ -3,8 +3,9 @@ import json
 import test_tabs { BrowserTab, css, open_blank_tab }
 import ./book { Book }
 import ./model { every_plate }
+import ./order { Order }
 import ./random_books { random_book }
-import ./reading { toggle }
+import ./reading { dishes, printed, toggle }
 import ./recipe { Id, Recipe, Rule }
 
 with test_tabs
@@ -148,6 +149,54 @@ test "both menus print just what can be ordered, as an ingredient goes and comes
     toggle(tab, [book.entry(ingredient).name])
     book.entry(ingredient).is_sold_out = not book.entry(ingredient).is_sold_out
     expect printout(tab) == day_of(book, is_vegetarian).menu(book.whole_menu())
+  }
+}
+
+// Reads an option's extra off a line such as "Rice pick 1 Plain · Sticky +10".
+fn extra_on(line: Str, choice: Str, option: Str) -> Int? {
+  pieces = line.split_text(" · ").list()
+  if not is_named_in(pieces[0], choice) { return none }
+  piece = try pieces.first_where(it => is_named_in(it, option))
+  if piece.cut('+') is (_, some(digits)) { digits.to_int() } else { 0 }
+}
+
+fn is_named_in(piece: Str, name: Str) -> Bool { piece.cut('(').0.words().list().has(name) }
+
+// A guest looks for an option's choices under its own dish, if it has one, and otherwise reads on.
+fn add_up(order: Order, lines: [Text], paper: Map<Text, List<Text>>) -> Int {
+  var extras = 0
+  for pick in order.picks.filter_map(it => it) {
+    if order.kind is :choice(_) {
+      found = Set.of(lines.filter_map(line => extra_on(line, order.name, pick.name)))
+      expect found.size == 1
+      for extra in found { extras += extra }
+      extras += add_up(pick, paper.get(pick.name) else lines, paper)
+    } else {
+      extras += add_up(pick, lines, paper)
+    }
+  }
+
+  extras
+}
+
+test "on both menus, every order costs its printed base price plus its picks' printed extras" {
+  book = random_book(u32(each(0..book_count)))
+  tab = open_with(book)
+  for is_vegetarian in [false, true] {
+    if is_vegetarian { tab.click("Vegetarian menu") }
+    day = day_of(book, is_vegetarian)
+    paper = Map.of(dishes(tab), name => (name, printed(tab, name, ".choice")))
+    for row, section in book.whole_menu().parts.filter(it => not day.on_offer(it).is_empty()) {
+      for dish in day.on_offer(section) {
+        place = ".sections > :nth-child({row + 1}) [data-dish={dish.name}]"
+        figure = tab.texts(css("{place} :is(.price, .base)")).last() else panic("it has a price")
+        base = figure.words().list().filter_map(word => word.strip_prefix("฿")?.to_int())[0]
+        for plate in every_plate(dish, day.sold_out) {
+          if is_vegetarian and not plate.is_vegetarian { continue }
+          expect base + add_up(plate.order, paper[dish.name], paper) == plate.price
+        }
+      }
+    }
   }
 }
 
