@@ -1,9 +1,9 @@
 // The words of the printed menu.
 import ./highest { highest_price }
-import ./listing { Listing, has_order, is_honest, listings, starts_at }
+import ./listing { Listing, has_order, is_honest, listings }
 import ./order { Order, cost, is_complete }
-import ./recipe { Id, Recipe, Rule }
-import ./terms { Terms, is_makeable }
+import ./recipe { Id, Price, Recipe, Rule }
+import ./terms { Terms, can_make, is_makeable, open_parts }
 import ./vegetarian { SafeOption, is_advice_for, with_tips }
 import ./wording { baht, listed }
 
@@ -35,6 +35,17 @@ pub fn sections(menu: Recipe, terms: Terms) -> List<Section> {
   printed
 }
 
+// Whatever is printed as a dish of its own, with its choices under it.
+pub fn printed_ids(printed: [Section]) -> Set<Id> {
+  claim every id: Id {
+    result.has(id) == any section in printed {
+      any it in section.listings { it.recipe.id == id }
+    }
+  }
+
+  Set.of(printed.flat_map(section => section.listings.map(it => it.recipe.id)))
+}
+
 pub fn price_varies(listing: Listing, terms: Terms) -> Bool {
   // A price that's printed without "from" is what the guest pays, whatever they pick.
   claim if not result and is_honest(listing, terms) {
@@ -49,6 +60,8 @@ pub fn price_varies(listing: Listing, terms: Terms) -> Bool {
 // The options' prices are on top of the base price. So if the starting price already has some of
 // them in it, the menu has to give the base too, or a guest would count them twice.
 pub fn base_note(listing: Listing) -> Text? {
+  claim (result is none) == (listing.price == listing.recipe.price)
+
   if listing.price == listing.recipe.price { return none }
   "{baht(listing.recipe.price)} plus your picks"
 }
@@ -60,10 +73,25 @@ pub fn included(recipe: Recipe) -> Text? {
   "With {listed(names, "and")}"
 }
 
+// Says whether it's a set, and a pick inside one of its dishes can cost more today.
+pub fn has_extras_in_dishes(recipe: Recipe, terms: Terms) -> Bool {
+  recipe.kind == :set and has_extras(recipe, terms, is_in_dish: false)
+}
+
+fn has_extras(recipe: Recipe, terms: Terms, is_in_dish: Bool) -> Bool {
+  for part in recipe.parts {
+    if not can_make(part, terms) { continue }
+    if is_in_dish and part.price > 0 { return true }
+    if has_extras(part, terms, is_in_dish: is_in_dish or part.kind == :dish) { return true }
+  }
+
+  false
+}
+
 pub data ShownChoice { id: Id, label: Text, rule: Rule, options: List<ShownOption> }
 
-// `extra` is the least that the option adds, with any choices of its own filled.
-pub data ShownOption { what: SafeOption, extra: Int }
+// `extra` leaves out the picks inside the option, since each of those is printed with its own.
+pub data ShownOption { what: SafeOption, extra: Price, choices: List<ShownChoice> = [] }
 
 // The choices that every order meets, apart from any with nothing left.
 pub spec fn open_choices(recipe: Recipe, terms: Terms) -> [Recipe] {
@@ -74,39 +102,59 @@ pub spec fn open_choices(recipe: Recipe, terms: Terms) -> [Recipe] {
   if recipe.parts.any(part => is_makeable(part, terms)) { [recipe] } else { [] }
 }
 
-pub spec fn are_shown_as(shown: [ShownChoice], choices: [Recipe], terms: Terms) -> Bool {
+pub spec fn are_shown_as(
+  shown: [ShownChoice],
+  choices: [Recipe],
+  terms: Terms,
+  on_menu: Set<Id>,
+) -> Bool {
   shown.size == choices.size
-    and every i in 0..shown.size { is_shown_as(shown[i], choices[i], terms) }
+    and every i in 0..shown.size { is_shown_as(shown[i], choices[i], terms, on_menu) }
 }
 
 // It has just the options that are left, and never invites more picks than there are of those.
-pub spec fn is_shown_as(shown: ShownChoice, choice: Recipe, terms: Terms) -> Bool {
+pub spec fn is_shown_as(
+  shown: ShownChoice,
+  choice: Recipe,
+  terms: Terms,
+  on_menu: Set<Id>,
+) -> Bool {
   left = choice.parts.filter(part => is_makeable(part, terms))
   shown.id == choice.id
     and shown.label.ends_with(choice.name)
     and shown.rule.least == choice.least()
     and shown.rule.most == min(choice.most(), left.size)
     and shown.options.size == left.size
-    and every i in 0..left.size { is_offered_as(shown.options[i], left[i], terms) }
+    and every i in 0..left.size { is_offered_as(shown.options[i], left[i], terms, on_menu) }
 }
 
-pub spec fn is_offered_as(shown: ShownOption, option: Recipe, terms: Terms) -> Bool {
-  starts_at(option, shown.extra, terms)
-    and if terms.is_vegetarian {
+pub spec fn is_offered_as(
+  shown: ShownOption,
+  option: Recipe,
+  terms: Terms,
+  on_menu: Set<Id>,
+) -> Bool {
+  shown.extra == option.price
+    and if on_menu.has(option.id) {
+      shown.choices.is_empty()
+    } else {
+      are_shown_as(shown.choices, open_choices(option, terms), terms, on_menu)
+    }
+    and if on_menu.has(option.id) and terms.is_vegetarian {
       is_advice_for(shown.what, option, terms.for_anyone())
     } else {
       shown.what.id == option.id and shown.what.name == option.name and shown.what.tips.is_empty()
     }
 }
 
-// This is for a recipe that can be made. following.stet proves what a guest gets by picking from
-// them.
-pub fn shown_choices(recipe: Recipe, terms: Terms) -> List<ShownChoice> {
-  claim are_shown_as(result, open_choices(recipe, terms), terms)
+// This is for a recipe that can be made, and `on_menu` is from `printed_ids`. following.stet proves
+// what a guest gets by picking from them.
+pub fn shown_choices(recipe: Recipe, terms: Terms, on_menu: Set<Id>) -> List<ShownChoice> {
+  claim are_shown_as(result, open_choices(recipe, terms), terms, on_menu)
 
   if recipe.kind is :choice(rule) {
     var options = List<ShownOption>()
-    for option in listings(recipe, terms) { options.push(shown_option(option, terms)) }
+    for option in open_parts(recipe, terms) { options.push(shown_option(option, terms, on_menu)) }
     if options.is_empty() { return [] }
     today = Rule { ..rule, most: min(rule.most, options.size) }
     return [ShownChoice { id: recipe.id, label: recipe.name, rule: today, options }]
@@ -116,8 +164,8 @@ pub fn shown_choices(recipe: Recipe, terms: Terms) -> List<ShownChoice> {
   for at, part in recipe.parts {
     spec earlier = recipe.parts[..at].flat_map(it => open_choices(it, terms))
 
-    for done, choice in shown_choices(part, terms) {
-      invariant are_shown_as(found, earlier + open_choices(part, terms)[..done], terms)
+    for done, choice in shown_choices(part, terms, on_menu) {
+      invariant are_shown_as(found, earlier + open_choices(part, terms)[..done], terms, on_menu)
 
       found.push(ShownChoice { ..choice, label: part.label_within(choice.label) })
     }
@@ -126,16 +174,17 @@ pub fn shown_choices(recipe: Recipe, terms: Terms) -> List<ShownChoice> {
   found
 }
 
-// An option's own choices aren't printed, so a vegetarian menu says how to make them.
-fn shown_option(option: Listing, terms: Terms) -> ShownOption {
-  claim if is_honest(option, terms) { is_offered_as(result, option.recipe, terms) }
+// An option's choices are printed with it, unless they're under a dish of its own. Then a
+// vegetarian menu just says how to make them.
+fn shown_option(option: Recipe, terms: Terms, on_menu: Set<Id>) -> ShownOption {
+  claim is_offered_as(result, option, terms, on_menu)
 
-  recipe = option.recipe
-  what = if terms.is_vegetarian {
-    with_tips(recipe, terms.for_anyone())
-  } else {
-    SafeOption { id: recipe.id, name: recipe.name, tips: [] }
+  named = SafeOption { id: option.id, name: option.name, tips: [] }
+  if not on_menu.has(option.id) {
+    choices = shown_choices(option, terms, on_menu)
+    return ShownOption { what: named, extra: option.price, choices }
   }
 
+  what = if terms.is_vegetarian { with_tips(option, terms.for_anyone()) } else { named }
   ShownOption { what, extra: option.price }
 }

@@ -4,7 +4,7 @@ import ./book { Book, Line, is_written_out }
 import ./card { ShownChoice, are_shown_as, is_offered_as, is_shown_as, open_choices }
 import ./cheapest { complete_can_be_made }
 import ./order { Order, count_picks, is_complete }
-import ./recipe { Recipe }
+import ./recipe { Id, Recipe }
 import ./terms { Terms, is_makeable }
 import ./vegetarian {
   Tip, any_order_is_vegetarian, are_tips_for, has_no_pitfall, is_advice_for, is_tip_for,
@@ -55,26 +55,42 @@ pub proof fn the_advice_is_right(
 }
 
 // The guest picks among the printed options, as many as the printed rule says, and skips a choice
-// that isn't printed. An option's own choices aren't printed either, so there a vegetarian follows
+// that isn't printed. Inside an option that has a dish of its own on the menu, a vegetarian follows
 // its tips, and anyone else picks from what's on today.
-pub spec fn keeps_to(recipe: Recipe, order: Order, shown: [ShownChoice], terms: Terms) -> Bool {
+pub spec fn keeps_to(
+  recipe: Recipe,
+  order: Order,
+  shown: [ShownChoice],
+  terms: Terms,
+  on_menu: Set<Id>,
+) -> Bool {
   if not order.is_for(recipe) { return false }
   if not recipe.is_choice() {
     return every i in 0..recipe.parts.size {
-      order.picks[i] is some(pick) and keeps_to(recipe.parts[i], pick, shown, terms)
+      order.picks[i] is some(pick) and keeps_to(recipe.parts[i], pick, shown, terms, on_menu)
     }
   }
 
   line = shown.first_where(it => it.id == recipe.id) else return count_picks(order.picks) == 0
   line.rule.least <= count_picks(order.picks) <= line.rule.most
     and every i in 0..recipe.parts.size {
-      if order.picks[i] is some(pick) { is_printed_pick(recipe.parts[i], pick, line, terms) }
+      if order.picks[i] is some(pick) {
+        is_printed_pick(recipe.parts[i], pick, line, terms, on_menu)
+      }
     }
 }
 
-pub spec fn is_printed_pick(part: Recipe, pick: Order, line: ShownChoice, terms: Terms) -> Bool {
+pub spec fn is_printed_pick(
+  part: Recipe,
+  pick: Order,
+  line: ShownChoice,
+  terms: Terms,
+  on_menu: Set<Id>,
+) -> Bool {
   option = line.options.first_where(it => it.what.id == part.id) else return false
-  if terms.is_vegetarian {
+  if not on_menu.has(part.id) {
+    keeps_to(part, pick, option.choices, terms, on_menu)
+  } else if terms.is_vegetarian {
     follows(part, pick, option.what.tips, terms.for_anyone())
   } else {
     is_complete(part, pick, terms)
@@ -89,11 +105,12 @@ pub proof fn the_printed_choices_are_right(
   shown: [ShownChoice],
   order: Order,
   terms: Terms,
+  on_menu: Set<Id>,
 ) {
   require is_from(book, recipe) and is_makeable(recipe, terms)
-  require are_shown_as(shown, open_choices(recipe, terms), terms)
-  claim keeps_to(recipe, order, shown, terms) == is_complete(recipe, order, terms)
+  require are_shown_as(shown, open_choices(recipe, terms), terms, on_menu)
+  claim keeps_to(recipe, order, shown, terms, on_menu) == is_complete(recipe, order, terms)
 
   open_are_from(book, recipe, terms)
-  choices_cover(book, recipe, shown, open_choices(recipe, terms), order, terms)
+  choices_cover(book, recipe, shown, open_choices(recipe, terms), order, terms, on_menu)
 }

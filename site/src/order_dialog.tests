@@ -184,12 +184,12 @@ test "a dish opens afresh, and as vegetarian from the vegetarian menu" {
   expect tab.texts(css(".total, .diet")) == ["Total ฿140", "Vegetarian"]
 }
 
-test "an option's extra counts its own required picks, and its leaf means always vegetarian" {
+test "in the dialog an option's extra counts its required picks, and its leaf means always vegetarian" {
   tab = open_tab("/")
   toggle(tab, ["Squid"])
 
   // Tom yum is ฿30 in this set, and now needs mushrooms at ฿10.
-  expect printed(tab, "Sunset for two", ".choice")[0].ends_with("Tom yum +40")
+  expect printed(tab, "Sunset for two", ".choice")[0].ends_with("Tom yum +30")
   open_dish(tab, "Sunset for two")
   expect tab.texts(css("form:first-child .answer")) == ["Satay", "Spring rolls", "Tom yum +฿40"]
   expect tab.texts(css("form:first-child .answer:has(.leaf)")) == ["Spring rolls"]

@@ -62,6 +62,8 @@ small { font-size: .76rem; font-weight: 400; color: var(--faint) }
 .choice small { margin-inline-end: .15rem; font-style: italic }
 .option { display: inline-block }
 .extra { color: var(--coral) }
+.within { padding-inline-start: .6rem; border-inline-start: 2px solid #e3d6b8 }
+.extras-note { margin-block-start: .15rem; font-size: .76rem; color: var(--faint) }
 
 .vegetarian { display: flex; gap: .35rem; margin-block-start: .3rem; color: var(--leaf); font-size: .8rem; line-height: 1.4 }
 .vegetarian :global(svg) { flex: none; width: .9rem; height: .9rem; margin-block-start: .1rem }

@@ -51,6 +51,7 @@ pub view TodaysMenu(children: view()) {
 
 view Paper(terms: Terms, on.open: Place) {
   live sections = card.sections(cafe.menu, terms)
+  live on_menu = card.printed_ids(@sections)
 
   <article class="paper">
     <Masthead is_vegetarian={terms.is_vegetarian}/>
@@ -60,6 +61,7 @@ view Paper(terms: Terms, on.open: Place) {
         <MenuSection
           section={section}
           terms={terms}
+          on_menu={@on_menu}
           on.open={on.open(Place { section: section.id, dish: value })}
         />
       }
@@ -98,19 +100,19 @@ view Masthead(is_vegetarian: Bool) {
   </header>
 }
 
-view MenuSection(section: Section, terms: Terms, on.open: Id) {
+view MenuSection(section: Section, terms: Terms, on_menu: Set<Id>, on.open: Id) {
   live note = cafe.book.entries.get(section.id)?.note else ""
 
   <section>
     <h2>{section.name}</h2>
     if not @note.is_blank() { <p class="note">{@note}</p> }
     for listing in section.listings key listing.recipe.id {
-      <Dish listing={listing} terms={terms} on.open={on.open(listing.recipe.id)}/>
+      <Dish listing={listing} terms={terms} on_menu={on_menu} on.open={on.open(listing.recipe.id)}/>
     }
   </section>
 }
 
-view Dish(listing: Listing, terms: Terms, on.open) {
+view Dish(listing: Listing, terms: Terms, on_menu: Set<Id>, on.open) {
   live recipe = listing.recipe
   live entry = cafe.book.entries.get(@recipe.id)
 
@@ -128,14 +130,19 @@ view Dish(listing: Listing, terms: Terms, on.open) {
       if card.base_note(listing) is some(base) { <span class="base">{base}</span> }
     </p>
     if card.included(@recipe) is some(included) { <p class="included">{included}</p> }
-    for i, choice in card.shown_choices(@recipe, terms) key i { <ChoiceLine choice={choice}/> }
+    for i, choice in card.shown_choices(@recipe, terms, on_menu) key i {
+      <ChoiceLine choice={choice}/>
+    }
+    if card.has_extras_in_dishes(@recipe, terms) {
+      <p class="extras-note">"Picks that cost more in a dish are extra in this set too."</p>
+    }
     if not terms.is_vegetarian { <VegetarianLine listing={listing} terms={terms}/> }
   </div>
 }
 
-view ChoiceLine(choice: ShownChoice) {
+view ChoiceLine(choice: ShownChoice, prefix: Str = "") {
   <p class="choice">
-    <b>{choice.label}</b>
+    <b>"{prefix}{choice.label}"</b>
     <small>" {rule_text(choice.rule)}"</small>
     for at, option in choice.options key at {
       " "
@@ -146,6 +153,14 @@ view ChoiceLine(choice: ShownChoice) {
       </span>
     }
   </p>
+  for at, option in choice.options key at {
+    if option.choices.is_empty() { continue }
+    <div class="within">
+      for i, inner in option.choices key i {
+        <ChoiceLine choice={inner} prefix="{option.what.name}, "/>
+      }
+    </div>
+  }
 }
 
 view VegetarianLine(listing: Listing, terms: Terms) {

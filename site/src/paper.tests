@@ -43,6 +43,19 @@ test "an extra inside a set's dish is printed once, under that dish" {
   expect printed(tab, "Green curry", ".choice")[1] == "Curry paste pick 1 Jay paste +10"
 }
 
+test "a set says that its dishes' picks are extra for just as long as one of those costs more" {
+  tab = open_tab("/")
+  noted = css(".dish:has(.extras-note) h3")
+  expect tab.texts(noted) == ["Hammock lunch", "Sunset for two", "Fisherman's supper"]
+  expect printed(tab, "Hammock lunch", ".extras-note")
+    == ["Picks that cost more in a dish are extra in this set too."]
+
+  // The iced tea still costs more, but that's one of the lunch's own picks.
+  tab.click("Vegetarian menu")
+  toggle(tab, ["Egg", "Coconut rice"])
+  expect dishes(tab).has("Hammock lunch") and tab.texts(noted) == ["Sunset for two"]
+}
+
 test "a dish that's sold only in sets has its choices printed there" {
   tab = open_tab("/")
   open_entry(tab, ["Wok and curry section"])

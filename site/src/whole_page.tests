@@ -2,7 +2,7 @@
 import json
 import test_tabs { BrowserTab, css, open_blank_tab }
 import ./book { Book }
-import ./model { every_plate }
+import ./model { Plate, every_plate }
 import ./order { Order }
 import ./random_books { random_book }
 import ./reading { dishes, printed, toggle }
@@ -20,12 +20,12 @@ fn day_of(book: Book, is_vegetarian: Bool) -> Day {
   Day { sold_out: Set.of(marked), is_vegetarian }
 }
 
-// Has the price of each order that can be had.
-fn Day.prices(self, recipe: Recipe) -> List<Int> {
-  every_plate(recipe, @sold_out)
-    .filter(plate => plate.is_vegetarian or not @is_vegetarian)
-    .map(plate => plate.price)
+// Each order that can be had.
+fn Day.plates(self, recipe: Recipe) -> List<Plate> {
+  every_plate(recipe, @sold_out).filter(plate => plate.is_vegetarian or not @is_vegetarian)
 }
+
+fn Day.prices(self, recipe: Recipe) -> List<Int> { @plates(recipe).map(plate => plate.price) }
 
 fn Day.on_offer(self, outer: Recipe) -> List<Recipe> {
   outer.parts.filter(part => not @prices(part).is_empty())
@@ -51,17 +51,18 @@ fn first_choices(recipe: Recipe, prefix: Str = "") -> List<(Text, Rule, Recipe)>
 }
 
 fn Day.menu(self, menu: Recipe) -> List<Text> {
+  on_menu = menu.parts.flat_map(section => @on_offer(section)).map(dish => dish.id)
   var lines = List<Text>()
   for section in menu.parts {
     dishes = @on_offer(section)
     if not dishes.is_empty() { lines.push(section.name) }
-    for dish in dishes { lines.append(@dish(dish)) }
+    for dish in dishes { lines.append(@dish(dish, on_menu)) }
   }
 
   lines
 }
 
-fn Day.dish(self, dish: Recipe) -> List<Text> {
+fn Day.dish(self, dish: Recipe, on_menu: [Id]) -> List<Text> {
   start = @start(dish)
   from = if @prices(dish).any(price => price != start) { "from " } else { "" }
   var lines: List<Text> = [dish.name, "{from}฿{start}"]
@@ -70,10 +71,9 @@ fn Day.dish(self, dish: Recipe) -> List<Text> {
   fixed = dish.parts.filter(part => part.kind is not :choice(_)).map(part => part.name)
   if dish.kind == :set and not fixed.is_empty() { lines.push("With {series(fixed, "and")}") }
 
-  for (label, rule, choice) in first_choices(dish) {
-    options = @on_offer(choice).map(option => @option(option))
-    if options.is_empty() { continue }
-    lines.push("{label} {how_many(rule.least, min(rule.most, options.size))} {options.join(" · ")}")
+  lines.append(@choices(dish, "", on_menu))
+  if dish.kind == :set and @plates(dish).any(plate => pays_in_a_dish(plate.order, false)) {
+    lines.push("Picks that cost more in a dish are extra in this set too.")
   }
 
   if not @is_vegetarian and @vegetarian().prices(dish).min() is some(price) {
@@ -84,9 +84,32 @@ fn Day.dish(self, dish: Recipe) -> List<Text> {
   lines
 }
 
-fn Day.option(self, option: Recipe) -> Text {
-  name = if @is_vegetarian { @with_advice(option) } else { option.name }
-  if @start(option) == 0 { name } else { "{name} +{@start(option)}" }
+fn pays_in_a_dish(order: Order, is_in_dish: Bool) -> Bool {
+  is_in_dish and order.price > 0
+    or order.picks.any(
+      it => it is some(pick) and pays_in_a_dish(pick, is_in_dish or order.kind == :dish)
+    )
+}
+
+fn Day.choices(self, recipe: Recipe, prefix: Str, on_menu: [Id]) -> List<Text> {
+  var lines = List<Text>()
+  for (label, rule, choice) in first_choices(recipe, prefix: prefix) {
+    options = @on_offer(choice)
+    if options.is_empty() { continue }
+
+    names = options.map(option => @option(option, on_menu)).join(" · ")
+    lines.push("{label} {how_many(rule.least, min(rule.most, options.size))} {names}")
+    for option in options {
+      if not on_menu.has(option.id) { lines.append(@choices(option, "{option.name}, ", on_menu)) }
+    }
+  }
+
+  lines
+}
+
+fn Day.option(self, option: Recipe, on_menu: [Id]) -> Text {
+  name = if @is_vegetarian and on_menu.has(option.id) { @with_advice(option) } else { option.name }
+  if option.price == 0 { name } else { "{name} +{option.price}" }
 }
 
 fn Day.with_advice(self, option: Recipe) -> Text {
@@ -134,7 +157,7 @@ fn open_with(book: Book) -> BrowserTab {
 }
 
 fn printout(tab: BrowserTab) -> List<Text> {
-  tab.texts(css(".paper :is(h2, h3, .price, .base, .included, .choice, .vegetarian)"))
+  tab.texts(css(".paper :is(h2, h3, .price, .base, .included, .choice, .extras-note, .vegetarian)"))
 }
 
 test "both menus print just what can be ordered, as an ingredient goes and comes back" {

@@ -158,21 +158,24 @@ proof fn choices_cover(
   printed: [Recipe],
   order: Order,
   terms: Terms,
+  on_menu: Set<Id>,
 ) {
   require is_from(book, recipe) and is_makeable(recipe, terms)
-  require are_shown_as(shown, printed, terms) and every choice in printed { is_from(book, choice) }
+  require are_shown_as(shown, printed, terms, on_menu)
+    and every choice in printed { is_from(book, choice) }
   require are_named_in(open_choices(recipe, terms), printed)
-  claim keeps_to(recipe, order, shown, terms) == is_complete(recipe, order, terms)
+  claim keeps_to(recipe, order, shown, terms, on_menu) == is_complete(recipe, order, terms)
 
   if not order.is_for(recipe) { return }
   if not recipe.is_choice() {
     prove every i in 0..recipe.parts.size {
       if order.picks[i] is some(pick) {
-        keeps_to(recipe.parts[i], pick, shown, terms) == is_complete(recipe.parts[i], pick, terms)
+        keeps_to(recipe.parts[i], pick, shown, terms, on_menu)
+          == is_complete(recipe.parts[i], pick, terms)
       }
     } by {
       if order.picks[i] is some(pick) {
-        choices_cover(book, recipe.parts[i], shown, printed, pick, terms)
+        choices_cover(book, recipe.parts[i], shown, printed, pick, terms, on_menu)
       }
     }
 
@@ -182,16 +185,16 @@ proof fn choices_cover(
   if is_complete(recipe, order, terms) { picks_are_left(recipe, order, terms) }
   if shown.find_where(it => it.id == recipe.id) is some(at) {
     prove shown.first_where(it => it.id == recipe.id) == shown[at]
-    prove is_shown_as(shown[at], printed[at], terms)
+    prove is_shown_as(shown[at], printed[at], terms, on_menu)
     same_everywhere(book, recipe, printed[at])
     prove every i in 0..recipe.parts.size {
       if order.picks[i] is some(pick) {
-        is_printed_pick(recipe.parts[i], pick, shown[at], terms)
+        is_printed_pick(recipe.parts[i], pick, shown[at], terms, on_menu)
           == is_complete(recipe.parts[i], pick, terms)
       }
     } by {
       if order.picks[i] is some(pick) {
-        printed_pick_is_complete(book, recipe, i, pick, shown[at], terms)
+        printed_pick_is_complete(book, recipe, i, pick, shown[at], terms, on_menu)
       }
     }
   }
@@ -215,16 +218,24 @@ proof fn printed_pick_is_complete(
   pick: Order,
   line: ShownChoice,
   terms: Terms,
+  on_menu: Set<Id>,
 ) {
-  require is_from(book, choice) and is_shown_as(line, choice, terms) and at < choice.parts.size
-  claim is_printed_pick(choice.parts[at], pick, line, terms)
+  require is_from(book, choice)
+    and is_shown_as(line, choice, terms, on_menu)
+    and at < choice.parts.size
+  claim is_printed_pick(choice.parts[at], pick, line, terms, on_menu)
     == is_complete(choice.parts[at], pick, terms)
 
   part = choice.parts[at]
   today = terms.for_anyone()
   left = choice.parts.filter(it => is_makeable(it, terms))
   if line.options.find_where(it => it.what.id == part.id) is some(j) {
-    if terms.is_vegetarian {
+    if not on_menu.has(part.id) {
+      same_everywhere(book, part, left[j])
+      open_are_from(book, left[j], terms)
+      inner = open_choices(left[j], terms)
+      choices_cover(book, part, line.options[j].choices, inner, pick, terms, on_menu)
+    } else if terms.is_vegetarian {
       twins_agree(book, part, left[j], today)
       risky_are_from(book, left[j], today)
       advice_covers(
