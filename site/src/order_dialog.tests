@@ -141,6 +141,26 @@ test "an open order follows what another tab sells out" {
   expect counter.is_visible("This can't be made today.")
 }
 
+test "a pick that runs out is taken out and named, and the others stay" {
+  (counter, kitchen) = (open_tab("/"), open_tab("/"))
+  open_dish(counter, "Pad thai")
+  counter.click("Toppings: Peanuts")
+  picked = css(".answer:has(:checked) .name, .total")
+  expect counter.texts(picked) == ["Tofu", "Fish sauce", "Peanuts", "Total ฿115"]
+
+  toggle(kitchen, ["Tofu"])
+  wait(1s)
+  expect counter.texts(picked) == ["Fish sauce", "Peanuts"]
+  expect counter.texts(css(".lost")) == ["We took out Tofu, which could no longer be had."]
+  counter.click("Protein: Pork")
+  expect counter.texts(css(".lost, .total")) == ["Total ฿135"]
+
+  toggle(kitchen, ["Peanuts"])
+  wait(1s)
+  expect counter.texts(css(".lost, .total"))
+    == ["We took out Peanuts, which could no longer be had.", "Total ฿130"]
+}
+
 test "an open order gains nothing when a skewer that it left out sells out" {
   (counter, kitchen) = (open_tab("/"), open_tab("/"))
   open_dish(counter, "Beach skewers")
