@@ -73,3 +73,44 @@ test "an order stays as it is while other things run out and come back" {
     expect tab.texts(receipt) == before
   }
 }
+
+// Each pick comes with the question that it answers.
+fn picks(tab: BrowserTab) -> List<(Text, Text)> {
+  var found = List<(Text, Text)>()
+  for row in 1..=tab.count(css(".questions form")) {
+    texts = tab.texts(css(".questions form:nth-child({row}) :is(legend, :checked ~ .name)"))
+    for name in texts[1..] { found.push((texts[0], name)) }
+  }
+
+  found
+}
+
+test "whichever pick runs out, it's named, and only the guest puts anything in its place" {
+  at = each(0..dishes.size)
+  var rng = random.new(u32(at * 3 + each(0..3)))
+  book = sample_book()
+  tab = open_blank_tab()
+  tab.visit("/")
+  tab.click(dishes[at])
+  for _ in 0..3 {
+    press_any(tab, edit rng)
+    before = picks(tab)
+    if before.is_empty() { continue }
+
+    gone = before[rng.below(before.size)].1
+    stock(tab, book.entries.keys().filter(id => book.entry(id).name == gone))
+    after = picks(tab)
+    expect after.filter(pick => not before.has(pick) or pick.1 == gone) == []
+
+    // What was picked inside a dish goes with that dish.
+    notes = tab.texts(css(".lost"))
+    named = before.map(pick => pick.1).filter(name => notes.any(it => it.contains(" {name},")))
+    for (question, name) in before.filter(pick => not after.has(pick)) {
+      expect named.any(it => it == name or question.starts_with("{it}, "))
+    }
+
+    expect (tab.count(css(".total")) == 0) == (tab.count(css(".missing")) > 0)
+    stock(tab, [])
+    expect picks(tab) == after and tab.texts(css(".lost")) == notes
+  }
+}

@@ -18,6 +18,24 @@ pub spec fn is_under_way(recipe: Recipe, order: Order, terms: Terms) -> Bool {
     }
 }
 
+fn find_pick(picks: [Order?], id: Id) -> read Order? {
+  at = try picks.find_where(it => it?.id == id)
+  try picks[at]
+}
+
+// Whatever the order has picked for a choice, at any depth, `others` has in the same place.
+pub spec fn picks_only(order: Order, others: [Order?]) -> Bool {
+  every i in 0..order.picks.size {
+    if order.picks[i] is some(pick) {
+      if find_pick(others, pick.id) is some(other) {
+        picks_only(pick, other.picks)
+      } else {
+        order.kind is not :choice(_) and picks_only(pick, [])
+      }
+    }
+  }
+}
+
 // This is the cheapest order until the guest has chosen one. Another tab may have changed the
 // pantry or the recipe since then.
 pub fn current_order(recipe: Recipe, terms: Terms, chosen: Order?) -> Order? {
@@ -27,6 +45,11 @@ pub fn current_order(recipe: Recipe, terms: Terms, chosen: Order?) -> Order? {
 
   // An order that can still be had is never changed behind the guest's back.
   claim if chosen is some(order) and is_complete(recipe, order, terms) { result == chosen }
+
+  // And once she has chosen, the page never picks anything for her.
+  claim if chosen is some(hers) and result is some(order) {
+    order == hers or picks_only(order, hers.picks)
+  }
 
   if chosen is some(earlier) and not is_ready(recipe, earlier, terms) {
     return carry_over(recipe, earlier, terms)
