@@ -26,7 +26,7 @@ ul { list-style: none; margin: 0 0 .6rem; padding: 0 0 .6rem; border-block-end: 
 li, .total { display: flex; justify-content: space-between; gap: .75rem; margin: 0 }
 li:first-child { font-weight: 700 }
 .total { font-size: 1.3rem; font-weight: 700 }
-.diet, .missing { display: flex; align-items: center; gap: .3rem; margin: .2rem 0 .4rem }
+.diet, .missing, .lost { display: flex; align-items: center; gap: .3rem; margin: .2rem 0 .4rem }
 .obstacles { display: block }
 .obstacles p { margin: .25rem 0 0 }
 

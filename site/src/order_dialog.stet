@@ -3,7 +3,7 @@ import icons { Icon }
 import widgets/dialog
 import ./cafe
 import ./order { Order }
-import ./picking { Step, current_order, is_ready, take_step }
+import ./picking { LostPick, Step, carry_over, current_order, is_ready, lost_picks, take_step }
 import ./questions { Answer, Question, questions, receipt }
 import ./reasons { why_not }
 import ./recipe { Recipe }
@@ -13,13 +13,34 @@ import ./wording { baht, rule_text }
 pub view OrderDialog(recipe: Recipe, starts_vegetarian: Bool, on.close) {
   var is_vegetarian = starts_vegetarian
   var chosen: Order? = none
+  var lost: List<LostPick> = []
   live terms = Terms { ..cafe.terms, is_vegetarian: @is_vegetarian }
   live order = current_order(recipe, @terms, @chosen)
+  live newly_lost = if @chosen is some(hers) {
+    lost_picks(hers, carry_over(recipe, hers.picks, @terms).picks)
+  } else {
+    List<LostPick>()
+  }
+
+  // What has been taken out stays out, even if it's restocked, until the guest picks it again.
+  task take_out_what_has_gone {
+    run while not @newly_lost.is_empty()
+
+    hers = copy (@chosen else return)
+    @lost += @newly_lost
+    @chosen = carry_over(recipe, hers.picks, @terms)
+  }
 
   fn press(step: Step) {
     var changed = copy (@order else return)
     take_step(recipe, edit changed, @terms, step)
     @chosen = changed
+    @lost.retain(pick => not pick.path.starts_with(step.path))
+  }
+
+  fn start_over() {
+    @chosen = none
+    @lost = []
   }
 
   <dialog.Dialog class="ordering" aria-label={recipe.name} on.close={on.close()}>
@@ -30,7 +51,7 @@ pub view OrderDialog(recipe: Recipe, starts_vegetarian: Bool, on.close) {
           type="checkbox"
           role="switch"
           checked={edit @is_vegetarian}
-          on.change={@chosen = none}
+          on.change={start_over()}
         />
         "Make it vegetarian"
       </label>
@@ -55,9 +76,9 @@ pub view OrderDialog(recipe: Recipe, starts_vegetarian: Bool, on.close) {
             if @chosen is none { "The starting price buys" } else { "Your order" }
           </h3>
           <Receipt order={order}/>
-          <Verdict recipe={recipe} order={order} asked={asked}/>
+          <Verdict recipe={recipe} order={order} asked={asked} lost={@lost}/>
           if @chosen is not none {
-            <button class="link" on.click={@chosen = none}>"Back to the cheapest"</button>
+            <button class="link" on.click={start_over()}>"Back to the cheapest"</button>
           }
         </aside>
       </div>
@@ -71,6 +92,7 @@ pub view OrderDialog(recipe: Recipe, starts_vegetarian: Bool, on.close) {
           }
         </b>
         for i, reason in why_not(recipe, @terms) key i { <p>{reason}</p> }
+        <LostPicks lost={@lost}/>
       </div>
     }
   </dialog.Dialog>
@@ -145,8 +167,9 @@ view Receipt(order: Order) {
 }
 
 // An unfinished order gets no total, since that would be a price that nobody can have.
-view Verdict(recipe: Recipe, order: Order, asked: List<Question>) {
+view Verdict(recipe: Recipe, order: Order, asked: List<Question>, lost: List<LostPick>) {
   <div class="verdict" role="status">
+    <LostPicks lost={lost}/>
     if is_ready(recipe, order, cafe.terms) {
       <p class="total"><span>"Total"</span> " " <span>{baht(order.total())}</span></p>
       if is_ready(recipe, order, cafe.terms.for_vegetarian()) {
@@ -159,4 +182,11 @@ view Verdict(recipe: Recipe, order: Order, asked: List<Question>) {
       <p class="missing warning">"Pick {question.missing()} more for {question.label}."</p>
     }
   </div>
+}
+
+// Two dishes in a set may lose the same thing, which is said once.
+view LostPicks(lost: List<LostPick>) {
+  for name in Set.of(lost.map(pick => pick.name)) {
+    <p class="lost danger">"We took out {name}, which could no longer be had."</p>
+  }
 }

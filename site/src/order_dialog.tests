@@ -135,10 +135,41 @@ test "an open order follows what another tab sells out" {
   expect counter.texts(css(".total")) == ["Total ฿185"]
   toggle(kitchen, ["Squid"])
   wait(1s)
-  expect counter.texts(css(".total")) == ["Total ฿145"] and counter.is_checked("Protein: Tofu")
+  no_squid = "We took out Squid, which could no longer be had."
+  counter.click("Curry paste: Jay paste")
+  expect counter.texts(css(".verdict p")) == [no_squid, "Pick 1 more for Protein."]
   toggle(kitchen, ["Coconut"])
   wait(1s)
   expect counter.is_visible("This can't be made today.")
+  expect counter.texts(css(".lost"))
+    == [no_squid, "We took out Coconut rice, which could no longer be had."]
+}
+
+test "an untouched dialog follows the cheapest order, and so does one that starts over" {
+  (counter, kitchen) = (open_tab("/"), open_tab("/"))
+  open_dish(counter, "Pad thai")
+  toggle(kitchen, ["Tofu"])
+  wait(1s)
+  expect counter.texts(css(".lost, .total")) == ["Total ฿130"]
+  counter.click("Protein: Pork")
+  toggle(kitchen, ["Pork", "Tofu"])
+  wait(1s)
+  expect counter.count(css(".lost")) == 1
+  counter.click("Back to the cheapest")
+  expect counter.texts(css(".lost, .total")) == ["Total ฿110"]
+}
+
+test "a pick is named when the owner takes it, or its whole choice, out of the recipe" {
+  (counter, office) = (open_tab("/"), open_tab("/"))
+  open_dish(counter, "Hammock lunch")
+  counter.click("Pad thai, Toppings: Peanuts")
+  rows = ["Wok and curry section", "Pad thai ฿110", "Toppings up to 2"]
+  (depth, name) = each((3, "Peanuts"), (2, "Toppings"))
+  open_entry(office, rows[..depth])
+  office.click("Take out {name}")
+  wait(1s)
+  expect counter.texts(css(".lost, .total"))
+    == ["We took out Peanuts, which could no longer be had.", "Total ฿160"]
 }
 
 test "a pick that runs out is taken out and named, and the others stay" {

@@ -36,6 +36,24 @@ pub spec fn picks_only(order: Order, others: [Order?]) -> Bool {
   }
 }
 
+// Each earlier pick that can still be had is in the order, unless its choice has no more room.
+pub spec fn keeps_the_rest(
+  recipe: Recipe,
+  picks: [Order?],
+  earlier: [Order?],
+  terms: Terms,
+) -> Bool {
+  picks.size <= recipe.parts.size and every i in 0..picks.size {
+    if find_pick(earlier, recipe.parts[i].id) is some(was) and is_makeable(recipe.parts[i], terms) {
+      if picks[i] is some(pick) {
+        keeps_the_rest(recipe.parts[i], pick.picks, was.picks, terms)
+      } else {
+        recipe.is_choice() and count_picks(picks) >= recipe.most()
+      }
+    }
+  }
+}
+
 // This is the cheapest order until the guest has chosen one. Another tab may have changed the
 // pantry or the recipe since then.
 pub fn current_order(recipe: Recipe, terms: Terms, chosen: Order?) -> Order? {
@@ -46,13 +64,13 @@ pub fn current_order(recipe: Recipe, terms: Terms, chosen: Order?) -> Order? {
   // An order that can still be had is never changed behind the guest's back.
   claim if chosen is some(order) and is_complete(recipe, order, terms) { result == chosen }
 
-  // And once she has chosen, the page never picks anything for her.
-  claim if chosen is some(hers) and result is some(order) {
-    order == hers or picks_only(order, hers.picks)
+  // And once she has chosen, the page never picks anything for her, or drops more than it must.
+  claim if chosen is some(hers) and result is some(order) and order != hers {
+    picks_only(order, hers.picks) and keeps_the_rest(recipe, order.picks, hers.picks, terms)
   }
 
   if chosen is some(earlier) and not is_ready(recipe, earlier, terms) {
-    return carry_over(recipe, earlier, terms)
+    return if can_make(recipe, terms) { carry_over(recipe, earlier.picks, terms) } else { none }
   }
 
   order = chosen else try cheapest(recipe, terms)
@@ -60,39 +78,51 @@ pub fn current_order(recipe: Recipe, terms: Terms, chosen: Order?) -> Order? {
   order
 }
 
-// Keeps the picks that can still be had, and makes up for the others as cheaply as it can.
-fn carry_over(recipe: Recipe, earlier: Order, terms: Terms) -> Order? {
-  claim (result is not none) == is_makeable(recipe, terms)
-  claim if result is some(order) { is_under_way(recipe, order, terms) }
+// Keeps the picks that can still be had, and puts nothing in place of the others.
+pub fn carry_over(recipe: Recipe, earlier: [Order?], terms: Terms) -> Order {
+  claim result.is_for(recipe)
+  claim if is_makeable(recipe, terms) { is_under_way(recipe, result, terms) }
+  claim picks_only(result, earlier) and keeps_the_rest(recipe, result.picks, earlier, terms)
 
-  if not can_make(recipe, terms) { return none }
-
-  var order = Order.of(recipe, List<Order?>.filled(recipe.parts.size, none))
+  var picks = List<Order?>()
   for at, part in recipe.parts {
-    if count_picks(order.picks) >= recipe.most() { break }
-    if earlier.picks.first_where(it => it?.id == part.id) is some(some(kept)) {
-      order.picks[at] = carry_over(part, kept, terms)
+    invariant picks.size == at and keeps_the_rest(recipe, picks, earlier, terms)
+
+    can_stay =
+      not recipe.is_choice() or count_picks(picks) < recipe.most() and can_make(part, terms)
+    if find_pick(earlier, part.id) is some(kept) and can_stay {
+      picks.push(carry_over(part, kept.picks, terms))
+    } else {
+      picks.push(if recipe.is_choice() { none } else { carry_over(part, [], terms) })
     }
   }
 
-  // A choice that the guest has left short is still theirs to finish.
-  wanted = if recipe.is_choice() {
-    min(recipe.least(), count_picks(earlier.picks))
-  } else {
-    recipe.least()
-  }
-
-  if count_picks(order.picks) < wanted { fill(recipe, edit order, terms, wanted) }
-  order
+  Order.of(recipe, picks)
 }
 
-fn fill(recipe: Recipe, edit order: Order, terms: Terms, wanted: Size) {
-  claim if is_under_way(recipe, old order, terms) { is_under_way(recipe, order, terms) }
+// `path` leads to the choice that it was picked for, as a step's does.
+pub data LostPick { path: List<Id>, name: Text }
 
-  prices = recipe.parts.map(part => cheapest(part, terms)?.total())
-  for at in List.filled_by(prices.size, it => it).sorted_by(it => prices[it] else Int.max_value()) {
-    if count_picks(order.picks) < wanted { pick(recipe, edit order, terms, at) }
+// The picks that `kept` no longer has. What was picked inside one of those isn't listed as well.
+pub fn lost_picks(earlier: Order, kept: [Order?]) -> List<LostPick> {
+  claim result.is_empty() == picks_only(earlier, kept)
+
+  var lost = List<LostPick>()
+  for place in earlier.picks {
+    pick = place else continue
+    inside = if find_pick(kept, pick.id) is some(now) {
+      lost_picks(pick, now.picks)
+    } else if earlier.kind is :choice(_) {
+      lost.push(LostPick { path: [], name: pick.name })
+      continue
+    } else {
+      lost_picks(pick, [])
+    }
+
+    lost.append(inside.map(it => LostPick { ..it, path: [pick.id] + it.path }))
   }
+
+  lost
 }
 
 pub fn take_step(recipe: Recipe, edit order: Order, terms: Terms, step: Step) {

@@ -19,13 +19,11 @@ fn replay(recipe: Recipe, terms: Terms, steps: [Step]) -> Order? {
 
 fn names(order: Order?) -> List<Text> { receipt(order else return []).map(line => line.name) }
 
-test "a pick that has run out gives way to the cheapest that's left, and the others stay" {
+test "a pick that has run out leaves a gap, and the others stay" {
   chosen = replay(grill(), out_of([]), [step(["Skewers"], "Prawn"), step(["Topping"], "Peanuts")])
   expect names(chosen) == ["Grill", "Prawn", "Corn", "Peanuts"]
-  expect names(current_order(grill(), out_of(["Corn"]), chosen))
-    == ["Grill", "Prawn", "Squid", "Peanuts"]
-  expect names(current_order(grill(), out_of(["Prawn", "Peanuts"]), chosen))
-    == ["Grill", "Squid", "Corn"]
+  expect names(current_order(grill(), out_of(["Corn"]), chosen)) == ["Grill", "Prawn", "Peanuts"]
+  expect names(current_order(grill(), out_of(["Prawn", "Peanuts"]), chosen)) == ["Grill", "Corn"]
 }
 
 test "an order follows its recipe when that's reordered, repriced or given a new part or rule" {
@@ -35,10 +33,13 @@ test "an order follows its recipe when that's reordered, repriced or given a new
   changed.parts[0].parts[0].price = 45
   changed.parts.insert(0, choice("Rice", 1, 1, [food("Sticky", :plant, price: 7)]))
   order = current_order(changed, out_of([]), chosen)
-  expect names(order) == ["Grill", "Sticky", "Tofu", "Corn"] and order?.total() == 200 + 7 + 45 + 25
+  expect names(order) == ["Grill", "Tofu", "Corn"] and order?.total() == 200 + 45 + 25
 
   changed.parts[1] = choice("Skewers", 1, 1, changed.parts[1].parts)
-  expect names(current_order(changed, out_of([]), chosen)) == ["Grill", "Sticky", "Tofu"]
+  narrowed = current_order(changed, out_of([]), chosen) else panic("it can be made")
+  expect names(narrowed) == ["Grill", "Tofu"]
+  expect lost_picks(chosen else panic("it was made"), narrowed.picks)
+    == [LostPick { path: [id_of("Skewers")], name: "Corn" }]
 }
 
 test "a pick replaces the last one, and brings its own choices" {
