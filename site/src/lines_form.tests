@@ -1,12 +1,7 @@
-import test_tabs { BrowserTab, css, open_tab, role, wait }
-import ./reading { dishes, enter, open_entry, printed, show_menu, toggle }
+import test_tabs { css, open_tab, wait }
+import ./reading { add, dishes, enter, open_entry, printed, show_menu, toggle }
 
 with test_tabs
-
-fn add(tab: BrowserTab, typed: Str, suggestion: Str) {
-  tab.type("Add", typed)
-  tab.click(role(:option, suggestion))
-}
 
 test "a new dish is nested from scratch, and is vegetarian only once all of it is checked" {
   tab = open_tab("/")

@@ -26,3 +26,9 @@ pub fn enter(tab: BrowserTab, field: Str, text: Str) {
   tab.type(field, text)
   tab.press_in(field, "tab")
 }
+
+// Adds a part to the entry that's open.
+pub fn add(tab: BrowserTab, typed: Str, suggestion: Str) {
+  tab.type("Add", typed)
+  tab.click(role(:option, suggestion))
+}
