@@ -1,10 +1,15 @@
 import json
 import random
 import ./book { menu_id }
+import ./card { sections }
 import ./effects { effects }
-import ./kinds { is_in_pantry }
+import ./kinds { can_hold, is_in_pantry }
+import ./random_books { random_book }
+import ./recipe { Recipe }
 import ./sample { sample_book }
 import ./suggestions { suggestions }
+import ./terms { Terms, open_parts }
+import ./wave { marks }
 
 fn named(book: Book, name: Str) -> Id {
   book.entries.keys().first_where(id => book.entry(id).name == name) else panic("no {name}")
@@ -74,6 +79,32 @@ test "a name that looks like one in the pantry is taken for that one" (seed: u32
   expect apply(edit book, :add_new(other, typed, :sauce)) fails Fault.same_name(_)
   expect suggestions(book, other, typed)[0].change == :add_line(other, id)
   expect apply(edit book, :rename(other, lookalike("", edit rng))) fails Fault.blank_name
+}
+
+// The recipe's name, and those of all that a guest can get inside it.
+fn on_sale(recipe: Recipe, terms: Terms) -> List<Text> {
+  [recipe.name] + open_parts(recipe, terms).flat_map(part => on_sale(part, terms))
+}
+
+test "a half-entered dish or set is neither sold nor reported, wherever it's put" (seed: u32) {
+  var book = random_book(seed), rng = random.new(seed)
+  kind = if rng.below(4) == 0 { Kind.set } else { Kind.dish }
+  holders = book.entries.keys().filter(id => can_hold(book.entry(id).kind, kind))
+  apply(edit book, :add_new(holders[rng.below(holders.size)], "Larb", kind))
+  for ingredient in 1..=7 {
+    if rng.below(3) == 0 { apply(edit book, :add_line(named(book, "Larb"), ingredient)) }
+  }
+
+  for terms in [book.today(), book.today().for_vegetarian()] {
+    for listing in sections(book.whole_menu(), terms).flat_map(section => section.listings) {
+      expect not on_sale(listing.recipe, terms).has("Larb")
+    }
+  }
+
+  expect not marks(book).any(mark => mark.name == "Larb")
+  for effect in effects(book.whole_menu(), book.today()) {
+    expect effect.dish != "Larb" and not effect.detail.contains("Larb")
+  }
 }
 
 test "a line moves with its price" {
