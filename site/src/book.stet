@@ -1,7 +1,7 @@
 // The recipe book is what the owner edits and the page saves. Each dish, sauce or choice is in it
 // once, however many others use it.
 import json { Json }
-import ./kinds { can_run_out }
+import ./kinds { can_run_out, is_dish_or_set }
 import ./recipe { Id, Kind, Price, Recipe }
 import ./terms { Terms }
 
@@ -15,6 +15,7 @@ pub data Entry is Json {
   note: Text = "",
   lines: List<Line> = [],
   is_sold_out: Bool = false,
+  is_ready: Bool = true,
 }
 
 pub data Book is Json { entries: Map<Id, Entry> }
@@ -66,6 +67,16 @@ pub fn Entry.has_run_out(self) -> Bool {
   @is_sold_out and can_run_out(@kind)
 }
 
+pub fn Entry.is_draft(self) -> Bool {
+  claim result == (not @is_ready and @kind is :dish | :set)
+
+  not @is_ready and is_dish_or_set(@kind)
+}
+
+pub fn Book.draft_names(self) -> List<Text> {
+  @entries.values().filter(entry => entry.is_draft()).map(entry => entry.name)
+}
+
 pub fn Entry.uses(self, id: Id) -> Bool { @lines.any(line => line.part == id) }
 
 // The entries that have a line for this one.
@@ -80,6 +91,7 @@ pub spec fn is_written_out(recipe: Recipe, book: Book, line: Line) -> Bool {
     and recipe.price == line.price
     and recipe.name == entry.name
     and recipe.kind == entry.kind
+    and recipe.is_draft == entry.is_draft()
     and recipe.parts.size == entry.lines.size
     and every i in 0..recipe.parts.size { is_written_out(recipe.parts[i], book, entry.lines[i]) }
 }
@@ -92,7 +104,14 @@ pub fn Book.write_out(self, line: Line) -> Recipe {
   var parts = List<Recipe>()
   for inner in entry.lines { parts.push(@write_out(inner)) }
 
-  Recipe { id: line.part, name: entry.name, kind: entry.kind, price: line.price, parts }
+  Recipe {
+    id: line.part,
+    name: entry.name,
+    kind: entry.kind,
+    price: line.price,
+    parts,
+    is_draft: entry.is_draft(),
+  }
 }
 
 pub fn Book.whole_menu(self) -> Recipe {

@@ -1,4 +1,4 @@
-import test_tabs { BrowserTab, css, open_tab }
+import test_tabs { BrowserTab, css, open_tab, wait }
 import ./reading { add, dishes, enter, open_entry, printed, show_menu, toggle }
 
 with test_tabs
@@ -66,4 +66,49 @@ test "a draft is no option, and keeps off the menu a set that can't do without i
   expect printed(tab, "Sunset for two", ".choice")[0]
     == "Starter pick 1 Satay · Spring rolls · Tom yum +30 · Fish cakes"
   expect printed(tab, "Fisherman's supper", ".price") == ["from ฿600"]
+}
+
+test "a dish that's switched back to a draft leaves an open order, and the ripple" {
+  (counter, office) = (open_tab("/"), open_tab("/"))
+  counter.click("Sunset for two")
+  counter.click("Starter: Tom yum")
+  open_entry(office, ["Small plates section", "Tom yum ฿140"])
+  office.click("Ready")
+  wait(1s)
+  expect counter.texts(css(".verdict p"))
+    == ["We took out Tom yum, which could no longer be had.", "Pick 1 more for Starter."]
+
+  office.click("Ripple")
+  expect office.texts(css(".jar.draft .name")) == ["Tom yum"]
+  toggle(office, ["Tom yum"])
+  expect office.count(css(".sea")) == 0 and office.is_visible("The sea is calm")
+  toggle(office, ["Satay"])
+  expect office.texts(css(".sea .mark .name")) == ["Satay", "Starter"]
+  expect office.texts(css(".mark.holds .caption")) == ["1 of 2 left"]
+}
+
+test "a set whose choice has only drafts left names them" {
+  tab = open_tab("/")
+  open_entry(tab, ["Wok and curry section"])
+  for row in ["Pad kra pao ฿100", "Pad thai ฿110"] {
+    open_entry(tab, [row])
+    tab.click("Ready")
+  }
+
+  open_entry(tab, ["Set meals section", "Hammock lunch ฿160"])
+  expect tab.texts(css(".today p")) == [
+    "Not available today. Main has no option today. Pad thai isn't ready. Pad kra pao isn't ready.",
+  ]
+}
+
+test "a set's form has its price in each section that lists it" {
+  tab = open_tab("/")
+  open_entry(tab, ["Drinks section"])
+  add(tab, "Hammock", "Hammock lunch set")
+  tab.click("Open Hammock lunch")
+  expect tab.value("Price in Set meals") == "160" and tab.is_checked("Ready")
+  enter(tab, "Price in Drinks", "175")
+  enter(tab, "Price in Set meals", "-5")
+  show_menu(tab)
+  expect printed(tab, "Hammock lunch", ".price") == ["from ฿160", "from ฿175"]
 }

@@ -21,7 +21,7 @@ pub proof fn restocking_leaves_nothing_sold_out(before: Book, after: Book) {
   claim every id: Id { not after.today().sold_out.has(id) }
 }
 
-// Neither changes a name, a price, a rule or what anything is made of.
+// Neither changes a name, a price, a rule, what's a draft or what anything is made of.
 pub proof fn stock_changes_no_recipe(
   change: Edit,
   before: Book,
@@ -41,7 +41,7 @@ pub proof fn stock_changes_no_recipe(
 }
 
 // Short of deleting an entry or replacing the book, no edit changes by the way whether a thing is
-// sold out, what an ingredient is, which parts a recipe has or what they cost.
+// sold out or ready, what an ingredient is, which parts a recipe has or what they cost.
 pub proof fn nothing_changes_by_the_way(change: Edit, before: Book, after: Book, id: Id) {
   require makes_sense(change, before) and is_made(change, before, after)
   require before.entries.has(id)
@@ -53,6 +53,7 @@ pub proof fn nothing_changes_by_the_way(change: Edit, before: Book, after: Book,
   claim now.is_sold_out == was.is_sold_out
     or change == :restock
     or change == :mark(id, now.is_sold_out)
+  claim now.is_ready == was.is_ready or change == :set_ready(id, now.is_ready)
   claim if was.kind is :ingredient(_) and now.kind != was.kind {
     now.kind is :ingredient(source) and change == :set_source(id, source)
   }

@@ -10,6 +10,7 @@ pub spec fn makes_sense(change: Edit, book: Book) -> Bool {
   match change {
     :restock | :replace(_) => true
     :mark(id, _) | :rename(id, _) | :set_note(id, _) | :set_emoji(id, _) => book.entries.has(id)
+    :set_ready(id, _) => book.entries.has(id)
     :set_rule(id, _) => book.entries.get(id)?.kind is some(:choice(_))
     :set_source(id, _) => book.entries.get(id)?.kind is some(:ingredient(_))
     :add_line(outer, part) => book.entries.has(outer) and book.entries.has(part)
@@ -37,7 +38,8 @@ pub spec fn is_made(change: Edit, before: Book, after: Book) -> Bool {
     }
     :add_new(outer, name, kind) => any part: Id {
       not before.entries.has(part)
-        and after.entries.get(part) == Entry { name: tidy(name), kind }
+        and after.entries.get(part)
+          == Entry { name: tidy(name), kind, is_ready: kind is not (:dish | :set) }
         and has_changed(outer, :add_line(outer, part), before, after)
         and every id: Id {
           id == outer or id == part or after.entries.get(id) == before.entries.get(id)
@@ -56,7 +58,7 @@ pub spec fn is_made(change: Edit, before: Book, after: Book) -> Bool {
 pub spec fn the_entry(change: Edit) -> Id? {
   match change {
     :mark(id, _) | :rename(id, _) | :set_note(id, _) | :set_emoji(id, _) => id
-    :set_rule(id, _) | :set_source(id, _) | :set_price(id, _, _) => id
+    :set_ready(id, _) | :set_rule(id, _) | :set_source(id, _) | :set_price(id, _, _) => id
     :add_line(id, _) | :move_line(id, _, _) | :remove_line(id, _) => id
     :restock | :replace(_) | :delete(_) | :add_new(_, _, _) => none
   }
@@ -68,6 +70,7 @@ pub spec fn has_changed(id: Id, change: Edit, before: Book, after: Book) -> Bool
   has_only_new_lines = now == Entry { ..was, lines: now.lines }
   match change {
     :mark(_, is_sold_out) => now == Entry { ..was, is_sold_out }
+    :set_ready(_, is_ready) => now == Entry { ..was, is_ready }
     :rename(_, name) => now == Entry { ..was, name: tidy(name) }
     :set_note(_, note) => now == Entry { ..was, note: unicode.trim(note) }
     :set_emoji(_, emoji) => now == Entry { ..was, emoji: unicode.trim(emoji) }

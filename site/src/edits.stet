@@ -3,7 +3,7 @@ import unicode
 import ./book { Book, Entry, Line }
 import ./edit_promises { stock_keeps_a_book_sound }
 import ./edit_rules { is_made, makes_sense }
-import ./kinds { noun }
+import ./kinds { is_dish_or_set, noun }
 import ./names { tidy }
 import ./recipe { Id, Kind, Price, Rule, Source }
 import ./soundness { Fault, is_sound }
@@ -11,6 +11,7 @@ import ./soundness { Fault, is_sound }
 pub type Edit =
   | mark(id: Id, is_sold_out: Bool)
   | restock
+  | set_ready(id: Id, is_ready: Bool)
   | rename(id: Id, name: Text)
   | set_note(id: Id, note: Text)
   | set_emoji(id: Id, emoji: Text)
@@ -59,6 +60,7 @@ fn make(edit book: Book, change: Edit) fails Fault {
   match change {
     :mark(id, is_sold_out) => existing(edit book, id).is_sold_out = is_sold_out
     :restock => for _, edit entry in book.entries { entry.is_sold_out = false }
+    :set_ready(id, is_ready) => existing(edit book, id).is_ready = is_ready
     :rename(id, name) => existing(edit book, id).name = tidy(name)
     :set_note(id, note) => existing(edit book, id).note = unicode.trim(note)
     :set_emoji(id, emoji) => existing(edit book, id).emoji = unicode.trim(emoji)
@@ -70,7 +72,7 @@ fn make(edit book: Book, change: Edit) fails Fault {
     }
     :add_new(outer, name, kind) => {
       if not book.entries.has(outer) { fail Fault.gone }
-      part = book.add(Entry { name: tidy(name), kind })
+      part = book.add(Entry { name: tidy(name), kind, is_ready: not is_dish_or_set(kind) })
       existing(edit book, outer).lines.push(Line { part })
     }
     :set_price(outer, part, price) => {

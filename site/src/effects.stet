@@ -2,7 +2,7 @@
 import ./listing { starting_price }
 import ./reasons { why_not }
 import ./recipe { Recipe }
-import ./terms { Terms, can_make }
+import ./terms { Terms, can_make, waits_for_draft }
 import ./wording { baht, listed }
 
 pub table Outcome | heading: Str           | tone: Literal {
@@ -19,6 +19,8 @@ pub fn effects(menu: Recipe, today: Terms) -> List<Effect> {
 }
 
 fn effects_on(dish: Recipe, today: Terms) -> List<Effect> {
+  if waits_for_draft(dish) { return [] }
+
   var found = List<Effect>()
   for outcome in Outcome.all {
     detail = describe(outcome, dish, today) else continue

@@ -2,13 +2,19 @@ import ./book { Line }
 import ./model { every_plate }
 import ./order { Order }
 import ./random_books { random_book }
-import ./recipe { Id }
+import ./recipe { Id, Recipe }
 
 // The names of an order's picks that can't be had today, leaving out any that are inside those.
 fn missed(order: Order, on_today: Set<Id>) -> List<Text> {
   order.picks
     .filter_map(pick => pick)
     .flat_map(part => if on_today.has(part.id) { missed(part, on_today) } else { [part.name] })
+}
+
+// It has no order even with a full pantry, and a draft is among the causes.
+fn is_unfinished(recipe: Recipe) -> Bool {
+  every_plate(recipe, Set()).is_empty()
+    and (recipe.is_draft or recipe.parts.any(part => is_unfinished(part)))
 }
 
 test "a dish is reported exactly when it has lost an order, with each option that has gone" (
@@ -23,6 +29,11 @@ test "a dish is reported exactly when it has lost an order, with each option tha
 
   for dish in book.whole_menu().parts.flat_map(section => section.parts) {
     found = effects_on(dish, today)
+    if is_unfinished(dish) {
+      expect found.is_empty()
+      continue
+    }
+
     if not on_today.has(dish.id) {
       expect found.map(effect => effect.outcome) == [:off]
       continue

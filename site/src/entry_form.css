@@ -3,7 +3,9 @@
 .name { flex: 1 1 10rem }
 .name input { font: 700 1.2rem var(--font-heading) }
 .emoji input { width: 4.5rem; text-align: center; font-size: 1.2rem }
-input[type=number] { width: 7rem }
+input[type=number], .price input { width: 7rem }
+.price { overflow-wrap: anywhere }
+.ready { margin-block-end: .45rem; margin-inline-start: auto }
 .rule { margin: 0 0 .45rem }
 
 .today { display: grid; gap: .25rem; padding: .6rem .75rem; border-radius: var(--radius); background: var(--muted) }

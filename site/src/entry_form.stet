@@ -2,7 +2,7 @@
 import icons { Icon }
 import ./book { Entry, Line, menu_id }
 import ./cafe
-import ./kinds { noun }
+import ./kinds { is_dish_or_set, noun }
 import ./lines_form { LinesForm }
 import ./listing { vegetarian_label }
 import ./outline { path_to }
@@ -47,12 +47,40 @@ pub view EntryForm(id: Id, entry: Entry, path: Str, on.go: Text) {
         </select>
       </label>
     }
+    if is_dish_or_set(entry.kind) { <SaleFields id={id} is_ready={entry.is_ready}/> }
     if not @is_heading { <Today id={id}/> }
   </section>
   if entry.kind is not :ingredient(_) {
     <LinesForm id={id} entry={entry} on.open={on.go("{path}/{value}")}/>
   }
   if id != menu_id { <Uses id={id} on.go={on.go(value)}/> }
+}
+
+view SaleFields(id: Id, is_ready: Bool) {
+  <div class="fields">
+    for user in cafe.book.users(id) {
+      section = cafe.book.entries.get(user) else continue
+      line = section.lines.first_where(it => it.part == id) else continue
+      if section.kind != :section { continue }
+      <label class="price">
+        "Price in {section.name}"
+        <input
+          inputmode="numeric"
+          value={line.price}
+          on.change={cafe.change(:set_price(user, id, value))}
+        />
+      </label>
+    }
+    <label class="ready">
+      <input
+        type="checkbox"
+        role="switch"
+        checked={is_ready}
+        on.change={cafe.change(:set_ready(id, checked))}
+      />
+      "Ready"
+    </label>
+  </div>
 }
 
 type AtLeastOne = Size where it >= 1, "A guest has to be allowed at least one."

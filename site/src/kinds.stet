@@ -29,6 +29,8 @@ pub fn is_in_pantry(kind: Kind) -> Bool { kind is :ingredient(_) | :sauce }
 
 pub fn can_run_out(kind: Kind) -> Bool { is_in_pantry(kind) or kind == :dish }
 
+pub fn is_dish_or_set(kind: Kind) -> Bool { kind is :dish | :set }
+
 // A section gives each dish its price, and a choice may charge extra for an option. Whatever else a
 // set or a dish is made of comes with it.
 pub fn charges_for_parts(kind: Kind) -> Bool { kind is :section | :choice(_) }

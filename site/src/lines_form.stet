@@ -98,6 +98,7 @@ view LineRow(outer: Id, kind: Kind, row: Row, on.open) {
 }
 
 fn warning(row: Row, outer: Kind) -> Str? {
+  if row.part.is_draft() { return "draft" }
   if row.part.kind is not :ingredient(_) and row.part.lines.is_empty() { return "empty" }
   if outer == :menu or not cafe.book.entries.has(row.line.part) { return none }
   if can_make(cafe.book.write_out(row.line), cafe.terms) { none } else { "not today" }

@@ -7,11 +7,12 @@ test "a new dish is nested from scratch, and is vegetarian only once all of it i
   tab = open_tab("/")
   open_entry(tab, ["Wok and curry section"])
   add(tab, "Morning glory", "New dish “Morning glory”")
-  expect tab.value("Add") == "" and tab.texts(css(".line .badge")) == ["empty"]
+  expect tab.value("Add") == "" and tab.texts(css(".line .badge")) == ["draft"]
   enter(tab, "Price of Morning glory", "85")
   tab.click("Open Morning glory")
   add(tab, "Water spinach", "New ingredient “Water spinach”")
   add(tab, "wok", "Wok sauce choice: Oyster sauce, Soy sauce")
+  tab.click("Ready")
   show_menu(tab)
   expect printed(tab, "Morning glory", ".price") == ["฿85"]
   expect printed(tab, "Morning glory", ".vegetarian").is_empty()
@@ -32,6 +33,7 @@ test "a dish that lists its heat and no food isn't called vegetarian" {
   add(tab, "Pork larb", "New dish “Pork larb”")
   tab.click("Open Pork larb")
   add(tab, "Heat", "Heat choice: Mild, Medium, Thai hot")
+  tab.click("Ready")
   show_menu(tab)
   expect printed(tab, "Pork larb", ":is(.choice, .vegetarian)")
     == ["Heat pick 1 Mild · Medium · Thai hot"]
@@ -44,6 +46,7 @@ test "a new choice keeps its dish off the menu until it has an option" {
   open_entry(tab, ["Sweets section", "Banana roti ฿60"])
   add(tab, "Drizzle", "New choice “Drizzle”")
   expect tab.texts(css(".today p")) == ["Not available today. Drizzle has no option today."]
+  expect tab.texts(css(".line .badge")) == ["empty"]
   tab.click("Open Drizzle")
   tab.type("Add", "mango")
   tab.press("enter")
@@ -122,6 +125,11 @@ test "after an undo closes a new dish, the next dishes still go in the section" 
   for name in ["Pie", "Tart"] {
     tab.type("Add", name)
     tab.press("enter")
+  }
+
+  for name in ["Pie", "Tart"] {
+    open_entry(tab, ["{name} dish, draft"])
+    tab.click("Ready")
   }
 
   show_menu(tab)

@@ -12,7 +12,7 @@ import ./terms { Terms }
 pub data Plate { order: Order, price: Int, is_vegetarian: Bool }
 
 pub fn every_plate(recipe: Recipe, sold_out: Set<Id>) -> List<Plate> {
-  if sold_out.has(recipe.id) { return [] }
+  if recipe.is_draft or sold_out.has(recipe.id) { return [] }
 
   var plates = List<Plate>()
   for subset in 0..(1 << recipe.parts.size) {

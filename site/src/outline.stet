@@ -32,10 +32,11 @@ fn folder(book: Book, path: Str, label: Str, ids: [Id]) -> Item {
 fn item(book: Book, prefix: Str, line: Line) -> Item {
   entry = book.entry(line.part)
   path = "{prefix}{line.part}"
+  detail = if line.price > 0 { baht(line.price) } else { kind_text(entry) }
   Item {
     id: path,
     label: entry.name,
-    detail: if line.price > 0 { baht(line.price) } else { kind_text(entry) },
+    detail: if entry.is_draft() { "{detail}, draft" } else { detail },
     children: entry.lines.map(inner => item(book, "{path}/", inner)),
   }
 }

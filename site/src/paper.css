@@ -1,4 +1,5 @@
-.toolbar { margin-block-end: 1rem }
+.toolbar, .drafts { margin-block-end: 1rem }
+.drafts { overflow-wrap: anywhere }
 
 /* The menu is paper, so it keeps these colors in dark mode too. */
 .paper {
@@ -72,7 +73,7 @@ small { font-size: .76rem; font-weight: 400; color: var(--faint) }
 footer { text-align: center; font-size: .76rem; color: var(--faint); max-width: 36rem; margin-inline: auto }
 
 @media print {
-  .toolbar { display: none }
+  .toolbar, .drafts { display: none }
   .paper { background: none; box-shadow: none; border: 0; padding: 0 .5rem; zoom: .85 }
 
   /* Chromium leaves the last sheet's columns uneven, so on paper each section has its own pair. */

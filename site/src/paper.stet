@@ -9,7 +9,7 @@ import ./order_dialog { OrderDialog }
 import ./recipe { Id, Recipe }
 import ./terms { Terms }
 import ./vegetarian { tips }
-import ./wording { baht, rule_text }
+import ./wording { baht, listed, rule_text }
 
 // A dish may be in several sections, at different prices.
 data Place { section: Id, dish: Id }
@@ -24,6 +24,7 @@ pub view TodaysMenu(children: view()) {
   var is_vegetarian = false
   var opened: Place? = none
   live terms = Terms { ..cafe.terms, is_vegetarian: @is_vegetarian }
+  live drafts = cafe.book.draft_names()
   live open_dish = if @opened is some(place) { find(cafe.menu, place) } else { none }
 
   // A dish that has been taken out may come back, and shouldn't then open by itself.
@@ -43,6 +44,9 @@ pub view TodaysMenu(children: view()) {
       <Icon name={icons.printer}/>"Print"
     </button>
   </div>
+  if not @drafts.is_empty() {
+    <p class="drafts warning">"Not ready, so not on the menu: {listed(@drafts, "and")}."</p>
+  }
   <Paper terms={@terms} on.open={@opened = value}/>
   if @open_dish is some(recipe) {
     <OrderDialog recipe={recipe} starts_vegetarian={@is_vegetarian} on.close={@opened = none}/>

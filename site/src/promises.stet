@@ -1,5 +1,6 @@
 // What must never happen to a guest or to the owner, stated from their side. These look at what's
 // on the plate, and not at how the rules got it there.
+import ./book { Book, Line, is_written_out }
 import ./order { Order, is_complete }
 import ./recipe { Id, Recipe, Rule }
 import ./terms { Terms }
@@ -32,6 +33,28 @@ pub proof fn nothing_sold_out_is_served(recipe: Recipe, order: Order, terms: Ter
     not (order.picks[i] is some(pick) and uses(pick, id))
   } by {
     if order.picks[i] is some(pick) { nothing_sold_out_is_served(recipe.parts[i], pick, terms, id) }
+  }
+}
+
+// Nobody is sold a dish or a set that the owner hasn't called ready, however deep it is.
+pub proof fn no_draft_is_served(
+  book: Book,
+  line: Line,
+  recipe: Recipe,
+  order: Order,
+  terms: Terms,
+  id: Id,
+) {
+  require is_written_out(recipe, book, line) and is_complete(recipe, order, terms)
+  require book.entries.get(id) is some(entry) and entry.kind is :dish | :set and not entry.is_ready
+  claim not uses(order, id)
+
+  prove every i in 0..order.picks.size {
+    not (order.picks[i] is some(pick) and uses(pick, id))
+  } by {
+    if order.picks[i] is some(pick) {
+      no_draft_is_served(book, book.entries[line.part].lines[i], recipe.parts[i], pick, terms, id)
+    }
   }
 }
 
@@ -111,11 +134,11 @@ pub proof fn rules_are_kept(recipe: Recipe, order: Order, terms: Terms) {
 }
 
 // The promises above would all hold if every order were refused. This one says that nothing else
-// is asked of an order: it's in stock, its rule is met, and it suits the guest.
+// is asked of an order: it's ready and in stock, its rule is met, and it suits the guest.
 pub proof fn filling_the_choices_is_enough(recipe: Recipe, order: Order, terms: Terms) {
   require (order.id, order.price, order.kind) == (recipe.id, recipe.price, recipe.kind)
   require order.name == recipe.name and order.picks.size == recipe.parts.size
-  require not terms.sold_out.has(recipe.id)
+  require not terms.sold_out.has(recipe.id) and not recipe.is_draft
   require every i in 0..order.picks.size {
     if order.picks[i] is some(pick) { is_complete(recipe.parts[i], pick, terms) }
   }

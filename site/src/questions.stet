@@ -35,9 +35,12 @@ pub fn questions(recipe: Recipe, order: Order, terms: Terms) -> List<Question> {
   claim every question in result { offers_honestly(question.answers, terms) }
 
   var found = List<Question>()
-  if recipe.kind is :choice(rule) and not recipe.parts.is_empty() {
-    answers =
-      List.filled_by(recipe.parts.size, at => answer(recipe.parts[at], order.picks[at], terms))
+  if recipe.kind is :choice(rule) and recipe.parts.any(part => not part.is_draft) {
+    var answers = List<Answer>()
+    for at, option in recipe.parts {
+      if not option.is_draft { answers.push(answer(option, order.picks[at], terms)) }
+    }
+
     found.push(Question {
       path: [],
       label: recipe.name,

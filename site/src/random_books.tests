@@ -7,7 +7,8 @@ import ./recipe { Id, Kind, Rule, Source }
 // The slow model lists every order, so no entry may have more than this many.
 const most_orders = 1000
 
-// Each entry is made from earlier ones. About one in ten of the things that can run out has.
+// Each entry is made from earlier ones. About one in ten of the things that can run out has, and
+// as many of the dishes and sets are drafts.
 pub fn random_book(seed: u32) -> Book {
   var writer = Writer { rng: random.new(seed), book: Book("Café") }
   for source in [Source.plant, :plant, :plant, :egg_or_dairy, :seafood, :meat] {
@@ -26,6 +27,12 @@ pub fn random_book(seed: u32) -> Book {
   for _ in 0..3 {
     section = writer.add(:section, 1 + writer.rng.below(4))
     writer.book.entry(menu_id).lines.push(Line { part: section })
+  }
+
+  for id in writer.book.entries.keys() {
+    if writer.book.entry(id).kind is :dish | :set and writer.rng.below(10) == 0 {
+      writer.book.entry(id).is_ready = false
+    }
   }
 
   writer.book

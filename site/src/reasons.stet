@@ -1,6 +1,6 @@
 // Explains why a recipe can't be made, or can't be made vegetarian.
 import ./recipe { Recipe, Rule }
-import ./terms { Terms, can_make, is_makeable, open_parts }
+import ./terms { Terms, can_make, is_makeable, open_parts, waits_for_draft }
 import ./wording { listed }
 
 // Gives a sentence for each thing that's in the way, and none if the recipe can be made.
@@ -25,7 +25,11 @@ fn obstacles(recipe: Recipe, terms: Terms) -> List<Obstacle> {
   claim result.is_empty() == is_makeable(recipe, terms)
 
   if can_make(recipe, terms) { return [] }
-  if own_trouble(recipe, terms) is some(trouble) { return [Obstacle { trouble }] }
+  if own_trouble(recipe, terms) is some(trouble) {
+    var own: List<Obstacle> = [Obstacle { trouble }]
+    if recipe.is_choice() and waits_for_draft(recipe) { own.append(awaited_drafts(recipe)) }
+    return own
+  }
 
   var found = List<Obstacle>()
   for at, part in recipe.parts {
@@ -43,8 +47,26 @@ fn obstacles(recipe: Recipe, terms: Terms) -> List<Obstacle> {
   found
 }
 
+// A choice that's short doesn't say why each option is off, but no restock would bring these back.
+fn awaited_drafts(recipe: Recipe) -> List<Obstacle> {
+  if recipe.is_draft { return [Obstacle { trouble: not_ready(recipe) }] }
+
+  var found = List<Obstacle>()
+  for part in recipe.parts {
+    if not waits_for_draft(part) { continue }
+    for obstacle in awaited_drafts(part) {
+      if not found.has(obstacle) { found.push(obstacle) }
+    }
+  }
+
+  found
+}
+
+fn not_ready(draft: Recipe) -> Text { "{draft.name} isn't ready" }
+
 // For a recipe that can't be made, this is none if the trouble is further down.
 fn own_trouble(recipe: Recipe, terms: Terms) -> Text? {
+  if recipe.is_draft { return not_ready(recipe) }
   if terms.sold_out.has(recipe.id) { return "We're out of {recipe.name}" }
   if recipe.kind is :choice(rule) { return shortage(recipe, rule, terms) }
   if terms.allows(recipe) { return none }

@@ -29,7 +29,14 @@ pub type Kind = menu | section | set | dish | sauce | choice(Rule) | ingredient(
 Kind is Json
 
 // `price` is what this adds to an order in the place where it stands.
-pub data Recipe { id: Id, name: Text, kind: Kind, price: Price = 0, parts: List<Recipe> = [] }
+pub data Recipe {
+  id: Id,
+  name: Text,
+  kind: Kind,
+  price: Price = 0,
+  parts: List<Recipe> = [],
+  is_draft: Bool = false,
+}
 
 // A choice takes as many parts as its rule says. Anything else takes all of them.
 pub fn Recipe.least(self) -> Size {

@@ -13,6 +13,7 @@ pub view RippleMap() {
   var pointed_at: Id? = none
   live drawing = lay_out(wave.marks(cafe.book))
 
+  if @drawing.boxes.is_empty() { return }
   <figure class="sea">
     <Zoomable label="How the shortage spreads">
       <svg

@@ -5,7 +5,7 @@ import ./recipe { Id, Kind, Source }
 import ./terms { can_make }
 
 // Something is `blocked` if it hasn't been marked itself, but can't be made from what's left.
-pub type Stock = in_stock | sold_out | blocked
+pub type Stock = in_stock | sold_out | draft | blocked
 
 pub data Jar { key id: Id, name: Text, emoji: Text, stock: Stock }
 pub data Shelf { key label: Text, jars: List<Jar> }
@@ -29,6 +29,8 @@ fn shelf(book: Book, label: Str, kind: Kind) -> Shelf {
 
     stock: Stock = if entry.is_sold_out {
       :sold_out
+    } else if entry.is_draft() {
+      :draft
     } else if can_make(book.write_out(Line { part: id }), terms) {
       :in_stock
     } else {

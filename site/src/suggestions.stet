@@ -66,6 +66,7 @@ fn matches(book: Book, outer: Id, name: Str) -> List<Suggestion> {
 // Two choices may have the same name, so a choice lists its options.
 fn detail(book: Book, id: Id) -> Text {
   entry = book.entry(id)
+  if entry.is_draft() { return "{noun(entry.kind)}, draft" }
   if entry.kind is not :choice(_) { return "{noun(entry.kind)}" }
   "choice: {entry.lines.map(line => book.entry(line.part).name).join(", ")}"
 }

@@ -17,7 +17,9 @@ pub fn Terms.for_anyone(self) -> Terms {
 
 // This looks only at the recipe itself, and not at its parts.
 pub fn Terms.allows(self, recipe: Recipe) -> Bool {
-  not @sold_out.has(recipe.id) and (not @is_vegetarian or recipe.is_vegetarian_itself())
+  not recipe.is_draft
+    and not @sold_out.has(recipe.id)
+    and (not @is_vegetarian or recipe.is_vegetarian_itself())
 }
 
 // The terms allow the recipe, and enough of its parts can be made to meet its rule.
@@ -54,4 +56,10 @@ pub fn open_parts(recipe: Recipe, terms: Terms) -> List<Recipe> {
   }
 
   open
+}
+
+// Says whether it's a draft, or is short of one even with a full pantry. That's no shortage.
+pub fn waits_for_draft(recipe: Recipe) -> Bool {
+  recipe.is_draft
+    or recipe.parts.any(part => waits_for_draft(part)) and not can_make(recipe, Terms {})
 }

@@ -2,7 +2,7 @@
 import ./book { Book, Line }
 import ./effects { price_rise }
 import ./recipe { Id, Recipe }
-import ./terms { Terms, can_make, open_parts }
+import ./terms { Terms, can_make, open_parts, waits_for_draft }
 import ./wording { baht }
 
 // The wave goes on from anything that it has changed, and stops at whatever `holds`.
@@ -48,7 +48,13 @@ fn visit(book: Book, today: Terms, id: Id, edit seen: Map<Id, Mark?>) {
     return
   }
 
-  (state, caption) = fate(book.write_out(Line { part: id }), today)
+  recipe = book.write_out(Line { part: id })
+  if waits_for_draft(recipe) {
+    seen[id] = none
+    return
+  }
+
+  (state, caption) = fate(recipe, today)
   seen[id] = Mark { id, name: entry.name, emoji: entry.emoji, state, caption, causes, level }
 }
 
@@ -62,7 +68,8 @@ fn fate(recipe: Recipe, today: Terms) -> (State, Text) {
   }
 
   if change(recipe, today) is some(caption) { return (:changed, caption) }
-  (:holds, if recipe.is_choice() { "{left} of {recipe.parts.size} left" } else { "still on" })
+  usual = recipe.parts.count(part => not waits_for_draft(part))
+  (:holds, if recipe.is_choice() { "{left} of {usual} left" } else { "still on" })
 }
 
 fn change(recipe: Recipe, today: Terms) -> Text? {
