@@ -5,15 +5,12 @@ import ./card { sections }
 import ./effects { effects }
 import ./kinds { can_hold, is_in_pantry }
 import ./random_books { random_book }
+import ./reading { named }
 import ./recipe { Recipe }
 import ./sample { sample_book }
 import ./suggestions { suggestions }
 import ./terms { Terms, open_parts }
 import ./wave { marks }
-
-fn named(book: Book, name: Str) -> Id {
-  book.entries.keys().first_where(id => book.entry(id).name == name) else panic("no {name}")
-}
 
 fn part_names(book: Book, id: Id) -> List<Text> {
   book.entry(id).lines.map(line => book.entry(line.part).name)

@@ -1,5 +1,8 @@
 // Reads figures back from the page, for the page tests.
-import test_tabs { BrowserTab, css, role }
+import json
+import test_tabs { BrowserTab, css, open_blank_tab, role }
+import ./book { Book }
+import ./recipe { Id }
 
 pub fn dishes(tab: BrowserTab) -> List<Text> { tab.texts(css(".dish h3")) }
 
@@ -31,4 +34,16 @@ pub fn enter(tab: BrowserTab, field: Str, text: Str) {
 pub fn add(tab: BrowserTab, typed: Str, suggestion: Str) {
   tab.type("Add", typed)
   tab.click(role(:option, suggestion))
+}
+
+// Opens the page in a browser that has this book saved.
+pub fn open_with(book: Book) -> BrowserTab {
+  tab = open_blank_tab()
+  tab.store(:local, "book", json.encode(book))
+  tab.visit("/")
+  tab
+}
+
+pub fn named(book: Book, name: Str) -> Id {
+  book.entries.keys().first_where(id => book.entry(id).name == name) else panic("no {name}")
 }

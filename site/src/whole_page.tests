@@ -1,11 +1,10 @@
 // Opens the page on random books, and compares all that a guest reads with the slow model.
-import json
-import test_tabs { BrowserTab, css, open_blank_tab }
+import test_tabs { BrowserTab, css }
 import ./book { Book }
 import ./model { Plate, every_plate }
 import ./order { Order }
 import ./random_books { random_book }
-import ./reading { dishes, printed, toggle }
+import ./reading { dishes, open_with, printed, toggle }
 import ./recipe { Id, Recipe, Rule }
 
 with test_tabs
@@ -147,13 +146,6 @@ fn series(words: [Text], joint: Str) -> Text {
     [first, last] => "{first} {joint} {last}"
     else => "{words[0]}, {series(words[1..], joint)}"
   }
-}
-
-fn open_with(book: Book) -> BrowserTab {
-  tab = open_blank_tab()
-  tab.store(:local, "book", json.encode(book))
-  tab.visit("/")
-  tab
 }
 
 fn printout(tab: BrowserTab) -> List<Text> {
