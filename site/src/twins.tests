@@ -1,7 +1,12 @@
+import json
+import random
 import test_tabs { css, open_tab, role }
-import ./book { Entry, Line }
+import ./book { Book, Entry, Line }
+import ./edits { Edit, apply }
+import ./random_books { random_book }
 import ./reading { enter, named, open_entry, open_with, printed }
 import ./sample { sample_book }
+import ./soundness
 
 test "a dish can't take the name of another dish, or of a set" with test_tabs {
   tab = open_tab("/")
@@ -31,4 +36,51 @@ test "an older book's second Spring rolls gets a number, so the advice says whic
     == "Starter pick 1 Satay · Spring rolls · Tom yum +30 · Spring rolls 2"
   advice = printed(tab, "Sunset for two", ".vegetarian")[0]
   expect advice.contains(" or Spring rolls.") and not advice.contains("Spring rolls 2")
+}
+
+const spellings: List<Text> = [
+  "Hot pot",
+  "HOT POT",
+  " hot  pot",
+  "Hot\u{200b} pot",
+  "Hot pot 2",
+  "hot pot  3",
+  "Hot pot 2 2",
+]
+
+fn as_read(name: Str) -> Text {
+  name.replace("\u{200b}", "").lower_ascii().words().list().join(" ")
+}
+
+fn expect_no_twins(book: Book) {
+  entries = book.entries.values()
+  sold = entries.filter(it => it.kind is :dish | :set).map(it => as_read(it.name))
+  stocked = entries.filter(it => it.kind is :ingredient(_) | :sauce).map(it => as_read(it.name))
+  expect Set.of(sold).size == sold.size and Set.of(stocked).size == stocked.size
+}
+
+test "no edit leaves two dishes or sets that read alike" (seed: u32) {
+  var book = random_book(seed), rng = random.new(seed)
+  for _ in 0..12 {
+    (id, name) = (rng.below(book.entries.size), spellings[rng.below(spellings.size)])
+    changes = [Edit.rename(id, name), :add_new(id, name, :dish), :add_new(id, name, :set)]
+    _ = apply(edit book, changes[rng.below(3)]) catch _ { continue }
+    expect_no_twins(book)
+  }
+}
+
+test "a book with any twins opens without them, and with only its names changed" (seed: u32) {
+  var book = random_book(seed), rng = random.new(seed)
+  for _, edit entry in book.entries {
+    if rng.below(2) == 0 { entry.name = spellings[rng.below(spellings.size)] }
+  }
+
+  opened = soundness.read(json.encode(book))
+  expect_no_twins(opened)
+  expect opened.entries.keys() == book.entries.keys()
+  expect soundness.read(json.encode(opened)) == opened
+  for id, entry in book.entries {
+    expect Entry { ..opened.entry(id), name: entry.name } == entry
+    expect as_read(opened.entry(id).name).starts_with(as_read(entry.name))
+  }
 }
