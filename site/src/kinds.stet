@@ -31,6 +31,11 @@ pub fn can_run_out(kind: Kind) -> Bool { is_in_pantry(kind) or kind == :dish }
 
 pub fn is_dish_or_set(kind: Kind) -> Bool { kind is :dish | :set }
 
+// A dish may share its name with an ingredient, and a choice or a section with anything.
+pub fn need_different_names(a: Kind, b: Kind) -> Bool {
+  is_in_pantry(a) and is_in_pantry(b) or is_dish_or_set(a) and is_dish_or_set(b)
+}
+
 // A section gives each dish its price, and a choice may charge extra for an option. Whatever else a
 // set or a dish is made of comes with it.
 pub fn charges_for_parts(kind: Kind) -> Bool { kind is :section | :choice(_) }

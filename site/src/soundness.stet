@@ -2,8 +2,9 @@
 import json
 import unicode
 import ./book { Book, Entry, Line, menu_id }
-import ./kinds { can_hold, charges_for_parts, is_in_pantry }
+import ./kinds { can_hold, charges_for_parts, is_dish_or_set, is_in_pantry, need_different_names }
 import ./recipe { Id }
+import ./twins { mend_names }
 
 part proofs/soundness
 
@@ -17,6 +18,7 @@ pub type Fault =
   | in_use(by: Text)
   | blank_name
   | same_name(Text)
+  | same_dish_name(Text)
   | listed_twice(part: Text, outer: Text)
   | misplaced(part: Text, outer: Text)
   | contains_itself(Text)
@@ -29,6 +31,7 @@ pub fn Fault.message(self) -> Text {
     :in_use(user) => "Take it out of {user} before you delete it."
     :blank_name => "Everything needs a name."
     :same_name(name) => "The pantry already has {name}."
+    :same_dish_name(name) => "There's already a dish or a set called {name}."
     :listed_twice(part, outer) => "{outer} already has {part}."
     :misplaced(part, outer) => "{part} can't go in {outer}."
     :contains_itself(name) => "{name} would end up inside itself."
@@ -53,7 +56,7 @@ pub spec fn has_good_names(book: Book) -> Bool {
 }
 
 pub spec fn are_told_apart(a: Entry, b: Entry) -> Bool {
-  if is_in_pantry(a.kind) and is_in_pantry(b.kind) {
+  if need_different_names(a.kind, b.kind) {
     if unicode.name_key(a.name) returns key {
       if unicode.name_key(b.name) returns other_key { key != other_key }
     }
@@ -115,7 +118,8 @@ pub fn check(book: Book) fails Fault {
 pub fn read(text: Str) -> Book fails Fault {
   claim if succeeds { is_sound(result) }
 
-  book = json.try_decode<Book>(text) else fail Fault.unreadable
+  var book = json.try_decode<Book>(text) else fail Fault.unreadable
+  mend_names(edit book)
   check(book)
   book
 }
@@ -127,19 +131,22 @@ pub fn try_read(text: Str) -> Book? {
 }
 
 // With two entries for squid, the owner could mark one as sold out and go on selling the other.
+// With two dishes of one name, the vegetarian advice couldn't say which is safe.
 fn check_names(book: Book) fails Fault {
   claim succeeds == has_good_names(book)
 
-  var in_pantry = Set<Text>()
+  var in_pantry = Set<Text>(), on_menu = Set<Text>()
   for _, entry in book.entries {
-    invariant are_names_checked(book, _rest, in_pantry)
+    invariant are_names_checked(book, _rest)
+    invariant are_keys_so_far(book, _rest, in_pantry, true)
+    invariant are_keys_so_far(book, _rest, on_menu, false)
 
     if unicode.trim(entry.name).is_empty() { fail Fault.blank_name }
-    if not is_in_pantry(entry.kind) { continue }
-
-    key = unicode.name_key(entry.name)
-    if in_pantry.has(key) { fail Fault.same_name(entry.name) }
-    in_pantry.add(key)
+    if is_in_pantry(entry.kind) {
+      if not in_pantry.add(unicode.name_key(entry.name)) { fail Fault.same_name(entry.name) }
+    } else if is_dish_or_set(entry.kind) {
+      if not on_menu.add(unicode.name_key(entry.name)) { fail Fault.same_dish_name(entry.name) }
+    }
   }
 }
 

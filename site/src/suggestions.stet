@@ -3,7 +3,7 @@ import text_search
 import unicode
 import ./book { Book }
 import ./edits { Edit }
-import ./kinds { can_hold, is_in_pantry, noun }
+import ./kinds { can_hold, need_different_names, noun }
 import ./names { tidy }
 import ./recipe { Id, Kind, Rule }
 
@@ -75,10 +75,10 @@ fn new_entries(book: Book, outer: Id, name: Str) -> List<Suggestion> {
   holder = book.entries.get(outer) else return []
   if name.is_empty() { return [] }
 
-  is_stocked =
-    book.entries.any((_, entry) => is_in_pantry(entry.kind) and is_same_name(entry.name, name))
+  namesakes = book.entries.values().filter(entry => is_same_name(entry.name, name))
   var kinds = new_kinds.filter(
-    kind => can_hold(holder.kind, kind) and not (is_stocked and is_in_pantry(kind))
+    kind => can_hold(holder.kind, kind)
+      and not namesakes.any(it => need_different_names(it.kind, kind))
   )
 
   // Inside a dish, a new name is likelier to be an ingredient than another dish.

@@ -40,8 +40,8 @@ test "typing any name again in the sample adds nothing, and says why" {
 
 test "typing any name again adds nothing, even if other entries have that name too" (seed: u32) {
   var book = random_book(seed)
-  for id, edit entry in book.entries {
-    if entry.kind is :dish | :set { entry.name = "ingredient{1 + id % 7}" }
+  for at, id in book.entries.keys().filter(it => book.entry(it).kind is :dish | :set) {
+    book.entry(id).name = "ingredient{1 + at}"
   }
 
   expect_no_repeats(book)

@@ -1,7 +1,7 @@
 import json
 import random
 import test_tabs { css, open_tab, role }
-import ./book { Book, Entry, Line }
+import ./book { Entry, Line }
 import ./edits { Edit, apply }
 import ./random_books { random_book }
 import ./reading { enter, named, open_entry, open_with, printed }
@@ -83,4 +83,25 @@ test "a book with any twins opens without them, and with only its names changed"
     expect Entry { ..opened.entry(id), name: entry.name } == entry
     expect as_read(opened.entry(id).name).starts_with(as_read(entry.name))
   }
+}
+
+// The newer an entry is, the lower its id, as can happen after a deletion.
+fn opened_as(kind: Kind, names: [Str]) -> List<Text> {
+  var book = Book("Café")
+  for at, name in names { book.entries[100 - at] = Entry { name, kind } }
+  opened = soundness.try_read(json.encode(book)) else return []
+  opened.entries.values()[1..].map(entry => entry.name)
+}
+
+test opened_as {
+  :dish, ["Roll", " ROLL", "Roll"]      => ["Roll", "ROLL 2", "Roll 3"]
+  :set, ["Roll", "Roll", "roll  2"]     => ["Roll", "Roll 3", "roll 2"]
+  :sauce, ["Fish  sauce", "Fish sauce"] => ["Fish sauce", "Fish sauce 2"]
+  :section, ["Sweets ", "Sweets"]       => ["Sweets", "Sweets"]
+  :dish, ["\u{200b}", "\u{ad}"]         => ["Unnamed dish", "Unnamed dish 2"]
+}
+
+test "everything is ready in a book from before there were drafts" {
+  older = json.encode(sample_book()).replace(`,"is_ready":true`, "")
+  expect not older.contains("is_ready") and soundness.read(older) == sample_book()
 }

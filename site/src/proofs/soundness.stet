@@ -23,23 +23,37 @@ proof fn never_fits(book: Book, id: Id, levels: Int) {
   if levels > 0 { never_fits(book, id, levels - 1) }
 }
 
-// The entries that aren't in `rest` have been looked at, and `keys` has their names in the pantry.
-spec fn are_names_checked(book: Book, rest: SpecMap<Id, Entry>, keys: Set<Text>) -> Bool {
+// The entries that aren't in `rest` have been looked at.
+spec fn are_names_checked(book: Book, rest: SpecMap<Id, Entry>) -> Bool {
   every id, done in book.entries {
     if not rest.has(id) {
-      not unicode.trim(done.name).is_empty()
-        and if is_in_pantry(done.kind) {
-          unicode.name_key(done.name) returns _ and keys.has(unicode.name_key(done.name))
-        }
-        and every other_id, other in book.entries {
-          if other_id != id and not rest.has(other_id) { are_told_apart(done, other) }
-        }
+      not unicode.trim(done.name).is_empty() and every other_id, other in book.entries {
+        if other_id != id and not rest.has(other_id) { are_told_apart(done, other) }
+      }
+    }
+  }
+}
+
+spec fn is_in_group(entry: Entry, is_pantry: Bool) -> Bool {
+  if is_pantry { is_in_pantry(entry.kind) } else { is_dish_or_set(entry.kind) }
+}
+
+// `keys` has the names that have been looked at in the pantry, or else among the dishes and sets.
+spec fn are_keys_so_far(
+  book: Book,
+  rest: SpecMap<Id, Entry>,
+  keys: Set<Text>,
+  is_pantry: Bool,
+) -> Bool {
+  every id, done in book.entries {
+    if not rest.has(id) and is_in_group(done, is_pantry) {
+      unicode.name_key(done.name) returns _ and keys.has(unicode.name_key(done.name))
     }
   }
     and every key in keys {
       any id, done in book.entries {
         not rest.has(id)
-          and is_in_pantry(done.kind)
+          and is_in_group(done, is_pantry)
           and unicode.name_key(done.name) returns _
           and unicode.name_key(done.name) == key
       }
