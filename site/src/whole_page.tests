@@ -38,11 +38,24 @@ fn Day.takes_care(self, recipe: Recipe) -> Bool {
   every_plate(recipe, @sold_out).any(plate => not plate.is_vegetarian)
 }
 
-// The choices that every order meets, each with the label that it's printed under.
+// The choices that every order meets, each with the label that it's printed under. Those that would
+// read alike are numbered, whether or not they're on today.
 fn first_choices(recipe: Recipe, prefix: Str = "") -> List<(Text, Rule, Recipe)> {
+  var found = plain_choices(recipe, prefix: prefix)
+  labels = found.map(it => "{it.0}")
+  for at, label in labels {
+    if labels.count(it => it == label) > 1 {
+      found[at].0 = "{label} {1 + labels[..at].count(it => it == label)}"
+    }
+  }
+
+  found
+}
+
+fn plain_choices(recipe: Recipe, prefix: Str = "") -> List<(Text, Rule, Recipe)> {
   if recipe.kind is :choice(rule) { return [("{prefix}{recipe.name}", rule, recipe)] }
   recipe.parts.flat_map(
-    part => first_choices(
+    part => plain_choices(
       part,
       prefix: if part.kind == :dish { "{prefix}{part.name}, " } else { prefix },
     )
@@ -239,6 +252,9 @@ fn expect_order(tab: BrowserTab, dish: Recipe, day: Day) {
   }
 
   expect tab.texts(css(".total")) == ["Total ฿{price}"]
+  asked = first_choices(dish).filter(it => it.2.parts.any(option => not option.is_draft))
+  expect tab.texts(css("fieldset:not(.inner) legend"))
+    == asked.map(((label, rule, _)) => "{label} {how_many(rule.least, rule.most)}")
   offered = first_choices(dish).flat_map(((_, _, choice)) => day.on_offer(choice))
   expect tab.texts(css("fieldset:not(.inner) .answer:not(.gone) .name"))
     == offered.map(option => option.name)
