@@ -4,6 +4,7 @@ import extra/undo { History }
 import widgets/toasts
 import ./book { Book }
 import ./edits { Edit }
+import ./numbering { numbered }
 import ./sample { sample_book }
 import ./soundness
 
@@ -20,7 +21,7 @@ live saved = storage.slot(
 
 pub live book = @saved.value
 pub live is_unreadable = @saved.is_unreadable
-pub live menu = @book.whole_menu()
+pub live menu = numbered(@book.whole_menu())
 pub live terms = @book.today()
 pub live can_undo = @history.can_undo()
 pub live can_redo = @history.can_redo()

@@ -5,6 +5,7 @@ import ./cafe
 import ./kinds { is_dish_or_set, noun }
 import ./lines_form { LinesForm }
 import ./listing { vegetarian_label }
+import ./numbering { numbered }
 import ./outline { path_to }
 import ./reasons { why_not }
 import ./recipe { Id, Rule, Source }
@@ -114,7 +115,7 @@ view RuleFields(rule: Rule, on.change: Rule) {
 
 // Says whether the entry can be made today, and made vegetarian, so a gap shows while it's edited.
 view Today(id: Id) {
-  live recipe = cafe.book.write_out(Line { part: id })
+  live recipe = numbered(cafe.book.write_out(Line { part: id }))
   live obstacles = why_not(@recipe, cafe.terms)
 
   <div class="today" role="status">

@@ -3,9 +3,10 @@
 import ./book { Book, Line, is_written_out }
 import ./card { ShownChoice, are_shown_as, is_offered_as, is_shown_as, open_choices }
 import ./cheapest { complete_can_be_made }
+import ./numbering { is_numbering_of }
 import ./order { Order, count_picks, is_complete }
 import ./recipe { Id, Recipe }
-import ./terms { Terms, is_makeable }
+import ./terms { Terms, count_makeable, is_makeable }
 import ./vegetarian {
   Tip, any_order_is_vegetarian, are_tips_for, has_no_pitfall, is_advice_for, is_tip_for,
   risky_choices,
@@ -13,8 +14,30 @@ import ./vegetarian {
 
 part proofs/following
 
+// The recipe has just what the book says, apart from its names, which may be numbered.
 pub spec fn is_from(book: Book, recipe: Recipe) -> Bool {
-  is_written_out(recipe, book, Line { part: recipe.id, price: recipe.price })
+  entry = book.entries.get(recipe.id) else return false
+  recipe.kind == entry.kind
+    and recipe.is_draft == entry.is_draft()
+    and recipe.parts.size == entry.lines.size
+    and every i in 0..recipe.parts.size {
+      recipe.parts[i].id == entry.lines[i].part
+        and recipe.parts[i].price == entry.lines[i].price
+        and is_from(book, recipe.parts[i])
+    }
+}
+
+// So what follows holds for the recipes that the page draws.
+pub proof fn a_numbered_recipe_is_from_its_book(book: Book, line: Line, plain: Recipe, shown: Recipe) {
+  require is_written_out(plain, book, line) and is_numbering_of(shown, plain)
+  claim is_from(book, shown) and shown.id == line.part and shown.price == line.price
+
+  lines = book.entries[line.part].lines
+  prove every i in 0..shown.parts.size {
+    is_from(book, shown.parts[i]) and shown.parts[i].id == lines[i].part and shown.parts[i].price == lines[i].price
+  } by {
+    a_numbered_recipe_is_from_its_book(book, lines[i], plain.parts[i], shown.parts[i])
+  }
 }
 
 // The guest takes the fixed parts on trust. Where there's a tip they go by that alone, and know

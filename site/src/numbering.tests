@@ -1,5 +1,6 @@
 import test_tabs { css }
 import ./book { Entry, Line }
+import ./fixtures { choice, dish, food }
 import ./reading { named, open_with, printed, toggle }
 import ./sample { sample_book }
 
@@ -38,4 +39,28 @@ test "two options called Tofu keep their numbers when only one of them is on off
   tab.click("Satay")
   expect tab.texts(css(".answer .name")) == ["Tofu 1", "Chicken", "Tofu 2"]
   expect tab.texts(css(".receipt li")) == ["Satay ฿110", "Tofu 2"]
+}
+
+fn as_options(names: [Text]) -> List<Text> {
+  numbered(choice("Side", 1, 1, names.map(name => food(name, :plant)))).parts.map(it => it.name)
+}
+
+test "case doesn't tell two names apart, and a number that's in use is passed over" {
+  expect as_options(["Rice", "Taro", "RICE", "Rice 2"]) == ["Rice 1", "Taro", "RICE 3", "Rice 2"]
+}
+
+test "no two options read alike, and only twins are renamed" (rolls: List<u8>) {
+  pool: List<Text> = ["A", "a", "A 1", "A 2", "a 1 1", "B"]
+  names = rolls.map(roll => "{pool[roll % pool.size]}")
+  shown = as_options(names)
+  expect Set.of(shown.map(name => name.lower_ascii())).size == names.size
+  for at, name in names {
+    expect (shown[at] == name) == (names.count(it => it.equals_no_case_ascii(name)) == 1)
+  }
+}
+
+test "a draft gives no number to the option that it's named after" {
+  draft = Recipe { ..dish("Tofu", 0, []), id: 1, is_draft: true }
+  side = choice("Side", 1, 1, [draft, food("Tofu", :plant)])
+  expect numbered(side) == side
 }

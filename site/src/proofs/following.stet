@@ -1,12 +1,69 @@
 part of following
 
-// An entry is the same wherever it's used, apart from its price.
+// An entry is the same wherever it's used, apart from its price and the numbers in its names.
 proof fn same_everywhere(book: Book, a: Recipe, b: Recipe) {
   require is_from(book, a) and is_from(book, b) and a.id == b.id
-  claim a.name == b.name and a.kind == b.kind and a.parts == b.parts
+  claim a.kind == b.kind and a.is_draft == b.is_draft and a.parts.size == b.parts.size
+  claim every i in 0..a.parts.size {
+    a.parts[i].id == b.parts[i].id and is_from(book, a.parts[i]) and is_from(book, b.parts[i])
+  }
 
-  prove every i in 0..a.parts.size { a.parts[i] == b.parts[i] } by {
+  claim a.brings_food() == b.brings_food()
+  claim a.is_vegetarian_itself() == b.is_vegetarian_itself()
+
+  prove every i in 0..a.parts.size {
+    a.parts[i].is_food() == b.parts[i].is_food() and a.parts[i].brings_food() == b.parts[i].brings_food()
+  } by {
     same_everywhere(book, a.parts[i], b.parts[i])
+  }
+
+  prove a.parts.count(part => not part.is_food()) == b.parts.count(part => not part.is_food())
+}
+
+proof fn makeable_everywhere(book: Book, a: Recipe, b: Recipe, terms: Terms) {
+  require is_from(book, a) and is_from(book, b) and a.id == b.id
+  claim is_makeable(a, terms) == is_makeable(b, terms)
+  claim has_no_pitfall(a, terms) == has_no_pitfall(b, terms)
+  claim count_makeable(a.parts, terms) == count_makeable(b.parts, terms)
+
+  same_everywhere(book, a, b)
+  prove every i in 0..a.parts.size {
+    is_makeable(a.parts[i], terms) == is_makeable(b.parts[i], terms)
+      and has_no_pitfall(a.parts[i], terms) == has_no_pitfall(b.parts[i], terms)
+  } by {
+    makeable_everywhere(book, a.parts[i], b.parts[i], terms)
+  }
+
+  prove count_makeable(a.parts, terms) == count_makeable(b.parts, terms)
+}
+
+proof fn risky_everywhere(book: Book, a: Recipe, b: Recipe, today: Terms) {
+  require is_from(book, a) and is_from(book, b) and a.id == b.id
+  claim are_named_in(risky_choices(a, today), risky_choices(b, today))
+
+  same_everywhere(book, a, b)
+  makeable_everywhere(book, a, b, today)
+  if a.is_choice() or has_no_pitfall(a, today) { return }
+  prove every i in 0..a.parts.size {
+    are_named_in(risky_choices(a.parts[i], today), risky_choices(b, today))
+  } by {
+    risky_everywhere(book, a.parts[i], b.parts[i], today)
+    prove every choice in risky_choices(b.parts[i], today) { risky_choices(b, today).has(choice) }
+  }
+}
+
+proof fn open_everywhere(book: Book, a: Recipe, b: Recipe, terms: Terms) {
+  require is_from(book, a) and is_from(book, b) and a.id == b.id
+  claim are_named_in(open_choices(a, terms), open_choices(b, terms))
+
+  same_everywhere(book, a, b)
+  makeable_everywhere(book, a, b, terms)
+  if a.is_choice() { return }
+  prove every i in 0..a.parts.size {
+    are_named_in(open_choices(a.parts[i], terms), open_choices(b, terms))
+  } by {
+    open_everywhere(book, a.parts[i], b.parts[i], terms)
+    prove every choice in open_choices(b.parts[i], terms) { open_choices(b, terms).has(choice) }
   }
 }
 
@@ -92,7 +149,8 @@ proof fn advice_covers(
     prove given.first_where(it => it.choice == recipe.id) == tip
     prove is_tip_for(tip, advised[at], today)
     same_everywhere(book, recipe, advised[at])
-    safe = recipe.parts.filter(part => is_makeable(part, veg))
+    parts_are_from(book, advised[at])
+    safe = advised[at].parts.filter(part => is_makeable(part, veg))
     prove tip.options.size == safe.size
       and every j in 0..safe.size { is_advice_for(tip.options[j], safe[j], today) }
     prove every i in 0..recipe.parts.size {
@@ -105,7 +163,8 @@ proof fn advice_covers(
       if order.picks[i] is some(pick) {
         if tip.options.find_where(it => it.id == recipe.parts[i].id) is some(j) {
           prove tip.options.first_where(it => it.id == recipe.parts[i].id) == tip.options[j]
-          twins_agree(book, recipe.parts[i], safe[j], today)
+          makeable_everywhere(book, recipe.parts[i], safe[j], veg)
+          risky_everywhere(book, recipe.parts[i], safe[j], today)
           risky_are_from(book, safe[j], today)
           advice_covers(
             book,
@@ -116,7 +175,8 @@ proof fn advice_covers(
             today,
           )
         } else {
-          prove not safe.has(recipe.parts[i])
+          prove not safe.has(advised[at].parts[i])
+          makeable_everywhere(book, recipe.parts[i], advised[at].parts[i], veg)
           if is_complete(recipe.parts[i], pick, veg) {
             complete_can_be_made(recipe.parts[i], pick, veg)
           }
@@ -129,14 +189,6 @@ proof fn advice_covers(
     if is_complete(recipe, order, today) { any_order_is_vegetarian(recipe, order, today) }
     if is_complete(recipe, order, veg) { vegetarian_is_complete(recipe, order, today) }
   }
-}
-
-proof fn twins_agree(book: Book, a: Recipe, b: Recipe, today: Terms) {
-  require is_from(book, a) and is_from(book, b) and a.id == b.id
-  claim is_makeable(a, today.for_vegetarian()) == is_makeable(b, today.for_vegetarian())
-  claim are_named_in(risky_choices(a, today), risky_choices(b, today))
-
-  same_everywhere(book, a, b)
 }
 
 proof fn open_are_from(book: Book, recipe: Recipe, terms: Terms) {
@@ -187,6 +239,8 @@ proof fn choices_cover(
     prove shown.first_where(it => it.id == recipe.id) == shown[at]
     prove is_shown_as(shown[at], printed[at], terms, on_menu)
     same_everywhere(book, recipe, printed[at])
+    makeable_everywhere(book, recipe, printed[at], terms)
+    prove shown[at].rule.most == min(recipe.most(), count_makeable(recipe.parts, terms))
     prove every i in 0..recipe.parts.size {
       if order.picks[i] is some(pick) {
         is_printed_pick(recipe.parts[i], pick, shown[at], terms, on_menu)
@@ -194,7 +248,7 @@ proof fn choices_cover(
       }
     } by {
       if order.picks[i] is some(pick) {
-        printed_pick_is_complete(book, recipe, i, pick, shown[at], terms, on_menu)
+        printed_pick_is_complete(book, printed[at], i, recipe.parts[i], pick, shown[at], terms, on_menu)
       }
     }
   }
@@ -202,7 +256,7 @@ proof fn choices_cover(
 
 proof fn picks_are_left(recipe: Recipe, order: Order, terms: Terms) {
   require is_complete(recipe, order, terms)
-  claim count_picks(order.picks) <= recipe.parts.filter(part => is_makeable(part, terms)).size
+  claim count_picks(order.picks) <= count_makeable(recipe.parts, terms)
 
   prove every i in 0..recipe.parts.size {
     if order.picks[i] is not none { is_makeable(recipe.parts[i], terms) }
@@ -215,6 +269,7 @@ proof fn printed_pick_is_complete(
   book: Book,
   choice: Recipe,
   at: Size,
+  part: Recipe,
   pick: Order,
   line: ShownChoice,
   terms: Terms,
@@ -223,20 +278,22 @@ proof fn printed_pick_is_complete(
   require is_from(book, choice)
     and is_shown_as(line, choice, terms, on_menu)
     and at < choice.parts.size
-  claim is_printed_pick(choice.parts[at], pick, line, terms, on_menu)
-    == is_complete(choice.parts[at], pick, terms)
+  require is_from(book, part) and part.id == choice.parts[at].id
+  claim is_printed_pick(part, pick, line, terms, on_menu)
+    == is_complete(part, pick, terms)
 
-  part = choice.parts[at]
+  parts_are_from(book, choice)
   today = terms.for_anyone()
   left = choice.parts.filter(it => is_makeable(it, terms))
   if line.options.find_where(it => it.what.id == part.id) is some(j) {
+    makeable_everywhere(book, part, left[j], terms)
     if not on_menu.has(part.id) {
-      same_everywhere(book, part, left[j])
+      open_everywhere(book, part, left[j], terms)
       open_are_from(book, left[j], terms)
       inner = open_choices(left[j], terms)
       choices_cover(book, part, line.options[j].choices, inner, pick, terms, on_menu)
     } else if terms.is_vegetarian {
-      twins_agree(book, part, left[j], today)
+      risky_everywhere(book, part, left[j], today)
       risky_are_from(book, left[j], today)
       advice_covers(
         book,
@@ -248,6 +305,8 @@ proof fn printed_pick_is_complete(
       )
     }
   } else {
+    prove not left.has(choice.parts[at])
+    makeable_everywhere(book, part, choice.parts[at], terms)
     if is_complete(part, pick, terms) { complete_can_be_made(part, pick, terms) }
   }
 }
