@@ -4,14 +4,16 @@ import ./book { Book, Line, is_written_out }
 import ./card { ShownChoice, are_shown_as, is_offered_as, is_shown_as, open_choices }
 import ./cheapest { complete_can_be_made }
 import ./numbering { is_numbering_of }
-import ./order { Order, count_picks, is_complete }
+import ./order { Order, cost, count_picks, is_complete }
 import ./recipe { Id, Recipe }
+import ./soundness { has_good_lines }
 import ./terms { Terms, count_makeable, is_makeable }
 import ./vegetarian {
   Tip, any_order_is_vegetarian, are_tips_for, has_no_pitfall, is_advice_for, is_tip_for,
   risky_choices,
 }
 
+part proofs/adding_up
 part proofs/following
 
 // The recipe has just what the book says, apart from its names, which may be numbered.
@@ -28,13 +30,20 @@ pub spec fn is_from(book: Book, recipe: Recipe) -> Bool {
 }
 
 // So what follows holds for the recipes that the page draws.
-pub proof fn a_numbered_recipe_is_from_its_book(book: Book, line: Line, plain: Recipe, shown: Recipe) {
+pub proof fn a_numbered_recipe_is_from_its_book(
+  book: Book,
+  line: Line,
+  plain: Recipe,
+  shown: Recipe,
+) {
   require is_written_out(plain, book, line) and is_numbering_of(shown, plain)
   claim is_from(book, shown) and shown.id == line.part and shown.price == line.price
 
   lines = book.entries[line.part].lines
   prove every i in 0..shown.parts.size {
-    is_from(book, shown.parts[i]) and shown.parts[i].id == lines[i].part and shown.parts[i].price == lines[i].price
+    is_from(book, shown.parts[i])
+      and shown.parts[i].id == lines[i].part
+      and shown.parts[i].price == lines[i].price
   } by {
     a_numbered_recipe_is_from_its_book(book, lines[i], plain.parts[i], shown.parts[i])
   }
@@ -136,4 +145,65 @@ pub proof fn the_printed_choices_are_right(
 
   open_are_from(book, recipe, terms)
   choices_cover(book, recipe, shown, open_choices(recipe, terms), order, terms, on_menu)
+}
+
+// A dish of its own on the menu, and the choices that are printed under it.
+pub data PrintedDish { recipe: Recipe, choices: List<ShownChoice> }
+
+pub spec fn is_paper_of(
+  book: Book,
+  paper: Map<Id, PrintedDish>,
+  terms: Terms,
+  on_menu: Set<Id>,
+) -> Bool {
+  every id: Id {
+    if paper.get(id) is some(dish) {
+      on_menu.has(id)
+        and dish.recipe.id == id
+        and is_from(book, dish.recipe)
+        and are_shown_as(dish.choices, open_choices(dish.recipe, terms), terms, on_menu)
+    } else {
+      not on_menu.has(id)
+    }
+  }
+}
+
+// What a guest adds up for an order's picks, from the paper alone.
+pub spec fn printed_extras(order: Order, shown: [ShownChoice], paper: Map<Id, PrintedDish>) -> Int {
+  choice: Id? = if order.kind is :choice(_) { order.id } else { none }
+  order.picks.sum(it => if it is some(pick) { read_off(pick, choice, shown, paper) } else { 0 })
+}
+
+// An option's own picks are looked up under its dish, if it has one, and otherwise where it stands.
+pub spec fn read_off(
+  pick: Order,
+  choice: Id?,
+  shown: [ShownChoice],
+  paper: Map<Id, PrintedDish>,
+) -> Int {
+  id = choice else return printed_extras(pick, shown, paper)
+  line = shown.first_where(it => it.id == id) else return 0
+  option = line.options.first_where(it => it.what.id == pick.id) else return 0
+  dish = paper.get(pick.id) else return option.extra + printed_extras(pick, option.choices, paper)
+  option.extra + printed_extras(pick, dish.choices, paper)
+}
+
+// On either menu, the base price plus the printed extra of each pick is what the order costs.
+pub proof fn the_printed_extras_add_up(
+  book: Book,
+  recipe: Recipe,
+  shown: [ShownChoice],
+  paper: Map<Id, PrintedDish>,
+  order: Order,
+  terms: Terms,
+  on_menu: Set<Id>,
+) {
+  require every _, entry in book.entries { has_good_lines(book, entry) }
+  require is_from(book, recipe) and recipe.kind is not (:menu | :section)
+  require are_shown_as(shown, open_choices(recipe, terms), terms, on_menu)
+  require is_paper_of(book, paper, terms, on_menu) and is_complete(recipe, order, terms)
+  claim recipe.price + printed_extras(order, shown, paper) == cost(order)
+
+  open_are_from(book, recipe, terms)
+  extras_cover(book, recipe, shown, open_choices(recipe, terms), paper, order, terms, on_menu)
 }

@@ -12,7 +12,8 @@ proof fn same_everywhere(book: Book, a: Recipe, b: Recipe) {
   claim a.is_vegetarian_itself() == b.is_vegetarian_itself()
 
   prove every i in 0..a.parts.size {
-    a.parts[i].is_food() == b.parts[i].is_food() and a.parts[i].brings_food() == b.parts[i].brings_food()
+    a.parts[i].is_food() == b.parts[i].is_food()
+      and a.parts[i].brings_food() == b.parts[i].brings_food()
   } by {
     same_everywhere(book, a.parts[i], b.parts[i])
   }
@@ -248,7 +249,16 @@ proof fn choices_cover(
       }
     } by {
       if order.picks[i] is some(pick) {
-        printed_pick_is_complete(book, printed[at], i, recipe.parts[i], pick, shown[at], terms, on_menu)
+        printed_pick_is_complete(
+          book,
+          printed[at],
+          i,
+          recipe.parts[i],
+          pick,
+          shown[at],
+          terms,
+          on_menu,
+        )
       }
     }
   }
@@ -279,8 +289,7 @@ proof fn printed_pick_is_complete(
     and is_shown_as(line, choice, terms, on_menu)
     and at < choice.parts.size
   require is_from(book, part) and part.id == choice.parts[at].id
-  claim is_printed_pick(part, pick, line, terms, on_menu)
-    == is_complete(part, pick, terms)
+  claim is_printed_pick(part, pick, line, terms, on_menu) == is_complete(part, pick, terms)
 
   parts_are_from(book, choice)
   today = terms.for_anyone()
