@@ -36,7 +36,8 @@ h2 { font-family: var(--font-heading); font-weight: 700 }
   padding: 1.25rem;
 }
 
-.notice { margin: 1rem 1.25rem 0 }
+.notice { display: flex; flex-wrap: wrap; align-items: center; gap: .5rem; margin: 1rem 1.25rem 0 }
+.notice span { flex: 1 1 20rem }
 
 @media (width < 52rem) {
   .top-bar { gap: 0; padding-inline: .5rem }

@@ -10,11 +10,12 @@ import ./editor { Editor }
 import ./pantry { Pantry }
 import ./paper { TodaysMenu }
 import ./ripple { Ripple, Summary }
+import ./unread { UnreadNotices }
 
 const config = site.Config { base: "./" }
 
 // No screen saves anything by itself, so none can get round the check on an edit.
-claim never uses Storage.set except [cafe.change, cafe.undo, cafe.redo]
+claim never uses Storage.set except [cafe.change, cafe.undo, cafe.redo, unread.dismiss]
 
 table Screen | label: Str {
   menu       | "Today's menu"
@@ -44,11 +45,7 @@ view Page() {
 
   <div on.keydown={press(event)}>
     <TopBar/>
-    if cafe.is_unreadable {
-      <p class="alert warning notice">
-        "The saved recipe book couldn't be read, so this is the sample café."
-      </p>
-    }
+    <UnreadNotices/>
     <main>
       <tabs.Panel id="screens" class="workspace">
         if @screen != :book { <Pantry/> }

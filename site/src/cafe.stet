@@ -8,12 +8,14 @@ import ./numbering { numbered }
 import ./sample { sample_book }
 import ./soundness
 
+pub const book_key = "book"
+
 var history = History<Book>.new(max_steps: 200)
 
 // Undoing past another tab's change would erase it. A tab that was frozen may not have heard of
 // that change, so each function below reads the book again before it uses the history.
 live saved = storage.slot(
-  "book",
+  book_key,
   sample_book(),
   from_text: soundness.try_read,
   on.outside_change: @history.clear(),

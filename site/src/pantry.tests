@@ -80,7 +80,9 @@ test "a saved book that's damaged is reported" {
   tab = open_tab("/")
   tab.store(:local, "book", `{"entries":[]}`)
   tab.reload()
-  expect tab.is_visible("The saved recipe book couldn't be read, so this is the sample café.")
+  expect tab.is_visible(
+    "The saved recipe book couldn't be read, so the sample café took its place."
+  )
 }
 
 test "a vegetarian is never pointed to an option that has run out" {
