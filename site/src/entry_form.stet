@@ -1,5 +1,6 @@
 // The form for one entry in the recipe book. Each field is saved as it's left.
 import icons { Icon }
+import ./advice { Advice }
 import ./book { Entry, Line, menu_id }
 import ./cafe
 import ./kinds { is_dish_or_set, noun }
@@ -9,7 +10,6 @@ import ./numbering { numbered }
 import ./outline { path_to }
 import ./reasons { why_not }
 import ./recipe { Id, Rule, Source }
-import ./vegetarian { tips }
 import ./wording { rule_text }
 
 pub view EntryForm(id: Id, entry: Entry, path: Str, on.go: Text) {
@@ -129,7 +129,7 @@ view Today(id: Id) {
         :always => <p class="success"><Icon name={icons.leaf}/>"Vegetarian."</p>
         :by_choice(_) => <p class="success">
           <Icon name={icons.leaf}/>
-          "Can be vegetarian. {tips(@recipe, cafe.terms).map(tip => tip.text()).join(". ")}."
+          <span>"Can be vegetarian."<Advice recipe={@recipe} terms={cafe.terms}/></span>
         </p>
         :no => <p class="muted">
           <Icon name={icons.info}/>

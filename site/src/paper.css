@@ -64,6 +64,7 @@ small { font-size: .76rem; font-weight: 400; color: var(--faint) }
 .option { display: inline-block }
 .extra { color: var(--coral) }
 .within { padding-inline-start: .6rem; border-inline-start: 2px solid #e3d6b8 }
+.advice { padding-inline-start: 1.35rem; text-indent: -.75rem; color: var(--leaf); font-size: .8rem }
 .extras-note { margin-block-start: .15rem; font-size: .76rem; color: var(--faint) }
 
 .vegetarian { display: flex; gap: .35rem; margin-block-start: .3rem; color: var(--leaf); font-size: .8rem; line-height: 1.4 }

@@ -1,6 +1,7 @@
 // Today's menu, as it's shown and printed.
 import icons { Icon }
 import locale
+import ./advice { Advice }
 import ./book { menu_id }
 import ./cafe
 import ./card { Section, ShownChoice }
@@ -8,7 +9,6 @@ import ./listing { Listing }
 import ./order_dialog { OrderDialog }
 import ./recipe { Id, Recipe }
 import ./terms { Terms }
-import ./vegetarian { tips }
 import ./wording { baht, listed, rule_text }
 
 // A dish may be in several sections, at different prices.
@@ -151,13 +151,14 @@ view ChoiceLine(choice: ShownChoice, prefix: Str = "") {
     for at, option in choice.options key at {
       " "
       <span class="option">
-        {option.what.text()}
+        {option.what.name}
         if option.extra > 0 { <span class="extra">" +{option.extra.with_commas()}"</span> }
         if at + 1 < choice.options.size { " ·" }
       </span>
     }
   </p>
   for at, option in choice.options key at {
+    if not option.what.tips.is_empty() { <p class="within advice">{option.what.own_line()}</p> }
     if option.choices.is_empty() { continue }
     <div class="within">
       for i, inner in option.choices key i {
@@ -175,7 +176,7 @@ view VegetarianLine(listing: Listing, terms: Terms) {
       <Icon name={icons.leaf}/>
       <span>
         <b>"Vegetarian from {baht(price)}."</b>
-        for i, tip in tips(listing.recipe, terms) key i { " {tip.text()}." }
+        <Advice recipe={listing.recipe} terms={terms}/>
       </span>
     </p>
   }

@@ -101,8 +101,8 @@ test "the vegetarian menu has only vegetarian dishes, options and prices" {
   expect printed(tab, "Beach skewers", ".price") == ["฿{60 + 35 + 45}"]
   expect printed(tab, "Beach skewers", ".choice")
     == ["Skewers pick 2 Sweetcorn +35 · Mushrooms +45", "Dip pick 1 Peanut sauce"]
-  expect printed(tab, "Sunset for two", ".choice")[0]
-    == "Starter pick 1 Satay (On the stick: Tofu) · Spring rolls"
+  expect printed(tab, "Sunset for two", ":is(.choice, .advice)")[..2]
+    == ["Starter pick 1 Satay · Spring rolls", "Satay — On the stick: Tofu."]
 }
 
 test "the vegetarian menu loses the dishes whose vegetarian version has run out" {
@@ -120,22 +120,36 @@ test "the vegetarian menu's advice for an option leaves out what has run out" {
   tab = open_tab("/")
   tab.click("Vegetarian menu")
   toggle(tab, ["Peanuts"])
-  expect printed(tab, "Hammock lunch", ".choice")[0]
-    == "Main pick 1 Pad thai (Protein: Tofu; Seasoning: Soy sauce; Toppings: none) · "
-      + "Pad kra pao (Protein: Tofu; Wok sauce: Soy sauce)"
+  expect printed(tab, "Hammock lunch", ":is(.choice, .advice)")[..3] == [
+    "Main pick 1 Pad thai · Pad kra pao",
+    "Pad thai — Protein: Tofu. Seasoning: Soy sauce. Toppings: none.",
+    "Pad kra pao — Protein: Tofu. Wok sauce: Soy sauce.",
+  ]
 }
 
-test "the advice for pick two says so while there are more than two to pick from" {
+test "a set's advice has a line for each choice and dish, and says pick two while there are more" {
   tab = open_tab("/")
-  start = "Starter: Satay (On the stick: Tofu) or Spring rolls."
-  curry = "Green curry (Protein: Tofu; Curry paste: Jay paste)"
-  noodles = "Pad thai (Protein: Tofu; Seasoning: Soy sauce; Toppings: Peanuts or none)"
-  basil = "Pad kra pao (Protein: Tofu; Wok sauce: Soy sauce)"
-  expect printed(tab, "Sunset for two", ".vegetarian")
-    == ["Vegetarian from ฿430. {start} Mains: pick 2 of {curry}, {noodles} and {basil}."]
+  (starter, satay) = ("Starter: Satay or Spring rolls.", "Satay — On the stick: Tofu.")
+  curry = "Green curry — Protein: Tofu. Curry paste: Jay paste."
+  noodles = "Pad thai — Protein: Tofu. Seasoning: Soy sauce. Toppings: Peanuts or none."
+  basil = "Pad kra pao — Protein: Tofu. Wok sauce: Soy sauce."
+  expect printed(tab, "Sunset for two", ".vegetarian :is(b, .tip)") == [
+    "Vegetarian from ฿430.",
+    starter,
+    satay,
+    "Mains: pick 2 of Green curry, Pad thai and Pad kra pao.",
+    curry,
+    noodles,
+    basil,
+  ]
+  expect printed(tab, "Sunset for two", ".indented") == [satay, curry, noodles, basil]
   toggle(tab, ["Jay paste"])
-  expect printed(tab, "Sunset for two", ".vegetarian")
-    == ["Vegetarian from ฿440. {start} Mains: {noodles} and {basil}."]
+  expect printed(tab, "Sunset for two", ".vegetarian :is(b, .tip)")
+    == ["Vegetarian from ฿440.", starter, satay, "Mains: Pad thai and Pad kra pao.", noodles, basil]
+
+  on_paper = printed(tab, "Sunset for two", ".tip")
+  open_entry(tab, ["Set meals section", "Sunset for two ฿420"])
+  expect tab.texts(css(".today .tip")) == on_paper
 }
 
 test "the date moves on overnight" {

@@ -107,20 +107,27 @@ pub fn with_tips(option: Recipe, terms: Terms) -> SafeOption {
   SafeOption { id: option.id, name: option.name, tips: tips(option, terms) }
 }
 
-// Gives a text such as "Tofu or Som tam (Seasoning: Soy sauce)".
-fn Tip.advice(self) -> Text {
+// Gives a text such as "Tofu or Som tam (Seasoning: Soy sauce)". A brief one has no brackets.
+fn Tip.advice(self, is_brief: Bool) -> Text {
   // A list reads as one of them or as all of them, so any other number has to be spelled out.
   claim if 2 <= @rule.least < @options.size { result.starts_with("pick {@rule.least} ") }
 
-  options = @options.map(option => option.text())
+  options = @options.map(option => if is_brief { option.name } else { option.text() })
   if @rule.least == 0 { return listed(options + ["none"], "or") }
   if @rule.least == 1 { return listed(options, "or") }
   if @rule.least == options.size { return listed(options, "and") }
   "{rule_text(@rule)} of {listed(options, "and")}"
 }
 
-pub fn Tip.text(self) -> Text { "{@label}: {@advice()}" }
+pub fn Tip.text(self) -> Text { "{@label}: {@advice(is_brief: false)}" }
 
-pub fn SafeOption.text(self) -> Text {
+// This leaves out the options' own tips, so each option that has some needs its `own_line` too.
+pub fn Tip.brief_line(self) -> Text { "{@label}: {@advice(is_brief: true)}." }
+
+pub fn SafeOption.own_line(self) -> Text { "{@name} — {sentences(@tips)}" }
+
+pub fn sentences(given: [Tip]) -> Text { given.map(tip => "{tip.text()}.").join(" ") }
+
+fn SafeOption.text(self) -> Text {
   if @tips.is_empty() { @name } else { "{@name} ({@tips.map(tip => tip.text()).join("; ")})" }
 }

@@ -89,7 +89,7 @@ fn Day.dish(self, dish: Recipe, on_menu: [Id]) -> List<Text> {
   }
 
   if not @is_vegetarian and @vegetarian().prices(dish).min() is some(price) {
-    advised = "Vegetarian from ฿{price}. {@advice(dish).join(". ")}."
+    advised = "Vegetarian from ฿{price}. {@advice(dish, is_set: dish.kind == :set).join(". ")}."
     lines.push(if @takes_care(dish) { advised } else { "Vegetarian" })
   }
 
@@ -109,31 +109,37 @@ fn Day.choices(self, recipe: Recipe, prefix: Str, on_menu: [Id]) -> List<Text> {
     options = @on_offer(choice)
     if options.is_empty() { continue }
 
-    names = options.map(option => @option(option, on_menu)).join(" · ")
+    names = options.map(option => with_extra(option)).join(" · ")
     lines.push("{label} {how_many(rule.least, min(rule.most, options.size))} {names}")
     for option in options {
-      if not on_menu.has(option.id) { lines.append(@choices(option, "{option.name}, ", on_menu)) }
+      if not on_menu.has(option.id) {
+        lines.append(@choices(option, "{option.name}, ", on_menu))
+      } else if @is_vegetarian and @takes_care(option) {
+        lines.push("{@own_line(option)}.")
+      }
     }
   }
 
   lines
 }
 
-fn Day.option(self, option: Recipe, on_menu: [Id]) -> Text {
-  name = if @is_vegetarian and on_menu.has(option.id) { @with_advice(option) } else { option.name }
-  if option.price == 0 { name } else { "{name} +{option.price}" }
+fn with_extra(option: Recipe) -> Text {
+  if option.price == 0 { option.name } else { "{option.name} +{option.price}" }
 }
+
+fn Day.own_line(self, option: Recipe) -> Text { "{option.name} — {@advice(option).join(". ")}" }
 
 fn Day.with_advice(self, option: Recipe) -> Text {
   if @takes_care(option) { "{option.name} ({@advice(option).join("; ")})" } else { option.name }
 }
 
-fn Day.advice(self, recipe: Recipe) -> List<Text> {
+fn Day.advice(self, recipe: Recipe, is_set: Bool = false) -> List<Text> {
   var sentences = List<Text>()
   for (label, rule, choice) in first_choices(recipe) {
     if not @takes_care(choice) { continue }
 
-    safe = @vegetarian().on_offer(choice).map(option => @with_advice(option))
+    options = @vegetarian().on_offer(choice)
+    safe = options.map(option => if is_set { option.name } else { @with_advice(option) })
     words = match rule.least {
       0 => series(safe + ["none"], "or")
       1 => series(safe, "or")
@@ -142,6 +148,9 @@ fn Day.advice(self, recipe: Recipe) -> List<Text> {
     }
 
     sentences.push("{label}: {words}")
+    for option in options {
+      if is_set and @takes_care(option) { sentences.push(@own_line(option)) }
+    }
   }
 
   sentences
@@ -162,7 +171,9 @@ fn series(words: [Text], joint: Str) -> Text {
 }
 
 fn printout(tab: BrowserTab) -> List<Text> {
-  tab.texts(css(".paper :is(h2, h3, .price, .base, .included, .choice, .extras-note, .vegetarian)"))
+  tab.texts(
+    css(".paper :is(h2, h3, .price, .base, .included, .choice, .advice, .extras-note, .vegetarian)")
+  )
 }
 
 test "both menus print just what can be ordered, as an ingredient goes and comes back" {
@@ -188,7 +199,7 @@ fn extra_on(line: Str, choice: Str, option: Str) -> Int? {
   if piece.cut('+') is (_, some(digits)) { digits.to_int() } else { 0 }
 }
 
-fn is_named_in(piece: Str, name: Str) -> Bool { piece.cut('(').0.words().list().has(name) }
+fn is_named_in(piece: Str, name: Str) -> Bool { piece.words().list().has(name) }
 
 // A guest looks for an option's choices under its own dish, if it has one, and otherwise reads on.
 fn add_up(order: Order, lines: [Text], paper: Map<Text, List<Text>>) -> Int {

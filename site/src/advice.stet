@@ -1,0 +1,21 @@
+// How to make something vegetarian, as the menu and an entry's form say it.
+import ./recipe { Recipe }
+import ./terms { Terms }
+import ./vegetarian { sentences, tips }
+
+// A dish's advice runs on. A set's has a line for each choice, and one under that for each dish.
+pub view Advice(recipe: Recipe, terms: Terms) {
+  live given = tips(recipe, terms)
+
+  if recipe.kind == :set {
+    for i, tip in @given key i {
+      " "
+      <span class="tip">{tip.brief_line()}</span>
+      for option in tip.options key option.id {
+        if not option.tips.is_empty() { " " <span class="tip indented">{option.own_line()}</span> }
+      }
+    }
+  } else {
+    " {sentences(@given)}"
+  }
+}
