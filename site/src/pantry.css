@@ -34,10 +34,15 @@ input { flex: none }
 .blocked { background: var(--destructive-soft); border: 1px dashed var(--destructive); color: var(--destructive) }
 small { color: inherit; font-size: .7rem }
 
-/* On a phone the shelves scroll in a short box, so that the menu stays in sight. */
+@media (width >= 52rem) { .heights { display: none } }
+
+/* On a phone the shelves begin in a short box that scrolls, so that the menu stays in sight. */
 @media (width < 52rem) {
   .pantry { position: static; max-height: none }
-  .shelves { max-height: 12.25rem; border-block-end: 1px solid var(--input) }
+  .heights { align-self: start }
+  .shelves { border-block-end: 1px solid var(--input) }
+  .short .shelves { max-height: 12.25rem }
+  .folded .shelves, .folded input { display: none }
   .jar { min-height: 2.25rem }
 }
 

@@ -2,11 +2,20 @@
 import ./cafe
 import ./shelves { Jar, shelves }
 
+// How much of the shelves a phone shows. A wide screen has room for them beside the menu.
+table Height | label: Str {
+  folded     | "Fold away"
+  short      | "Short"
+  full       | "Full height"
+}
+
+var height = Height.short
+
 pub view Pantry() {
   var search = ""
   live shown = shelves(cafe.book, @search)
 
-  <aside class="pantry" aria-label="Pantry">
+  <aside class="pantry {@height.name}" aria-label="Pantry">
     <header class="row">
       <h2>"What has run out?"</h2>
       <button
@@ -17,6 +26,11 @@ pub view Pantry() {
         "Restock all"
       </button>
     </header>
+    <div class="segmented heights" role="group" aria-label="Size of the pantry">
+      for it in Height.all {
+        <button aria-pressed={@height == it} on.click={@height = it}>{it.label}</button>
+      }
+    </div>
     <input
       type="search"
       aria-label="Search the pantry"

@@ -76,6 +76,23 @@ test "the search narrows the shelves" {
   expect tab.is_visible("Nothing here is called that.")
 }
 
+test "on a phone the pantry opens to its full height, and folds away" {
+  tab = open_tab("/")
+  tab.resize(390, 800)
+  (box, last_shelf) = (css(".shelves"), css(".shelves section:last-child"))
+  expect tab.bounding_box(box).height < 200
+  tab.click("Full height")
+  (whole, last) = (tab.bounding_box(box), tab.bounding_box(last_shelf))
+  expect last.y + last.height <= whole.y + whole.height
+
+  tab.click("Fold away")
+  expect not tab.is_visible(box) and tab.is_visible("Restock all")
+
+  // A wide screen has no buttons to unfold it with.
+  tab.resize(1200, 800)
+  expect tab.is_visible(box) and not tab.is_visible("Fold away")
+}
+
 test "a saved book that's damaged is reported" {
   tab = open_tab("/")
   tab.store(:local, "book", `{"entries":[]}`)
