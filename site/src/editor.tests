@@ -124,6 +124,7 @@ test "each kind of field holds the page while it's unsaved, and only then" {
     ([], "Name of the café", "Sabai"),
     (["Sweets section"], "Description", "After the sun"),
     (["Sweets section", "Banana roti ฿60"], "Emoji", "🍌"),
+    (["Sweets section", "Banana roti ฿60"], "Price in Sweets", "65"),
     (["Drinks section", "Fruit shake ฿50", "Fruit pick 1 to 2"], "Pick at least", "2"),
     (["Drinks section", "Fruit shake ฿50", "Fruit pick 1 to 2"], "Pick at most", "3"),
     (["Drinks section", "Fruit shake ฿50", "Fruit pick 1 to 2"], "Price of Mango", "30"),

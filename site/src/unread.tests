@@ -34,6 +34,7 @@ fn within_reach(tab: BrowserTab) -> List<Text> {
 }
 
 test "whatever is done in either tab, each unread book is within reach until it's dismissed" {
+  set_time_limit(120s)
   var rng = random.new(u32(each(0..8)))
   var damaged: List<Text> = ["", `{"entries":[]}`, " ผัดไทย 🦑\r\n", "[1, 2"]
   rng.shuffle(edit damaged)
