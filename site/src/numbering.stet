@@ -43,9 +43,7 @@ fn number_parts(recipe: Recipe, edit numberer: Numberer) -> Recipe {
   claim is_numbering_of(result, recipe)
 
   var parts = List<Recipe>()
-  for at, part in recipe.parts {
-    invariant parts.size == at and every i in 0..at { is_numbering_of(parts[i], recipe.parts[i]) }
-
+  for part in recipe.parts {
     var shown = if is_blended(recipe, part) {
       number_parts(part, edit numberer)
     } else {

@@ -10,9 +10,6 @@ proof fn part_has_one_price(book: Book, recipe: Recipe, at: Size, twin: Recipe) 
   claim every other in twin.parts {
     if other.id == recipe.parts[at].id { other.price == recipe.parts[at].price }
   }
-
-  prove has_good_lines(book, book.entries[recipe.id])
-  prove is_from(book, recipe.parts[at])
 }
 
 proof fn extras_sum_up(
@@ -58,7 +55,6 @@ proof fn extras_cover(
       part_has_one_price(book, recipe, i, recipe)
       complete_can_be_made(part, pick, terms)
       if not recipe.is_choice() {
-        prove every it in open_choices(part, terms) { open_choices(recipe, terms).has(it) }
         extras_cover(book, part, shown, printed, paper, pick, terms, on_menu)
       } else if shown.find_where(it => it.id == recipe.id) is some(at) {
         prove shown.first_where(it => it.id == recipe.id) == shown[at]

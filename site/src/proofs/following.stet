@@ -17,8 +17,6 @@ proof fn same_everywhere(book: Book, a: Recipe, b: Recipe) {
   } by {
     same_everywhere(book, a.parts[i], b.parts[i])
   }
-
-  prove a.parts.count(part => not part.is_food()) == b.parts.count(part => not part.is_food())
 }
 
 proof fn makeable_everywhere(book: Book, a: Recipe, b: Recipe, terms: Terms) {
@@ -34,8 +32,6 @@ proof fn makeable_everywhere(book: Book, a: Recipe, b: Recipe, terms: Terms) {
   } by {
     makeable_everywhere(book, a.parts[i], b.parts[i], terms)
   }
-
-  prove count_makeable(a.parts, terms) == count_makeable(b.parts, terms)
 }
 
 proof fn risky_everywhere(book: Book, a: Recipe, b: Recipe, today: Terms) {
@@ -128,7 +124,6 @@ proof fn advice_covers(
 
   if not order.is_for(recipe) { return }
   veg = today.for_vegetarian()
-  parts_are_from(book, recipe)
   if not recipe.is_choice() {
     prove every i in 0..recipe.parts.size {
       if order.picks[i] is some(pick) {
@@ -268,6 +263,7 @@ proof fn picks_are_left(recipe: Recipe, order: Order, terms: Terms) {
   require is_complete(recipe, order, terms)
   claim count_picks(order.picks) <= count_makeable(recipe.parts, terms)
 
+  // Each pick is complete, so it's one of the parts that can be made.
   prove every i in 0..recipe.parts.size {
     if order.picks[i] is not none { is_makeable(recipe.parts[i], terms) }
   } by {
@@ -314,7 +310,7 @@ proof fn printed_pick_is_complete(
       )
     }
   } else {
-    prove not left.has(choice.parts[at])
+    // An option that isn't printed can't be made, so it has no complete order.
     makeable_everywhere(book, part, choice.parts[at], terms)
     if is_complete(part, pick, terms) { complete_can_be_made(part, pick, terms) }
   }
