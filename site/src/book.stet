@@ -1,8 +1,9 @@
 // The recipe book is what the owner edits and the page saves. Each dish, sauce or choice is in it
 // once, however many others use it.
 import json { Json }
+import ./allergens { Ticks }
 import ./kinds { can_run_out, is_dish_or_set }
-import ./recipe { Id, Kind, Price, Recipe }
+import ./recipe { Id, Kind, Price, Recipe, is_unknown_ingredient }
 import ./terms { Terms }
 
 // The price belongs to the line, so a dish can cost ฿120 by itself and come free in a set.
@@ -16,6 +17,7 @@ pub data Entry is Json {
   lines: List<Line> = [],
   is_sold_out: Bool = false,
   is_ready: Bool = true,
+  allergens: Ticks = none,
 }
 
 pub data Book is Json { entries: Map<Id, Entry> }
@@ -72,6 +74,8 @@ pub fn Entry.is_draft(self) -> Bool {
 
   not @is_ready and is_dish_or_set(@kind)
 }
+
+pub fn Entry.is_unknown(self) -> Bool { is_unknown_ingredient(@kind, @allergens) }
 
 pub fn Book.draft_names(self) -> List<Text> {
   @entries.values().filter(entry => entry.is_draft()).map(entry => entry.name)

@@ -1,5 +1,6 @@
 // What each edit has to do to the book, and what it has to leave alone.
 import unicode
+import ./allergens { after_press }
 import ./book { Book, Entry, Line }
 import ./edits { Edit }
 import ./names { tidy }
@@ -12,7 +13,7 @@ pub spec fn makes_sense(change: Edit, book: Book) -> Bool {
     :mark(id, _) | :rename(id, _) | :set_note(id, _) | :set_emoji(id, _) => book.entries.has(id)
     :set_ready(id, _) => book.entries.has(id)
     :set_rule(id, _) => book.entries.get(id)?.kind is some(:choice(_))
-    :set_source(id, _) => book.entries.get(id)?.kind is some(:ingredient(_))
+    :set_source(id, _) | :tick(id, _, _) => book.entries.get(id)?.kind is some(:ingredient(_))
     :add_line(outer, part) => book.entries.has(outer) and book.entries.has(part)
     :add_new(outer, _, _) | :remove_line(outer, _) => book.entries.has(outer)
     :set_price(outer, part, _) => has_line(book, outer, part)
@@ -59,7 +60,7 @@ pub spec fn the_entry(change: Edit) -> Id? {
   match change {
     :mark(id, _) | :rename(id, _) | :set_note(id, _) | :set_emoji(id, _) => id
     :set_ready(id, _) | :set_rule(id, _) | :set_source(id, _) | :set_price(id, _, _) => id
-    :add_line(id, _) | :move_line(id, _, _) | :remove_line(id, _) => id
+    :add_line(id, _) | :move_line(id, _, _) | :remove_line(id, _) | :tick(id, _, _) => id
     :restock | :replace(_) | :delete(_) | :add_new(_, _, _) => none
   }
 }
@@ -76,6 +77,8 @@ pub spec fn has_changed(id: Id, change: Edit, before: Book, after: Book) -> Bool
     :set_emoji(_, emoji) => now == Entry { ..was, emoji: unicode.trim(emoji) }
     :set_rule(_, rule) => now == Entry { ..was, kind: :choice(rule) }
     :set_source(_, source) => now == Entry { ..was, kind: :ingredient(source) }
+    :tick(_, box, is_ticked) => now
+      == Entry { ..was, allergens: after_press(was.allergens, box, is_ticked) }
     :add_line(_, part) => has_only_new_lines and now.lines == was.lines + [Line { part, price: 0 }]
     :remove_line(_, part) =>
       has_only_new_lines and now.lines == was.lines.filter(line => line.part != part)

@@ -1,5 +1,6 @@
 // Every change that the owner can make to the book.
 import unicode
+import ./allergens { Allergen, after_press }
 import ./book { Book, Entry, Line }
 import ./edit_promises { stock_keeps_a_book_sound }
 import ./edit_rules { is_made, makes_sense }
@@ -17,6 +18,7 @@ pub type Edit =
   | set_emoji(id: Id, emoji: Text)
   | set_rule(id: Id, rule: Rule)
   | set_source(id: Id, source: Source)
+  | tick(id: Id, box: Allergen?, is_ticked: Bool)
   | add_line(outer: Id, part: Id)
   | add_new(outer: Id, name: Text, kind: Kind)
   | set_price(outer: Id, part: Id, price: Price)
@@ -66,6 +68,7 @@ fn make(edit book: Book, change: Edit) fails Fault {
     :set_emoji(id, emoji) => existing(edit book, id).emoji = unicode.trim(emoji)
     :set_rule(id, rule) => refine(edit existing(edit book, id), :choice(rule))
     :set_source(id, source) => refine(edit existing(edit book, id), :ingredient(source))
+    :tick(id, box, is_ticked) => tick(edit existing(edit book, id), box, is_ticked)
     :add_line(outer, part) => {
       if not book.entries.has(part) { fail Fault.gone }
       existing(edit book, outer).lines.push(Line { part })
@@ -90,6 +93,11 @@ fn make(edit book: Book, change: Edit) fails Fault {
 fn refine(edit entry: Entry, kind: Kind) fails Fault {
   if noun(entry.kind) != noun(kind) { fail Fault.gone }
   entry.kind = kind
+}
+
+fn tick(edit entry: Entry, box: Allergen?, is_ticked: Bool) fails Fault {
+  if entry.kind is not :ingredient(_) { fail Fault.gone }
+  entry.allergens = after_press(entry.allergens, box, is_ticked)
 }
 
 fn move_line(edit entry: Entry, part: Id, before: Id?) fails Fault {

@@ -116,7 +116,14 @@ test "a line moves with its price" {
 test "after any edits, the book reads back and its menu can be worked out" (changes: List<Edit>) {
   var book = sample_book()
   for change in changes {
-    _ = apply(edit book, change) catch _ { continue }
+    // Another book comes from a file, which has its names tidied as it opens.
+    made: Edit = if change is :replace(other) {
+      :replace(soundness.try_read(json.encode(other)) else continue)
+    } else {
+      change
+    }
+
+    _ = apply(edit book, made) catch _ { continue }
   }
 
   expect soundness.read(json.encode(book)) == book

@@ -8,6 +8,10 @@ input[type=number], .price input { width: 7rem }
 .ready { margin-block-end: .45rem; margin-inline-start: auto }
 .rule { margin: 0 0 .45rem }
 
+.allergens { display: flex; flex-wrap: wrap; gap: .5rem 1.1rem; margin: 0 }
+.allergens label { margin: 0 }
+.allergens p { flex-basis: 100%; margin: 0 }
+
 .today { display: grid; gap: .25rem; padding: .6rem .75rem; border-radius: var(--radius); background: var(--muted) }
 .today p { display: flex; gap: .5rem; margin: 0; overflow-wrap: anywhere }
 .today :global(svg) { flex: none; margin-block-start: .15rem }

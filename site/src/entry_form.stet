@@ -1,6 +1,7 @@
 // The form for one entry in the recipe book. Each field is saved as it's left.
 import icons { Icon }
 import ./advice { Advice }
+import ./allergens { Allergen, has_tick, says_none }
 import ./book { Entry, Line, menu_id }
 import ./cafe
 import ./kinds { is_dish_or_set, noun }
@@ -47,6 +48,7 @@ pub view EntryForm(id: Id, entry: Entry, path: Str, on.go: Text) {
           }
         </select>
       </label>
+      <AllergenFields id={id} entry={entry}/>
     }
     if is_dish_or_set(entry.kind) { <SaleFields id={id} is_ready={entry.is_ready}/> }
     if not @is_heading { <Today id={id}/> }
@@ -55,6 +57,38 @@ pub view EntryForm(id: Id, entry: Entry, path: Str, on.go: Text) {
     <LinesForm id={id} entry={entry} on.open={on.go("{path}/{value}")}/>
   }
   if id != menu_id { <Uses id={id} on.go={on.go(value)}/> }
+}
+
+view AllergenFields(id: Id, entry: Entry) {
+  // A request with no tick has none, so there's nothing for that box to be unticked to.
+  live is_plain_request =
+    entry.kind == :ingredient(:request) and (entry.allergens else []).is_empty()
+
+  <fieldset class="allergens">
+    <legend>"Allergens"</legend>
+    for allergen in Allergen.all {
+      <label>
+        <input
+          type="checkbox"
+          checked={has_tick(entry.allergens, allergen)}
+          on.change={cafe.change(:tick(id, allergen, checked))}
+        />
+        {allergen.label}
+      </label>
+    }
+    <label>
+      <input
+        type="checkbox"
+        checked={says_none(entry.allergens) or @is_plain_request}
+        disabled={@is_plain_request}
+        on.change={cafe.change(:tick(id, none, checked))}
+      />
+      "None of these"
+    </label>
+    if entry.is_unknown() {
+      <p class="warning">"Its allergens are unknown, so it may have any of them."</p>
+    }
+  </fieldset>
 }
 
 view SaleFields(id: Id, is_ready: Bool) {

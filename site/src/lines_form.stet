@@ -75,6 +75,7 @@ view LineRow(outer: Id, kind: Kind, row: Row, on.open) {
       </button>
       <small>{kind_text(row.part)}</small>
       if warning(row, kind) is some(text) { <span class="badge warning">{text}</span> }
+      if row.part.is_unknown() { <span class="badge warning">"allergens unknown"</span> }
     </span>
     if charges_for_parts(kind) {
       <span class="input amount">

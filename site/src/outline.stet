@@ -36,9 +36,15 @@ fn item(book: Book, prefix: Str, line: Line) -> Item {
   Item {
     id: path,
     label: entry.name,
-    detail: if entry.is_draft() { "{detail}, draft" } else { detail },
+    detail: if gap(entry) is some(mark) { "{detail}, {mark}" } else { detail },
     children: entry.lines.map(inner => item(book, "{path}/", inner)),
   }
+}
+
+// What the owner has still to do for an entry.
+fn gap(entry: Entry) -> Str? {
+  if entry.is_draft() { return "draft" }
+  if entry.is_unknown() { "allergens unknown" } else { none }
 }
 
 pub fn kind_text(entry: Entry) -> Text {

@@ -3,6 +3,7 @@ import json
 import test_tabs { BrowserTab, css, open_blank_tab, role }
 import ./book { Book }
 import ./recipe { Id }
+import ./sample { sample_book }
 
 pub fn dishes(tab: BrowserTab) -> List<Text> { tab.texts(css(".dish h3")) }
 
@@ -40,6 +41,37 @@ pub fn add(tab: BrowserTab, typed: Str, suggestion: Str) {
 pub fn open_with(book: Book) -> BrowserTab {
   tab = open_blank_tab()
   tab.store(:local, "book", json.encode(book))
+  tab.visit("/")
+  tab
+}
+
+// Presses one box on an ingredient's form, such as "soy", and goes back to the menu.
+pub fn tick(tab: BrowserTab, ingredient: Str, box: Str) {
+  open_ingredient(tab, ingredient)
+  tab.click(box)
+  show_menu(tab)
+}
+
+// This is for the sample café, whose Pantry folder has 43 entries.
+pub fn open_ingredient(tab: BrowserTab, name: Str) {
+  open_entry(tab, [])
+  if tab.attribute(role(:treeitem, "Pantry 43"), "aria-expanded") != "true" {
+    open_entry(tab, ["Pantry 43"])
+  }
+
+  is_known = tab.count(role(:treeitem, "{name} ingredient")) > 0
+  open_entry(tab, ["{name} ingredient{if is_known { "" } else { ", allergens unknown" }}"])
+}
+
+// The sample as the page saved it before it had allergens.
+pub fn open_with_older_sample() -> BrowserTab {
+  var book = sample_book()
+  for _, edit entry in book.entries { entry.allergens = none }
+  saved = json.encode(book).replace(`,"allergens":null`, "")
+  expect not saved.contains("allergens")
+
+  tab = open_blank_tab()
+  tab.store(:local, "book", saved)
   tab.visit("/")
   tab
 }

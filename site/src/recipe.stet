@@ -1,5 +1,6 @@
 // A recipe is a set, a dish or any part of one, written out in full down to its ingredients.
 import json { Json }
+import ./allergens { Ticks }
 
 pub type Id = Int
 
@@ -27,6 +28,11 @@ Rule is Json
 pub type Kind = menu | section | set | dish | sauce | choice(Rule) | ingredient(Source)
 
 Kind is Json
+
+// Food that has no tick may have any allergen. A request has none until some are ticked.
+pub fn is_unknown_ingredient(kind: Kind, ticks: Ticks) -> Bool {
+  kind is :ingredient(source) and source != :request and ticks is none
+}
 
 // `price` is what this adds to an order in the place where it stands.
 pub data Recipe {

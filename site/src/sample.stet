@@ -1,4 +1,5 @@
 // The café that a first visit shows.
+import ./allergens { Allergen, after_press }
 import ./book { Book, Entry, Line, menu_id }
 import ./recipe { Id, Kind, Rule, Source }
 
@@ -6,6 +7,7 @@ pub fn sample_book() -> Book {
   var cafe = Writer { book: Book("Sabai Sabai") }
   cafe.book.entry(menu_id).note = "Beach café · Klong Nin, Koh Lanta"
   stock_pantry(edit cafe)
+  tick_allergens(edit cafe)
   make_sauces(edit cafe)
   add_choices(edit cafe)
   add_savory_dishes(edit cafe)
@@ -34,6 +36,16 @@ fn stock_pantry(edit cafe: Writer) {
   )
   cafe.ingredients(:plant, "🍙 Sticky rice, 🫓 Flour, 🍵 Thai tea")
   cafe.ingredients(:request, " Mild,  Medium,  Thai hot")
+}
+
+fn tick_allergens(edit cafe: Writer) {
+  cafe.tick(:peanuts, "Peanuts")
+  cafe.tick(:shellfish, "Squid, Prawns, Oyster sauce, Shrimp paste, Dried shrimp")
+  cafe.tick(:fish, "Sea bass, Fish sauce")
+  cafe.tick(:egg, "Egg")
+  cafe.tick(:dairy, "Condensed milk")
+  cafe.tick(:gluten, "Oyster sauce, Soy sauce, Flour")
+  cafe.tick(:soy, "Oyster sauce, Soy sauce, Tofu")
 }
 
 fn make_sauces(edit cafe: Writer) {
@@ -141,8 +153,19 @@ fn add_sections(edit cafe: Writer) {
 // with its emoji and a space.
 type Writer { book: Book, ids: Map<Text, Id> = Map() }
 
+// Each has none of the allergens, until it's ticked.
 fn Writer.ingredients(edit self, source: Source, titles: Str) {
-  for title in titles.split_text(", ") { _ = @add(title, :ingredient(source), "", "") }
+  for title in titles.split_text(", ") {
+    id = @add(title, :ingredient(source), "", "")
+    @book.entry(id).allergens = []
+  }
+}
+
+fn Writer.tick(edit self, allergen: Allergen, names: Str) {
+  for name in names.split_text(", ") {
+    edit entry = @book.entry(@id(name))
+    entry.allergens = after_press(entry.allergens, allergen, true)
+  }
 }
 
 fn Writer.sauce(edit self, name: Str, parts: Str) { _ = @add(" {name}", :sauce, "", parts) }
