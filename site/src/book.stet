@@ -3,6 +3,7 @@
 import json { Json }
 import ./allergens { Ticks }
 import ./kinds { can_run_out, is_dish_or_set }
+import ./needs { Needs }
 import ./recipe { Id, Kind, Price, Recipe, is_unknown_ingredient }
 import ./terms { Terms }
 
@@ -47,7 +48,7 @@ pub fn Book.add(edit self, take entry: Entry) -> Id {
 }
 
 pub fn Book.today(self) -> Terms {
-  claim not result.is_vegetarian
+  claim result.needs == Needs {}
   claim every id, entry in @entries { result.sold_out.has(id) == entry.has_run_out() }
   claim every id in result.sold_out { @entries.has(id) }
 
@@ -96,6 +97,7 @@ pub spec fn is_written_out(recipe: Recipe, book: Book, line: Line) -> Bool {
     and recipe.name == entry.name
     and recipe.kind == entry.kind
     and recipe.is_draft == entry.is_draft()
+    and recipe.allergens == entry.allergens
     and recipe.parts.size == entry.lines.size
     and every i in 0..recipe.parts.size { is_written_out(recipe.parts[i], book, entry.lines[i]) }
 }
@@ -115,6 +117,7 @@ pub fn Book.write_out(self, line: Line) -> Recipe {
     price: line.price,
     parts,
     is_draft: entry.is_draft(),
+    allergens: entry.allergens,
   }
 }
 

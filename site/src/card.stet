@@ -140,7 +140,7 @@ pub spec fn is_offered_as(
     } else {
       are_shown_as(shown.choices, open_choices(option, terms), terms, on_menu)
     }
-    and if on_menu.has(option.id) and terms.is_vegetarian {
+    and if on_menu.has(option.id) and terms.needs.is_vegetarian {
       is_advice_for(shown.what, option, terms.for_anyone())
     } else {
       shown.what.id == option.id and shown.what.name == option.name and shown.what.tips.is_empty()
@@ -185,6 +185,6 @@ fn shown_option(option: Recipe, terms: Terms, on_menu: Set<Id>) -> ShownOption {
     return ShownOption { what: named, extra: option.price, choices }
   }
 
-  what = if terms.is_vegetarian { with_tips(option, terms.for_anyone()) } else { named }
+  what = if terms.needs.is_vegetarian { with_tips(option, terms.for_anyone()) } else { named }
   ShownOption { what, extra: option.price }
 }

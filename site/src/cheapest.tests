@@ -1,6 +1,6 @@
 import ./fixtures { choice, curry, dish, food, grill, out_of, supper }
 import ./listing { starting_price }
-import ./model { every_plate, random_days }
+import ./model { every_plate, random_days, random_guests }
 import ./terms { can_make }
 
 test "pick two starts at the two cheapest that are left, with no optional topping" {
@@ -39,5 +39,13 @@ test "starting prices match a list of every order" (seed: u32) {
 
     vegetarian = plates.filter(plate => plate.is_vegetarian).map(plate => plate.price)
     expect starting_price(recipe, terms.for_vegetarian()) == vegetarian.min()
+  }
+}
+
+test "a guest's starting price is the lowest of the orders that suit her" (seed: u32) {
+  for (recipe, terms) in random_guests(seed) {
+    suitable = every_plate(recipe, terms.sold_out).filter(plate => plate.suits(terms.needs))
+    expect can_make(recipe, terms) == not suitable.is_empty()
+    expect starting_price(recipe, terms) == suitable.map(plate => plate.price).min()
   }
 }

@@ -36,7 +36,7 @@ fn describe(outcome: Outcome, dish: Recipe, today: Terms) -> Text? {
     :off => obstacles(dish, today)
     :dearer => higher_start(dish, today)
     :not_vegetarian => {
-      _ = try starting_price(dish, Terms { is_vegetarian: true })
+      _ = try starting_price(dish, Terms {}.for_vegetarian())
       obstacles(dish, today.for_vegetarian())
     }
     :fewer_options => lost_options(dish, today)
@@ -56,7 +56,7 @@ fn higher_start(dish: Recipe, today: Terms) -> Text? {
 
 // Returns the starting price with a full pantry and then today's, if today's is higher.
 pub fn price_rise(recipe: Recipe, terms: Terms) -> (Int, Int)? {
-  usual = try starting_price(recipe, Terms { is_vegetarian: terms.is_vegetarian })
+  usual = try starting_price(recipe, Terms { needs: terms.needs })
   now = try starting_price(recipe, terms)
   if now > usual { (usual, now) } else { none }
 }

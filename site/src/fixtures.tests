@@ -1,4 +1,6 @@
 // A few small recipes that the rules' tests share. Each thing's id comes from its name.
+import ./allergens { Allergen }
+import ./needs { Needs }
 import ./recipe { Id, Price, Recipe, Rule, Source }
 import ./terms { Terms }
 
@@ -13,6 +15,12 @@ pub fn out_of(names: [Str]) -> Terms { Terms { sold_out: Set.of(names.map(name =
 pub fn food(name: Str, source: Source, price: Price = 0) -> Recipe {
   Recipe { id: id_of(name), name, kind: :ingredient(source), price }
 }
+
+pub fn ticked(name: Str, source: Source, allergens: List<Allergen>) -> Recipe {
+  Recipe { ..food(name, source), allergens }
+}
+
+pub fn avoiding(avoided: List<Allergen>) -> Terms { Terms { needs: Needs { avoided } } }
 
 pub fn sauce(name: Str, parts: List<Recipe>, price: Price = 0) -> Recipe {
   Recipe { id: id_of(name), name, kind: :sauce, price, parts }

@@ -21,6 +21,7 @@ pub spec fn is_from(book: Book, recipe: Recipe) -> Bool {
   entry = book.entries.get(recipe.id) else return false
   recipe.kind == entry.kind
     and recipe.is_draft == entry.is_draft()
+    and recipe.allergens == entry.allergens
     and recipe.parts.size == entry.lines.size
     and every i in 0..recipe.parts.size {
       recipe.parts[i].id == entry.lines[i].part
@@ -122,7 +123,7 @@ pub spec fn is_printed_pick(
   option = line.options.first_where(it => it.what.id == part.id) else return false
   if not on_menu.has(part.id) {
     keeps_to(part, pick, option.choices, terms, on_menu)
-  } else if terms.is_vegetarian {
+  } else if terms.needs.is_vegetarian {
     follows(part, pick, option.what.tips, terms.for_anyone())
   } else {
     is_complete(part, pick, terms)

@@ -24,8 +24,8 @@ pub spec fn is_true_label(label: Vegetarian, recipe: Recipe, terms: Terms) -> Bo
     :no => not has_order(recipe, terms.for_vegetarian())
     :by_choice(price) => starts_at(recipe, price, terms.for_vegetarian())
     :always => has_order(recipe, terms.for_vegetarian()) and every order: Order {
-      if is_complete(recipe, order, terms.for_anyone()) {
-        is_complete(recipe, order, terms.for_vegetarian())
+      if is_complete(recipe, order, terms.for_any_diet()) {
+        is_complete(recipe, order, terms.for_any_diet().for_vegetarian())
       }
     }
   }
@@ -55,14 +55,14 @@ pub fn vegetarian_label(recipe: Recipe, terms: Terms) -> Vegetarian {
   claim is_true_label(result, recipe, terms)
 
   price = starting_price(recipe, terms.for_vegetarian()) else return :no
-  if not is_always_vegetarian(recipe, terms.for_anyone()) { return :by_choice(price) }
+  if not is_always_vegetarian(recipe, terms.for_any_diet()) { return :by_choice(price) }
 
   prove every order: Order {
-    if is_complete(recipe, order, terms.for_anyone()) {
-      is_complete(recipe, order, terms.for_vegetarian())
+    if is_complete(recipe, order, terms.for_any_diet()) {
+      is_complete(recipe, order, terms.for_any_diet().for_vegetarian())
     }
   } by {
-    any_order_is_vegetarian(recipe, order, terms.for_anyone())
+    any_order_is_vegetarian(recipe, order, terms.for_any_diet())
   }
 
   :always

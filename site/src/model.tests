@@ -1,15 +1,30 @@
 // A slow model that lists every complete order, and small random recipes to try it on. It shares
 // no code with the rules, apart from their types.
 import random
+import ./allergens { Allergen }
 import ./book { Line }
+import ./needs { Needs }
 import ./order { Order }
-import ./random_books { random_book }
+import ./random_books { random_book, ticked_book }
 import ./recipe { Id, Kind, Recipe, Rule, Source }
 import ./soundness
 import ./terms { Terms }
 
-// One complete order, with its price and its diet worked out.
-pub data Plate { order: Order, price: Int, is_vegetarian: Bool }
+// One complete order, with its price, its diet and its allergens worked out.
+pub data Plate {
+  order: Order,
+  price: Int,
+  is_vegetarian: Bool,
+  has_egg_or_dairy: Bool,
+  allergens: List<Allergen>,
+  has_unknown: Bool,
+}
+
+pub fn Plate.suits(self, needs: Needs) -> Bool {
+  if needs.is_vegetarian and not @is_vegetarian { return false }
+  if needs.is_vegan and (not @is_vegetarian or @has_egg_or_dairy) { return false }
+  needs.avoided.all(allergen => not @allergens.has(allergen) and not @has_unknown)
+}
 
 pub fn every_plate(recipe: Recipe, sold_out: Set<Id>) -> List<Plate> {
   if recipe.is_draft or sold_out.has(recipe.id) { return [] }
@@ -24,9 +39,7 @@ pub fn every_plate(recipe: Recipe, sold_out: Set<Id>) -> List<Plate> {
 
     if not is_allowed { continue }
 
-    var so_far: List<Plate> = [
-      Plate { order: with_no_picks(recipe), price: recipe.price, is_vegetarian: is_safe(recipe) },
-    ]
+    var so_far: List<Plate> = [bare_plate(recipe)]
     for i in taken {
       so_far = combine(so_far, i, every_plate(recipe.parts[i], sold_out))
     }
@@ -40,6 +53,23 @@ pub fn every_plate(recipe: Recipe, sold_out: Set<Id>) -> List<Plate> {
 pub fn with_no_picks(recipe: Recipe) -> Order {
   picks = List<Order?>.filled(recipe.parts.size, none)
   Order { id: recipe.id, name: recipe.name, kind: recipe.kind, price: recipe.price, picks }
+}
+
+fn bare_plate(recipe: Recipe) -> Plate {
+  allergens = copy (recipe.allergens else [])
+  Plate {
+    order: with_no_picks(recipe),
+    price: recipe.price,
+    is_vegetarian: is_safe(recipe) and not allergens.any(it => it is :fish | :shellfish),
+    has_egg_or_dairy: recipe.kind == :ingredient(:egg_or_dairy)
+      or allergens.any(it => it is :egg | :dairy),
+    allergens,
+    has_unknown: match recipe.kind {
+      :choice(_) | :ingredient(:request) => false
+      :ingredient(_) => recipe.allergens is none
+      else => recipe.parts.all(part => can_add_no_food(part))
+    },
+  }
 }
 
 fn is_safe(recipe: Recipe) -> Bool {
@@ -59,8 +89,14 @@ fn combine(outers: [Plate], at: Size, inners: [Plate]) -> List<Plate> {
   outers.flat_map(outer => inners.map(inner => {
     var order = copy outer.order
     order.picks[at] = inner.order
-    is_vegetarian = outer.is_vegetarian and inner.is_vegetarian
-    Plate { order, price: outer.price + inner.price, is_vegetarian }
+    Plate {
+      order,
+      price: outer.price + inner.price,
+      is_vegetarian: outer.is_vegetarian and inner.is_vegetarian,
+      has_egg_or_dairy: outer.has_egg_or_dairy or inner.has_egg_or_dairy,
+      allergens: outer.allergens + inner.allergens,
+      has_unknown: outer.has_unknown or inner.has_unknown,
+    }
   }))
 }
 
@@ -75,6 +111,29 @@ pub fn random_days(seed: u32) -> List<(Recipe, Terms)> {
   }
 
   days
+}
+
+// Gives the sets and dishes of a book that has ticks, for a guest with some needs.
+pub fn random_guests(seed: u32) -> List<(Recipe, Terms)> {
+  book = ticked_book(seed)
+  terms = Terms { ..book.today(), needs: random_needs(seed) }
+  book.entries.keys()
+    .filter(id => book.entry(id).kind is :set | :dish)
+    .map(id => (book.write_out(Line { part: id, price: 100 }), copy terms))
+}
+
+// She always has some need. Whatever she avoids is ticked on an option in the book of the same
+// seed.
+pub fn random_needs(seed: u32) -> Needs {
+  var rng = random.new(seed)
+  book = ticked_book(seed)
+  options = book.entries.values().filter(it => it.kind is :choice(_)).flat_map(it => it.lines)
+  var ticked = options.flat_map(line => copy (book.entry(line.part).allergens else []))
+  rng.shuffle(edit ticked)
+  ticked.truncate([0, 1, 1, 1, 2][rng.below(5)])
+  avoided = Allergen.all.filter(it => ticked.has(it))
+  is_vegetarian = rng.below(4) == 0
+  Needs { is_vegetarian, is_vegan: rng.below(8) == 0 or avoided.is_empty(), avoided }
 }
 
 // Makes a dish whose parts all have different ids, and sells out about one in eight of them.
@@ -120,6 +179,7 @@ fn choices_in(recipe: Recipe) -> List<Id> {
 
 test "a random book is one that the owner could have written" (seed: u32) {
   soundness.check(random_book(seed))
+  soundness.check(ticked_book(seed))
 }
 
 test "random dishes often have one choice twice, in an order that takes care to make vegetarian" {
@@ -133,4 +193,16 @@ test "random dishes often have one choice twice, in an order that takes care to 
   }
 
   expect found >= 25
+}
+
+test "random guests can often have some of a dish's orders and not others" {
+  var found = 0
+  for seed in 0..50 {
+    for (recipe, terms) in random_guests(u32(seed)) {
+      verdicts = Set.of(every_plate(recipe, terms.sold_out).map(plate => plate.suits(terms.needs)))
+      if verdicts.size == 2 { found += 1 }
+    }
+  }
+
+  expect found >= 50
 }

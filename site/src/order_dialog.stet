@@ -2,6 +2,7 @@
 import icons { Icon }
 import widgets/dialog
 import ./cafe
+import ./needs { Needs }
 import ./order { Order }
 import ./picking { LostPick, Step, carry_over, current_order, is_ready, lost_picks, take_step }
 import ./questions { Answer, Question, questions, receipt }
@@ -14,7 +15,7 @@ pub view OrderDialog(recipe: Recipe, starts_vegetarian: Bool, on.close) {
   var is_vegetarian = starts_vegetarian
   var chosen: Order? = none
   var lost: List<LostPick> = []
-  live terms = Terms { ..cafe.terms, is_vegetarian: @is_vegetarian }
+  live terms = Terms { ..cafe.terms, needs: Needs { is_vegetarian: @is_vegetarian } }
   live order = current_order(recipe, @terms, @chosen)
   live newly_lost = if @chosen is some(hers) {
     lost_picks(hers, carry_over(recipe, hers.picks, @terms).picks)

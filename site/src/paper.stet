@@ -6,6 +6,7 @@ import ./book { menu_id }
 import ./cafe
 import ./card { Section, ShownChoice }
 import ./listing { Listing }
+import ./needs { Needs }
 import ./order_dialog { OrderDialog }
 import ./recipe { Id, Recipe }
 import ./terms { Terms }
@@ -23,7 +24,7 @@ fn find(menu: Recipe, place: Place) -> Recipe? {
 pub view TodaysMenu(children: view()) {
   var is_vegetarian = false
   var opened: Place? = none
-  live terms = Terms { ..cafe.terms, is_vegetarian: @is_vegetarian }
+  live terms = Terms { ..cafe.terms, needs: Needs { is_vegetarian: @is_vegetarian } }
   live drafts = cafe.book.draft_names()
   live open_dish = if @opened is some(place) { find(cafe.menu, place) } else { none }
 
@@ -58,7 +59,7 @@ view Paper(terms: Terms, on.open: Place) {
   live on_menu = card.printed_ids(@sections)
 
   <article class="paper">
-    <Masthead is_vegetarian={terms.is_vegetarian}/>
+    <Masthead is_vegetarian={terms.needs.is_vegetarian}/>
     if @sections.is_empty() { <p class="nothing">"There's nothing to order today."</p> }
     <div class="sections">
       for section in @sections {
@@ -140,7 +141,7 @@ view Dish(listing: Listing, terms: Terms, on_menu: Set<Id>, on.open) {
     if card.has_extras_in_dishes(@recipe, terms) {
       <p class="extras-note">"Picks that cost more in a dish are extra in this set too."</p>
     }
-    if not terms.is_vegetarian { <VegetarianLine listing={listing} terms={terms}/> }
+    if not terms.needs.is_vegetarian { <VegetarianLine listing={listing} terms={terms}/> }
   </div>
 }
 

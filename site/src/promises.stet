@@ -1,6 +1,7 @@
 // What must never happen to a guest or to the owner, stated from their side. These look at what's
 // on the plate, and not at how the rules got it there.
 import ./book { Book, Line, is_written_out }
+import ./needs { Needs }
 import ./order { Order, is_complete }
 import ./recipe { Id, Recipe, Rule }
 import ./terms { Terms }
@@ -60,7 +61,7 @@ pub proof fn no_draft_is_served(
 
 // A vegetarian is never served meat, seafood or anything that hasn't been checked.
 pub proof fn vegetarians_get_no_animal(recipe: Recipe, order: Order, terms: Terms) {
-  require is_complete(recipe, order, terms) and terms.is_vegetarian
+  require is_complete(recipe, order, terms) and terms.needs.has_diet()
   claim not may_have_animal(order)
 
   prove every i in 0..order.picks.size {
@@ -72,7 +73,7 @@ pub proof fn vegetarians_get_no_animal(recipe: Recipe, order: Order, terms: Term
 
 // Each set, dish and sauce on a vegetarian's plate has some listed food in it, whatever was picked.
 pub proof fn vegetarians_get_no_mystery(recipe: Recipe, order: Order, terms: Terms) {
-  require is_complete(recipe, order, terms) and terms.is_vegetarian
+  require is_complete(recipe, order, terms) and terms.needs.has_diet()
   claim not has_mystery(order)
   claim if recipe.brings_food() { has_food(order) }
 
@@ -92,7 +93,7 @@ pub proof fn vegetarians_get_no_mystery(recipe: Recipe, order: Order, terms: Ter
 
 // What lists nothing, or only optional extras, is never called vegetarian.
 pub proof fn the_unknown_is_not_vegetarian(recipe: Recipe, order: Order, terms: Terms) {
-  require recipe.kind is :set | :dish | :sauce and terms.is_vegetarian
+  require recipe.kind is :set | :dish | :sauce and terms.needs.has_diet()
   require every part in recipe.parts { part.kind is :choice(Rule { least: 0, .. }) }
   claim not is_complete(recipe, order, terms)
 }
@@ -112,7 +113,7 @@ pub proof fn only_its_own_ingredients_matter(
   before: Terms,
   after: Terms,
 ) {
-  require is_complete(recipe, order, before) and before.is_vegetarian == after.is_vegetarian
+  require is_complete(recipe, order, before) and before.needs == after.needs
   require every id in after.sold_out { not uses(order, id) }
   claim is_complete(recipe, order, after)
 
@@ -148,8 +149,17 @@ pub proof fn filling_the_choices_is_enough(recipe: Recipe, order: Order, terms: 
     else => every pick in order.picks { pick is not none }
   }
 
-  require not terms.is_vegetarian or match recipe.kind {
-    :ingredient(source) => source is :plant | :egg_or_dairy | :request
+  spec ticked = recipe.allergens else []
+  require terms.needs == Needs {} or match recipe.kind {
+    :ingredient(source) => if terms.needs.has_diet() {
+      source is :plant | :egg_or_dairy | :request and not ticked.has(:fish) and not ticked.has(:shellfish)
+    }
+      and if terms.needs.is_vegan {
+        source != :egg_or_dairy and not ticked.has(:egg) and not ticked.has(:dairy)
+      }
+      and every allergen in terms.needs.avoided {
+        not ticked.has(allergen) and (recipe.allergens is not none or source == :request)
+      }
     :choice(_) => true
     else => any part in recipe.parts {
       if part.kind is :choice(rule) {

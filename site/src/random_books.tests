@@ -1,5 +1,6 @@
 // Small random recipe books. As in a real one, a sauce, a choice or a dish is used in many places.
 import random
+import ./allergens { Allergen }
 import ./book { Book, Entry, Line, menu_id }
 import ./kinds { can_hold, can_run_out, charges_for_parts, noun }
 import ./recipe { Id, Kind, Rule, Source }
@@ -36,6 +37,29 @@ pub fn random_book(seed: u32) -> Book {
   }
 
   writer.book
+}
+
+// That book is like an older one. In this, few ingredients are left with no tick, and the others
+// have any allergens, whatever their shelves. Most dishes and sauces list some fixed food.
+pub fn ticked_book(seed: u32) -> Book {
+  var book = random_book(seed), rng = random.new(~seed)
+  for _, edit entry in book.entries {
+    if entry.kind is :ingredient(_) and rng.below(16) > 0 {
+      odds = if entry.kind == :ingredient(:plant) { 24 } else { 8 }
+      entry.allergens = Allergen.all.filter(_ => rng.below(odds) == 0)
+    }
+
+    // A guest's needs rule out plenty, so less has run out.
+    if rng.below(2) == 0 { entry.is_sold_out = false }
+
+    // The first three ingredients are plants.
+    plant = 1 + rng.below(3)
+    if entry.kind is :dish | :sauce and not entry.uses(plant) and rng.below(4) > 0 {
+      entry.lines.push(Line { part: plant })
+    }
+  }
+
+  book
 }
 
 // `orders` has a limit on the number of orders that each entry has.

@@ -81,7 +81,7 @@ fn own_trouble(recipe: Recipe, terms: Terms) -> Text? {
 
 fn shortage(choice: Recipe, rule: Rule, terms: Terms) -> Text {
   left = open_parts(choice, terms).map(option => option.name)
-  option = if terms.is_vegetarian { "vegetarian option" } else { "option" }
+  option = if terms.needs.is_vegetarian { "vegetarian option" } else { "option" }
   if left.is_empty() { return "{choice.name} has no {option} today" }
   "{choice.name} needs {rule.least} {option}s, and has only {listed(left, "and")}"
 }

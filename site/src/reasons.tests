@@ -1,5 +1,6 @@
 import ./fixtures { curry, dish, food, grill, out_of, sauce }
 import ./model { random_days }
+import ./needs { Needs }
 
 test "a reason says where the missing thing goes" {
   expect why_not(curry(), out_of(["Coconut"])) == ["We're out of Coconut (in Coconut milk)."]
@@ -31,9 +32,9 @@ test "a dish that lists only a request is told apart from one that lists nothing
   expect why_not(larb, out_of([]).for_vegetarian()) == ["Larb has no fixed ingredients listed."]
 }
 
-test "there's a reason exactly when a recipe can't be made" (seed: u32, is_vegetarian: Bool) {
+test "there's a reason exactly when a recipe can't be made" (seed: u32, needs: Needs) {
   for (recipe, day) in random_days(seed) {
-    terms = Terms { ..day, is_vegetarian }
+    terms = Terms { ..day, needs }
     expect why_not(recipe, terms).is_empty() == can_make(recipe, terms)
   }
 }

@@ -1,6 +1,6 @@
 // A recipe is a set, a dish or any part of one, written out in full down to its ingredients.
 import json { Json }
-import ./allergens { Ticks }
+import ./allergens { Allergen, Ticks, has_tick }
 
 pub type Id = Int
 
@@ -42,6 +42,7 @@ pub data Recipe {
   price: Price = 0,
   parts: List<Recipe> = [],
   is_draft: Bool = false,
+  allergens: Ticks = none,
 }
 
 // A choice takes as many parts as its rule says. Anything else takes all of them.
@@ -63,14 +64,25 @@ pub fn Recipe.brings_food(self) -> Bool {
   if @is_choice() { @parts.count(part => not part.is_food()) < @least() } else { @is_food() }
 }
 
-// Says whether a vegetarian could have this, if its parts were all right. Nothing is known about a
-// dish that lists no more than requests and optional extras, so that doesn't pass.
+// Nothing is known about a dish that lists no more than requests and optional extras.
+pub fn Recipe.is_mystery(self) -> Bool {
+  @kind is not (:ingredient(_) | :choice(_)) and not @parts.any(part => part.brings_food())
+}
+
+// The rest of these look only at the recipe itself, and not at what's in its parts.
+pub fn Recipe.has(self, allergen: Allergen) -> Bool {
+  @kind is :ingredient(_) and has_tick(@allergens, allergen)
+}
+
+pub fn Recipe.is_unknown(self) -> Bool { is_unknown_ingredient(@kind, @allergens) or @is_mystery() }
+
 pub fn Recipe.is_vegetarian_itself(self) -> Bool {
-  match @kind {
-    :ingredient(source) => source.is_vegetarian
-    :choice(_) => true
-    else => @parts.any(part => part.brings_food())
-  }
+  :ingredient(source) = @kind else return not @is_mystery()
+  source.is_vegetarian and not @has(:fish) and not @has(:shellfish)
+}
+
+pub fn Recipe.is_vegan_itself(self) -> Bool {
+  @is_vegetarian_itself() and @kind != :ingredient(:egg_or_dairy) and not @has(:egg) and not @has(:dairy)
 }
 
 // Two dishes in a set may each have a choice of protein, so a choice's label names its dish.

@@ -1,25 +1,30 @@
 // What can still be made, given what has run out and whom it's for.
+import ./needs { Needs }
 import ./recipe { Id, Recipe }
 
-pub data Terms { sold_out: Set<Id> = Set(), is_vegetarian: Bool = false }
+pub data Terms { sold_out: Set<Id> = Set(), needs: Needs = Needs {} }
 
 pub fn Terms.for_vegetarian(self) -> Terms {
-  claim result.is_vegetarian and result.sold_out == @sold_out
+  claim result.needs == Needs { ..@needs, is_vegetarian: true } and result.sold_out == @sold_out
 
-  Terms { ..self, is_vegetarian: true }
+  Terms { ..self, needs: Needs { ..@needs, is_vegetarian: true } }
+}
+
+pub fn Terms.for_any_diet(self) -> Terms {
+  claim result.needs == Needs { avoided: @needs.avoided } and result.sold_out == @sold_out
+
+  Terms { ..self, needs: Needs { avoided: @needs.avoided } }
 }
 
 pub fn Terms.for_anyone(self) -> Terms {
-  claim not result.is_vegetarian and result.sold_out == @sold_out
+  claim result.needs == Needs {} and result.sold_out == @sold_out
 
-  Terms { ..self, is_vegetarian: false }
+  Terms { ..self, needs: Needs {} }
 }
 
 // This looks only at the recipe itself, and not at its parts.
 pub fn Terms.allows(self, recipe: Recipe) -> Bool {
-  not recipe.is_draft
-    and not @sold_out.has(recipe.id)
-    and (not @is_vegetarian or recipe.is_vegetarian_itself())
+  not recipe.is_draft and not @sold_out.has(recipe.id) and @needs.admit(recipe)
 }
 
 // The terms allow the recipe, and enough of its parts can be made to meet its rule.

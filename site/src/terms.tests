@@ -33,13 +33,13 @@ test "what nobody has described or checked can be sold, but not as vegetarian" {
   ]
   for unknown in unknowns {
     expect can_make(unknown, Terms {})
-    expect not can_make(unknown, Terms { is_vegetarian: true })
+    expect not can_make(unknown, Terms {}.for_vegetarian())
   }
 }
 
 test "a request doesn't stop a dish that lists its food from being vegetarian" {
   (mint, plain) = (food("Mint", :plant), food("Plain", :request))
-  vegetarian = Terms { is_vegetarian: true }
+  vegetarian = Terms {}.for_vegetarian()
   expect can_make(dish("Tea", 30, [mint, plain]), vegetarian)
   expect can_make(dish("Tea", 30, [choice("Herbs", 2, 2, [mint, plain])]), vegetarian)
 }

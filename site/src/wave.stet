@@ -74,7 +74,7 @@ fn fate(recipe: Recipe, today: Terms) -> (State, Text) {
 
 fn change(recipe: Recipe, today: Terms) -> Text? {
   is_vegetarian_lost =
-    can_make(recipe, Terms { is_vegetarian: true }) and not can_make(recipe, today.for_vegetarian())
+    can_make(recipe, Terms {}.for_vegetarian()) and not can_make(recipe, today.for_vegetarian())
   if price_rise(recipe, today) is some((usual, now)) {
     return "up {baht(now - usual)}{if is_vegetarian_lost { ", no veggie" } else { "" }}"
   }

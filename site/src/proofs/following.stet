@@ -297,7 +297,7 @@ proof fn printed_pick_is_complete(
       open_are_from(book, left[j], terms)
       inner = open_choices(left[j], terms)
       choices_cover(book, part, line.options[j].choices, inner, pick, terms, on_menu)
-    } else if terms.is_vegetarian {
+    } else if terms.needs.is_vegetarian {
       risky_everywhere(book, part, left[j], today)
       risky_are_from(book, left[j], today)
       advice_covers(
