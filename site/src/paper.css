@@ -8,6 +8,7 @@
   --sea: #0d6b6b;
   --coral: #b8431f;
   --leaf: #2c6a2a;
+  --spice: #7a4a08;
   color-scheme: light;
   color: var(--ink);
   background: #fffcf3;
@@ -67,11 +68,15 @@ small { font-size: .76rem; font-weight: 400; color: var(--faint) }
 .advice { padding-inline-start: 1.35rem; text-indent: -.75rem; color: var(--leaf); font-size: .8rem }
 .extras-note { margin-block-start: .15rem; font-size: .76rem; color: var(--faint) }
 
+.allergens { color: var(--spice); font-size: .8rem; line-height: 1.4 }
+:not(.allergens) + .allergens { margin-block-start: .3rem }
+
 .vegetarian { display: flex; gap: .35rem; margin-block-start: .3rem; color: var(--leaf); font-size: .8rem; line-height: 1.4 }
 .vegetarian :global(svg) { flex: none; width: .9rem; height: .9rem; margin-block-start: .1rem }
 
 .nothing { text-align: center; padding-block: 3rem; font: italic 1.3rem var(--font-heading) }
 footer { text-align: center; font-size: .76rem; color: var(--faint); max-width: 36rem; margin-inline: auto }
+footer p + p { margin-block-start: .3rem }
 
 @media print {
   .toolbar, .drafts { display: none }

@@ -2,15 +2,17 @@
 import icons { Icon }
 import locale
 import ./advice { Advice }
+import ./allergens { Allergen }
 import ./book { menu_id }
 import ./cafe
 import ./card { Section, ShownChoice }
+import ./labels { Labels, labels }
 import ./listing { Listing }
 import ./needs { Needs }
 import ./order_dialog { OrderDialog }
 import ./recipe { Id, Recipe }
 import ./terms { Terms }
-import ./wording { baht, listed, rule_text }
+import ./wording { allergen_list, baht, listed, rule_text }
 
 // A dish may be in several sections, at different prices.
 data Place { section: Id, dish: Id }
@@ -72,8 +74,14 @@ view Paper(terms: Terms, on.open: Place) {
       }
     </div>
     <footer>
-      "Every starting price is for a complete order that we can make today. Dishes in a set come "
-      "with their own choices and extras. Our vegetarian food may have egg or dairy."
+      <p>
+        "Every starting price is for a complete order that we can make today. Dishes in a set come "
+        "with their own choices and extras. Our vegetarian food may have egg or dairy."
+      </p>
+      <p>
+        "The allergens that we label are {allergen_list(Allergen.all)}. "
+        "Traces of any of them are possible in every dish."
+      </p>
     </footer>
   </article>
 }
@@ -141,6 +149,7 @@ view Dish(listing: Listing, terms: Terms, on_menu: Set<Id>, on.open) {
     if card.has_extras_in_dishes(@recipe, terms) {
       <p class="extras-note">"Picks that cost more in a dish are extra in this set too."</p>
     }
+    <AllergenLabels found={labels(@recipe, terms)}/>
     if not terms.needs.is_vegetarian { <VegetarianLine listing={listing} terms={terms}/> }
   </div>
 }
@@ -167,6 +176,16 @@ view ChoiceLine(choice: ShownChoice, prefix: Str = "") {
       }
     </div>
   }
+}
+
+view AllergenLabels(found: Labels) {
+  if not found.contains.is_empty() {
+    <p class="allergens"><b>"Contains"</b> " {allergen_list(found.contains)}"</p>
+  }
+  if not found.depends.is_empty() {
+    <p class="allergens"><b>"Depending on your picks:"</b> " {allergen_list(found.depends)}"</p>
+  }
+  if found.has_unknown { <p class="allergens"><b>"Ask us about allergens"</b></p> }
 }
 
 view VegetarianLine(listing: Listing, terms: Terms) {

@@ -1,5 +1,5 @@
 import test_tabs { css, open_tab, wait }
-import ./reading { dishes, open_entry, printed, show_menu, toggle }
+import ./reading { dishes, open_entry, open_with_older_sample, printed, show_menu, toggle }
 
 with test_tabs
 
@@ -157,4 +157,36 @@ test "the date moves on overnight" {
   before = tab.texts(css(".date"))
   wait(24h)
   expect tab.texts(css(".date")) != before
+}
+
+test "a dish says what all its orders on that menu contain, and what depends on the picks" {
+  tab = open_tab("/")
+  expect printed(tab, "Tom yum", ".allergens") == ["Contains shellfish"]
+  expect printed(tab, "Pad kra pao", ".allergens")
+    == ["Contains gluten and soy", "Depending on your picks: shellfish and egg"]
+  expect printed(tab, "Mango sticky rice", ".allergens").is_empty()
+  expect printed(tab, "Beach skewers", ".allergens")
+    == ["Depending on your picks: peanuts, shellfish and fish"]
+
+  tab.click("Vegetarian menu")
+  expect printed(tab, "Beach skewers", ".allergens") == ["Contains peanuts"]
+  tab.click("Vegetarian menu")
+  toggle(tab, ["Lime"])
+  expect printed(tab, "Beach skewers", ".allergens")
+    == ["Contains peanuts", "Depending on your picks: shellfish"]
+}
+
+test "the footer lists the nine allergens, and warns of traces" {
+  expect open_tab("/").texts(css(".paper footer p"))[1]
+    == "The allergens that we label are peanuts, tree nuts, shellfish, fish, egg, dairy, gluten, "
+      + "soy and sesame. Traces of any of them are possible in every dish."
+}
+
+test "an older book keeps its prices and vegetarian labels, and says to ask about each dish" {
+  (older, sample) = (open_with_older_sample(), open_tab("/", browser: "other"))
+  unchanged = css(".dish :is(h3, .price, .vegetarian)")
+  expect dishes(older).size == 20 and older.texts(unchanged) == sample.texts(unchanged)
+  for dish in dishes(older) {
+    expect printed(older, dish, ".allergens") == ["Ask us about allergens"]
+  }
 }

@@ -1,4 +1,5 @@
 // Small pieces of English that several screens share.
+import ./allergens { Allergen }
 import ./recipe { Rule }
 
 pub fn baht(amount: Int) -> Text { "฿{amount.with_commas()}" }
@@ -7,6 +8,10 @@ pub fn baht(amount: Int) -> Text { "฿{amount.with_commas()}" }
 pub fn listed(words: [Text], last_joint: Str) -> Text {
   last = words.last() else return ""
   if words.size == 1 { last } else { "{words[..words.size - 1].join(", ")} {last_joint} {last}" }
+}
+
+pub fn allergen_list(allergens: [Allergen], last_joint: Str = "and") -> Text {
+  listed(allergens.map(allergen => "{allergen.label}"), last_joint)
 }
 
 pub fn rule_text(rule: Rule) -> Text {
