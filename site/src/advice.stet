@@ -1,11 +1,11 @@
 // How to make something vegetarian, as the menu and an entry's form say it.
 import ./recipe { Recipe }
-import ./terms { Terms }
+import ./terms { Aim, Terms }
 import ./vegetarian { sentences, tips }
 
 // A dish's advice runs on. A set's has a line for each choice, and one under that for each dish.
 pub view Advice(recipe: Recipe, terms: Terms) {
-  live given = tips(recipe, terms)
+  live given = tips(recipe, Aim.vegetarian(terms))
 
   if recipe.kind == :set {
     for i, tip in @given key i {

@@ -3,7 +3,7 @@ import ./highest { highest_price }
 import ./listing { Listing, has_order, is_honest, listings }
 import ./order { Order, cost, is_complete }
 import ./recipe { Id, Price, Recipe, Rule }
-import ./terms { Terms, can_make, is_makeable, open_parts }
+import ./terms { Aim, Terms, can_make, is_makeable, open_parts }
 import ./vegetarian { SafeOption, is_advice_for, with_tips }
 import ./wording { baht, listed }
 
@@ -140,8 +140,8 @@ pub spec fn is_offered_as(
     } else {
       are_shown_as(shown.choices, open_choices(option, terms), terms, on_menu)
     }
-    and if on_menu.has(option.id) and terms.needs.is_vegetarian {
-      is_advice_for(shown.what, option, terms.for_anyone())
+    and if on_menu.has(option.id) and terms.needs.has_diet() {
+      is_advice_for(shown.what, option, Aim.from_whole_menu(terms))
     } else {
       shown.what.id == option.id and shown.what.name == option.name and shown.what.tips.is_empty()
     }
@@ -175,7 +175,7 @@ pub fn shown_choices(recipe: Recipe, terms: Terms, on_menu: Set<Id>) -> List<Sho
 }
 
 // An option's choices are printed with it, unless they're under a dish of its own. Then a
-// vegetarian menu just says how to make them.
+// vegetarian or vegan menu just says how to make them.
 fn shown_option(option: Recipe, terms: Terms, on_menu: Set<Id>) -> ShownOption {
   claim is_offered_as(result, option, terms, on_menu)
 
@@ -185,6 +185,6 @@ fn shown_option(option: Recipe, terms: Terms, on_menu: Set<Id>) -> ShownOption {
     return ShownOption { what: named, extra: option.price, choices }
   }
 
-  what = if terms.needs.is_vegetarian { with_tips(option, terms.for_anyone()) } else { named }
+  what = if terms.needs.has_diet() { with_tips(option, Aim.from_whole_menu(terms)) } else { named }
   ShownOption { what, extra: option.price }
 }

@@ -7,10 +7,9 @@ import ./numbering { is_numbering_of }
 import ./order { Order, cost, count_picks, is_complete }
 import ./recipe { Id, Recipe }
 import ./soundness { has_good_lines }
-import ./terms { Terms, count_makeable, is_makeable }
+import ./terms { Aim, Terms, count_makeable, is_makeable }
 import ./vegetarian {
-  Tip, any_order_is_vegetarian, are_tips_for, has_no_pitfall, is_advice_for, is_tip_for,
-  risky_choices,
+  Tip, any_order_suits, are_tips_for, has_no_pitfall, is_advice_for, is_tip_for, risky_choices,
 }
 
 part proofs/adding_up
@@ -51,45 +50,39 @@ pub proof fn a_numbered_recipe_is_from_its_book(
 }
 
 // The guest takes the fixed parts on trust. Where there's a tip they go by that alone, and know
-// nothing of the pantry. At any other choice they pick as they like from what's on today.
-pub spec fn follows(recipe: Recipe, order: Order, given: [Tip], today: Terms) -> Bool {
+// nothing of the pantry. At any other choice they pick as they like from what's offered.
+pub spec fn follows(recipe: Recipe, order: Order, given: [Tip], offered: Terms) -> Bool {
   if not order.is_for(recipe) { return false }
   if not recipe.is_choice() {
     return every i in 0..recipe.parts.size {
-      order.picks[i] is some(pick) and follows(recipe.parts[i], pick, given, today)
+      order.picks[i] is some(pick) and follows(recipe.parts[i], pick, given, offered)
     }
   }
 
   tip = given.first_where(it => it.choice == recipe.id)
-    else return is_complete(recipe, order, today)
+    else return is_complete(recipe, order, offered)
   tip.rule.least <= count_picks(order.picks) <= tip.rule.most and every i in 0..recipe.parts.size {
     if order.picks[i] is some(pick) {
       tip.options.first_where(it => it.id == recipe.parts[i].id) is some(option)
-        and follows(recipe.parts[i], pick, option.tips, today)
+        and follows(recipe.parts[i], pick, option.tips, offered)
     }
   }
 }
 
-// Following the advice gives a complete vegetarian order that's in stock, and the advice rules out
+// Following the advice gives a complete order that suits and is in stock, and the advice rules out
 // no such order. `given` is what `tips` is proved to return.
-pub proof fn the_advice_is_right(
-  book: Book,
-  recipe: Recipe,
-  given: [Tip],
-  order: Order,
-  today: Terms,
-) {
-  require is_from(book, recipe) and is_makeable(recipe, today.for_vegetarian())
-  require are_tips_for(given, risky_choices(recipe, today), today)
-  claim follows(recipe, order, given, today) == is_complete(recipe, order, today.for_vegetarian())
+pub proof fn the_advice_is_right(book: Book, recipe: Recipe, given: [Tip], order: Order, aim: Aim) {
+  require is_from(book, recipe) and is_makeable(recipe, aim.wanted)
+  require are_tips_for(given, risky_choices(recipe, aim), aim)
+  claim follows(recipe, order, given, aim.offered) == is_complete(recipe, order, aim.wanted)
 
-  risky_are_from(book, recipe, today)
-  advice_covers(book, recipe, given, risky_choices(recipe, today), order, today)
+  risky_are_from(book, recipe, aim)
+  advice_covers(book, recipe, given, risky_choices(recipe, aim), order, aim)
 }
 
 // The guest picks among the printed options, as many as the printed rule says, and skips a choice
-// that isn't printed. Inside an option that has a dish of its own on the menu, a vegetarian follows
-// its tips, and anyone else picks from what's on today.
+// that isn't printed. Inside an option that has a dish of its own on the menu, a vegetarian or a
+// vegan follows its tips, and anyone else picks from what that dish has on her menu.
 pub spec fn keeps_to(
   recipe: Recipe,
   order: Order,
@@ -123,14 +116,14 @@ pub spec fn is_printed_pick(
   option = line.options.first_where(it => it.what.id == part.id) else return false
   if not on_menu.has(part.id) {
     keeps_to(part, pick, option.choices, terms, on_menu)
-  } else if terms.needs.is_vegetarian {
+  } else if terms.needs.has_diet() {
     follows(part, pick, option.what.tips, terms.for_anyone())
   } else {
     is_complete(part, pick, terms)
   }
 }
 
-// On either menu, the orders that keep to a dish's printed choices are exactly its complete ones.
+// On any menu, the orders that keep to a dish's printed choices are exactly its complete ones.
 // `shown` is what `shown_choices` is proved to return.
 pub proof fn the_printed_choices_are_right(
   book: Book,
@@ -189,7 +182,7 @@ pub spec fn read_off(
   option.extra + printed_extras(pick, dish.choices, paper)
 }
 
-// On either menu, the base price plus the printed extra of each pick is what the order costs.
+// On any menu, the base price plus the printed extra of each pick is what the order costs.
 pub proof fn the_printed_extras_add_up(
   book: Book,
   recipe: Recipe,

@@ -2,10 +2,11 @@
 import ./cheapest { cheapest, complete_can_be_made, is_cheapest }
 import ./order { Order, cost, is_complete }
 import ./recipe { Recipe }
-import ./terms { Terms, is_makeable }
-import ./vegetarian { any_order_is_vegetarian, is_always_vegetarian }
+import ./terms { Aim, Terms, is_makeable }
+import ./vegetarian { always_suits, any_order_suits }
 
-// `by_choice` has the vegetarian version's starting price.
+// `by_choice` has the vegetarian version's starting price. An order that has something which the
+// guest avoids counts neither way.
 pub type Vegetarian = no | always | by_choice(price: Int)
 
 pub data Listing { recipe: Recipe, price: Int, vegetarian: Vegetarian }
@@ -55,14 +56,15 @@ pub fn vegetarian_label(recipe: Recipe, terms: Terms) -> Vegetarian {
   claim is_true_label(result, recipe, terms)
 
   price = starting_price(recipe, terms.for_vegetarian()) else return :no
-  if not is_always_vegetarian(recipe, terms.for_any_diet()) { return :by_choice(price) }
+  aim = Aim.vegetarian(terms.for_any_diet())
+  if not always_suits(recipe, aim) { return :by_choice(price) }
 
   prove every order: Order {
     if is_complete(recipe, order, terms.for_any_diet()) {
       is_complete(recipe, order, terms.for_any_diet().for_vegetarian())
     }
   } by {
-    any_order_is_vegetarian(recipe, order, terms.for_any_diet())
+    any_order_suits(recipe, order, aim)
   }
 
   :always

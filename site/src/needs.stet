@@ -6,6 +6,13 @@ pub data Needs { is_vegetarian: Bool = false, is_vegan: Bool = false, avoided: L
 
 pub fn Needs.has_diet(self) -> Bool { @is_vegetarian or @is_vegan }
 
+// Whatever meets these needs meets the others too.
+pub spec fn Needs.cover(self, others: Needs) -> Bool {
+  (@is_vegetarian or not others.is_vegetarian)
+    and (@is_vegan or not others.is_vegan)
+    and every allergen in others.avoided { @avoided.has(allergen) }
+}
+
 // This looks only at the recipe itself, and not at its parts.
 pub fn Needs.admit(self, recipe: Recipe) -> Bool {
   (not @is_vegetarian or recipe.is_vegetarian_itself())

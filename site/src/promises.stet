@@ -150,9 +150,12 @@ pub proof fn filling_the_choices_is_enough(recipe: Recipe, order: Order, terms: 
   }
 
   spec ticked = recipe.allergens else []
+
   require terms.needs == Needs {} or match recipe.kind {
     :ingredient(source) => if terms.needs.has_diet() {
-      source is :plant | :egg_or_dairy | :request and not ticked.has(:fish) and not ticked.has(:shellfish)
+      source is :plant | :egg_or_dairy | :request
+        and not ticked.has(:fish)
+        and not ticked.has(:shellfish)
     }
       and if terms.needs.is_vegan {
         source != :egg_or_dairy and not ticked.has(:egg) and not ticked.has(:dairy)

@@ -82,7 +82,10 @@ pub fn Recipe.is_vegetarian_itself(self) -> Bool {
 }
 
 pub fn Recipe.is_vegan_itself(self) -> Bool {
-  @is_vegetarian_itself() and @kind != :ingredient(:egg_or_dairy) and not @has(:egg) and not @has(:dairy)
+  @is_vegetarian_itself()
+    and @kind != :ingredient(:egg_or_dairy)
+    and not @has(:egg)
+    and not @has(:dairy)
 }
 
 // Two dishes in a set may each have a choice of protein, so a choice's label names its dish.

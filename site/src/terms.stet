@@ -22,6 +22,24 @@ pub fn Terms.for_anyone(self) -> Terms {
   Terms { ..self, needs: Needs {} }
 }
 
+// Advice is for a guest who picks from what's `offered`, and has to end up with what's `wanted`.
+pub type Aim { pub readonly offered: Terms, pub readonly wanted: Terms }
+  claim @wanted.sold_out == @offered.sold_out and @wanted.needs.cover(@offered.needs)
+
+// She has the menu for these terms in front of her, and wants a vegetarian order from it.
+pub fn Aim.vegetarian(terms: Terms) -> Aim {
+  claim result.offered == terms and result.wanted == terms.for_vegetarian()
+
+  Aim { offered: terms, wanted: terms.for_vegetarian() }
+}
+
+// She might pick anything that's on today, and wants an order that meets these terms.
+pub fn Aim.from_whole_menu(terms: Terms) -> Aim {
+  claim result.offered == terms.for_anyone() and result.wanted == terms
+
+  Aim { offered: terms.for_anyone(), wanted: terms }
+}
+
 // This looks only at the recipe itself, and not at its parts.
 pub fn Terms.allows(self, recipe: Recipe) -> Bool {
   not recipe.is_draft and not @sold_out.has(recipe.id) and @needs.admit(recipe)

@@ -1,8 +1,8 @@
 import ./fixtures { choice, curry, dish, food, grill, out_of, supper }
-import ./model { every_plate, random_days }
+import ./model { every_plate, random_days, random_guests }
 
 fn advice(recipe: Recipe, sold_out: [Str]) -> List<Text> {
-  tips(recipe, out_of(sold_out)).map(tip => tip.text())
+  tips(recipe, Aim.vegetarian(out_of(sold_out))).map(tip => tip.text())
 }
 
 test "only the choices that matter get a tip" {
@@ -40,8 +40,8 @@ test wording {
 }
 
 test "a dish is always vegetarian once its last meat option has run out" {
-  expect not is_always_vegetarian(grill(), out_of(["Prawn"]))
-  expect is_always_vegetarian(grill(), out_of(["Prawn", "Squid"]))
+  expect not always_suits(grill(), Aim.vegetarian(out_of(["Prawn"])))
+  expect always_suits(grill(), Aim.vegetarian(out_of(["Prawn", "Squid"])))
   expect advice(grill(), ["Prawn", "Squid"]).is_empty()
 }
 
@@ -63,8 +63,23 @@ test "the orders that follow the tips are exactly the vegetarian ones" (seed: u3
     plates = every_plate(recipe, terms.sold_out)
     if not plates.any(plate => plate.is_vegetarian) { continue }
 
-    expect is_always_vegetarian(recipe, terms) == plates.all(plate => plate.is_vegetarian)
-    given = tips(recipe, terms)
+    aim = Aim.vegetarian(terms)
+    expect always_suits(recipe, aim) == plates.all(plate => plate.is_vegetarian)
+    given = tips(recipe, aim)
     for plate in plates { expect keeps_to(plate.order, given) == plate.is_vegetarian }
+  }
+}
+
+test "of the orders that a guest is offered, just those that suit her follow the tips" (seed: u32) {
+  for (recipe, terms) in random_guests(seed) {
+    for aim in [Aim.vegetarian(terms), Aim.from_whole_menu(terms)] {
+      plates = every_plate(recipe, terms.sold_out).filter(plate => plate.suits(aim.offered.needs))
+      if not plates.any(plate => plate.suits(aim.wanted.needs)) { continue }
+
+      given = tips(recipe, aim)
+      for plate in plates {
+        expect keeps_to(plate.order, given) == plate.suits(aim.wanted.needs)
+      }
+    }
   }
 }

@@ -9,7 +9,7 @@ proof fn same_everywhere(book: Book, a: Recipe, b: Recipe) {
   }
 
   claim a.brings_food() == b.brings_food()
-  claim a.is_vegetarian_itself() == b.is_vegetarian_itself()
+  claim a.is_mystery() == b.is_mystery() and a.allergens == b.allergens
 
   prove every i in 0..a.parts.size {
     a.parts[i].is_food() == b.parts[i].is_food()
@@ -22,30 +22,42 @@ proof fn same_everywhere(book: Book, a: Recipe, b: Recipe) {
 proof fn makeable_everywhere(book: Book, a: Recipe, b: Recipe, terms: Terms) {
   require is_from(book, a) and is_from(book, b) and a.id == b.id
   claim is_makeable(a, terms) == is_makeable(b, terms)
-  claim has_no_pitfall(a, terms) == has_no_pitfall(b, terms)
   claim count_makeable(a.parts, terms) == count_makeable(b.parts, terms)
 
   same_everywhere(book, a, b)
   prove every i in 0..a.parts.size {
     is_makeable(a.parts[i], terms) == is_makeable(b.parts[i], terms)
-      and has_no_pitfall(a.parts[i], terms) == has_no_pitfall(b.parts[i], terms)
   } by {
     makeable_everywhere(book, a.parts[i], b.parts[i], terms)
   }
 }
 
-proof fn risky_everywhere(book: Book, a: Recipe, b: Recipe, today: Terms) {
+proof fn pitfalls_everywhere(book: Book, a: Recipe, b: Recipe, aim: Aim) {
   require is_from(book, a) and is_from(book, b) and a.id == b.id
-  claim are_named_in(risky_choices(a, today), risky_choices(b, today))
+  claim has_no_pitfall(a, aim) == has_no_pitfall(b, aim)
 
   same_everywhere(book, a, b)
-  makeable_everywhere(book, a, b, today)
-  if a.is_choice() or has_no_pitfall(a, today) { return }
   prove every i in 0..a.parts.size {
-    are_named_in(risky_choices(a.parts[i], today), risky_choices(b, today))
+    is_makeable(a.parts[i], aim.offered) == is_makeable(b.parts[i], aim.offered)
+      and has_no_pitfall(a.parts[i], aim) == has_no_pitfall(b.parts[i], aim)
   } by {
-    risky_everywhere(book, a.parts[i], b.parts[i], today)
-    prove every choice in risky_choices(b.parts[i], today) { risky_choices(b, today).has(choice) }
+    makeable_everywhere(book, a.parts[i], b.parts[i], aim.offered)
+    pitfalls_everywhere(book, a.parts[i], b.parts[i], aim)
+  }
+}
+
+proof fn risky_everywhere(book: Book, a: Recipe, b: Recipe, aim: Aim) {
+  require is_from(book, a) and is_from(book, b) and a.id == b.id
+  claim are_named_in(risky_choices(a, aim), risky_choices(b, aim))
+
+  same_everywhere(book, a, b)
+  pitfalls_everywhere(book, a, b, aim)
+  if a.is_choice() or has_no_pitfall(a, aim) { return }
+  prove every i in 0..a.parts.size {
+    are_named_in(risky_choices(a.parts[i], aim), risky_choices(b, aim))
+  } by {
+    risky_everywhere(book, a.parts[i], b.parts[i], aim)
+    prove every choice in risky_choices(b.parts[i], aim) { risky_choices(b, aim).has(choice) }
   }
 }
 
@@ -69,36 +81,36 @@ proof fn parts_are_from(book: Book, recipe: Recipe) {
   claim every part in recipe.parts { is_from(book, part) }
 }
 
-proof fn risky_are_from(book: Book, recipe: Recipe, today: Terms) {
+proof fn risky_are_from(book: Book, recipe: Recipe, aim: Aim) {
   require is_from(book, recipe)
-  claim every choice in risky_choices(recipe, today) { is_from(book, choice) }
+  claim every choice in risky_choices(recipe, aim) { is_from(book, choice) }
 
   prove every part in recipe.parts {
-    every choice in risky_choices(part, today) { is_from(book, choice) }
+    every choice in risky_choices(part, aim) { is_from(book, choice) }
   } by {
-    risky_are_from(book, part, today)
+    risky_are_from(book, part, aim)
   }
 }
 
-proof fn vegetarian_is_makeable(recipe: Recipe, today: Terms) {
-  require is_makeable(recipe, today.for_vegetarian())
-  claim is_makeable(recipe, today)
+proof fn wanted_is_makeable(recipe: Recipe, aim: Aim) {
+  require is_makeable(recipe, aim.wanted)
+  claim is_makeable(recipe, aim.offered)
 
   prove every part in recipe.parts {
-    if is_makeable(part, today.for_vegetarian()) { is_makeable(part, today) }
+    if is_makeable(part, aim.wanted) { is_makeable(part, aim.offered) }
   } by {
-    vegetarian_is_makeable(part, today)
+    wanted_is_makeable(part, aim)
   }
 }
 
-proof fn vegetarian_is_complete(recipe: Recipe, order: Order, today: Terms) {
-  require is_complete(recipe, order, today.for_vegetarian())
-  claim is_complete(recipe, order, today)
+proof fn wanted_is_complete(recipe: Recipe, order: Order, aim: Aim) {
+  require is_complete(recipe, order, aim.wanted)
+  claim is_complete(recipe, order, aim.offered)
 
   prove every i in 0..recipe.parts.size {
-    if order.picks[i] is some(pick) { is_complete(recipe.parts[i], pick, today) }
+    if order.picks[i] is some(pick) { is_complete(recipe.parts[i], pick, aim.offered) }
   } by {
-    if order.picks[i] is some(pick) { vegetarian_is_complete(recipe.parts[i], pick, today) }
+    if order.picks[i] is some(pick) { wanted_is_complete(recipe.parts[i], pick, aim) }
   }
 }
 
@@ -115,75 +127,76 @@ proof fn advice_covers(
   given: [Tip],
   advised: [Recipe],
   order: Order,
-  today: Terms,
+  aim: Aim,
 ) {
-  require is_from(book, recipe) and is_makeable(recipe, today.for_vegetarian())
-  require are_tips_for(given, advised, today) and every choice in advised { is_from(book, choice) }
-  require are_named_in(risky_choices(recipe, today), advised)
-  claim follows(recipe, order, given, today) == is_complete(recipe, order, today.for_vegetarian())
+  require is_from(book, recipe) and is_makeable(recipe, aim.wanted)
+  require are_tips_for(given, advised, aim) and every choice in advised { is_from(book, choice) }
+  require are_named_in(risky_choices(recipe, aim), advised)
+  claim follows(recipe, order, given, aim.offered) == is_complete(recipe, order, aim.wanted)
 
   if not order.is_for(recipe) { return }
-  veg = today.for_vegetarian()
+  wanted = aim.wanted
   if not recipe.is_choice() {
     prove every i in 0..recipe.parts.size {
       if order.picks[i] is some(pick) {
-        follows(recipe.parts[i], pick, given, today) == is_complete(recipe.parts[i], pick, veg)
+        follows(recipe.parts[i], pick, given, aim.offered)
+          == is_complete(recipe.parts[i], pick, wanted)
       }
     } by {
       if order.picks[i] is some(pick) {
-        prove is_makeable(recipe.parts[i], veg)
-        vegetarian_is_makeable(recipe.parts[i], today)
-        prove every choice in risky_choices(recipe.parts[i], today) {
-          risky_choices(recipe, today).has(choice)
+        prove is_makeable(recipe.parts[i], wanted)
+        wanted_is_makeable(recipe.parts[i], aim)
+        prove every choice in risky_choices(recipe.parts[i], aim) {
+          risky_choices(recipe, aim).has(choice)
         }
 
-        advice_covers(book, recipe.parts[i], given, advised, pick, today)
+        advice_covers(book, recipe.parts[i], given, advised, pick, aim)
       }
     }
   } else if given.find_where(it => it.choice == recipe.id) is some(at) {
     tip = given[at]
     prove given.first_where(it => it.choice == recipe.id) == tip
-    prove is_tip_for(tip, advised[at], today)
+    prove is_tip_for(tip, advised[at], aim)
     same_everywhere(book, recipe, advised[at])
     parts_are_from(book, advised[at])
-    safe = advised[at].parts.filter(part => is_makeable(part, veg))
+    safe = advised[at].parts.filter(part => is_makeable(part, wanted))
     prove tip.options.size == safe.size
-      and every j in 0..safe.size { is_advice_for(tip.options[j], safe[j], today) }
+      and every j in 0..safe.size { is_advice_for(tip.options[j], safe[j], aim) }
     prove every i in 0..recipe.parts.size {
       if order.picks[i] is some(pick) {
-        is_complete(recipe.parts[i], pick, veg)
+        is_complete(recipe.parts[i], pick, wanted)
           == (tip.options.first_where(it => it.id == recipe.parts[i].id) is some(option)
-            and follows(recipe.parts[i], pick, option.tips, today))
+            and follows(recipe.parts[i], pick, option.tips, aim.offered))
       }
     } by {
       if order.picks[i] is some(pick) {
         if tip.options.find_where(it => it.id == recipe.parts[i].id) is some(j) {
           prove tip.options.first_where(it => it.id == recipe.parts[i].id) == tip.options[j]
-          makeable_everywhere(book, recipe.parts[i], safe[j], veg)
-          risky_everywhere(book, recipe.parts[i], safe[j], today)
-          risky_are_from(book, safe[j], today)
+          makeable_everywhere(book, recipe.parts[i], safe[j], wanted)
+          risky_everywhere(book, recipe.parts[i], safe[j], aim)
+          risky_are_from(book, safe[j], aim)
           advice_covers(
             book,
             recipe.parts[i],
             tip.options[j].tips,
-            risky_choices(safe[j], today),
+            risky_choices(safe[j], aim),
             pick,
-            today,
+            aim,
           )
         } else {
           prove not safe.has(advised[at].parts[i])
-          makeable_everywhere(book, recipe.parts[i], advised[at].parts[i], veg)
-          if is_complete(recipe.parts[i], pick, veg) {
-            complete_can_be_made(recipe.parts[i], pick, veg)
+          makeable_everywhere(book, recipe.parts[i], advised[at].parts[i], wanted)
+          if is_complete(recipe.parts[i], pick, wanted) {
+            complete_can_be_made(recipe.parts[i], pick, wanted)
           }
         }
       }
     }
   } else {
-    // A choice with no tip has no pitfall, so whatever is picked there is vegetarian.
-    prove has_no_pitfall(recipe, today)
-    if is_complete(recipe, order, today) { any_order_is_vegetarian(recipe, order, today) }
-    if is_complete(recipe, order, veg) { vegetarian_is_complete(recipe, order, today) }
+    // A choice with no tip has no pitfall, so whatever is picked there suits.
+    prove has_no_pitfall(recipe, aim)
+    if is_complete(recipe, order, aim.offered) { any_order_suits(recipe, order, aim) }
+    if is_complete(recipe, order, wanted) { wanted_is_complete(recipe, order, aim) }
   }
 }
 
@@ -288,7 +301,7 @@ proof fn printed_pick_is_complete(
   claim is_printed_pick(part, pick, line, terms, on_menu) == is_complete(part, pick, terms)
 
   parts_are_from(book, choice)
-  today = terms.for_anyone()
+  aim = Aim.from_whole_menu(terms)
   left = choice.parts.filter(it => is_makeable(it, terms))
   if line.options.find_where(it => it.what.id == part.id) is some(j) {
     makeable_everywhere(book, part, left[j], terms)
@@ -297,17 +310,10 @@ proof fn printed_pick_is_complete(
       open_are_from(book, left[j], terms)
       inner = open_choices(left[j], terms)
       choices_cover(book, part, line.options[j].choices, inner, pick, terms, on_menu)
-    } else if terms.needs.is_vegetarian {
-      risky_everywhere(book, part, left[j], today)
-      risky_are_from(book, left[j], today)
-      advice_covers(
-        book,
-        part,
-        line.options[j].what.tips,
-        risky_choices(left[j], today),
-        pick,
-        today,
-      )
+    } else if terms.needs.has_diet() {
+      risky_everywhere(book, part, left[j], aim)
+      risky_are_from(book, left[j], aim)
+      advice_covers(book, part, line.options[j].what.tips, risky_choices(left[j], aim), pick, aim)
     }
   } else {
     // An option that isn't printed can't be made, so it has no complete order.
