@@ -11,11 +11,11 @@ import ./recipe { Recipe }
 import ./terms { Terms }
 import ./wording { baht, rule_text }
 
-pub view OrderDialog(recipe: Recipe, starts_vegetarian: Bool, on.close) {
-  var is_vegetarian = starts_vegetarian
+pub view OrderDialog(recipe: Recipe, starts_with: Needs, on.close) {
+  var needs = copy starts_with
   var chosen: Order? = none
   var lost: List<LostPick> = []
-  live terms = Terms { ..cafe.terms, needs: Needs { is_vegetarian: @is_vegetarian } }
+  live terms = Terms { ..cafe.terms, needs: @needs }
   live order = current_order(recipe, @terms, @chosen)
   live newly_lost = if @chosen is some(hers) {
     lost_picks(hers, carry_over(recipe, hers.picks, @terms).picks)
@@ -51,7 +51,7 @@ pub view OrderDialog(recipe: Recipe, starts_vegetarian: Bool, on.close) {
         <input
           type="checkbox"
           role="switch"
-          checked={edit @is_vegetarian}
+          checked={edit @needs.is_vegetarian}
           on.change={start_over()}
         />
         "Make it vegetarian"
@@ -86,7 +86,7 @@ pub view OrderDialog(recipe: Recipe, starts_vegetarian: Bool, on.close) {
     } else {
       <div class="alert warning obstacles">
         <b>
-          if @is_vegetarian {
+          if @needs.is_vegetarian {
             "This can't be made vegetarian today."
           } else {
             "This can't be made today."

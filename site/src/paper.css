@@ -79,7 +79,7 @@ footer { text-align: center; font-size: .76rem; color: var(--faint); max-width: 
 footer p + p { margin-block-start: .3rem }
 
 @media print {
-  .toolbar, .drafts { display: none }
+  .toolbar, .guest, .drafts { display: none }
   .paper { background: none; box-shadow: none; border: 0; padding: 0 .5rem; zoom: .85 }
 
   /* Chromium leaves the last sheet's columns uneven, so on paper each section has its own pair. */

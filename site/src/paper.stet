@@ -9,6 +9,7 @@ import ./card { Section, ShownChoice }
 import ./labels { Labels, labels }
 import ./listing { Listing }
 import ./needs { Needs }
+import ./needs_picker { NeedsPicker }
 import ./order_dialog { OrderDialog }
 import ./recipe { Id, Recipe }
 import ./terms { Terms }
@@ -22,11 +23,13 @@ fn find(menu: Recipe, place: Place) -> Recipe? {
   section.parts.first_where(it => it.id == place.dish)
 }
 
+// These outlast a visit to the recipe book, where a guest's question may send the owner.
+var needs = Needs {}
+
 // `children` goes at the start of the toolbar.
 pub view TodaysMenu(children: view()) {
-  var is_vegetarian = false
   var opened: Place? = none
-  live terms = Terms { ..cafe.terms, needs: Needs { is_vegetarian: @is_vegetarian } }
+  live terms = Terms { ..cafe.terms, needs: @needs }
   live drafts = cafe.book.draft_names()
   live open_dish = if @opened is some(place) { find(cafe.menu, place) } else { none }
 
@@ -39,20 +42,19 @@ pub view TodaysMenu(children: view()) {
 
   <div class="row toolbar">
     children()
-    <label>
-      <input type="checkbox" role="switch" checked={edit @is_vegetarian}/>
-      "Vegetarian menu"
-    </label>
     <button class="primary" on.click={Window.print()}>
       <Icon name={icons.printer}/>"Print"
     </button>
+  </div>
+  <div class="guest">
+    <NeedsPicker needs={edit @needs} vegetarian_label="Vegetarian menu" vegan_label="Vegan menu"/>
   </div>
   if not @drafts.is_empty() {
     <p class="drafts warning">"Not ready, so not on the menu: {listed(@drafts, "and")}."</p>
   }
   <Paper terms={@terms} on.open={@opened = value}/>
   if @open_dish is some(recipe) {
-    <OrderDialog recipe={recipe} starts_vegetarian={@is_vegetarian} on.close={@opened = none}/>
+    <OrderDialog recipe={recipe} starts_with={@needs} on.close={@opened = none}/>
   }
 }
 
@@ -61,7 +63,7 @@ view Paper(terms: Terms, on.open: Place) {
   live on_menu = card.printed_ids(@sections)
 
   <article class="paper">
-    <Masthead is_vegetarian={terms.needs.is_vegetarian}/>
+    <Masthead title={terms.needs.menu_title()}/>
     if @sections.is_empty() { <p class="nothing">"There's nothing to order today."</p> }
     <div class="sections">
       for section in @sections {
@@ -76,7 +78,8 @@ view Paper(terms: Terms, on.open: Place) {
     <footer>
       <p>
         "Every starting price is for a complete order that we can make today. Dishes in a set come "
-        "with their own choices and extras. Our vegetarian food may have egg or dairy."
+        "with their own choices and extras."
+        if not terms.needs.is_vegan { " Our vegetarian food may have egg or dairy." }
       </p>
       <p>
         "The allergens that we label are {allergen_list(Allergen.all)}. "
@@ -86,7 +89,7 @@ view Paper(terms: Terms, on.open: Place) {
   </article>
 }
 
-view Masthead(is_vegetarian: Bool) {
+view Masthead(title: Str) {
   var day = locale.local_date(Clock.now())
   live heading = cafe.book.entry(menu_id)
 
@@ -107,7 +110,7 @@ view Masthead(is_vegetarian: Bool) {
     <h1>{@heading.name}</h1>
     <p>{@heading.note}</p>
     <p class="date">
-      if is_vegetarian { "Vegetarian menu" } else { "Menu" }
+      {title}
       if @day is some(day) { " for {locale.date(day, :full)}" }
     </p>
   </header>
@@ -150,7 +153,7 @@ view Dish(listing: Listing, terms: Terms, on_menu: Set<Id>, on.open) {
       <p class="extras-note">"Picks that cost more in a dish are extra in this set too."</p>
     }
     <AllergenLabels found={labels(@recipe, terms)}/>
-    if not terms.needs.is_vegetarian { <VegetarianLine listing={listing} terms={terms}/> }
+    if not terms.needs.has_diet() { <VegetarianLine listing={listing} terms={terms}/> }
   </div>
 }
 
