@@ -9,6 +9,8 @@ pub fn Needs.has_diet(self) -> Bool { @is_vegetarian or @is_vegan }
 
 pub fn Needs.is_empty(self) -> Bool { not @has_diet() and @avoided.is_empty() }
 
+pub fn Needs.is_just_vegetarian(self) -> Bool { self == Needs { is_vegetarian: true } }
+
 // Whatever meets these needs meets the others too.
 pub spec fn Needs.cover(self, others: Needs) -> Bool {
   (@is_vegetarian or not others.is_vegetarian)

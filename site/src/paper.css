@@ -78,8 +78,14 @@ small { font-size: .76rem; font-weight: 400; color: var(--faint) }
 footer { text-align: center; font-size: .76rem; color: var(--faint); max-width: 36rem; margin-inline: auto }
 footer p + p { margin-block-start: .3rem }
 
+.left-out { margin-block-start: 1rem; overflow-wrap: anywhere }
+.left-out h2 { color: var(--muted-foreground); border-color: var(--border) }
+.left-out dl { display: block; margin: 0 }
+.left-out dt { margin-block-start: .6rem; font-weight: 700; color: var(--foreground) }
+.left-out dd { margin: 0; color: var(--muted-foreground) }
+
 @media print {
-  .toolbar, .guest, .drafts { display: none }
+  .toolbar, .guest, .drafts, .left-out { display: none }
   .paper { background: none; box-shadow: none; border: 0; padding: 0 .5rem; zoom: .85 }
 
   /* Chromium leaves the last sheet's columns uneven, so on paper each section has its own pair. */

@@ -7,6 +7,7 @@ import ./book { menu_id }
 import ./cafe
 import ./card { Section, ShownChoice }
 import ./labels { Labels, labels }
+import ./left_out { left_out }
 import ./listing { Listing }
 import ./needs { Needs }
 import ./needs_picker { NeedsPicker }
@@ -53,8 +54,25 @@ pub view TodaysMenu(children: view()) {
     <p class="drafts warning">"Not ready, so not on the menu: {listed(@drafts, "and")}."</p>
   }
   <Paper terms={@terms} on.open={@opened = value}/>
+  <LeftOutList terms={@terms}/>
   if @open_dish is some(recipe) {
     <OrderDialog recipe={recipe} starts_with={@needs} on.close={@opened = none}/>
+  }
+}
+
+view LeftOutList(terms: Terms) {
+  live dishes = left_out(cafe.menu, terms)
+
+  if not @dishes.is_empty() {
+    <aside class="card left-out" aria-label="Dishes that can't suit">
+      <h2>"On today, but not for this guest"</h2>
+      <dl>
+        for dish in @dishes {
+          <dt>{dish.name}</dt>
+          <dd>{dish.reasons.join(" ")}</dd>
+        }
+      </dl>
+    </aside>
   }
 }
 

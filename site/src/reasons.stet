@@ -1,7 +1,9 @@
-// Explains why a recipe can't be made, or can't be made vegetarian.
+// Explains why a recipe can't be made, or can't be made to suit a guest.
+import ./allergens { Allergen }
+import ./needs { Needs }
 import ./recipe { Recipe, Rule }
 import ./terms { Terms, can_make, is_makeable, open_parts, waits_for_draft }
-import ./wording { listed }
+import ./wording { allergen_list, listed }
 
 // Gives a sentence for each thing that's in the way, and none if the recipe can be made.
 pub fn why_not(recipe: Recipe, terms: Terms) -> List<Text> {
@@ -10,12 +12,52 @@ pub fn why_not(recipe: Recipe, terms: Terms) -> List<Text> {
   var sentences = List<Text>()
   for obstacle in obstacles(recipe, terms) {
     // The outermost place is the recipe itself, which the reader is already looking at.
-    places = obstacle.inside[..max(obstacle.inside.size - 1, 0)].map(name => "in {name}")
-    aside = if places.is_empty() { "" } else { " ({places.join(", ")})" }
-    sentences.push("{obstacle.trouble}{aside}.")
+    sentences.push(sentence(obstacle.trouble, obstacle.inside[..max(obstacle.inside.size - 1, 0)]))
   }
 
   sentences
+}
+
+// This is for a guest with needs. Where those leave a choice short, it goes on down to what's wrong
+// with each option. A trouble is said once, with all the sauces and dishes that it's in.
+pub fn why_unsuitable(recipe: Recipe, terms: Terms) -> List<Text> {
+  claim result.is_empty() == is_makeable(recipe, terms)
+
+  if not can_make(recipe, terms.for_anyone()) { return why_not(recipe, terms) }
+
+  var troubles = Map<Text, Set<Text>>()
+  add_troubles(recipe, terms, [], edit troubles, is_outermost: true)
+  troubles.map((trouble, inside) => sentence(trouble, inside.keys()))
+}
+
+// The outermost recipe isn't named as a place, since the reader is already looking at it.
+fn add_troubles(
+  recipe: Recipe,
+  terms: Terms,
+  inside: [Text],
+  edit troubles: Map<Text, Set<Text>>,
+  is_outermost: Bool = false,
+) {
+  if can_make(recipe, terms) { return }
+  if own_trouble(recipe, terms) is some(trouble) {
+    edit places = troubles.get_or_insert(trouble, Set())
+    for name in inside { places.add(name) }
+    if not terms.allows(recipe) { return }
+  }
+
+  var holders: List<Text> = if is_outermost or recipe.is_choice() { [] } else { [recipe.name] }
+  holders.extend(inside)
+  for part in recipe.parts {
+    // A guest isn't told of an option that's a draft.
+    if not (recipe.is_choice() and waits_for_draft(part)) {
+      add_troubles(part, terms, holders, edit troubles)
+    }
+  }
+}
+
+fn sentence(trouble: Str, inside: [Text]) -> Text {
+  if inside.is_empty() { return "{trouble}." }
+  "{trouble} ({inside.map(name => "in {name}").join(", ")})."
 }
 
 // `inside` names what holds it, from the innermost outward.
@@ -70,18 +112,50 @@ fn own_trouble(recipe: Recipe, terms: Terms) -> Text? {
   if terms.sold_out.has(recipe.id) { return "We're out of {recipe.name}" }
   if recipe.kind is :choice(rule) { return shortage(recipe, rule, terms) }
   if terms.allows(recipe) { return none }
-
-  match recipe.kind {
-    :ingredient(:unchecked) => "{recipe.name} hasn't been checked"
-    :ingredient(_) => "{recipe.name} isn't vegetarian"
-    _ if recipe.parts.is_empty() => "{recipe.name} has no ingredients listed"
-    else => "{recipe.name} has no fixed ingredients listed"
+  if recipe.is_mystery() {
+    bare =
+      "{recipe.name} has no {if recipe.parts.is_empty() { "" } else { "fixed " }}ingredients listed"
+    return if terms.needs.avoided.is_empty() {
+      bare
+    } else {
+      "{bare}, so its allergens are unknown"
+    }
   }
+
+  ingredient_trouble(recipe, terms.needs)
+}
+
+// This is for an ingredient that doesn't suit.
+fn ingredient_trouble(food: Recipe, needs: Needs) -> Text {
+  avoided = ticked_among(food, needs.avoided)
+  if not avoided.is_empty() { return "{food.name} has {allergen_list(avoided)}" }
+  if Needs { ..needs, avoided: [] }.admit(food) { return "Allergens are unknown for {food.name}" }
+  if food.kind == :ingredient(:unchecked) { return "{food.name} hasn't been checked" }
+
+  // If its shelf is one that suits, the owner needs telling which tick is to blame.
+  diet = if needs.is_vegan { "vegan" } else { "vegetarian" }
+  if not needs.admit(Recipe { ..food, allergens: [] }) { return "{food.name} isn't {diet}" }
+  animal = ticked_among(
+    food,
+    if needs.is_vegan { [:shellfish, :fish, :egg, :dairy] } else { [:shellfish, :fish] },
+  )
+  "{food.name} has {allergen_list(animal)}, so it isn't {diet}"
+}
+
+fn ticked_among(food: Recipe, allergens: List<Allergen>) -> List<Allergen> {
+  allergens.filter(allergen => food.has(allergen))
 }
 
 fn shortage(choice: Recipe, rule: Rule, terms: Terms) -> Text {
   left = open_parts(choice, terms).map(option => option.name)
-  option = if terms.needs.is_vegetarian { "vegetarian option" } else { "option" }
+  option = if terms.needs.is_empty() {
+    "option"
+  } else if terms.needs.is_just_vegetarian() {
+    "vegetarian option"
+  } else {
+    "suitable option"
+  }
+
   if left.is_empty() { return "{choice.name} has no {option} today" }
   "{choice.name} needs {rule.least} {option}s, and has only {listed(left, "and")}"
 }

@@ -1,6 +1,5 @@
-import ./fixtures { curry, dish, food, grill, out_of, sauce }
+import ./fixtures { avoiding, choice, curry, dish, food, grill, out_of, sauce, ticked }
 import ./model { random_days }
-import ./needs { Needs }
 
 test "a reason says where the missing thing goes" {
   expect why_not(curry(), out_of(["Coconut"])) == ["We're out of Coconut (in Coconut milk)."]
@@ -36,5 +35,42 @@ test "there's a reason exactly when a recipe can't be made" (seed: u32, needs: N
   for (recipe, day) in random_days(seed) {
     terms = Terms { ..day, needs }
     expect why_not(recipe, terms).is_empty() == can_make(recipe, terms)
+    expect why_unsuitable(recipe, terms).is_empty() == can_make(recipe, terms)
   }
+}
+
+test "a guest's reason goes down into a short choice, and names each sauce that a trouble is in" {
+  expect why_unsuitable(curry(), avoiding([:soy])) == [
+    "Allergens are unknown for Coconut (in Coconut milk).",
+    "Paste has no suitable option today.",
+    "Allergens are unknown for Chilli (in House paste, in Jay paste).",
+    "Allergens are unknown for Shrimp (in Kapi, in House paste).",
+    "Allergens are unknown for Miso (in Jay paste).",
+  ]
+}
+
+test "it names an option that has run out, and not one that's a draft" {
+  draft = Recipe { ..dish("Larb", 0, []), is_draft: true }
+  side = choice("Side", 1, 1, [food("Corn", :plant), food("Pork", :meat), draft])
+  expect why_unsuitable(dish("Plate", 0, [side]), out_of(["Corn"]).for_vegetarian())
+    == ["Side has no vegetarian option today.", "We're out of Corn.", "Pork isn't vegetarian."]
+}
+
+fn for_a_vegan_without_soy(recipe: Recipe) -> Text {
+  why_unsuitable(recipe, Terms { needs: Needs { is_vegan: true, avoided: [:soy] } }).join(" ")
+}
+
+test for_a_vegan_without_soy {
+  ticked("Tofu", :plant, [:gluten, :soy])    => "Tofu has soy."
+  ticked("Noodles", :plant, [:egg, :gluten]) => "Noodles has egg, so it isn't vegan."
+  ticked("Milk", :egg_or_dairy, [:dairy])    => "Milk isn't vegan."
+  food("Pork", :meat)                        => "Pork isn't vegan."
+  food("Cube", :unchecked)                   => "Cube hasn't been checked."
+  food("Lime", :plant)                       => "Allergens are unknown for Lime."
+  sauce("Oil", [])                           => "Oil has no ingredients listed, so its allergens are unknown."
+}
+
+test "a plant with fish ticked says why it isn't vegetarian" {
+  expect why_not(ticked("Stock", :plant, [:fish, :egg]), Terms {}.for_vegetarian())
+    == ["Stock has fish, so it isn't vegetarian."]
 }
