@@ -39,5 +39,4 @@ li:first-child { font-weight: 700 }
   .verdict { position: sticky; inset-block-end: -1rem; padding: .5rem .75rem .1rem; border-radius: var(--radius); background: var(--sand) }
 
   h2 { flex: 1 1 70% }
-  header label.end { order: 1; margin-inline-start: 0 }
 }

@@ -3,27 +3,29 @@ import icons { Icon }
 import widgets/dialog
 import ./cafe
 import ./needs { Needs }
+import ./needs_picker { NeedsPicker }
 import ./order { Order }
-import ./picking { LostPick, Step, carry_over, current_order, is_ready, lost_picks, take_step }
+import ./picking { Step, TakenOut, carry_over, current_order, is_ready, take_step, taken_out }
 import ./questions { Answer, Question, questions, receipt }
-import ./reasons { why_not }
+import ./reasons { why_unsuitable }
 import ./recipe { Recipe }
-import ./terms { Terms }
+import ./terms { Terms, can_make }
 import ./wording { baht, rule_text }
 
 pub view OrderDialog(recipe: Recipe, starts_with: Needs, on.close) {
   var needs = copy starts_with
   var chosen: Order? = none
-  var lost: List<LostPick> = []
+  var lost: List<TakenOut> = []
   live terms = Terms { ..cafe.terms, needs: @needs }
   live order = current_order(recipe, @terms, @chosen)
   live newly_lost = if @chosen is some(hers) {
-    lost_picks(hers, carry_over(recipe, hers.picks, @terms).picks)
+    taken_out(recipe, hers, @terms)
   } else {
-    List<LostPick>()
+    List<TakenOut>()
   }
 
-  // What has been taken out stays out, even if it's restocked, until the guest picks it again.
+  // What has been taken out stays out, even if it's restocked or the need is dropped, until the
+  // guest picks it again.
   task take_out_what_has_gone {
     run while not @newly_lost.is_empty()
 
@@ -36,7 +38,7 @@ pub view OrderDialog(recipe: Recipe, starts_with: Needs, on.close) {
     var changed = copy (@order else return)
     take_step(recipe, edit changed, @terms, step)
     @chosen = changed
-    @lost.retain(pick => not pick.path.starts_with(step.path))
+    @lost.retain(it => not it.pick.path.starts_with(step.path))
   }
 
   fn start_over() {
@@ -47,19 +49,15 @@ pub view OrderDialog(recipe: Recipe, starts_with: Needs, on.close) {
   <dialog.Dialog class="ordering" aria-label={recipe.name} on.close={on.close()}>
     <header class="row">
       <h2>{recipe.name}</h2>
-      <label class="end">
-        <input
-          type="checkbox"
-          role="switch"
-          checked={edit @needs.is_vegetarian}
-          on.change={start_over()}
-        />
-        "Make it vegetarian"
-      </label>
-      <button class="ghost icon" aria-label="Close" on.click={on.close()}>
+      <button class="ghost icon end" aria-label="Close" on.click={on.close()}>
         <Icon name={icons.x}/>
       </button>
     </header>
+    <NeedsPicker
+      needs={edit @needs}
+      vegetarian_label="Make it vegetarian"
+      vegan_label="Make it vegan"
+    />
     if @order is some(order) {
       asked = questions(recipe, order, @terms)
       <div class="body">
@@ -77,7 +75,7 @@ pub view OrderDialog(recipe: Recipe, starts_with: Needs, on.close) {
             if @chosen is none { "The starting price buys" } else { "Your order" }
           </h3>
           <Receipt order={order}/>
-          <Verdict recipe={recipe} order={order} asked={asked} lost={@lost}/>
+          <Verdict recipe={recipe} order={order} terms={@terms} asked={asked} lost={@lost}/>
           if @chosen is not none {
             <button class="link" on.click={start_over()}>"Back to the cheapest"</button>
           }
@@ -86,13 +84,15 @@ pub view OrderDialog(recipe: Recipe, starts_with: Needs, on.close) {
     } else {
       <div class="alert warning obstacles">
         <b>
-          if @needs.is_vegetarian {
+          if @needs.is_just_vegetarian() {
             "This can't be made vegetarian today."
+          } else if can_make(recipe, cafe.terms) {
+            "{recipe.name} can't be made for this guest."
           } else {
             "This can't be made today."
           }
         </b>
-        for i, reason in why_not(recipe, @terms) key i { <p>{reason}</p> }
+        for i, reason in why_unsuitable(recipe, @terms) key i { <p>{reason}</p> }
         <LostPicks lost={@lost}/>
       </div>
     }
@@ -168,13 +168,22 @@ view Receipt(order: Order) {
 }
 
 // An unfinished order gets no total, since that would be a price that nobody can have.
-view Verdict(recipe: Recipe, order: Order, asked: List<Question>, lost: List<LostPick>) {
+view Verdict(
+  recipe: Recipe,
+  order: Order,
+  terms: Terms,
+  asked: List<Question>,
+  lost: List<TakenOut>,
+) {
   <div class="verdict" role="status">
     <LostPicks lost={lost}/>
-    if is_ready(recipe, order, cafe.terms) {
+    if is_ready(recipe, order, terms) {
       <p class="total"><span>"Total"</span> " " <span>{baht(order.total())}</span></p>
-      if is_ready(recipe, order, cafe.terms.for_vegetarian()) {
-        <p class="diet success"><Icon name={icons.leaf}/>"Vegetarian"</p>
+      if is_ready(recipe, order, terms.for_vegetarian()) {
+        <p class="diet success">
+          <Icon name={icons.leaf}/>
+          if terms.needs.is_vegan { "Vegan" } else { "Vegetarian" }
+        </p>
       } else {
         <p class="diet muted">"Not vegetarian"</p>
       }
@@ -186,8 +195,6 @@ view Verdict(recipe: Recipe, order: Order, asked: List<Question>, lost: List<Los
 }
 
 // Two dishes in a set may lose the same thing, which is said once.
-view LostPicks(lost: List<LostPick>) {
-  for name in Set.of(lost.map(pick => pick.name)) {
-    <p class="lost danger">"We took out {name}, which could no longer be had."</p>
-  }
+view LostPicks(lost: List<TakenOut>) {
+  for sentence in Set.of(lost.map(it => it.sentence())) { <p class="lost danger">{sentence}</p> }
 }

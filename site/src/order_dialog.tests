@@ -49,11 +49,20 @@ test "pick two has no total while it's short, and takes no more when it's full" 
   expect tab.texts(css(".total, .missing")) == ["Total ฿680"]
 }
 
-test "the vegetarian switch starts over, and shuts the other options" {
+test "the vegetarian switch takes out what isn't vegetarian, and shuts those options" {
   tab = open_tab("/")
   open_dish(tab, "Green curry")
   tab.click("Protein: Pork")
   tab.click("Make it vegetarian")
+  expect bill(tab) == [
+    "Green curry ฿130",
+    "Jasmine rice",
+    "We took out Pork, which didn't suit this guest.",
+    "We took out House paste, which didn't suit this guest.",
+    "Pick 1 more for Protein.",
+    "Pick 1 more for Curry paste.",
+  ]
+  tab.click("Back to the cheapest")
   expect bill(tab)
     == ["Green curry ฿130", "Tofu", "Jay paste ฿10", "Jasmine rice", "Total ฿140", "Vegetarian"]
   expect tab.is_disabled("Curry paste: House paste")
@@ -80,8 +89,15 @@ test "the vegetarian switch offers nothing that has run out" {
   toggle(tab, ["Tofu"])
   open_dish(tab, "Pad thai")
   tab.click("Make it vegetarian")
-  expect tab.texts(css(".obstacles b, .obstacles p"))
-    == ["This can't be made vegetarian today.", "Protein has no vegetarian option today."]
+  expect tab.texts(css(".obstacles b, .obstacles p")) == [
+    "This can't be made vegetarian today.",
+    "Protein has no vegetarian option today.",
+    "We're out of Tofu.",
+    "Chicken isn't vegetarian.",
+    "Pork isn't vegetarian.",
+    "Squid isn't vegetarian.",
+    "Prawns isn't vegetarian.",
+  ]
   expect tab.count(css(".answer, .total")) == 0
 }
 

@@ -125,6 +125,23 @@ pub fn lost_picks(earlier: Order, kept: [Order?]) -> List<LostPick> {
   lost
 }
 
+// `is_for_needs` says that the pick could have stayed for a guest who had no needs.
+pub data TakenOut { pick: LostPick, is_for_needs: Bool }
+
+// What an order loses when it's carried over to these terms.
+pub fn taken_out(recipe: Recipe, hers: Order, terms: Terms) -> List<TakenOut> {
+  lost = lost_picks(hers, carry_over(recipe, hers.picks, terms).picks)
+  if lost.is_empty() { return [] }
+
+  gone = Set.of(lost_picks(hers, carry_over(recipe, hers.picks, terms.for_anyone()).picks))
+  lost.map(it => TakenOut { pick: it, is_for_needs: not gone.has(it) })
+}
+
+pub fn TakenOut.sentence(self) -> Text {
+  why = if @is_for_needs { "didn't suit this guest" } else { "could no longer be had" }
+  "We took out {@pick.name}, which {why}."
+}
+
 pub fn take_step(recipe: Recipe, edit order: Order, terms: Terms, step: Step) {
   step_along(recipe, edit order, terms, step.path, step)
 }

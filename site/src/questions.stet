@@ -1,7 +1,7 @@
 // Spreads a nested order out into a list of questions, and into a receipt.
 import ./listing { Listing, has_order, is_honest, listing }
 import ./order { Order, cost, count_picks }
-import ./reasons { why_not }
+import ./reasons { why_unsuitable }
 import ./recipe { Id, Recipe, Rule }
 import ./terms { Terms }
 
@@ -78,7 +78,7 @@ fn answer(option: Recipe, picked: Order?, terms: Terms) -> Answer {
     name: option.name,
     is_picked: picked is not none,
     offer: listing(option, terms),
-    reason: why_not(option, terms).join(" "),
+    reason: why_unsuitable(option, terms).join(" "),
   }
 }
 

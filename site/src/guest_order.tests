@@ -1,0 +1,101 @@
+// The dialog, for a guest who has needs.
+import test_tabs { BrowserTab, css, open_tab, wait }
+import ./reading { dishes, printed, tick }
+
+with test_tabs
+
+fn picked(tab: BrowserTab) -> List<Text> { tab.texts(css(".answer:has(:checked) .name")) }
+
+fn verdict(tab: BrowserTab) -> List<Text> { tab.texts(css(".verdict p")) }
+
+fn avoid(tab: BrowserTab, allergen: Str) {
+  tab.click(css("dialog [aria-label=\"Avoid {allergen}\"]"))
+}
+
+fn took_out(name: Str) -> Text { "We took out {name}, which didn't suit this guest." }
+
+test "a need takes out just the picks that don't suit, and is for that order alone" {
+  tab = open_tab("/")
+  tab.click("Som tam")
+  for pick in ["Heat: Thai hot", "Toppings: Peanuts", "Toppings: Dried shrimp"] { tab.click(pick) }
+  expect verdict(tab) == ["Total ฿110", "Not vegetarian"]
+
+  avoid(tab, "shellfish")
+  expect picked(tab) == ["Fish sauce", "Thai hot", "Peanuts"]
+  expect verdict(tab) == [took_out("Dried shrimp"), "Total ฿95", "Not vegetarian"]
+  expect tab.texts(css(".gone :is(.name, small)"))
+    == ["Dried shrimp", "Dried shrimp has shellfish."]
+
+  tab.click("Make it vegetarian")
+  expect picked(tab) == ["Thai hot", "Peanuts"]
+  expect verdict(tab)
+    == [took_out("Dried shrimp"), took_out("Fish sauce"), "Pick 1 more for Seasoning."]
+  tab.click("Seasoning: Soy sauce")
+  expect verdict(tab) == [took_out("Dried shrimp"), "Total ฿95", "Vegetarian"]
+
+  tab.click("Close")
+  expect dishes(tab).size == 20 and tab.is_disabled("Clear needs")
+}
+
+test "an open order follows what another tab ticks" {
+  (counter, office) = (open_tab("/"), open_tab("/"))
+  counter.click("Avoid peanuts")
+  counter.click("Green curry")
+  counter.click("Protein: Chicken")
+  expect picked(counter) == ["Chicken", "House paste", "Jasmine rice"]
+  expect verdict(counter) == ["Total ฿150", "Not vegetarian"]
+
+  tick(office, "Shrimp paste", "peanuts")
+  wait(1s)
+  expect picked(counter) == ["Chicken", "Jasmine rice"]
+  expect verdict(counter) == [took_out("House paste"), "Pick 1 more for Curry paste."]
+  expect counter.texts(css(".gone :is(.name, small)"))
+    == ["House paste", "Shrimp paste has peanuts."]
+  counter.click("Curry paste: Jay paste")
+  expect verdict(counter) == ["Total ฿160", "Not vegetarian"]
+
+  tick(office, "Lemongrass", "None of these")
+  wait(1s)
+  expect counter.texts(css(".obstacles :is(b, p)")) == [
+    "Green curry can't be made for this guest.",
+    "Curry paste has no suitable option today.",
+    "Allergens are unknown for Lemongrass (in House paste, in Jay paste).",
+    "Shrimp paste has peanuts (in House paste).",
+    took_out("Jay paste"),
+  ]
+  expect printed(office, "Green curry", ".price") == ["from ฿130"]
+  expect printed(office, "Green curry", ".allergens").last() == "Ask us about allergens"
+}
+
+test "an untouched dialog follows the cheapest order that suits" {
+  tab = open_tab("/")
+  tab.click("Avoid shellfish")
+  tab.click("Green curry")
+  expect verdict(tab) == ["Total ฿140", "Vegetarian"]
+  tab.click("Make it vegan")
+  expect verdict(tab) == ["Total ฿140", "Vegan"]
+  tab.click(css("dialog .clear"))
+  expect verdict(tab) == ["Total ฿130", "Not vegetarian"]
+  avoid(tab, "soy")
+  expect picked(tab) == ["Chicken", "House paste", "Jasmine rice"]
+  tab.click("Close")
+  expect dishes(tab).size == 16 and tab.is_checked("Avoid shellfish")
+}
+
+test "inside a set's dish only the pick goes, and it stays out when the need is dropped" {
+  tab = open_tab("/")
+  tab.click("Hammock lunch")
+  tab.click("Pad thai, Toppings: Peanuts")
+  for _ in 0..2 {
+    avoid(tab, "peanuts")
+    expect picked(tab) == ["Pad thai", "Tofu", "Fish sauce", "Young coconut"]
+    expect verdict(tab) == [took_out("Peanuts"), "Total ฿160", "Not vegetarian"]
+  }
+
+  // Pad thai can't do without its egg, and the dish that she picks instead is filled to suit.
+  tab.click("Make it vegan")
+  expect picked(tab) == ["Young coconut"]
+  tab.click("Main: Pad kra pao")
+  expect picked(tab) == ["Pad kra pao", "Tofu", "Soy sauce", "Jasmine rice", "Young coconut"]
+  expect verdict(tab) == ["Total ฿160", "Vegan"]
+}
