@@ -1,12 +1,14 @@
 // The dialog, for a guest who has needs.
 import test_tabs { BrowserTab, css, open_tab, wait }
-import ./reading { dishes, printed, tick }
+import ./reading { dishes, open_with_older_sample, printed, tick }
 
 with test_tabs
 
 fn picked(tab: BrowserTab) -> List<Text> { tab.texts(css(".answer:has(:checked) .name")) }
 
 fn verdict(tab: BrowserTab) -> List<Text> { tab.texts(css(".verdict p")) }
+
+fn allergens(tab: BrowserTab) -> List<Text> { tab.texts(css(".warnings div")) }
 
 fn avoid(tab: BrowserTab, allergen: Str) {
   tab.click(css("dialog [aria-label=\"Avoid {allergen}\"]"))
@@ -19,6 +21,8 @@ test "a need takes out just the picks that don't suit, and is for that order alo
   tab.click("Som tam")
   for pick in ["Heat: Thai hot", "Toppings: Peanuts", "Toppings: Dried shrimp"] { tab.click(pick) }
   expect verdict(tab) == ["Total ฿110", "Not vegetarian"]
+  expect allergens(tab)
+    == ["peanuts from Peanuts", "shellfish from Dried shrimp", "fish from Fish sauce"]
 
   avoid(tab, "shellfish")
   expect picked(tab) == ["Fish sauce", "Thai hot", "Peanuts"]
@@ -30,7 +34,9 @@ test "a need takes out just the picks that don't suit, and is for that order alo
   expect picked(tab) == ["Thai hot", "Peanuts"]
   expect verdict(tab)
     == [took_out("Dried shrimp"), took_out("Fish sauce"), "Pick 1 more for Seasoning."]
+  expect allergens(tab).is_empty()
   tab.click("Seasoning: Soy sauce")
+  expect allergens(tab) == ["peanuts from Peanuts", "gluten from Soy sauce", "soy from Soy sauce"]
   expect verdict(tab) == [took_out("Dried shrimp"), "Total ฿95", "Vegetarian"]
 
   tab.click("Close")
@@ -98,4 +104,21 @@ test "inside a set's dish only the pick goes, and it stays out when the need is 
   tab.click("Main: Pad kra pao")
   expect picked(tab) == ["Pad kra pao", "Tofu", "Soy sauce", "Jasmine rice", "Young coconut"]
   expect verdict(tab) == ["Total ฿160", "Vegan"]
+}
+
+test "an order names each ingredient that brings an allergen, however deep, and what's unknown" {
+  tab = open_tab("/")
+  tick(tab, "Lime", "None of these")
+  tab.click("Fisherman's supper")
+  expect allergens(tab)
+    == ["shellfish from Dried shrimp, Squid and Prawns", "fish from Fish sauce", "unknown for Lime"]
+  tab.click("Close")
+  tab.click("Young coconut")
+  expect allergens(tab) == ["None of the nine, though traces are possible."]
+}
+
+test "an order from an older book names its food as unknown, and not its requests" {
+  tab = open_with_older_sample()
+  tab.click("Som tam")
+  expect allergens(tab) == ["unknown for Green papaya, Lime and Fish sauce"]
 }

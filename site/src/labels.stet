@@ -1,5 +1,6 @@
-// What a menu says about a dish's allergens.
+// What a menu says about a dish's allergens, and the dialog about an order's.
 import ./allergens { Allergen }
+import ./order { Order }
 import ./recipe { Recipe }
 import ./terms { Terms }
 
@@ -51,5 +52,27 @@ fn orders_of(recipe: Recipe, terms: Terms, concern: Concern) -> Orders {
   Orders {
     some_have_it: open >= recipe.least() and (is_own or is_in_a_part),
     some_lack_it: free >= recipe.least() and not is_own,
+  }
+}
+
+// `from` names what brings it.
+pub data Warning { key concern: Concern, from: List<Text> }
+
+// Lists an order's allergens, and then whatever is unknown in it.
+pub fn warnings(recipe: Recipe, order: Order) -> List<Warning> {
+  var found = List<Warning>()
+  for concern in Allergen.all.map(it => Concern.allergen(it)) + [Concern.unknown] {
+    var names = Set<Text>()
+    add_sources(recipe, order, concern, edit names)
+    if not names.is_empty() { found.push(Warning { concern, from: names.keys() }) }
+  }
+
+  found
+}
+
+fn add_sources(recipe: Recipe, order: Order, concern: Concern, edit names: Set<Text>) {
+  if concern.is_in(recipe) { names.add(recipe.name) }
+  for at, part in recipe.parts {
+    if order.picks[at] is some(pick) { add_sources(part, pick, concern, edit names) }
   }
 }

@@ -39,3 +39,14 @@ test "the labels match a list of every order" (seed: u32) {
     }
   }
 }
+
+test "an order's warnings are just what's in it" (seed: u32) {
+  for (recipe, terms) in random_guests(seed) {
+    for plate in every_plate(recipe, terms.sold_out) {
+      var expected =
+        Allergen.all.filter(it => plate.allergens.has(it)).map(it => Concern.allergen(it))
+      if plate.has_unknown { expected.push(:unknown) }
+      expect warnings(recipe, plate.order).map(warning => warning.concern) == expected
+    }
+  }
+}

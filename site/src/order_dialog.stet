@@ -2,6 +2,7 @@
 import icons { Icon }
 import widgets/dialog
 import ./cafe
+import ./labels { warnings }
 import ./needs { Needs }
 import ./needs_picker { NeedsPicker }
 import ./order { Order }
@@ -10,7 +11,7 @@ import ./questions { Answer, Question, questions, receipt }
 import ./reasons { why_unsuitable }
 import ./recipe { Recipe }
 import ./terms { Terms, can_make }
-import ./wording { baht, rule_text }
+import ./wording { baht, listed, rule_text }
 
 pub view OrderDialog(recipe: Recipe, starts_with: Needs, on.close) {
   var needs = copy starts_with
@@ -76,6 +77,8 @@ pub view OrderDialog(recipe: Recipe, starts_with: Needs, on.close) {
           </h3>
           <Receipt order={order}/>
           <Verdict recipe={recipe} order={order} terms={@terms} asked={asked} lost={@lost}/>
+          // An unfinished order's list could be taken for the whole of it.
+          if is_ready(recipe, order, @terms) { <OrderAllergens recipe={recipe} order={order}/> }
           if @chosen is not none {
             <button class="link" on.click={start_over()}>"Back to the cheapest"</button>
           }
@@ -192,6 +195,22 @@ view Verdict(
       <p class="missing warning">"Pick {question.missing()} more for {question.label}."</p>
     }
   </div>
+}
+
+view OrderAllergens(recipe: Recipe, order: Order) {
+  live found = warnings(recipe, order)
+
+  <section class="warnings">
+    <h3>"Allergens"</h3>
+    if @found.is_empty() { <div>"None of the nine, though traces are possible."</div> }
+    for warning in @found {
+      names = listed(warning.from, "and")
+      match warning.concern {
+        :allergen(allergen) => <div><b>{allergen.label}</b> " from {names}"</div>
+        :unknown => <div class="warning"><b>"unknown"</b> " for {names}"</div>
+      }
+    }
+  </section>
 }
 
 // Two dishes in a set may lose the same thing, which is said once.
