@@ -36,15 +36,16 @@ fn item(book: Book, prefix: Str, line: Line) -> Item {
   Item {
     id: path,
     label: entry.name,
-    detail: if gap(entry) is some(mark) { "{detail}, {mark}" } else { detail },
+    detail: with_mark(detail, entry),
     children: entry.lines.map(inner => item(book, "{path}/", inner)),
   }
 }
 
-// What the owner has still to do for an entry.
-fn gap(entry: Entry) -> Str? {
-  if entry.is_draft() { return "draft" }
-  if entry.is_unknown() { "allergens unknown" } else { none }
+// A row has little room, so this leaves out the word "ingredient" to fit the mark in.
+fn with_mark(detail: Str, entry: Entry) -> Text {
+  if entry.is_draft() { return "{detail}, draft" }
+  if not entry.is_unknown() { return detail }
+  if detail == noun(entry.kind) { "allergens unknown" } else { "{detail}, allergens unknown" }
 }
 
 pub fn kind_text(entry: Entry) -> Text {

@@ -60,7 +60,7 @@ pub fn open_ingredient(tab: BrowserTab, name: Str) {
   }
 
   is_known = tab.count(role(:treeitem, "{name} ingredient")) > 0
-  open_entry(tab, ["{name} ingredient{if is_known { "" } else { ", allergens unknown" }}"])
+  open_entry(tab, ["{name} {if is_known { "ingredient" } else { "allergens unknown" }}"])
 }
 
 // The sample as the page saved it before it had allergens.

@@ -25,7 +25,7 @@ test "the form has the nine allergens, and an ingredient with no tick left is un
   expect ticked(tab) == ["sesame"]
   tab.click("sesame")
   expect ticked(tab) == [unknown]
-  expect tab.is_visible(role(:treeitem, "Oyster sauce ingredient, allergens unknown"))
+  expect tab.is_visible(role(:treeitem, "Oyster sauce allergens unknown"))
 }
 
 test "a tick is undone, saved and downloaded like any edit" {
@@ -75,6 +75,6 @@ test "all the food in an older book is marked as unknown" {
   tab = open_with_older_sample()
   open_entry(tab, ["Pantry 43"])
   rows = tab.texts(role(:treeitem))
-  expect rows.count(row => row.ends_with("ingredient, allergens unknown")) == 31
+  expect rows.count(row => row.ends_with("allergens unknown")) == 31
   expect rows.count(row => row.ends_with("ingredient")) == 3
 }
