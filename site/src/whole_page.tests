@@ -1,9 +1,11 @@
 // Opens the page on random books, and compares all that a guest reads with the slow model.
 import test_tabs { BrowserTab, css }
+import ./allergens { Allergen }
 import ./book { Book }
-import ./model { Plate, every_plate }
+import ./model { Plate, every_plate, random_needs }
+import ./needs { Needs }
 import ./order { Order }
-import ./random_books { random_book }
+import ./random_books { random_book, ticked_book }
 import ./reading { dishes, open_with, printed, toggle }
 import ./recipe { Id, Recipe, Rule }
 
@@ -12,16 +14,16 @@ with test_tabs
 // Each book takes a page load, and about a third of a second.
 const book_count = 50
 
-data Day { sold_out: Set<Id>, is_vegetarian: Bool }
+data Day { sold_out: Set<Id>, needs: Needs }
 
-fn day_of(book: Book, is_vegetarian: Bool) -> Day {
+fn day_of(book: Book, needs: Needs) -> Day {
   marked = book.entries.keys().filter(id => book.entry(id).is_sold_out)
-  Day { sold_out: Set.of(marked), is_vegetarian }
+  Day { sold_out: Set.of(marked), needs }
 }
 
 // Each order that can be had.
 fn Day.plates(self, recipe: Recipe) -> List<Plate> {
-  every_plate(recipe, @sold_out).filter(plate => plate.is_vegetarian or not @is_vegetarian)
+  every_plate(recipe, @sold_out).filter(plate => plate.suits(@needs))
 }
 
 fn Day.prices(self, recipe: Recipe) -> List<Int> { @plates(recipe).map(plate => plate.price) }
@@ -32,10 +34,17 @@ fn Day.on_offer(self, outer: Recipe) -> List<Recipe> {
 
 fn Day.start(self, recipe: Recipe) -> Int { @prices(recipe).min() else panic("it's on offer") }
 
-fn Day.vegetarian(self) -> Day { Day { ..self, is_vegetarian: true } }
+fn Day.vegetarian(self) -> Day {
+  Day { ..self, needs: Needs { ..@needs, is_vegetarian: true } }
+}
 
+fn Day.has_diet(self) -> Bool { @needs.is_vegetarian or @needs.is_vegan }
+
+// A diet's menu warns of anything that's on today. A vegetarian label goes by the menu that it's
+// on.
 fn Day.takes_care(self, recipe: Recipe) -> Bool {
-  every_plate(recipe, @sold_out).any(plate => not plate.is_vegetarian)
+  offered = if @has_diet() { every_plate(recipe, @sold_out) } else { @plates(recipe) }
+  offered.any(plate => not plate.suits(@vegetarian().needs))
 }
 
 // The choices that every order meets, each with the label that it's printed under. Those that would
@@ -88,12 +97,36 @@ fn Day.dish(self, dish: Recipe, on_menu: [Id]) -> List<Text> {
     lines.push("Picks that cost more in a dish are extra in this set too.")
   }
 
-  if not @is_vegetarian and @vegetarian().prices(dish).min() is some(price) {
+  lines.append(@labels(dish))
+  if not @has_diet() and @vegetarian().prices(dish).min() is some(price) {
     advised = "Vegetarian from ฿{price}. {@advice(dish, is_set: dish.kind == :set).join(". ")}."
     lines.push(if @takes_care(dish) { advised } else { "Vegetarian" })
   }
 
   lines
+}
+
+fn Day.labels(self, dish: Recipe) -> List<Text> {
+  plates = @plates(dish)
+  var in_all = List<Text>(), in_some = List<Text>(), lines = List<Text>()
+  for allergen in Allergen.all {
+    count = plates.count(plate => plate.allergens.has(allergen))
+    if count == plates.size { in_all.push(allergen.label) }
+    if 0 < count < plates.size { in_some.push(allergen.label) }
+  }
+
+  if not in_all.is_empty() { lines.push("Contains {series(in_all, "and")}") }
+  if not in_some.is_empty() {
+    lines.push("Depending on your picks: {series(in_some, "and")}")
+  }
+
+  if plates.any(plate => plate.has_unknown) { lines.push("Ask us about allergens") }
+  lines
+}
+
+fn Day.left_out(self, menu: Recipe) -> List<Text> {
+  today = menu.parts.flat_map(section => Day { ..self, needs: Needs {} }.on_offer(section))
+  Set.of(today.filter(dish => @plates(dish).is_empty()).map(dish => dish.name)).keys()
 }
 
 fn pays_in_a_dish(order: Order, is_in_dish: Bool) -> Bool {
@@ -114,7 +147,7 @@ fn Day.choices(self, recipe: Recipe, prefix: Str, on_menu: [Id]) -> List<Text> {
     for option in options {
       if not on_menu.has(option.id) {
         lines.append(@choices(option, "{option.name}, ", on_menu))
-      } else if @is_vegetarian and @takes_care(option) {
+      } else if @has_diet() and @takes_care(option) {
         lines.push("{@own_line(option)}.")
       }
     }
@@ -171,9 +204,15 @@ fn series(words: [Text], joint: Str) -> Text {
 }
 
 fn printout(tab: BrowserTab) -> List<Text> {
-  tab.texts(
-    css(".paper :is(h2, h3, .price, .base, .included, .choice, .advice, .extras-note, .vegetarian)")
-  )
+  notes = ".included, .advice, .extras-note, .allergens, .vegetarian"
+  tab.texts(css(".paper :is(h2, h3, .price, .base, .choice, {notes})"))
+}
+
+// Switches these needs on, in the ".guest" bar above the menu or in the "dialog".
+fn choose(tab: BrowserTab, place: Str, needs: Needs) {
+  if needs.is_vegetarian { tab.click(css("{place} .diets label:first-child input")) }
+  if needs.is_vegan { tab.click(css("{place} .diets label:last-child input")) }
+  for it in needs.avoided { tab.click(css("{place} [aria-label=\"Avoid {it.label}\"]")) }
 }
 
 test "both menus print just what can be ordered, as an ingredient goes and comes back" {
@@ -183,11 +222,11 @@ test "both menus print just what can be ordered, as an ingredient goes and comes
   ingredient = 1 + seed % 7
   for is_vegetarian in [false, true] {
     if is_vegetarian { tab.click("Vegetarian menu") }
-    expect printout(tab) == day_of(book, is_vegetarian).menu(book.whole_menu())
+    expect printout(tab) == day_of(book, Needs { is_vegetarian }).menu(book.whole_menu())
 
     toggle(tab, [book.entry(ingredient).name])
     book.entry(ingredient).is_sold_out = not book.entry(ingredient).is_sold_out
-    expect printout(tab) == day_of(book, is_vegetarian).menu(book.whole_menu())
+    expect printout(tab) == day_of(book, Needs { is_vegetarian }).menu(book.whole_menu())
   }
 }
 
@@ -223,20 +262,35 @@ test "on both menus, every order costs its printed base price plus its picks' pr
   tab = open_with(book)
   for is_vegetarian in [false, true] {
     if is_vegetarian { tab.click("Vegetarian menu") }
-    day = day_of(book, is_vegetarian)
-    paper = Map.of(dishes(tab), name => (name, printed(tab, name, ".choice")))
-    for row, section in book.whole_menu().parts.filter(it => not day.on_offer(it).is_empty()) {
-      for dish in day.on_offer(section) {
-        place = ".sections > :nth-child({row + 1}) [data-dish={dish.name}]"
-        figure = tab.texts(css("{place} :is(.price, .base)")).last() else panic("it has a price")
-        base = figure.words().list().filter_map(word => word.strip_prefix("฿")?.to_int())[0]
-        for plate in every_plate(dish, day.sold_out) {
-          if is_vegetarian and not plate.is_vegetarian { continue }
-          expect base + add_up(plate.order, paper[dish.name], paper) == plate.price
-        }
+    expect_sums(tab, book, day_of(book, Needs { is_vegetarian }))
+  }
+}
+
+fn expect_sums(tab: BrowserTab, book: Book, day: Day) {
+  paper = Map.of(dishes(tab), name => (name, printed(tab, name, ".choice")))
+  for row, section in book.whole_menu().parts.filter(it => not day.on_offer(it).is_empty()) {
+    for dish in day.on_offer(section) {
+      place = ".sections > :nth-child({row + 1}) [data-dish={dish.name}]"
+      figure = tab.texts(css("{place} :is(.price, .base)")).last() else panic("it has a price")
+      base = figure.words().list().filter_map(word => word.strip_prefix("฿")?.to_int())[0]
+      for plate in day.plates(dish) {
+        expect base + add_up(plate.order, paper[dish.name], paper) == plate.price
       }
     }
   }
+}
+
+test "a guest's menu prints just what suits and adds up, and the rest is listed under it" {
+  seed = u32(each(0..book_count))
+  book = ticked_book(seed)
+  tab = open_with(book)
+  expect printout(tab) == day_of(book, Needs {}).menu(book.whole_menu())
+
+  day = day_of(book, random_needs(seed))
+  choose(tab, ".guest", day.needs)
+  expect printout(tab) == day.menu(book.whole_menu())
+  expect tab.texts(css(".left-out dt")) == day.left_out(book.whole_menu())
+  expect_sums(tab, book, day)
 }
 
 // A dish is often in two sections, at different prices.
@@ -244,7 +298,7 @@ test "each printed dish opens at its own price, and offers just what can be had"
   seed = u32(each(0..book_count))
   book = random_book(seed)
   tab = open_with(book)
-  today = day_of(book, false)
+  today = day_of(book, Needs {})
   for row, section in book.whole_menu().parts.filter(it => not today.on_offer(it).is_empty()) {
     for dish in today.on_offer(section) {
       tab.click(css(".sections > :nth-child({row + 1}) [data-dish={dish.name}] button"))
@@ -256,9 +310,30 @@ test "each printed dish opens at its own price, and offers just what can be had"
   }
 }
 
+test "given a guest's needs, each dish's dialog offers just what suits" {
+  seed = u32(each(0..book_count))
+  book = ticked_book(seed)
+  tab = open_with(book)
+  (today, hers) = (day_of(book, Needs {}), day_of(book, random_needs(seed)))
+  for row, section in book.whole_menu().parts.filter(it => not today.on_offer(it).is_empty()) {
+    for dish in today.on_offer(section).filter(it => it.kind is :set | :dish) {
+      tab.click(css(".sections > :nth-child({row + 1}) [data-dish={dish.name}] button"))
+      choose(tab, "dialog", hers.needs)
+      expect_order(tab, dish, hers)
+      tab.click("Close")
+    }
+  }
+}
+
 fn expect_order(tab: BrowserTab, dish: Recipe, day: Day) {
   price = day.prices(dish).min() else {
-    expect tab.texts(css(".obstacles b, .total")) == ["This can't be made vegetarian today."]
+    refusal = if day.needs == Needs { is_vegetarian: true } {
+      "This can't be made vegetarian today."
+    } else {
+      "{dish.name} can't be made for this guest."
+    }
+
+    expect tab.texts(css(".obstacles b, .total")) == [refusal]
     return
   }
 
