@@ -28,12 +28,19 @@ pub fn Needs.admit(self, recipe: Recipe) -> Bool {
 // Gives a heading such as "Vegan menu without peanuts or soy".
 pub fn Needs.menu_title(self) -> Text {
   title = if @is_vegan { "Vegan menu" } else if @is_vegetarian { "Vegetarian menu" } else { "Menu" }
-  if @avoided.is_empty() { title } else { "{title} without {allergen_list(@avoided, last_joint: "or")}" }
+  if @avoided.is_empty() {
+    title
+  } else {
+    "{title} without {allergen_list(@avoided, last_joint: "or")}"
+  }
 }
 
 // Gives a few words such as "vegan, no peanuts, no soy".
 pub fn Needs.summary(self) -> Text {
   var words = @avoided.map(allergen => "no {allergen.label}")
-  if @has_diet() { words.insert(0, if @is_vegan { "vegan" } else { "vegetarian" }) }
+  if @has_diet() {
+    words.insert(0, if @is_vegan { "vegan" } else { "vegetarian" })
+  }
+
   if words.is_empty() { "none" } else { words.join(", ") }
 }

@@ -67,7 +67,7 @@ view LeftOutList(terms: Terms) {
     <aside class="card left-out" aria-label="Dishes that can't suit">
       <h2>"On today, but not for this guest"</h2>
       <dl>
-        for dish in @dishes {
+        for id, dish in @dishes key id {
           <dt>{dish.name}</dt>
           <dd>{dish.reasons.join(" ")}</dd>
         }

@@ -1,8 +1,12 @@
 // What must never happen to a guest or to the owner, stated from their side. These look at what's
 // on the plate, and not at how the rules got it there.
+import ./allergens { Allergen }
 import ./book { Book, Line, is_written_out }
+import ./following { is_from }
+import ./labels { Labels, are_labels_for, is_on_plate }
 import ./needs { Needs }
 import ./order { Order, is_complete }
+import ./picking { is_under_way }
 import ./recipe { Id, Recipe, Rule }
 import ./terms { Terms }
 
@@ -59,9 +63,9 @@ pub proof fn no_draft_is_served(
   }
 }
 
-// A vegetarian is never served meat, seafood or anything that hasn't been checked.
+// A vegetarian or a vegan is never served meat, seafood or anything that hasn't been checked.
 pub proof fn vegetarians_get_no_animal(recipe: Recipe, order: Order, terms: Terms) {
-  require is_complete(recipe, order, terms) and terms.needs.has_diet()
+  require is_complete(recipe, order, terms) and (terms.needs.is_vegetarian or terms.needs.is_vegan)
   claim not may_have_animal(order)
 
   prove every i in 0..order.picks.size {
@@ -71,9 +75,99 @@ pub proof fn vegetarians_get_no_animal(recipe: Recipe, order: Order, terms: Term
   }
 }
 
-// Each set, dish and sauce on a vegetarian's plate has some listed food in it, whatever was picked.
-pub proof fn vegetarians_get_no_mystery(recipe: Recipe, order: Order, terms: Terms) {
-  require is_complete(recipe, order, terms) and terms.needs.has_diet()
+spec fn is_ticked(book: Book, id: Id, allergen: Allergen) -> Bool {
+  book.entries.get(id) is some(entry)
+    and entry.kind is :ingredient(_)
+    and entry.allergens is some(ticks)
+    and ticks.has(allergen)
+}
+
+spec fn is_unticked_food(book: Book, id: Id) -> Bool {
+  book.entries.get(id) is some(entry)
+    and entry.kind is :ingredient(source)
+    and source != :request
+    and entry.allergens is none
+}
+
+// By what the owner has put in the book, this ingredient could harm or offend the guest.
+spec fn is_bad_for(needs: Needs, book: Book, id: Id) -> Bool {
+  is_from_the_sea = is_ticked(book, id, :fish) or is_ticked(book, id, :shellfish)
+  is_from_the_farm = is_ticked(book, id, :egg)
+    or is_ticked(book, id, :dairy)
+    or book.entries.get(id)?.kind == :ingredient(:egg_or_dairy)
+  needs.is_vegetarian and is_from_the_sea
+    or needs.is_vegan and (is_from_the_sea or is_from_the_farm)
+    or any allergen in needs.avoided { is_ticked(book, id, allergen) or is_unticked_food(book, id) }
+}
+
+// A guest never gets what she avoids or what may have it, however deep in a sauce it is. Nor is it
+// ever in an order that the dialog has half put together.
+pub proof fn nothing_bad_for_her_is_served(
+  book: Book,
+  recipe: Recipe,
+  order: Order,
+  terms: Terms,
+  id: Id,
+) {
+  require is_from(book, recipe) and is_bad_for(terms.needs, book, id)
+  require is_complete(recipe, order, terms) or is_under_way(recipe, order, terms)
+  claim not uses(order, id)
+
+  prove every i in 0..order.picks.size {
+    not (order.picks[i] is some(pick) and uses(pick, id))
+  } by {
+    if order.picks[i] is some(pick) {
+      nothing_bad_for_her_is_served(book, recipe.parts[i], pick, terms, id)
+    }
+  }
+}
+
+// Whatever is ticked on anything in any order, the dish's labels give it. And if something in it
+// has no tick, they say to ask. `given` is what `labels` is proved to return.
+pub proof fn the_labels_hide_nothing(
+  book: Book,
+  recipe: Recipe,
+  given: Labels,
+  order: Order,
+  terms: Terms,
+  id: Id,
+) {
+  require is_from(book, recipe) and are_labels_for(given, recipe, terms)
+  require is_complete(recipe, order, terms) and uses(order, id)
+  claim every it: Allergen {
+    if is_ticked(book, id, it) { given.contains.has(it) or given.depends.has(it) }
+  }
+
+  claim if is_unticked_food(book, id) { given.has_unknown }
+
+  what_is_used_is_on_the_plate(book, recipe, order, terms, id)
+}
+
+proof fn what_is_used_is_on_the_plate(
+  book: Book,
+  recipe: Recipe,
+  order: Order,
+  terms: Terms,
+  id: Id,
+) {
+  require is_from(book, recipe) and is_complete(recipe, order, terms) and uses(order, id)
+  claim every it: Allergen {
+    if is_ticked(book, id, it) { is_on_plate(:allergen(it), recipe, order) }
+  }
+
+  claim if is_unticked_food(book, id) { is_on_plate(:unknown, recipe, order) }
+
+  if order.picks.find_where(it => it is some(pick) and uses(pick, id)) is some(at) {
+    if order.picks[at] is some(pick) {
+      what_is_used_is_on_the_plate(book, recipe.parts[at], pick, terms, id)
+    }
+  }
+}
+
+// If a guest has any need, each set, dish and sauce on her plate has some listed food in it,
+// whatever was picked.
+pub proof fn careful_guests_get_no_mystery(recipe: Recipe, order: Order, terms: Terms) {
+  require is_complete(recipe, order, terms) and terms.needs != Needs {}
   claim not has_mystery(order)
   claim if recipe.brings_food() { has_food(order) }
 
@@ -82,7 +176,7 @@ pub proof fn vegetarians_get_no_mystery(recipe: Recipe, order: Order, terms: Ter
       not has_mystery(pick) and if recipe.parts[i].brings_food() { has_food(pick) }
     }
   } by {
-    if order.picks[i] is some(pick) { vegetarians_get_no_mystery(recipe.parts[i], pick, terms) }
+    if order.picks[i] is some(pick) { careful_guests_get_no_mystery(recipe.parts[i], pick, terms) }
   }
 
   // Such a choice has more picks than it has options that aren't food.
@@ -91,9 +185,9 @@ pub proof fn vegetarians_get_no_mystery(recipe: Recipe, order: Order, terms: Ter
   }
 }
 
-// What lists nothing, or only optional extras, is never called vegetarian.
-pub proof fn the_unknown_is_not_vegetarian(recipe: Recipe, order: Order, terms: Terms) {
-  require recipe.kind is :set | :dish | :sauce and terms.needs.has_diet()
+// What lists nothing, or only optional extras, is never called vegetarian or free of an allergen.
+pub proof fn the_unknown_meets_no_need(recipe: Recipe, order: Order, terms: Terms) {
+  require recipe.kind is :set | :dish | :sauce and terms.needs != Needs {}
   require every part in recipe.parts { part.kind is :choice(Rule { least: 0, .. }) }
   claim not is_complete(recipe, order, terms)
 }

@@ -38,6 +38,8 @@ fn add_troubles(
   edit troubles: Map<Text, Set<Text>>,
   is_outermost: Bool = false,
 ) {
+  claim troubles.is_empty() == ((old troubles).is_empty() and is_makeable(recipe, terms))
+
   if can_make(recipe, terms) { return }
   if own_trouble(recipe, terms) is some(trouble) {
     edit places = troubles.get_or_insert(trouble, Set())
@@ -47,7 +49,11 @@ fn add_troubles(
 
   var holders: List<Text> = if is_outermost or recipe.is_choice() { [] } else { [recipe.name] }
   holders.extend(inside)
-  for part in recipe.parts {
+  spec had_none = troubles.is_empty()
+  for at, part in recipe.parts {
+    invariant troubles.is_empty()
+      == (had_none and recipe.parts[..at].all(it => is_makeable(it, terms)))
+
     // A guest isn't told of an option that's a draft.
     if not (recipe.is_choice() and waits_for_draft(part)) {
       add_troubles(part, terms, holders, edit troubles)
