@@ -85,6 +85,8 @@ fn orders_of(recipe: Recipe, terms: Terms, concern: Concern) -> Orders {
   var open = 0, free = 0, is_in_a_part = false
   for at, part in recipe.parts {
     invariant free <= open and open == count_makeable(recipe.parts[..at], terms)
+
+    // An order can go without it only if there are enough of these parts to meet the rule.
     invariant free == recipe.parts[..at].count(it => can_lack(concern, it, terms))
     invariant is_in_a_part == recipe.parts[..at].any(it => can_have(concern, it, terms))
     invariant is_in_a_part or free == open

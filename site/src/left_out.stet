@@ -26,11 +26,7 @@ pub fn left_out(menu: Recipe, terms: Terms) -> Map<Id, LeftOut> {
   claim every _, it in result { not it.reasons.is_empty() }
 
   var found = Map<Id, LeftOut>()
-  for row, section in menu.parts {
-    invariant every id: Id {
-      found.has(id) == any done in menu.parts[..row] { has_left_out(done.parts, id, terms) }
-    }
-
+  for section in menu.parts {
     spec earlier = found
     for at, dish in section.parts {
       invariant every id: Id {

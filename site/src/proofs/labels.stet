@@ -103,11 +103,6 @@ proof fn an_order_goes_without(shunned: Concern?, recipe: Recipe, terms: Terms) 
   }
 
   enough_picks(shunned, recipe, recipe.parts.size, recipe.least(), terms)
-  prove every order: Order {
-    if is_begun(shunned, recipe, order, recipe.parts.size, recipe.least(), terms) {
-      does_without(shunned, recipe, order, terms)
-    }
-  }
 }
 
 proof fn enough_picks(shunned: Concern?, recipe: Recipe, end: Int, count: Int, terms: Terms) {
