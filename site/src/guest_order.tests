@@ -65,7 +65,7 @@ test "an open order follows what another tab ticks" {
   expect counter.texts(css(".obstacles :is(b, p)")) == [
     "Green curry can't be made for this guest.",
     "Curry paste has no suitable option today.",
-    "Allergens are unknown for Lemongrass (in House paste, in Jay paste).",
+    "Allergens are unknown for Lemongrass (in House paste and Jay paste).",
     "Shrimp paste has peanuts (in House paste).",
     took_out("Jay paste"),
   ]

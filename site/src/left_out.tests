@@ -26,6 +26,17 @@ test "the dishes that can't suit are listed under the menu with their reasons, o
   expect not tab.is_visible(css(".left-out"))
 }
 
+test "places that aren't each inside the next are a plain list" {
+  tab = open_tab("/")
+  tab.click("Avoid fish")
+  expect listed(tab)[..2] == [
+    "Fisherman's supper",
+    "From the boat has no suitable option today. "
+      + "Fish sauce has fish (in Nam jim, Grilled squid, Tamarind prawns and Lime sea bass). "
+      + "Sea bass has fish (in Lime sea bass).",
+  ]
+}
+
 test "a choice that two needs leave empty says what's wrong with each option" {
   tab = open_tab("/")
   for allergen in ["fish", "soy"] { tab.click("Avoid {allergen}") }

@@ -12,7 +12,8 @@ pub fn why_not(recipe: Recipe, terms: Terms) -> List<Text> {
   var sentences = List<Text>()
   for obstacle in obstacles(recipe, terms) {
     // The outermost place is the recipe itself, which the reader is already looking at.
-    sentences.push(sentence(obstacle.trouble, obstacle.inside[..max(obstacle.inside.size - 1, 0)]))
+    inside = obstacle.inside[..max(obstacle.inside.size - 1, 0)]
+    sentences.push(sentence(obstacle.trouble, inside, is_nested: true))
   }
 
   sentences
@@ -25,9 +26,21 @@ pub fn why_unsuitable(recipe: Recipe, terms: Terms) -> List<Text> {
 
   if not can_make(recipe, terms.for_anyone()) { return why_not(recipe, terms) }
 
-  var troubles = Map<Text, Set<Text>>()
+  var troubles = Map<Text, Places>()
   add_troubles(recipe, terms, [], edit troubles, is_outermost: true)
-  troubles.map((trouble, inside) => sentence(trouble, inside.keys()))
+  troubles.map((trouble, places) => sentence(trouble, places.names.keys(), places.is_nested))
+}
+
+// The sauces and dishes that a trouble is in. They're nested if each is inside the next.
+data Places { names: Set<Text> = Set(), is_nested: Bool = true }
+
+// `inside` is one way out from the trouble, so each of those is inside the next.
+fn Places.add(edit self, inside: [Text]) {
+  earlier = @names.size
+  for name in inside { @names.add(name) }
+  if @names.size > earlier {
+    @is_nested = @names.size <= inside.size and @names.keys() == Set.of(inside).keys()
+  }
 }
 
 // The outermost recipe isn't named as a place, since the reader is already looking at it.
@@ -35,15 +48,14 @@ fn add_troubles(
   recipe: Recipe,
   terms: Terms,
   inside: [Text],
-  edit troubles: Map<Text, Set<Text>>,
+  edit troubles: Map<Text, Places>,
   is_outermost: Bool = false,
 ) {
   claim troubles.is_empty() == ((old troubles).is_empty() and is_makeable(recipe, terms))
 
   if can_make(recipe, terms) { return }
   if own_trouble(recipe, terms) is some(trouble) {
-    edit places = troubles.get_or_insert(trouble, Set())
-    for name in inside { places.add(name) }
+    troubles.get_or_insert(trouble, Places {}).add(inside)
     if not terms.allows(recipe) { return }
   }
 
@@ -61,9 +73,9 @@ fn add_troubles(
   }
 }
 
-fn sentence(trouble: Str, inside: [Text]) -> Text {
+fn sentence(trouble: Str, inside: [Text], is_nested: Bool) -> Text {
   if inside.is_empty() { return "{trouble}." }
-  "{trouble} ({inside.map(name => "in {name}").join(", ")})."
+  "{trouble} (in {if is_nested { inside.join(", in ") } else { listed(inside, "and") }})."
 }
 
 // `inside` names what holds it, from the innermost outward.

@@ -43,10 +43,29 @@ test "a guest's reason goes down into a short choice, and names each sauce that 
   expect why_unsuitable(curry(), avoiding([:soy])) == [
     "Allergens are unknown for Coconut (in Coconut milk).",
     "Paste has no suitable option today.",
-    "Allergens are unknown for Chilli (in House paste, in Jay paste).",
+    "Allergens are unknown for Chilli (in House paste and Jay paste).",
     "Allergens are unknown for Shrimp (in Kapi, in House paste).",
     "Allergens are unknown for Miso (in Jay paste).",
   ]
+}
+
+fn for_a_vegetarian(parts: List<Recipe>) -> Text {
+  why_unsuitable(dish("Soup", 0, parts), Terms {}.for_vegetarian()).join(" ")
+}
+
+test "places read as nested only if each is inside the next" {
+  pork = food("Pork", :meat)
+  (jam, oil) = (sauce("Jam", [pork]), sauce("Oil", [pork]))
+  broth = sauce("Broth", [jam])
+  expect for_a_vegetarian([broth, jam, pork]) == "Pork isn't vegetarian (in Jam, in Broth)."
+  expect for_a_vegetarian([jam, broth]) == "Pork isn't vegetarian (in Jam, in Broth)."
+  expect for_a_vegetarian([broth, oil, broth]) == "Pork isn't vegetarian (in Jam, Broth and Oil)."
+  expect for_a_vegetarian([broth, sauce("Dip", [jam])])
+    == "Pork isn't vegetarian (in Jam, Broth and Dip)."
+
+  // The broth is met first, and it isn't inside the jam.
+  expect for_a_vegetarian([sauce("Broth", [pork, jam])])
+    == "Pork isn't vegetarian (in Broth and Jam)."
 }
 
 test "it names an option that has run out, and not one that's a draft" {
