@@ -122,3 +122,19 @@ test "an order from an older book names its food as unknown, and not its request
   tab.click("Som tam")
   expect allergens(tab) == ["unknown for Green papaya, Lime and Fish sauce"]
 }
+
+test "on a phone, a struck-through name keeps to one line, above its reason" {
+  tab = open_tab("/")
+  tab.click("Avoid gluten")
+  tab.click("Sunset for two")
+  option = `.gone:has([aria-label="Mains: Pad kra pao"])`
+  (name, reason) = (css("{option} .name"), css("{option} small"))
+  expect tab.bounding_box(reason).x > tab.bounding_box(name).x + tab.bounding_box(name).width
+
+  (width, height) = each((320, 640), (390, 844), (844, 390))
+  tab.resize(width, height)
+  (above, below) = (tab.bounding_box(name), tab.bounding_box(reason))
+  expect above.height == tab.bounding_box(css(".answer .name", text: "Satay")).height
+  expect below.y >= above.y + above.height and below.x == above.x
+  expect not tab.overflows_horizontally(css("dialog"))
+}

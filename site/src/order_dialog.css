@@ -42,3 +42,9 @@ li:first-child { font-weight: 700 }
 
   h2 { flex: 1 1 70% }
 }
+
+/* On a phone, held either way, a reason goes under its option's name, which it would squeeze. */
+@media (width < 44rem), (height < 30rem) {
+  .gone { display: grid; grid-template-columns: auto 1fr; row-gap: 0 }
+  .gone small { grid-column: 2 }
+}
