@@ -19,6 +19,7 @@ pub data Entry is Json {
   is_sold_out: Bool = false,
   is_ready: Bool = true,
   allergens: Ticks = none,
+  stand_in: Id? = none,
 }
 
 pub data Book is Json { entries: Map<Id, Entry> }
@@ -87,6 +88,11 @@ pub fn Entry.uses(self, id: Id) -> Bool { @lines.any(line => line.part == id) }
 // The entries that have a line for this one.
 pub fn Book.users(self, id: Id) -> List<Id> {
   @entries.keys().filter(user => @entry(user).uses(id))
+}
+
+// The ingredients that name this one as their stand-in.
+pub fn Book.stands_in_for(self, id: Id) -> List<Id> {
+  @entries.keys().filter(other => @entry(other).stand_in == id)
 }
 
 // The recipe has just what the book says, with nothing added, dropped or repriced at any level.

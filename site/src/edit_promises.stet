@@ -41,8 +41,8 @@ pub proof fn stock_changes_no_recipe(
 }
 
 // Short of deleting an entry or replacing the book, no edit changes by the way whether a thing is
-// sold out or ready, what an ingredient is or has in it, which parts a recipe has or what they
-// cost.
+// sold out or ready, what an ingredient is or has in it, what stands in for it, which parts a
+// recipe has or what they cost.
 pub proof fn nothing_changes_by_the_way(change: Edit, before: Book, after: Book, id: Id) {
   require makes_sense(change, before) and is_made(change, before, after)
   require before.entries.has(id)
@@ -56,6 +56,7 @@ pub proof fn nothing_changes_by_the_way(change: Edit, before: Book, after: Book,
     or change == :mark(id, now.is_sold_out)
   claim now.is_ready == was.is_ready or change == :set_ready(id, now.is_ready)
   claim now.allergens == was.allergens or change is :tick(ticked, _, _) and ticked == id
+  claim now.stand_in == was.stand_in or change == :set_stand_in(id, now.stand_in)
   claim if was.kind is :ingredient(_) and now.kind != was.kind {
     now.kind is :ingredient(source) and change == :set_source(id, source)
   }

@@ -14,12 +14,16 @@ pub spec fn makes_sense(change: Edit, book: Book) -> Bool {
     :set_ready(id, _) => book.entries.has(id)
     :set_rule(id, _) => book.entries.get(id)?.kind is some(:choice(_))
     :set_source(id, _) | :tick(id, _, _) => book.entries.get(id)?.kind is some(:ingredient(_))
+    :set_stand_in(id, stand_in) => book.entries.has(id)
+      and if stand_in is some(other) { book.entries.has(other) }
     :add_line(outer, part) => book.entries.has(outer) and book.entries.has(part)
     :add_new(outer, _, _) | :remove_line(outer, _) => book.entries.has(outer)
     :set_price(outer, part, _) => has_line(book, outer, part)
     :move_line(outer, part, before) => has_line(book, outer, part)
       and if before is some(next) { next != part and has_line(book, outer, next) }
-    :delete(id) => every user, _ in book.entries { not has_line(book, user, id) }
+    :delete(id) => every user, entry in book.entries {
+      not has_line(book, user, id) and entry.stand_in != id
+    }
   }
 }
 
@@ -61,6 +65,7 @@ pub spec fn the_entry(change: Edit) -> Id? {
     :mark(id, _) | :rename(id, _) | :set_note(id, _) | :set_emoji(id, _) => id
     :set_ready(id, _) | :set_rule(id, _) | :set_source(id, _) | :set_price(id, _, _) => id
     :add_line(id, _) | :move_line(id, _, _) | :remove_line(id, _) | :tick(id, _, _) => id
+    :set_stand_in(id, _) => id
     :restock | :replace(_) | :delete(_) | :add_new(_, _, _) => none
   }
 }
@@ -79,6 +84,7 @@ pub spec fn has_changed(id: Id, change: Edit, before: Book, after: Book) -> Bool
     :set_source(_, source) => now == Entry { ..was, kind: :ingredient(source) }
     :tick(_, box, is_ticked) => now
       == Entry { ..was, allergens: after_press(was.allergens, box, is_ticked) }
+    :set_stand_in(_, stand_in) => now == Entry { ..was, stand_in }
     :add_line(_, part) => has_only_new_lines and now.lines == was.lines + [Line { part, price: 0 }]
     :remove_line(_, part) =>
       has_only_new_lines and now.lines == was.lines.filter(line => line.part != part)

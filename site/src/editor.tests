@@ -96,7 +96,7 @@ test "what an entry's form says about vegetarians goes by today's pantry" {
 test "the list of what an ingredient can be says which are vegetarian" {
   tab = open_tab("/")
   open_entry(tab, ["Pantry 43", "Banana ingredient"])
-  expect tab.texts(css("select option")) == [
+  expect tab.texts(css("label:not(.stand-in) option")) == [
     "From the sea (not vegetarian)", "Meat (not vegetarian)", "Egg and dairy (vegetarian)",
     "Plants (vegetarian)", "Requests (vegetarian)", "Not checked (not vegetarian)",
   ]

@@ -19,6 +19,7 @@ pub type Edit =
   | set_rule(id: Id, rule: Rule)
   | set_source(id: Id, source: Source)
   | tick(id: Id, box: Allergen?, is_ticked: Bool)
+  | set_stand_in(id: Id, stand_in: Id?)
   | add_line(outer: Id, part: Id)
   | add_new(outer: Id, name: Text, kind: Kind)
   | set_price(outer: Id, part: Id, price: Price)
@@ -69,6 +70,10 @@ fn make(edit book: Book, change: Edit) fails Fault {
     :set_rule(id, rule) => refine(edit existing(edit book, id), :choice(rule))
     :set_source(id, source) => refine(edit existing(edit book, id), :ingredient(source))
     :tick(id, box, is_ticked) => tick(edit existing(edit book, id), box, is_ticked)
+    :set_stand_in(id, stand_in) => {
+      if stand_in is some(other) and not book.entries.has(other) { fail Fault.gone }
+      existing(edit book, id).stand_in = stand_in
+    }
     :add_line(outer, part) => {
       if not book.entries.has(part) { fail Fault.gone }
       existing(edit book, outer).lines.push(Line { part })
@@ -109,6 +114,7 @@ fn move_line(edit entry: Entry, part: Id, before: Id?) fails Fault {
 // If deleting the fish sauce took it out of every dish, they would all turn vegetarian unnoticed.
 fn delete(edit book: Book, id: Id) fails Fault {
   if book.users(id).first() is some(user) { fail Fault.in_use(book.entry(user).name) }
+  if book.stands_in_for(id).first() is some(other) { fail Fault.stands_in(book.entry(other).name) }
   book.entries.retain((other, _) => other != id)
 }
 

@@ -39,6 +39,33 @@ test "only what nothing uses can be deleted, and never the menu itself" {
   expect book.entries.size == sample_book().entries.size
 }
 
+test "a stand-in is another ingredient, and neither of them is a request" {
+  var book = sample_book()
+  (lime, tamarind) = (named(book, "Lime"), named(book, "Tamarind"))
+  apply(edit book, :set_stand_in(lime, tamarind))
+  before = copy book
+
+  other = named(book, each("Mild", "Nam jim", "Som tam", "Heat"))
+  expect apply(edit book, :set_stand_in(lime, other)) fails Fault.bad_stand_in(_, "Lime")
+  expect apply(edit book, :set_stand_in(other, lime)) fails Fault.bad_stand_in("Lime", _)
+  expect apply(edit book, :set_source(each(lime, tamarind), :request)) fails Fault.bad_stand_in(
+    "Tamarind",
+    "Lime",
+  )
+  expect apply(edit book, :set_stand_in(lime, lime)) fails Fault.unreadable
+  expect apply(edit book, :set_stand_in(lime, 999)) fails Fault.gone
+  expect book == before
+}
+
+test "a stand-in can't be deleted, but what it stands in for can" {
+  var book = Book("Café")
+  lime = book.add(Entry { name: "Lime", kind: :ingredient(:plant) })
+  lemon = book.add(Entry { name: "Lemon", kind: :ingredient(:plant), stand_in: lime })
+  expect apply(edit book, :delete(lime)) fails Fault.stands_in("Lemon")
+  apply(edit book, :delete(lemon))
+  apply(edit book, :delete(lime))
+}
+
 test "nothing can be added to an entry that another tab has just deleted" {
   var book = Book("Café")
   soup = book.add(Entry { name: "Soup", kind: :dish })

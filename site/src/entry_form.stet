@@ -4,13 +4,14 @@ import ./advice { Advice }
 import ./allergens { Allergen, has_tick, says_none }
 import ./book { Entry, Line, menu_id }
 import ./cafe
-import ./kinds { is_dish_or_set, noun }
+import ./kinds { can_be_swapped, is_dish_or_set, noun }
 import ./lines_form { LinesForm }
 import ./listing { vegetarian_label }
 import ./numbering { numbered }
 import ./outline { path_to }
 import ./reasons { why_not }
 import ./recipe { Id, Rule, Source }
+import ./suggestions { possible_stand_ins }
 import ./wording { rule_text }
 
 pub view EntryForm(id: Id, entry: Entry, path: Str, on.go: Text) {
@@ -50,6 +51,7 @@ pub view EntryForm(id: Id, entry: Entry, path: Str, on.go: Text) {
       </label>
       <AllergenFields id={id} entry={entry}/>
     }
+    if can_be_swapped(entry.kind) { <StandInField id={id} stand_in={entry.stand_in}/> }
     if is_dish_or_set(entry.kind) { <SaleFields id={id} is_ready={entry.is_ready}/> }
     if not @is_heading { <Today id={id}/> }
   </section>
@@ -89,6 +91,18 @@ view AllergenFields(id: Id, entry: Entry) {
       <p class="warning">"Its allergens are unknown, so it may have any of them."</p>
     }
   </fieldset>
+}
+
+view StandInField(id: Id, stand_in: Id?) {
+  live chosen = if stand_in is some(other) { "{other}" } else { "" }
+
+  <label class="stand-in">
+    "Stand-in"
+    <select value={@chosen} on.change={cafe.change(:set_stand_in(id, value.to_int()))}>
+      <option value="">"None"</option>
+      for it in possible_stand_ins(cafe.book, id) { <option value="{it.id}">{it.name}</option> }
+    </select>
+  </label>
 }
 
 view SaleFields(id: Id, is_ready: Bool) {
@@ -176,19 +190,25 @@ view Today(id: Id) {
 
 view Uses(id: Id, on.go: Text) {
   live users = cafe.book.users(id)
+  live stands_in_for = cafe.book.stands_in_for(id)
 
   <section class="card row uses">
-    if @users.is_empty() {
+    if @users.is_empty() and @stands_in_for.is_empty() {
       <span class="muted">"Nothing uses this, so it isn't on the menu."</span>
       <button class="danger end" on.click={cafe.change(:delete(id))}>"Delete for good"</button>
     } else {
-      <span class="muted">"Used in"</span>
-      for user in @users {
-        <button class="small" on.click={on.go(path_to(cafe.book, user))}>
-          {cafe.book.entries.get(user)?.name else ""}
-        </button>
-      }
+      <Links label="Used in" ids={@users} on.go={on.go(value)}/>
+      <Links label="Stands in for" ids={@stands_in_for} on.go={on.go(value)}/>
       if @users.size > 1 { <span class="muted">"A change here shows in each."</span> }
     }
   </section>
+}
+
+view Links(label: Str, ids: List<Id>, on.go: Text) {
+  if not ids.is_empty() { <span class="muted">{label}</span> }
+  for id in ids {
+    <button class="small" on.click={on.go(path_to(cafe.book, id))}>
+      {cafe.book.entries.get(id)?.name else ""}
+    </button>
+  }
 }

@@ -29,6 +29,9 @@ pub fn is_in_pantry(kind: Kind) -> Bool { kind is :ingredient(_) | :sauce }
 
 pub fn can_run_out(kind: Kind) -> Bool { is_in_pantry(kind) or kind == :dish }
 
+// Only these can have a stand-in, or be one.
+pub fn can_be_swapped(kind: Kind) -> Bool { kind is :ingredient(source) and source != :request }
+
 pub fn is_dish_or_set(kind: Kind) -> Bool { kind is :dish | :set }
 
 // A dish may share its name with an ingredient, and a choice or a section with anything.

@@ -12,9 +12,10 @@ pub fn outline(book: Book) -> List<Item> {
   var items: List<Item> = [Item { ..item(book, "", Line { part: menu_id }), starts_open: true }]
   ids = book.entries.keys().sorted_by(id => book.entry(id).name.lower_ascii())
   used = Set.of(book.entries.values().flat_map(entry => entry.lines.map(line => line.part)))
+  stand_ins = Set.of(book.entries.values().filter_map(entry => entry.stand_in))
 
   in_pantry = ids.filter(id => is_in_pantry(book.entry(id).kind))
-  unused = ids.filter(id => id != menu_id and not used.has(id))
+  unused = ids.filter(id => id != menu_id and not used.has(id) and not stand_ins.has(id))
   if not in_pantry.is_empty() { items.push(folder(book, "pantry", "Pantry", in_pantry)) }
   if not unused.is_empty() { items.push(folder(book, "unused", "Not in use", unused)) }
   items
@@ -76,6 +77,7 @@ pub fn crumbs(book: Book, path: Str) -> List<Crumb> {
 // Finds one of an entry's rows.
 pub fn path_to(book: Book, id: Id) -> Text {
   if id == menu_id { return menu_path }
-  user = book.users(id).last() else return "unused/{id}"
+  user = book.users(id).last()
+    else return if book.stands_in_for(id).is_empty() { "unused/{id}" } else { "pantry/{id}" }
   "{path_to(book, user)}/{id}"
 }

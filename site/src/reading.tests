@@ -52,6 +52,18 @@ pub fn tick(tab: BrowserTab, ingredient: Str, box: Str) {
   show_menu(tab)
 }
 
+// Picks an ingredient's stand-in on its form, or "None", and goes back to the menu.
+pub fn name_stand_in(tab: BrowserTab, ingredient: Str, stand_in: Str) {
+  open_ingredient(tab, ingredient)
+  tab.type("Stand-in", stand_in)
+  show_menu(tab)
+}
+
+// The stand-in that the open form shows.
+pub fn stand_in_shown(tab: BrowserTab) -> Text {
+  tab.texts(css(".stand-in [value='{tab.value("Stand-in")}']")).join(", ")
+}
+
 // This is for the sample café, whose Pantry folder has 43 entries.
 pub fn open_ingredient(tab: BrowserTab, name: Str) {
   open_entry(tab, [])
@@ -63,12 +75,12 @@ pub fn open_ingredient(tab: BrowserTab, name: Str) {
   open_entry(tab, ["{name} {if is_known { "ingredient" } else { "allergens unknown" }}"])
 }
 
-// The sample as the page saved it before it had allergens.
+// The sample as the page saved it before it had allergens or stand-ins.
 pub fn open_with_older_sample() -> BrowserTab {
   var book = sample_book()
   for _, edit entry in book.entries { entry.allergens = none }
-  saved = json.encode(book).replace(`,"allergens":null`, "")
-  expect not saved.contains("allergens")
+  saved = json.encode(book).replace(`,"allergens":null,"stand_in":null`, "")
+  expect not saved.contains("allergens") and not saved.contains("stand_in")
 
   tab = open_blank_tab()
   tab.store(:local, "book", saved)

@@ -2,7 +2,9 @@
 import json
 import unicode
 import ./book { Book, Entry, Line, menu_id }
-import ./kinds { can_hold, charges_for_parts, is_dish_or_set, is_in_pantry, need_different_names }
+import ./kinds {
+  can_be_swapped, can_hold, charges_for_parts, is_dish_or_set, is_in_pantry, need_different_names,
+}
 import ./recipe { Id }
 import ./twins { mend_names }
 
@@ -16,11 +18,13 @@ pub type Fault =
   | unreadable
   | gone
   | in_use(by: Text)
+  | stands_in(ingredient: Text)
   | blank_name
   | same_name(Text)
   | same_dish_name(Text)
   | listed_twice(part: Text, outer: Text)
   | misplaced(part: Text, outer: Text)
+  | bad_stand_in(stand_in: Text, ingredient: Text)
   | contains_itself(Text)
   | too_large
 
@@ -29,21 +33,25 @@ pub fn Fault.message(self) -> Text {
     :unreadable => "That isn't a recipe book from this page."
     :gone => "That has been deleted."
     :in_use(user) => "Take it out of {user} before you delete it."
+    :stands_in(ingredient) => "It's the stand-in for {ingredient}, so it can't be deleted."
     :blank_name => "Everything needs a name."
     :same_name(name) => "The pantry already has {name}."
     :same_dish_name(name) => "There's already a dish or a set called {name}."
     :listed_twice(part, outer) => "{outer} already has {part}."
     :misplaced(part, outer) => "{part} can't go in {outer}."
+    :bad_stand_in(stand_in, ingredient) => "{stand_in} can only stand in for {ingredient} if both are ingredients, and neither is a request."
     :contains_itself(name) => "{name} would end up inside itself."
     :too_large => "That would make the menu too large or too deeply nested to work out."
   }
 }
 
-// The book has its menu, good names and lines, no loops, and a size that can be worked out.
+// The book has its menu, good names, lines and stand-ins, no loops, and a size that can be worked
+// out.
 pub spec fn is_sound(book: Book) -> Bool {
   book.entries.get(menu_id)?.kind == :menu
     and has_good_names(book)
     and every _, entry in book.entries { has_good_lines(book, entry) }
+    and has_good_stand_ins(book)
     and every id, _ in book.entries { fits(book, id, 24) }
     and book.entries.keys().sum(id => count_parts(book, id, 24)) <= 100_000
 }
@@ -70,6 +78,19 @@ pub spec fn has_good_lines(book: Book, entry: Entry) -> Bool {
       and can_hold(entry.kind, part.kind)
       and (line.price == 0 or charges_for_parts(entry.kind))
       and every earlier in 0..at { entry.lines[earlier].part != line.part }
+  }
+}
+
+// A stand-in is another entry. Both are ingredients, and neither is a request.
+pub spec fn has_good_stand_ins(book: Book) -> Bool {
+  every id, entry in book.entries {
+    if entry.stand_in is some(other) {
+      other != id
+        and entry.kind is :ingredient(source)
+        and source != :request
+        and book.entries.get(other)?.kind is some(:ingredient(other_source))
+        and other_source != :request
+    }
   }
 }
 
@@ -103,6 +124,8 @@ pub fn check(book: Book) fails Fault {
 
     check_lines(book, entry)
   }
+
+  check_stand_ins(book)
 
   var path = List<Id>(), parts = 0
   for id, _ in book.entries {
@@ -164,6 +187,19 @@ fn check_lines(book: Book, entry: Entry) fails Fault {
     if not can_hold(entry.kind, part.kind) { fail Fault.misplaced(part.name, entry.name) }
     if seen.has(line.part) { fail Fault.listed_twice(part.name, entry.name) }
     seen.add(line.part)
+  }
+}
+
+fn check_stand_ins(book: Book) fails Fault {
+  claim succeeds == has_good_stand_ins(book)
+
+  for id, entry in book.entries {
+    other = entry.stand_in else continue
+    stand_in = book.entries.get(other) else fail Fault.unreadable
+    if other == id { fail Fault.unreadable }
+    if not can_be_swapped(entry.kind) or not can_be_swapped(stand_in.kind) {
+      fail Fault.bad_stand_in(stand_in.name, entry.name)
+    }
   }
 }
 

@@ -34,6 +34,12 @@ test "a line has to name something that exists, belongs there and isn't there al
   expect check(book) fails Fault.misplaced("Café", "Soup")
 }
 
+test "a file whose stand-in isn't in it is refused" {
+  var book = Book("Café")
+  _ = book.add(Entry { name: "Lime", kind: :ingredient(:plant), stand_in: 99 })
+  expect read(json.encode(book)) fails Fault.unreadable
+}
+
 test "a small book that doubles at each level is refused" {
   var book = Book("Café"), level = List<Id>()
   for i in 0..20 {

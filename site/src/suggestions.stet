@@ -1,9 +1,9 @@
-// What to offer when the owner types the name of something to add.
+// What to offer when the owner types the name of something to add, or picks a stand-in.
 import text_search
 import unicode
 import ./book { Book }
 import ./edits { Edit }
-import ./kinds { can_hold, need_different_names, noun }
+import ./kinds { can_be_swapped, can_hold, need_different_names, noun }
 import ./names { tidy }
 import ./recipe { Id, Kind, Rule }
 
@@ -88,6 +88,16 @@ fn new_entries(book: Book, outer: Id, name: Str) -> List<Suggestion> {
     detail: "“{name}”",
     change: :add_new(outer, name, kind),
   })
+}
+
+pub data Candidate { key id: Id, name: Text }
+
+// What could stand in for an ingredient, in the order of the alphabet.
+pub fn possible_stand_ins(book: Book, ingredient: Id) -> List<Candidate> {
+  book.entries.keys()
+    .filter(id => id != ingredient and can_be_swapped(book.entry(id).kind))
+    .map(id => Candidate { id, name: book.entry(id).name })
+    .sorted_by(it => it.name.lower_ascii())
 }
 
 fn is_same_name(a: Str, b: Str) -> Bool { name_key(a) == name_key(b) }
