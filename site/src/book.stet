@@ -2,9 +2,9 @@
 // once, however many others use it.
 import json { Json }
 import ./allergens { Ticks }
-import ./kinds { can_run_out, is_dish_or_set }
+import ./kinds { can_run_out, has_fixed_parts, is_dish_or_set }
 import ./needs { Needs }
-import ./recipe { Id, Kind, Price, Recipe, is_unknown_ingredient }
+import ./recipe { Id, Kind, Price, Recipe, Swap, is_unknown_ingredient }
 import ./terms { Terms }
 
 // The price belongs to the line, so a dish can cost ฿120 by itself and come free in a set.
@@ -95,7 +95,24 @@ pub fn Book.stands_in_for(self, id: Id) -> List<Id> {
   @entries.keys().filter(other => @entry(other).stand_in == id)
 }
 
-// The recipe has just what the book says, with nothing added, dropped or repriced at any level.
+// What the kitchen reaches for while this ingredient is sold out and its stand-in isn't.
+pub fn Book.swap_for(self, id: Id) -> Swap? {
+  usual = try @entries.get(id)
+  stand_in = try usual.stand_in
+  other = try @entries.get(stand_in)
+  if not usual.is_sold_out or other.is_sold_out { return none }
+  Swap { stand_in, name: other.name, in_place_of: usual.name }
+}
+
+// Only a fixed part is ever swapped.
+pub fn Book.swap_in(self, outer: Kind, line: Line) -> Swap? {
+  if has_fixed_parts(outer) { @swap_for(line.part) } else { none }
+}
+
+pub fn Line.after(self, swap: Swap?) -> Line { Line { ..self, part: swap?.stand_in else @part } }
+
+// The recipe has just what the book says, with today's swaps. Nothing else is added, dropped or
+// repriced at any level.
 pub spec fn is_written_out(recipe: Recipe, book: Book, line: Line) -> Bool {
   entry = book.entries.get(line.part) else return false
   recipe.id == line.part
@@ -105,16 +122,23 @@ pub spec fn is_written_out(recipe: Recipe, book: Book, line: Line) -> Bool {
     and recipe.is_draft == entry.is_draft()
     and recipe.allergens == entry.allergens
     and recipe.parts.size == entry.lines.size
-    and every i in 0..recipe.parts.size { is_written_out(recipe.parts[i], book, entry.lines[i]) }
+    and every i in 0..recipe.parts.size {
+      recipe.parts[i].swap == book.swap_in(entry.kind, entry.lines[i])
+        and is_written_out(recipe.parts[i], book, entry.lines[i].after(recipe.parts[i].swap))
+    }
 }
 
-// The book has to be sound, or this may never end. See soundness.stet.
-pub fn Book.write_out(self, line: Line) -> Recipe {
-  claim is_written_out(result, self, line)
+// Gives the recipe as it's made today, so prices, diets and allergens all go by its stand-ins. The
+// book has to be sound, or this may never end. See soundness.stet.
+pub fn Book.write_out(self, line: Line, swap: Swap? = none) -> Recipe {
+  claim is_written_out(result, self, line) and result.swap == swap
 
   entry = @entry(line.part)
   var parts = List<Recipe>()
-  for inner in entry.lines { parts.push(@write_out(inner)) }
+  for inner in entry.lines {
+    today = @swap_in(entry.kind, inner)
+    parts.push(@write_out(inner.after(today), swap: today))
+  }
 
   Recipe {
     id: line.part,
@@ -124,6 +148,7 @@ pub fn Book.write_out(self, line: Line) -> Recipe {
     parts,
     is_draft: entry.is_draft(),
     allergens: entry.allergens,
+    swap,
   }
 }
 

@@ -66,11 +66,11 @@ pub fn base_note(listing: Listing) -> Text? {
   "{baht(listing.recipe.price)} plus your picks"
 }
 
-// Names what a set always comes with.
+// Names what a set always comes with. A stand-in may be there in its own right too.
 pub fn included(recipe: Recipe) -> Text? {
-  names = recipe.parts.filter(part => not part.is_choice()).map(part => part.name)
-  if recipe.kind != :set or names.is_empty() { return none }
-  "With {listed(names, "and")}"
+  if recipe.kind != :set { return none }
+  names = Map.of(recipe.parts.filter(part => not part.is_choice()), part => (part.id, part.name))
+  if names.is_empty() { none } else { "With {listed(names.values(), "and")}" }
 }
 
 // Says whether it's a set, and a pick inside one of its dishes can cost more today.

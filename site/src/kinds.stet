@@ -34,6 +34,9 @@ pub fn can_be_swapped(kind: Kind) -> Bool { kind is :ingredient(source) and sour
 
 pub fn is_dish_or_set(kind: Kind) -> Bool { kind is :dish | :set }
 
+// A choice's parts are options, and a section's are sold one by one.
+pub fn has_fixed_parts(kind: Kind) -> Bool { kind is :set | :dish | :sauce }
+
 // A dish may share its name with an ingredient, and a choice or a section with anything.
 pub fn need_different_names(a: Kind, b: Kind) -> Bool {
   is_in_pantry(a) and is_in_pantry(b) or is_dish_or_set(a) and is_dish_or_set(b)

@@ -1,20 +1,21 @@
-// What a menu says about a dish's allergens, and the dialog about an order's.
+// What a menu says about a dish's allergens and swaps, and the dialog about an order's.
 import ./allergens { Allergen }
 import ./cheapest { complete_can_be_made }
 import ./order { Order, count_picks, is_complete }
-import ./recipe { Recipe }
+import ./recipe { Recipe, Swap }
 import ./terms { Terms, count_makeable, is_makeable }
 
 part proofs/labels
 
 // Something that a guest has to be told about.
-pub type Concern = allergen(Allergen) | unknown
+pub type Concern = allergen(Allergen) | unknown | swap(Swap)
 
 // This looks only at the recipe itself, and not at its parts.
 pub fn Concern.is_in(self, recipe: Recipe) -> Bool {
   match self {
     :allergen(allergen) => recipe.has(allergen)
     :unknown => recipe.is_unknown()
+    :swap(swap) => recipe.swap == swap
   }
 }
 
@@ -111,7 +112,8 @@ pub data Warning { key concern: Concern, from: List<Text> }
 // Lists an order's allergens, and then whatever is unknown in it.
 pub fn warnings(recipe: Recipe, order: Order) -> List<Warning> {
   claim every concern: Concern {
-    (any it in result { it.concern == concern }) == is_on_plate(concern, recipe, order)
+    (any it in result { it.concern == concern })
+      == (concern is not :swap(_) and is_on_plate(concern, recipe, order))
   }
 
   var found = List<Warning>()
@@ -131,4 +133,41 @@ fn add_sources(recipe: Recipe, order: Order, concern: Concern, edit names: Set<T
   for at, part in recipe.parts {
     if order.picks[at] is some(pick) { add_sources(part, pick, concern, edit names) }
   }
+}
+
+// Each swap that any of a dish's orders has.
+pub fn swaps_on_menu(recipe: Recipe, terms: Terms) -> Set<Swap> {
+  claim every swap: Swap {
+    result.has(swap) == some_order_has(:swap(swap), recipe, terms)
+  }
+
+  Set.of(open_swaps(recipe, terms) else [])
+}
+
+// This is none for a recipe that has no complete order.
+fn open_swaps(recipe: Recipe, terms: Terms) -> List<Swap>? {
+  if not terms.allows(recipe) { return none }
+
+  var found = List<Swap>(), open = 0
+  if recipe.swap is some(swap) { found.push(swap) }
+  for part in recipe.parts {
+    found.append(open_swaps(part, terms) else continue)
+    open += 1
+  }
+
+  if open >= recipe.least() { found } else { none }
+}
+
+// Each swap that an order has so far.
+pub fn swaps_in_order(recipe: Recipe, order: Order) -> Set<Swap> {
+  claim every swap: Swap { result.has(swap) == is_on_plate(:swap(swap), recipe, order) }
+
+  var found = Set<Swap>()
+  if recipe.swap is some(swap) { found.add(swap) }
+  for at, part in recipe.parts {
+    pick = order.picks[at] else continue
+    for swap in swaps_in_order(part, pick) { found.add(swap) }
+  }
+
+  found
 }

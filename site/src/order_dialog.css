@@ -27,6 +27,7 @@ li, .total { display: flex; justify-content: space-between; gap: .75rem; margin:
 li:first-child { font-weight: 700 }
 .total { font-size: 1.3rem; font-weight: 700 }
 .diet, .missing, .lost { display: flex; align-items: center; gap: .3rem; margin: .2rem 0 .4rem }
+.swap { margin: .2rem 0 .4rem; font-size: .86rem; font-weight: 700; overflow-wrap: anywhere }
 .warnings { margin-block: .75rem .5rem; font-size: .86rem; overflow-wrap: anywhere }
 .warnings h3 { margin-block-end: .2rem }
 .obstacles { display: block }

@@ -2,7 +2,7 @@
 import icons { Icon }
 import widgets/dialog
 import ./cafe
-import ./labels { warnings }
+import ./labels { swaps_in_order, warnings }
 import ./needs { Needs }
 import ./needs_picker { NeedsPicker }
 import ./order { Order }
@@ -180,6 +180,7 @@ view Verdict(
 ) {
   <div class="verdict" role="status">
     <LostPicks lost={lost}/>
+    for swap in swaps_in_order(recipe, order) key swap { <p class="swap">{swap.sentence()}</p> }
     if is_ready(recipe, order, terms) {
       <p class="total"><span>"Total"</span> " " <span>{baht(order.total())}</span></p>
       if is_ready(recipe, order, terms.for_vegetarian()) {
@@ -208,6 +209,7 @@ view OrderAllergens(recipe: Recipe, order: Order) {
       match warning.concern {
         :allergen(allergen) => <div><b>{allergen.label}</b> " from {names}"</div>
         :unknown => <div class="warning"><b>"unknown"</b> " for {names}"</div>
+        :swap(_) => {}
       }
     }
   </section>

@@ -60,6 +60,7 @@ h3 button:focus-visible::after { outline: 2px solid var(--sea) }
 small { font-size: .76rem; font-weight: 400; color: var(--faint) }
 .note { display: flex; justify-content: space-between; gap: 1rem; color: var(--faint); font-style: italic }
 .base { white-space: nowrap; font-style: normal; font-size: .76rem }
+.swap { margin-block-start: .15rem; font-weight: 700; color: var(--sea) }
 .choice, .included { margin-block-start: .15rem; line-height: 1.45 }
 .choice small { margin-inline-end: .15rem; font-style: italic }
 .option { display: inline-block }

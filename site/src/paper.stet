@@ -6,7 +6,7 @@ import ./allergens { Allergen }
 import ./book { menu_id }
 import ./cafe
 import ./card { Section, ShownChoice }
-import ./labels { Labels, labels }
+import ./labels { Labels, labels, swaps_on_menu }
 import ./left_out { left_out }
 import ./listing { Listing }
 import ./needs { Needs }
@@ -163,6 +163,7 @@ view Dish(listing: Listing, terms: Terms, on_menu: Set<Id>, on.open) {
       <span>{@entry?.note else ""}</span>
       if card.base_note(listing) is some(base) { <span class="base">{base}</span> }
     </p>
+    for swap in swaps_on_menu(@recipe, terms) key swap { <p class="swap">{swap.sentence()}</p> }
     if card.included(@recipe) is some(included) { <p class="included">{included}</p> }
     for i, choice in card.shown_choices(@recipe, terms, on_menu) key i {
       <ChoiceLine choice={choice}/>

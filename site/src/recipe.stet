@@ -34,7 +34,13 @@ pub fn is_unknown_ingredient(kind: Kind, ticks: Ticks) -> Bool {
   kind is :ingredient(source) and source != :request and ticks is none
 }
 
-// `price` is what this adds to an order in the place where it stands.
+// A stand-in that's in use, and the name of the ingredient that it takes the place of.
+pub data Swap { stand_in: Id, name: Text, in_place_of: Text }
+
+pub fn Swap.sentence(self) -> Text { "Today with {@name} in place of {@in_place_of}" }
+
+// `price` is what this adds to an order in the place where it stands. It has a `swap` if it's there
+// as a stand-in.
 pub data Recipe {
   id: Id,
   name: Text,
@@ -43,6 +49,7 @@ pub data Recipe {
   parts: List<Recipe> = [],
   is_draft: Bool = false,
   allergens: Ticks = none,
+  swap: Swap? = none,
 }
 
 // A choice takes as many parts as its rule says. Anything else takes all of them.

@@ -1,0 +1,182 @@
+// What the menu and the dialog say while a stand-in is in use.
+import test_tabs { BrowserTab, css, open_tab, wait }
+import ./reading {
+  add, dishes, name_stand_in, open_entry, open_ingredient, printed, show_menu, stand_in_shown,
+  toggle,
+}
+
+with test_tabs
+
+const for_lime = "Today with Tamarind in place of Lime"
+
+fn with_swaps(tab: BrowserTab) -> List<Text> { tab.texts(css(".dish:has(.swap) h3")) }
+
+fn swaps(tab: BrowserTab) -> List<Text> { tab.texts(css(".paper .swap")) }
+
+fn verdict(tab: BrowserTab) -> List<Text> { tab.texts(css(".verdict p")) }
+
+fn picked(tab: BrowserTab) -> List<Text> { tab.texts(css(".answer:has(:checked) .name")) }
+
+// Opens the sample with this ingredient sold out, and a stand-in named for it.
+fn open_using(stand_in: Str, ingredient: Str) -> BrowserTab {
+  tab = open_tab("/")
+  name_stand_in(tab, ingredient, stand_in)
+  toggle(tab, [ingredient])
+  tab
+}
+
+test "a stand-in keeps every dish at its price, and is printed until the restock" {
+  tab = open_tab("/")
+  (usual, prices) = (tab.texts(css(".paper")), tab.texts(css(".dish .title")))
+  name_stand_in(tab, "Lime", "Tamarind")
+  expect tab.texts(css(".paper")) == usual
+
+  toggle(tab, ["Lime"])
+  for _ in 0..2 {
+    expect prices.size == 20 and tab.texts(css(".dish .title")) == prices
+    expect with_swaps(tab) == [
+      "Sunset for two", "Fisherman's supper", "Som tam", "Tom yum", "Beach skewers",
+      "Grilled squid", "Lime sea bass",
+    ]
+    expect swaps(tab) == List<Text>.filled(7, for_lime)
+    tab.reload()
+  }
+
+  tab.set_printing(true)
+  expect tab.is_visible(css(`[data-dish="Som tam"] .swap`))
+  tab.set_printing(false)
+
+  tab.click("Restock all")
+  expect tab.texts(css(".paper")) == usual
+  open_ingredient(tab, "Lime")
+  expect stand_in_shown(tab) == "Tamarind"
+}
+
+test "a sauce that's marked sold out stays so, and its swap goes with it" {
+  tab = open_using("Tamarind", "Lime")
+  before = dishes(tab)
+  toggle(tab, ["Nam jim"])
+  after = dishes(tab)
+  expect before.filter(dish => not after.has(dish))
+    == ["Fisherman's supper", "Grilled squid", "Lime sea bass"]
+  expect printed(tab, "Beach skewers", ".choice").last() == "Dip pick 1 Peanut sauce"
+  expect with_swaps(tab) == ["Sunset for two", "Som tam", "Tom yum"]
+}
+
+test "a stand-in's own stand-in isn't used" {
+  tab = open_using("Tamarind", "Lime")
+  toggle(tab, ["Tamarind"])
+  before = dishes(tab)
+  expect before.size == 11 and swaps(tab).is_empty()
+
+  name_stand_in(tab, "Tamarind", "Pineapple")
+  expect dishes(tab).filter(dish => not before.has(dish))
+    == ["Satay", "Beach skewers", "Tamarind prawns", "Pad thai"]
+  expect with_swaps(tab)
+    == ["Hammock lunch", "Sunset for two", "Satay", "Beach skewers", "Tamarind prawns", "Pad thai"]
+  expect swaps(tab) == List<Text>.filled(6, "Today with Pineapple in place of Tamarind")
+  tab.click("Undo")
+  expect dishes(tab) == before
+}
+
+test "an option isn't swapped, and the dialog gives a swap only once it's in the order" {
+  for_mango = "Today with Banana in place of Mango"
+  tab = open_using("Banana", "Mango")
+  expect printed(tab, "Mango sticky rice", ":is(.price, .swap)") == ["฿110", for_mango]
+  expect printed(tab, "Fruit shake", ":is(.choice, .swap)")
+    == ["Fruit pick 1 to 2 Banana +10 · Pineapple +15"]
+  expect printed(tab, "Sunset for two", ".swap") == [for_mango]
+
+  tab.click("Sunset for two")
+  expect verdict(tab) == ["Total ฿420", "Not vegetarian"]
+  tab.click("Dessert: Mango sticky rice")
+  expect verdict(tab) == [for_mango, "Total ฿450", "Not vegetarian"]
+  tab.click("Mains: Pad thai")
+  expect verdict(tab) == [for_mango, "Pick 1 more for Mains."]
+}
+
+test "two may stand in for each other, even in a recipe that has both" {
+  tab = open_using("Lime", "Lemongrass")
+  name_stand_in(tab, "Lime", "Lemongrass")
+  expect dishes(tab).size == 20
+  for dish in ["Tom yum", "Green curry"] {
+    expect printed(tab, dish, ".swap") == ["Today with Lime in place of Lemongrass"]
+  }
+
+  tab.click("Fisherman's supper")
+  tab.click("From the boat: Tamarind prawns")
+  tab.click("From the boat: Lime sea bass")
+  expect verdict(tab) == ["Today with Lime in place of Lemongrass", "Total ฿680", "Not vegetarian"]
+  tab.click("Close")
+
+  toggle(tab, ["Lime"])
+  expect dishes(tab).size == 14 and swaps(tab).is_empty()
+}
+
+test "an open order keeps its picks when another tab brings in a stand-in" {
+  (counter, kitchen) = (open_tab("/"), open_tab("/"))
+  name_stand_in(counter, "Lime", "Tamarind")
+  counter.click("Som tam")
+  for pick in ["Heat: Thai hot", "Toppings: Peanuts"] { counter.click(pick) }
+  expect verdict(counter) == ["Total ฿95", "Not vegetarian"]
+
+  toggle(kitchen, ["Lime"])
+  wait(1s)
+  expect picked(counter) == ["Fish sauce", "Thai hot", "Peanuts"]
+  expect verdict(counter) == [for_lime, "Total ฿95", "Not vegetarian"]
+
+  toggle(kitchen, ["Tamarind"])
+  wait(1s)
+  expect counter.texts(css(".obstacles :is(b, p)"))
+    == ["This can't be made today.", "We're out of Lime."]
+
+  kitchen.click("Restock all")
+  wait(1s)
+  expect verdict(counter) == ["Total ฿95", "Not vegetarian"]
+}
+
+test "a stand-in's allergens are labeled, and keep a dish from a guest who avoids them" {
+  tab = open_using("Peanuts", "Lime")
+  expect printed(tab, "Grilled squid", ".allergens") == ["Contains peanuts, shellfish and fish"]
+  tab.click("Grilled squid")
+  expect tab.texts(css(".warnings div"))[0] == "peanuts from Peanuts"
+  tab.click("Close")
+
+  tab.click("Avoid peanuts")
+  expect tab.texts(css(".left-out :is(dt, dd)"))
+    .chunks(2)
+    .any(row => row == ["Grilled squid", "Peanuts has peanuts (in Nam jim)."])
+
+  // The set is still on, but none of her orders has the swap.
+  expect dishes(tab).has("Sunset for two") and swaps(tab).is_empty()
+}
+
+test "a stand-in can make a sauce suit, and the restock then takes that pick out" {
+  (counter, kitchen) = (open_using("Soy sauce", "Fish sauce"), open_tab("/"))
+  counter.click("Vegetarian menu")
+  counter.click("Beach skewers")
+  for dip in ["Peanut sauce", "Nam jim"] { counter.click("Dip: {dip}") }
+  expect verdict(counter)
+    == ["Today with Soy sauce in place of Fish sauce", "Total ฿140", "Vegetarian"]
+
+  kitchen.click("Restock all")
+  wait(1s)
+  expect verdict(counter)
+    == ["We took out Nam jim, which didn't suit this guest.", "Pick 1 more for Dip."]
+}
+
+test "a set names its stand-in once, a sauce that's sold alone is swapped, and a lime is off" {
+  tab = open_tab("/")
+  name_stand_in(tab, "Lime", "Tamarind")
+  open_entry(tab, ["Set meals section"])
+  for part in ["Lime ingredient", "Nam jim sauce"] { add(tab, part[..3], part) }
+  open_entry(tab, ["Hammock lunch ฿160"])
+  for part in ["Lime", "Tamarind"] { add(tab, part, "{part} ingredient") }
+  show_menu(tab)
+  expect dishes(tab).has("Lime")
+
+  toggle(tab, ["Lime"])
+  expect printed(tab, "Hammock lunch", ":is(.swap, .included)") == [for_lime, "With Tamarind"]
+  expect printed(tab, "Nam jim", ".swap") == [for_lime]
+  expect dishes(tab).size == 21 and not dishes(tab).has("Lime")
+}
