@@ -65,6 +65,13 @@ pub fn Book.today(self) -> Terms {
   Terms { sold_out }
 }
 
+// The book as it would be with a full pantry, where no recipe has a stand-in.
+pub fn Book.restocked(self) -> Book {
+  var full = copy self
+  for _, edit entry in full.entries { entry.is_sold_out = false }
+  full
+}
+
 pub fn Entry.has_run_out(self) -> Bool {
   claim result == (@is_sold_out and @kind is :ingredient(_) | :sauce | :dish)
 

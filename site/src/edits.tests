@@ -126,7 +126,7 @@ test "a half-entered dish or set is neither sold nor reported, wherever it's put
   }
 
   expect not marks(book).any(mark => mark.name == "Larb")
-  for effect in effects(book.whole_menu(), book.today()) {
+  for effect in effects(book.whole_menu(), book) {
     expect effect.dish != "Larb" and not effect.detail.contains("Larb")
   }
 }
@@ -154,5 +154,5 @@ test "after any edits, the book reads back and its menu can be worked out" (chan
   }
 
   expect soundness.read(json.encode(book)) == book
-  _ = effects(book.whole_menu(), book.today())
+  _ = effects(book.whole_menu(), book)
 }

@@ -1,4 +1,5 @@
 // How today's menu differs from the one that a full pantry would give.
+import ./book { Book, Line }
 import ./listing { starting_price }
 import ./reasons { why_not }
 import ./recipe { Recipe }
@@ -14,16 +15,20 @@ pub table Outcome | heading: Str           | tone: Literal {
 
 pub data Effect { outcome: Outcome, dish: Text, detail: Text }
 
-pub fn effects(menu: Recipe, today: Terms) -> List<Effect> {
-  menu.parts.flat_map(section => section.parts.flat_map(dish => effects_on(dish, today)))
+// `menu` is the book's, as it's made today.
+pub fn effects(menu: Recipe, book: Book) -> List<Effect> {
+  (full, today) = (book.restocked(), book.today())
+  menu.parts.flat_map(section => section.parts.flat_map(dish => effects_on(dish, full, today)))
 }
 
-fn effects_on(dish: Recipe, today: Terms) -> List<Effect> {
+fn effects_on(dish: Recipe, full: Book, today: Terms) -> List<Effect> {
   if waits_for_draft(dish) { return [] }
 
+  // A stand-in may not be vegetarian, so the dish is compared with its recipe without any.
+  usual = full.write_out(Line { part: dish.id, price: dish.price })
   var found = List<Effect>()
   for outcome in Outcome.all {
-    detail = describe(outcome, dish, today) else continue
+    detail = describe(outcome, usual, dish, today) else continue
     found.push(Effect { outcome, dish: dish.name, detail })
     if outcome == :off { break }
   }
@@ -31,12 +36,12 @@ fn effects_on(dish: Recipe, today: Terms) -> List<Effect> {
   found
 }
 
-fn describe(outcome: Outcome, dish: Recipe, today: Terms) -> Text? {
+fn describe(outcome: Outcome, usual: Recipe, dish: Recipe, today: Terms) -> Text? {
   match outcome {
     :off => obstacles(dish, today)
-    :dearer => higher_start(dish, today)
+    :dearer => higher_start(usual, dish, today)
     :not_vegetarian => {
-      _ = try starting_price(dish, Terms {}.for_vegetarian())
+      _ = try starting_price(usual, Terms {}.for_vegetarian())
       obstacles(dish, today.for_vegetarian())
     }
     :fewer_options => lost_options(dish, today)
@@ -48,17 +53,17 @@ fn obstacles(dish: Recipe, terms: Terms) -> Text? {
   if reasons.is_empty() { none } else { reasons.join(" ") }
 }
 
-fn higher_start(dish: Recipe, today: Terms) -> Text? {
-  if price_rise(dish, today) is some((usual, now)) { return "{baht(usual)} → {baht(now)}" }
-  (usual, now) = try price_rise(dish, today.for_vegetarian())
-  "Vegetarian {baht(usual)} → {baht(now)}"
+fn higher_start(usual: Recipe, dish: Recipe, today: Terms) -> Text? {
+  if price_rise(usual, dish, today) is some((was, now)) { return "{baht(was)} → {baht(now)}" }
+  (was, now) = try price_rise(usual, dish, today.for_vegetarian())
+  "Vegetarian {baht(was)} → {baht(now)}"
 }
 
 // Returns the starting price with a full pantry and then today's, if today's is higher.
-pub fn price_rise(recipe: Recipe, terms: Terms) -> (Int, Int)? {
-  usual = try starting_price(recipe, Terms { needs: terms.needs })
+pub fn price_rise(usual: Recipe, recipe: Recipe, terms: Terms) -> (Int, Int)? {
+  was = try starting_price(usual, Terms { needs: terms.needs })
   now = try starting_price(recipe, terms)
-  if now > usual { (usual, now) } else { none }
+  if now > was { (was, now) } else { none }
 }
 
 fn lost_options(dish: Recipe, today: Terms) -> Text? {

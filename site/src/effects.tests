@@ -28,7 +28,7 @@ test "a dish is reported exactly when it has lost an order, with each option tha
   }))
 
   for dish in book.whole_menu().parts.flat_map(section => section.parts) {
-    found = effects_on(dish, today)
+    found = effects_on(dish, book.restocked(), today)
     if is_unfinished(dish) {
       expect found.is_empty()
       continue

@@ -98,9 +98,10 @@ view LineRow(outer: Id, kind: Kind, row: Row, on.open) {
   </div>
 }
 
-fn warning(row: Row, outer: Kind) -> Str? {
+fn warning(row: Row, outer: Kind) -> Text? {
   if row.part.is_draft() { return "draft" }
   if row.part.kind is not :ingredient(_) and row.part.lines.is_empty() { return "empty" }
   if outer == :menu or not cafe.book.entries.has(row.line.part) { return none }
+  if cafe.book.swap_in(outer, row.line) is some(swap) { return "using {swap.name}" }
   if can_make(cafe.book.write_out(row.line), cafe.terms) { none } else { "not today" }
 }

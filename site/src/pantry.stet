@@ -68,6 +68,7 @@ view JarButton(jar: Jar) {
   >
     if not jar.emoji.is_empty() { <span class="emoji">{jar.emoji}</span> }
     <span class="name">{jar.name}</span>
+    if jar.swap is some(swap) { <small>"using {swap.name}"</small> }
     if jar.stock == :draft { <small>"draft"</small> }
     if jar.stock == :blocked { <small>"can't make"</small> }
   </button>

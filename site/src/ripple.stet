@@ -2,9 +2,20 @@
 import icons { Icon }
 import ./cafe
 import ./effects { Outcome, effects }
+import ./labels { swaps_on_menu }
 import ./ripple_map { RippleMap }
 
-live all = effects(cafe.menu, cafe.terms)
+live all = effects(cafe.menu, cafe.book)
+
+live calm_text = if cafe.terms.sold_out.is_empty() {
+  "Tap an ingredient to mark it sold out."
+} else if cafe.menu.parts.any(
+  section => section.parts.any(dish => not swaps_on_menu(dish, cafe.terms).is_empty())
+) {
+  "With stand-ins, everything is still on the menu."
+} else {
+  "What has run out changes nothing on the menu."
+}
 
 pub view Ripple() {
   <div class="stack">
@@ -13,7 +24,7 @@ pub view Ripple() {
       <div class="empty">
         <Icon name={icons.waves}/>
         <h2>"The sea is calm"</h2>
-        <p>{calm_text(cafe.terms.sold_out.size)}</p>
+        <p>{@calm_text}</p>
       </div>
     }
     <div class="outcomes">
@@ -37,9 +48,7 @@ pub view Ripple() {
 pub view Summary(on.open) {
   <div class="summary row" role="status">
     if @all.is_empty() {
-      <span class="muted">
-        {calm_text(cafe.terms.sold_out.size)} " Tap a dish to price an order."
-      </span>
+      <span class="muted">{@calm_text} " Tap a dish to price an order."</span>
     } else {
       for outcome in Outcome.all {
         count = @all.count(effect => effect.outcome == outcome)
@@ -50,12 +59,4 @@ pub view Summary(on.open) {
       <button class="link" on.click={on.open()}>"See why"</button>
     }
   </div>
-}
-
-fn calm_text(sold_out: Int) -> Str {
-  if sold_out == 0 {
-    "Tap an ingredient to mark it sold out."
-  } else {
-    "What has run out changes nothing on the menu."
-  }
 }

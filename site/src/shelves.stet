@@ -1,13 +1,13 @@
 // Sorts all that can run out onto the pantry's shelves.
 import text_search
 import ./book { Book, Line }
-import ./recipe { Id, Kind, Source }
+import ./recipe { Id, Kind, Source, Swap }
 import ./terms { can_make }
 
 // Something is `blocked` if it hasn't been marked itself, but can't be made from what's left.
 pub type Stock = in_stock | sold_out | draft | blocked
 
-pub data Jar { key id: Id, name: Text, emoji: Text, stock: Stock }
+pub data Jar { key id: Id, name: Text, emoji: Text, stock: Stock, swap: Swap? }
 pub data Shelf { key label: Text, jars: List<Jar> }
 
 pub fn shelves(book: Book, search: Str) -> List<Shelf> {
@@ -37,7 +37,7 @@ fn shelf(book: Book, label: Str, kind: Kind) -> Shelf {
       :blocked
     }
 
-    jars.push(Jar { id, name: entry.name, emoji: entry.emoji, stock })
+    jars.push(Jar { id, name: entry.name, emoji: entry.emoji, stock, swap: book.swap_for(id) })
   }
 
   Shelf { label, jars }

@@ -1,5 +1,5 @@
-// What the menu and the dialog say while a stand-in is in use.
-import test_tabs { BrowserTab, css, open_tab, wait }
+// What each screen says while a stand-in is in use.
+import test_tabs { BrowserTab, css, open_tab, role, wait }
 import ./reading {
   add, dishes, name_stand_in, open_entry, open_ingredient, printed, show_menu, stand_in_shown,
   toggle,
@@ -179,4 +179,55 @@ test "a set names its stand-in once, a sauce that's sold alone is swapped, and a
   expect printed(tab, "Hammock lunch", ":is(.swap, .included)") == [for_lime, "With Tamarind"]
   expect printed(tab, "Nam jim", ".swap") == [for_lime]
   expect dishes(tab).size == 21 and not dishes(tab).has("Lime")
+}
+
+test "the pantry says what's being used, for as long as it is" {
+  tab = open_using("Tamarind", "Lime")
+  marked = css(".jar:is(.sold_out, .blocked) :is(.name, small)")
+  expect tab.texts(marked) == ["Lime", "using Tamarind"]
+  toggle(tab, ["Tamarind"])
+  expect tab.texts(marked)[..3] == ["Lime", "Tamarind", "Peanut sauce"]
+  tab.click("Restock all")
+  expect tab.texts(css(".jar small")).is_empty()
+}
+
+test "the recipe book says so on a fixed part, and not on an option" {
+  tab = open_using("Banana", "Mango")
+  open_entry(tab, ["Sweets section", "Mango sticky rice ฿110"])
+  expect tab.texts(css(".line .badge")) == ["using Banana"]
+  open_entry(tab, ["Drinks section", "Fruit shake ฿50", "Fruit pick 1 to 2"])
+  expect tab.texts(css(".line .badge")) == ["not today"]
+}
+
+fn ripple(tab: BrowserTab) -> List<Text> { tab.texts(css(".outcomes :is(h2, li)")) }
+
+fn wave(tab: BrowserTab, state: Str) -> List<Text> {
+  tab.texts(css(".mark.{state} .name")).sorted()
+}
+
+test "the ripple reports nothing that a stand-in has saved" {
+  calm = "With stand-ins, everything is still on the menu."
+  tab = open_using("Tamarind", "Lime")
+  expect tab.texts(css(".summary")) == ["{calm} Tap a dish to price an order."]
+  tab.click(role(:tab, "Ripple"))
+  expect ripple(tab).is_empty() and tab.is_visible(calm)
+  expect wave(tab, "sold_out") == ["Lime"] and tab.count(css(".mark")) == 4
+  expect wave(tab, "holds") == ["Nam jim", "Som tam", "Tom yum broth"]
+}
+
+test "it still reports the ingredient where it's an option" {
+  tab = open_using("Banana", "Mango")
+  tab.click("See why")
+  expect ripple(tab) == ["With fewer options 1", "Fruit shake No Mango."]
+}
+
+test "it reports what a stand-in costs a vegetarian" {
+  tab = open_using("Pork", "Rice noodles")
+  expect printed(tab, "Spring rolls", ".vegetarian").is_empty()
+  tab.click("See why")
+  expect ripple(tab) == [
+    "Starting higher 1", "Sunset for two Vegetarian ฿430 → ฿450", "No longer vegetarian 2",
+    "Spring rolls Pork isn't vegetarian.", "Pad thai Pork isn't vegetarian.",
+  ]
+  expect wave(tab, "changed") == ["Mains", "Pad thai", "Spring rolls", "Sunset for two"]
 }

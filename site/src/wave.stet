@@ -22,21 +22,21 @@ pub data Mark {
 // Every mark comes after its causes.
 pub fn marks(book: Book) -> List<Mark> {
   var seen = Map<Id, Mark?>()
-  today = book.today()
+  (full, today) = (book.restocked(), book.today())
   for id, entry in book.entries {
-    if entry.kind is not (:menu | :section) { visit(book, today, id, edit seen) }
+    if entry.kind is not (:menu | :section) { visit(book, full, today, id, edit seen) }
   }
 
   seen.values().filter_map(mark => mark)
 }
 
-fn visit(book: Book, today: Terms, id: Id, edit seen: Map<Id, Mark?>) {
+fn visit(book: Book, full: Book, today: Terms, id: Id, edit seen: Map<Id, Mark?>) {
   if seen.has(id) { return }
 
   entry = book.entry(id)
   var causes = List<Id>(), level: Size = 0
   for line in entry.lines {
-    visit(book, today, line.part, edit seen)
+    visit(book, full, today, line.part, edit seen)
     if seen.get(line.part) is some(some(cause)) and cause.state != :holds {
       causes.push(cause.id)
       level = max(level, cause.level + 1)
@@ -54,11 +54,11 @@ fn visit(book: Book, today: Terms, id: Id, edit seen: Map<Id, Mark?>) {
     return
   }
 
-  (state, caption) = fate(recipe, today)
+  (state, caption) = fate(recipe, full, today)
   seen[id] = Mark { id, name: entry.name, emoji: entry.emoji, state, caption, causes, level }
 }
 
-fn fate(recipe: Recipe, today: Terms) -> (State, Text) {
+fn fate(recipe: Recipe, full: Book, today: Terms) -> (State, Text) {
   if today.sold_out.has(recipe.id) { return (:sold_out, "sold out") }
 
   left = open_parts(recipe, today).size
@@ -67,19 +67,20 @@ fn fate(recipe: Recipe, today: Terms) -> (State, Text) {
     return (:blocked, if recipe.is_choice() { needs } else { "can't make" })
   }
 
-  if change(recipe, today) is some(caption) { return (:changed, caption) }
-  usual = recipe.parts.count(part => not waits_for_draft(part))
-  (:holds, if recipe.is_choice() { "{left} of {usual} left" } else { "still on" })
+  usual = full.write_out(Line { part: recipe.id })
+  if change(usual, recipe, today) is some(caption) { return (:changed, caption) }
+  options = recipe.parts.count(part => not waits_for_draft(part))
+  (:holds, if recipe.is_choice() { "{left} of {options} left" } else { "still on" })
 }
 
-fn change(recipe: Recipe, today: Terms) -> Text? {
+fn change(usual: Recipe, recipe: Recipe, today: Terms) -> Text? {
   is_vegetarian_lost =
-    can_make(recipe, Terms {}.for_vegetarian()) and not can_make(recipe, today.for_vegetarian())
-  if price_rise(recipe, today) is some((usual, now)) {
-    return "up {baht(now - usual)}{if is_vegetarian_lost { ", no veggie" } else { "" }}"
+    can_make(usual, Terms {}.for_vegetarian()) and not can_make(recipe, today.for_vegetarian())
+  if price_rise(usual, recipe, today) is some((was, now)) {
+    return "up {baht(now - was)}{if is_vegetarian_lost { ", no veggie" } else { "" }}"
   }
 
   if is_vegetarian_lost { return "no veggie" }
-  (usual, now) = try price_rise(recipe, today.for_vegetarian())
-  "veggie up {baht(now - usual)}"
+  (was, now) = try price_rise(usual, recipe, today.for_vegetarian())
+  "veggie up {baht(now - was)}"
 }
