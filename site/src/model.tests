@@ -2,15 +2,15 @@
 // no code with the rules, apart from their types.
 import random
 import ./allergens { Allergen }
-import ./book { Line }
+import ./book { Book, Line, menu_id }
 import ./needs { Needs }
 import ./order { Order }
-import ./random_books { random_book, ticked_book }
-import ./recipe { Id, Kind, Recipe, Rule, Source }
+import ./random_books { book_with_stand_ins, random_book, ticked_book }
+import ./recipe { Id, Kind, Recipe, Rule, Source, Swap }
 import ./soundness
 import ./terms { Terms }
 
-// One complete order, with its price, its diet and its allergens worked out.
+// One complete order, with its price, its diet, its allergens and its swaps worked out.
 pub data Plate {
   order: Order,
   price: Int,
@@ -18,12 +18,45 @@ pub data Plate {
   has_egg_or_dairy: Bool,
   allergens: List<Allergen>,
   has_unknown: Bool,
+  swaps: List<Swap>,
 }
 
 pub fn Plate.suits(self, needs: Needs) -> Bool {
   if needs.is_vegetarian and not @is_vegetarian { return false }
   if needs.is_vegan and (not @is_vegetarian or @has_egg_or_dairy) { return false }
   needs.avoided.all(allergen => not @allergens.has(allergen) and not @has_unknown)
+}
+
+// The menu as the kitchen makes it today. Without stand-ins, it's as the book has it.
+pub fn kitchen_menu(book: Book, with_stand_ins: Bool = true) -> Recipe {
+  as_made(book, menu_id, 0, with_stand_ins)
+}
+
+fn as_made(book: Book, id: Id, price: Int, with_stand_ins: Bool) -> Recipe {
+  entry = book.entries[id]
+  var parts = List<Recipe>()
+  for line in entry.lines {
+    listed = book.entries[line.part]
+    var part = as_made(book, line.part, line.price, with_stand_ins)
+    if with_stand_ins and entry.kind is :set | :dish | :sauce and listed.is_sold_out {
+      if listed.stand_in is some(stand_in) and not book.entries[stand_in].is_sold_out {
+        part = as_made(book, stand_in, 0, with_stand_ins)
+        part.swap = Swap { stand_in, name: part.name, in_place_of: listed.name }
+      }
+    }
+
+    parts.push(part)
+  }
+
+  Recipe {
+    id,
+    name: entry.name,
+    kind: entry.kind,
+    price,
+    parts,
+    is_draft: not entry.is_ready,
+    allergens: entry.allergens,
+  }
 }
 
 pub fn every_plate(recipe: Recipe, sold_out: Set<Id>) -> List<Plate> {
@@ -69,6 +102,7 @@ fn bare_plate(recipe: Recipe) -> Plate {
       :ingredient(_) => recipe.allergens is none
       else => recipe.parts.all(part => can_add_no_food(part))
     },
+    swaps: if recipe.swap is some(swap) { [swap] } else { [] },
   }
 }
 
@@ -96,6 +130,7 @@ fn combine(outers: [Plate], at: Size, inners: [Plate]) -> List<Plate> {
       has_egg_or_dairy: outer.has_egg_or_dairy or inner.has_egg_or_dairy,
       allergens: outer.allergens + inner.allergens,
       has_unknown: outer.has_unknown or inner.has_unknown,
+      swaps: outer.swaps + inner.swaps,
     }
   }))
 }
@@ -180,6 +215,7 @@ fn choices_in(recipe: Recipe) -> List<Id> {
 test "a random book is one that the owner could have written" (seed: u32) {
   soundness.check(random_book(seed))
   soundness.check(ticked_book(seed))
+  soundness.check(book_with_stand_ins(seed))
 }
 
 test "random dishes often have one choice twice, in an order that takes care to make vegetarian" {
@@ -205,4 +241,17 @@ test "random guests can often have some of a dish's orders and not others" {
   }
 
   expect found >= 50
+}
+
+test "random dishes often have a swap in some of their orders and not others" {
+  var found = 0
+  for seed in 0..50 {
+    book = book_with_stand_ins(u32(seed))
+    for dish in kitchen_menu(book).parts.flat_map(section => section.parts) {
+      swaps = every_plate(dish, book.today().sold_out).map(plate => Set.of(plate.swaps))
+      if swaps.any(it => it != swaps[0]) { found += 1 }
+    }
+  }
+
+  expect found >= 25
 }

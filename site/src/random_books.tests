@@ -2,7 +2,7 @@
 import random
 import ./allergens { Allergen }
 import ./book { Book, Entry, Line, menu_id }
-import ./kinds { can_hold, can_run_out, charges_for_parts, noun }
+import ./kinds { can_be_swapped, can_hold, can_run_out, charges_for_parts, noun }
 import ./recipe { Id, Kind, Rule, Source }
 
 // The slow model lists every order, so no entry may have more than this many.
@@ -56,6 +56,28 @@ pub fn ticked_book(seed: u32) -> Book {
     plant = 1 + rng.below(3)
     if entry.kind is :dish | :sauce and not entry.uses(plant) and rng.below(4) > 0 {
       entry.lines.push(Line { part: plant })
+    }
+  }
+
+  book
+}
+
+// Here most food has a stand-in, and more of it has run out. Some stand-ins have run out too, and
+// some have their own.
+pub fn book_with_stand_ins(seed: u32) -> Book {
+  var book = ticked_book(seed), rng = random.new(seed ^ 0x5555)
+  foods = book.entries.keys().filter(id => can_be_swapped(book.entry(id).kind))
+  for id in foods {
+    other = foods[rng.below(foods.size)]
+    if other != id { book.entry(id).stand_in = other }
+    book.entry(id).is_sold_out = rng.below(3) == 0
+
+    // An option isn't swapped, so many give way to a sauce that's made of them.
+    sauce = book.add(Entry { name: "puree{id}", kind: :sauce, lines: [Line { part: id }] })
+    for _, edit entry in book.entries {
+      for edit line in entry.lines {
+        if entry.kind is :choice(_) and line.part == id and rng.below(4) > 0 { line.part = sauce }
+      }
     }
   }
 

@@ -2,10 +2,10 @@
 import test_tabs { BrowserTab, css }
 import ./allergens { Allergen }
 import ./book { Book }
-import ./model { Plate, every_plate, random_needs }
+import ./model { Plate, every_plate, kitchen_menu, random_needs }
 import ./needs { Needs }
 import ./order { Order }
-import ./random_books { random_book, ticked_book }
+import ./random_books { book_with_stand_ins, random_book, ticked_book }
 import ./reading { dishes, open_with, printed, toggle }
 import ./recipe { Id, Recipe, Rule }
 
@@ -89,7 +89,7 @@ fn Day.dish(self, dish: Recipe, on_menu: [Id]) -> List<Text> {
   var lines: List<Text> = [dish.name, "{from}฿{start}"]
   if start > dish.price { lines.push("฿{dish.price} plus your picks") }
 
-  fixed = dish.parts.filter(part => part.kind is not :choice(_)).map(part => part.name)
+  fixed = Set.of(dish.parts.filter(it => it.kind is not :choice(_)).map(it => it.name)).keys()
   if dish.kind == :set and not fixed.is_empty() { lines.push("With {series(fixed, "and")}") }
 
   lines.append(@choices(dish, "", on_menu))
@@ -321,6 +321,35 @@ test "given a guest's needs, each dish's dialog offers just what suits" {
       choose(tab, "dialog", hers.needs)
       expect_order(tab, dish, hers)
       tab.click("Close")
+    }
+  }
+}
+
+fn swap_lines(plates: [Plate]) -> List<Text> {
+  swaps = Set.of(plates.flat_map(plate => plate.swaps)).keys()
+  swaps.map(swap => "Today with {swap.name} in place of {swap.in_place_of}").sorted()
+}
+
+test "with stand-ins, each menu and dialog goes by what's on the plate, and gives its swaps" {
+  seed = u32(each(0..book_count))
+  book = book_with_stand_ins(seed)
+  (tab, menu) = (open_with(book), kitchen_menu(book))
+  for needs in [Needs {}, random_needs(seed)] {
+    day = day_of(book, needs)
+    choose(tab, ".guest", needs)
+    expect printout(tab) == day.menu(menu)
+    expect tab.texts(css(".left-out dt")) == day.left_out(menu)
+    for row, section in menu.parts.filter(it => not day.on_offer(it).is_empty()) {
+      for dish in day.on_offer(section) {
+        place = ".sections > :nth-child({row + 1}) [data-dish={dish.name}]"
+        expect tab.texts(css("{place} .swap")).sorted() == swap_lines(day.plates(dish))
+
+        tab.click(css("{place} button"))
+        expect_order(tab, dish, day)
+        (said, start) = (tab.texts(css("dialog .swap")).sorted(), day.start(dish))
+        expect day.plates(dish).any(plate => plate.price == start and swap_lines([plate]) == said)
+        tab.click("Close")
+      }
     }
   }
 }
