@@ -198,8 +198,8 @@ view Uses(id: Id, on.go: Text) {
       <button class="danger end" on.click={cafe.change(:delete(id))}>"Delete for good"</button>
     } else {
       <Links label="Used in" ids={@users} on.go={on.go(value)}/>
-      <Links label="Stands in for" ids={@stands_in_for} on.go={on.go(value)}/>
       if @users.size > 1 { <span class="muted">"A change here shows in each."</span> }
+      <Links label="Stands in for" ids={@stands_in_for} on.go={on.go(value)}/>
     }
   </section>
 }

@@ -79,7 +79,7 @@ pub fn open_ingredient(tab: BrowserTab, name: Str) {
 pub fn open_with_older_sample() -> BrowserTab {
   var book = sample_book()
   for _, edit entry in book.entries { entry.allergens = none }
-  saved = json.encode(book).replace(`,"allergens":null,"stand_in":null`, "")
+  saved = json.encode(book).replace(`,"allergens":null`, "")
   expect not saved.contains("allergens") and not saved.contains("stand_in")
 
   tab = open_blank_tab()
