@@ -67,6 +67,12 @@ pub fn Book.today(self) -> Terms {
 
 // The book as it would be with a full pantry, where no recipe has a stand-in.
 pub fn Book.restocked(self) -> Book {
+  claim every id: Id {
+    result.entries.get(id) == @entries.get(id).map(it => Entry { ..it, is_sold_out: false })
+  }
+
+  claim every id: Id { result.swap_for(id) is none }
+
   var full = copy self
   for _, edit entry in full.entries { entry.is_sold_out = false }
   full

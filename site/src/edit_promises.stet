@@ -21,7 +21,8 @@ pub proof fn restocking_leaves_nothing_sold_out(before: Book, after: Book) {
   claim every id: Id { not after.today().sold_out.has(id) }
 }
 
-// Neither changes a name, a price, a rule, what's a draft or what anything is made of.
+// Neither changes a name, a price, a rule, what's a draft or what anything is made of, except by
+// starting or ending a swap.
 pub proof fn stock_changes_no_recipe(
   change: Edit,
   before: Book,
@@ -30,13 +31,24 @@ pub proof fn stock_changes_no_recipe(
   line: Line,
 ) {
   require change is :mark(_, _) | :restock and is_made(change, before, after)
+  require every id: Id { after.swap_for(id) == before.swap_for(id) }
   require is_written_out(recipe, before, line)
   claim is_written_out(recipe, after, line)
 
+  lines = lines_of(before, line.part)
   prove every i in 0..recipe.parts.size {
-    is_written_out(recipe.parts[i], after, lines_of(before, line.part)[i])
+    is_written_out(recipe.parts[i], after, lines[i].after(recipe.parts[i].swap))
   } by {
-    stock_changes_no_recipe(change, before, after, recipe.parts[i], lines_of(before, line.part)[i])
+    part = recipe.parts[i]
+    stock_changes_no_recipe(change, before, after, part, lines[i].after(part.swap))
+  }
+}
+
+// Even then, the book keeps the usual recipes for when the pantry is full.
+pub proof fn stock_changes_no_usual_recipe(change: Edit, before: Book, after: Book) {
+  require change is :mark(_, _) | :restock and is_made(change, before, after)
+  claim every id: Id {
+    after.restocked().entries.get(id) == before.restocked().entries.get(id)
   }
 }
 

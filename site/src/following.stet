@@ -6,7 +6,7 @@ import ./cheapest { complete_can_be_made }
 import ./numbering { is_numbering_of }
 import ./order { Order, cost, count_picks, is_complete }
 import ./recipe { Id, Recipe }
-import ./soundness { has_good_lines }
+import ./soundness { has_good_lines, has_good_stand_ins }
 import ./terms { Aim, Terms, count_makeable, is_makeable }
 import ./vegetarian {
   Tip, any_order_suits, are_tips_for, has_no_pitfall, is_advice_for, is_tip_for, risky_choices,
@@ -15,7 +15,7 @@ import ./vegetarian {
 part proofs/adding_up
 part proofs/following
 
-// The recipe has just what the book says, apart from its names, which may be numbered.
+// The recipe has just what the book says, with today's swaps, but its names may be numbered.
 pub spec fn is_from(book: Book, recipe: Recipe) -> Bool {
   entry = book.entries.get(recipe.id) else return false
   recipe.kind == entry.kind
@@ -23,7 +23,8 @@ pub spec fn is_from(book: Book, recipe: Recipe) -> Bool {
     and recipe.allergens == entry.allergens
     and recipe.parts.size == entry.lines.size
     and every i in 0..recipe.parts.size {
-      recipe.parts[i].id == entry.lines[i].part
+      recipe.parts[i].swap == book.swap_in(entry.kind, entry.lines[i])
+        and recipe.parts[i].id == entry.lines[i].after(recipe.parts[i].swap).part
         and recipe.parts[i].price == entry.lines[i].price
         and is_from(book, recipe.parts[i])
     }
@@ -42,10 +43,15 @@ pub proof fn a_numbered_recipe_is_from_its_book(
   lines = book.entries[line.part].lines
   prove every i in 0..shown.parts.size {
     is_from(book, shown.parts[i])
-      and shown.parts[i].id == lines[i].part
+      and shown.parts[i].id == lines[i].after(plain.parts[i].swap).part
       and shown.parts[i].price == lines[i].price
   } by {
-    a_numbered_recipe_is_from_its_book(book, lines[i], plain.parts[i], shown.parts[i])
+    a_numbered_recipe_is_from_its_book(
+      book,
+      lines[i].after(plain.parts[i].swap),
+      plain.parts[i],
+      shown.parts[i],
+    )
   }
 }
 
@@ -193,6 +199,7 @@ pub proof fn the_printed_extras_add_up(
   on_menu: Set<Id>,
 ) {
   require every _, entry in book.entries { has_good_lines(book, entry) }
+  require has_good_stand_ins(book)
   require is_from(book, recipe) and recipe.kind is not (:menu | :section)
   require are_shown_as(shown, open_choices(recipe, terms), terms, on_menu)
   require is_paper_of(book, paper, terms, on_menu) and is_complete(recipe, order, terms)

@@ -6,7 +6,8 @@ import ./recipe { Recipe }
 // Nothing differs, at any level, but what has been added to the end of a name.
 pub spec fn is_numbering_of(shown: Recipe, plain: Recipe) -> Bool {
   (shown.id, shown.kind, shown.price) == (plain.id, plain.kind, plain.price)
-    and (shown.is_draft, shown.allergens, shown.swap) == (plain.is_draft, plain.allergens, plain.swap)
+    and (shown.is_draft, shown.allergens, shown.swap)
+      == (plain.is_draft, plain.allergens, plain.swap)
     and shown.name.starts_with(plain.name)
     and shown.parts.size == plain.parts.size
     and every i in 0..shown.parts.size { is_numbering_of(shown.parts[i], plain.parts[i]) }

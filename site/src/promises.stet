@@ -3,11 +3,12 @@
 import ./allergens { Allergen }
 import ./book { Book, Line, is_written_out }
 import ./following { is_from }
-import ./labels { Labels, are_labels_for, is_on_plate }
+import ./labels { Labels, are_labels_for, is_on_plate, some_order_has }
 import ./needs { Needs }
 import ./order { Order, is_complete }
 import ./picking { is_under_way }
-import ./recipe { Id, Recipe, Rule }
+import ./recipe { Id, Recipe, Rule, Swap }
+import ./soundness { has_good_stand_ins, is_sound }
 import ./terms { Terms }
 
 spec fn uses(order: Order, id: Id) -> Bool {
@@ -58,7 +59,8 @@ pub proof fn no_draft_is_served(
     not (order.picks[i] is some(pick) and uses(pick, id))
   } by {
     if order.picks[i] is some(pick) {
-      no_draft_is_served(book, book.entries[line.part].lines[i], recipe.parts[i], pick, terms, id)
+      inner = book.entries[line.part].lines[i].after(recipe.parts[i].swap)
+      no_draft_is_served(book, inner, recipe.parts[i], pick, terms, id)
     }
   }
 }
@@ -164,6 +166,105 @@ proof fn what_is_used_is_on_the_plate(
   }
 }
 
+// Somewhere in the order, the book lists `usual` and the plate has `served` instead.
+spec fn has_in_place_of(book: Book, order: Order, served: Id, usual: Id) -> Bool {
+  entry = book.entries.get(order.id) else return false
+  any i in 0..min(order.picks.size, entry.lines.size) {
+    order.picks[i] is some(pick)
+      and (served != usual and entry.lines[i].part == usual and pick.id == served
+        or has_in_place_of(book, pick, served, usual))
+  }
+}
+
+// Nothing ever takes a listed part's place but the stand-in that the owner named for it, and that
+// only while it's in stock and the ingredient is sold out.
+pub proof fn a_stand_in_is_only_for_a_shortage(
+  book: Book,
+  recipe: Recipe,
+  order: Order,
+  terms: Terms,
+  served: Id,
+  usual: Id,
+) {
+  require has_good_stand_ins(book) and is_from(book, recipe)
+  require is_complete(recipe, order, terms) or is_under_way(recipe, order, terms)
+  require has_in_place_of(book, order, served, usual)
+  claim book.entries.get(usual) is some(entry) and entry.stand_in == served
+  claim book.today().sold_out.has(usual) and not book.today().sold_out.has(served)
+
+  a_change_is_a_swap(book, recipe, order, terms, served, usual)
+}
+
+// Whoever gets one is told, by both names. The two sets are what `swaps_on_menu` and
+// `swaps_in_order` are proved to return. The dialog says so even of an order that's unfinished.
+pub proof fn no_stand_in_goes_unsaid(
+  book: Book,
+  recipe: Recipe,
+  order: Order,
+  terms: Terms,
+  on_menu: Set<Swap>,
+  in_dialog: Set<Swap>,
+  served: Id,
+  usual: Id,
+) {
+  require every it: Swap { on_menu.has(it) == some_order_has(:swap(it), recipe, terms) }
+  require every it: Swap { in_dialog.has(it) == is_on_plate(:swap(it), recipe, order) }
+  require is_from(book, recipe) and has_in_place_of(book, order, served, usual)
+  require is_complete(recipe, order, terms) or is_under_way(recipe, order, terms)
+  claim any it in in_dialog {
+    book.entries.get(served)?.name == it.name
+      and book.entries.get(usual)?.name == it.in_place_of
+      and if is_complete(recipe, order, terms) { on_menu.has(it) }
+  }
+
+  a_change_is_a_swap(book, recipe, order, terms, served, usual)
+}
+
+proof fn a_change_is_a_swap(
+  book: Book,
+  recipe: Recipe,
+  order: Order,
+  terms: Terms,
+  served: Id,
+  usual: Id,
+) {
+  require is_from(book, recipe) and has_in_place_of(book, order, served, usual)
+  require is_complete(recipe, order, terms) or is_under_way(recipe, order, terms)
+  claim book.swap_for(usual) is some(swap)
+    and swap.stand_in == served
+    and is_on_plate(:swap(swap), recipe, order)
+
+  prove every i in 0..order.picks.size {
+    if order.picks[i] is some(pick) and has_in_place_of(book, pick, served, usual) {
+      book.swap_for(usual) is some(swap)
+        and swap.stand_in == served
+        and is_on_plate(:swap(swap), recipe.parts[i], pick)
+    }
+  } by {
+    if order.picks[i] is some(pick) and has_in_place_of(book, pick, served, usual) {
+      a_change_is_a_swap(book, recipe.parts[i], pick, terms, served, usual)
+    }
+  }
+}
+
+// Those two would hold if no stand-in were ever used. This says just when one is, and that it's
+// free. `is_from` holds of each part in turn, so it goes for any depth.
+pub proof fn only_fixed_parts_are_swapped(book: Book, recipe: Recipe, at: Size) {
+  require is_sound(book) and is_from(book, recipe) and at < recipe.parts.size
+
+  spec listed = book.entries[recipe.id].lines[at].part
+  spec sold_out = book.today().sold_out
+  spec part = recipe.parts[at]
+  claim if recipe.kind is :set | :dish | :sauce
+      and sold_out.has(listed)
+      and book.entries[listed].stand_in is some(stand_in)
+      and not sold_out.has(stand_in) {
+    part.id == stand_in and part.price == 0 and part.swap is not none
+  } else {
+    part.id == listed and part.swap is none
+  }
+}
+
 // If a guest has any need, each set, dish and sauce on her plate has some listed food in it,
 // whatever was picked.
 pub proof fn careful_guests_get_no_mystery(recipe: Recipe, order: Order, terms: Terms) {
@@ -200,7 +301,8 @@ pub proof fn nothing_is_dropped(recipe: Recipe, order: Order, terms: Terms) {
 }
 
 // An order stays good unless something that it uses runs out. So no sale is lost to an ingredient
-// that the guest wasn't going to have, and restocking never takes an order away.
+// that the guest wasn't going to have. Restocking takes an order away only by ending a swap, which
+// makes it another recipe.
 pub proof fn only_its_own_ingredients_matter(
   recipe: Recipe,
   order: Order,

@@ -3,6 +3,7 @@ part of following
 // Only a choice charges for a part, and it has one price for each.
 proof fn part_has_one_price(book: Book, recipe: Recipe, at: Size, twin: Recipe) {
   require every _, entry in book.entries { has_good_lines(book, entry) }
+  require has_good_stand_ins(book)
   require is_from(book, recipe) and is_from(book, twin) and twin.id == recipe.id
   require recipe.kind is not (:menu | :section) and at < recipe.parts.size
   claim is_from(book, recipe.parts[at]) and recipe.parts[at].kind is not (:menu | :section)
@@ -40,6 +41,7 @@ proof fn extras_cover(
   on_menu: Set<Id>,
 ) {
   require every _, entry in book.entries { has_good_lines(book, entry) }
+  require has_good_stand_ins(book)
   require is_from(book, recipe) and recipe.kind is not (:menu | :section)
   require are_shown_as(shown, printed, terms, on_menu) and every it in printed { is_from(book, it) }
   require are_named_in(open_choices(recipe, terms), printed)
