@@ -245,6 +245,7 @@ proof fn choices_cover(
 
   if is_complete(recipe, order, terms) { picks_are_left(recipe, order, terms) }
   if shown.find_where(it => it.id == recipe.id) is some(at) {
+    // The guest reads the first line that names this choice.
     prove shown.first_where(it => it.id == recipe.id) == shown[at]
     prove is_shown_as(shown[at], printed[at], terms, on_menu)
     same_everywhere(book, recipe, printed[at])
@@ -280,6 +281,7 @@ proof fn picks_are_left(recipe: Recipe, order: Order, terms: Terms) {
   prove every i in 0..recipe.parts.size {
     if order.picks[i] is not none { is_makeable(recipe.parts[i], terms) }
   } by {
+    // A complete pick shows that its part can be made.
     if order.picks[i] is some(pick) { complete_can_be_made(recipe.parts[i], pick, terms) }
   }
 }
@@ -316,8 +318,10 @@ proof fn printed_pick_is_complete(
       advice_covers(book, part, line.options[j].what.tips, risky_choices(left[j], aim), pick, aim)
     }
   } else {
-    // An option that isn't printed can't be made, so it has no complete order.
+    // An option that isn't printed can't be made.
     makeable_everywhere(book, part, choice.parts[at], terms)
+
+    // So it has no complete order.
     if is_complete(part, pick, terms) { complete_can_be_made(part, pick, terms) }
   }
 }
