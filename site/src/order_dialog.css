@@ -39,7 +39,7 @@ li:first-child { font-weight: 700 }
 
   /* The receipt is far down, so its total stays at the foot of the dialog. */
   .receipt { display: contents }
-  .verdict { position: sticky; inset-block-end: -1rem; padding: .5rem .75rem .1rem; border-radius: var(--radius); background: var(--sand) }
+  .verdict { position: sticky; inset-block-end: -1rem; max-height: 45dvh; overflow-y: auto; padding: .5rem .75rem .1rem; border-radius: var(--radius); background: var(--sand) }
 
   h2 { flex: 1 1 70% }
 }

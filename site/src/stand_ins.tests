@@ -1,9 +1,11 @@
 // What each screen says while a stand-in is in use.
 import test_tabs { BrowserTab, css, open_tab, role, wait }
+import ./book { Entry, Line }
 import ./reading {
-  add, dishes, name_stand_in, open_entry, open_ingredient, printed, show_menu, stand_in_shown,
-  toggle,
+  add, dishes, name_stand_in, named, open_entry, open_ingredient, open_with, printed, show_menu,
+  stand_in_shown, toggle,
 }
+import ./sample { sample_book }
 
 with test_tabs
 
@@ -230,4 +232,26 @@ test "it reports what a stand-in costs a vegetarian" {
     "Spring rolls Pork isn't vegetarian.", "Pad thai Pork isn't vegetarian.",
   ]
   expect wave(tab, "changed") == ["Mains", "Pad thai", "Spring rolls", "Sunset for two"]
+}
+
+test "on a phone, many swaps with long names fit, and leave room for the picks" {
+  var book = sample_book()
+  name = "Sweet and sour tamarind paste from the morning market in Saladan"
+  stand_in = book.add(Entry { name, kind: :ingredient(:plant) })
+  for i in 0..12 {
+    part =
+      book.add(Entry { name: "Herb {i}", kind: :ingredient(:plant), is_sold_out: true, stand_in })
+    book.entry(named(book, "Som tam")).lines.push(Line { part })
+  }
+
+  tab = open_with(book)
+  tab.resize(360, 740)
+  expect not tab.overflows_horizontally(css("html"))
+  tab.click("Som tam")
+  expect tab.count(css("dialog .swap")) == 12 and tab.bounding_box(css(".verdict")).height < 370
+  tab.click("Close")
+  open_entry(tab, ["Small plates section", "Som tam ฿90"])
+  expect not tab.overflows_horizontally(css("html"))
+  tab.click("Open Herb 0")
+  expect stand_in_shown(tab) == name and not tab.overflows_horizontally(css("html"))
 }
