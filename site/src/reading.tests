@@ -1,6 +1,6 @@
 // Reads figures back from the page, for the page tests.
 import json
-import test_tabs { BrowserTab, css, open_blank_tab, role }
+import test_tabs { BrowserTab, css, open_blank_tab, open_tab, role }
 import ./book { Book }
 import ./recipe { Id }
 import ./sample { sample_book }
@@ -57,6 +57,14 @@ pub fn name_stand_in(tab: BrowserTab, ingredient: Str, stand_in: Str) {
   open_ingredient(tab, ingredient)
   tab.type("Stand-in", stand_in)
   show_menu(tab)
+}
+
+// Opens the sample with this ingredient sold out, and a stand-in named for it.
+pub fn open_using(stand_in: Str, ingredient: Str) -> BrowserTab {
+  tab = open_tab("/")
+  name_stand_in(tab, ingredient, stand_in)
+  toggle(tab, [ingredient])
+  tab
 }
 
 // The stand-in that the open form shows.

@@ -2,7 +2,7 @@
 import test_tabs { BrowserTab, css, open_tab, role, wait }
 import ./book { Entry, Line }
 import ./reading {
-  add, dishes, name_stand_in, named, open_entry, open_ingredient, open_with, printed, show_menu,
+  add, dishes, name_stand_in, named, open_entry, open_ingredient, open_using, open_with, printed, show_menu,
   stand_in_shown, toggle,
 }
 import ./sample { sample_book }
@@ -18,14 +18,6 @@ fn swaps(tab: BrowserTab) -> List<Text> { tab.texts(css(".paper .swap")) }
 fn verdict(tab: BrowserTab) -> List<Text> { tab.texts(css(".verdict p")) }
 
 fn picked(tab: BrowserTab) -> List<Text> { tab.texts(css(".answer:has(:checked) .name")) }
-
-// Opens the sample with this ingredient sold out, and a stand-in named for it.
-fn open_using(stand_in: Str, ingredient: Str) -> BrowserTab {
-  tab = open_tab("/")
-  name_stand_in(tab, ingredient, stand_in)
-  toggle(tab, [ingredient])
-  tab
-}
 
 test "a stand-in keeps every dish at its price, and is printed until the restock" {
   tab = open_tab("/")

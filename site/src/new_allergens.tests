@@ -1,0 +1,85 @@
+// What the owner is told when a stand-in brings an allergen.
+import test_tabs { BrowserTab, css, role }
+import ./reading { dishes, name_stand_in, open_using, show_menu, tick, toggle }
+
+with test_tabs
+
+const with_lime = "Sunset for two, Fisherman's supper, Som tam, Tom yum, Beach skewers, "
+  + "Grilled squid and Lime sea bass"
+
+// Reads the ripple's list, and goes back to the menu.
+fn listed_swaps(tab: BrowserTab) -> List<Text> {
+  tab.click(role(:tab, "Ripple"))
+  rows = tab.texts(css(".new-allergens li > *"))
+  if not rows.is_empty() {
+    expect tab.texts(css(".outcomes h2"))[0] == "New allergens {rows.size / 2}"
+    expect not tab.is_visible("The sea is calm")
+  }
+
+  show_menu(tab)
+  rows
+}
+
+fn warning(tab: BrowserTab) -> List<Text> { tab.texts(css(".print-again")) }
+
+fn warning_for(count: Int) -> List<Text> {
+  if count == 0 { return [] }
+  noun = if count == 1 { "dish" } else { "dishes" }
+  ["{count} {noun} may have new allergens from stand-ins. Print the menu again."]
+}
+
+test "a swap that brings peanuts is listed, and counted above any menu, until the restock" {
+  tab = open_using("Peanuts", "Lime")
+  expect listed_swaps(tab) == ["Peanuts in place of Lime brings peanuts", with_lime]
+  expect warning(tab) == warning_for(7)
+  expect not tab.has_text(css(".summary"), "everything is still on the menu")
+  tab.click("Avoid peanuts")
+  expect dishes(tab).size == 13 and warning(tab) == warning_for(7)
+
+  toggle(tab, ["Squid"])
+  expect listed_swaps(tab)[1] == with_lime.replace(", Grilled squid", "")
+  expect warning(tab) == warning_for(6)
+
+  tab.click("Restock all")
+  expect listed_swaps(tab).is_empty() and warning(tab).is_empty()
+}
+
+test "the warning leads to the list, and isn't on paper" {
+  tab = open_using("Peanuts", "Lime")
+  for is_printing in [true, false] {
+    tab.set_printing(is_printing)
+    expect tab.is_visible(css(".print-again")) == not is_printing
+  }
+
+  tab.click("See why")
+  expect tab.is_visible(css(".new-allergens"))
+}
+
+test "a swap brings only what its ingredient hasn't, even to a dish that has it already" {
+  tab = open_using("Oyster sauce", "Shrimp paste")
+  expect listed_swaps(tab) == [
+    "Oyster sauce in place of Shrimp paste brings gluten and soy",
+    "Sunset for two and Green curry",
+  ]
+  expect warning(tab) == warning_for(2)
+
+  name_stand_in(tab, "Shrimp paste", "Dried shrimp")
+  expect listed_swaps(tab).is_empty() and warning(tab).is_empty()
+  tab.click(role(:tab, "Ripple"))
+  expect tab.is_visible("The sea is calm")
+}
+
+test "an unknown stand-in may bring anything" {
+  tab = open_using("Tamarind", "Lime")
+  expect listed_swaps(tab).is_empty() and warning(tab).is_empty()
+  tick(tab, "Tamarind", "None of these")
+  expect listed_swaps(tab) == ["Tamarind in place of Lime may bring any allergen", with_lime]
+  expect warning(tab) == warning_for(7)
+}
+
+test "a swap that no dish prints brings nothing" {
+  tab = open_using("Peanuts", "Mango")
+  expect warning(tab) == warning_for(2)
+  toggle(tab, ["Sticky rice"])
+  expect listed_swaps(tab).is_empty() and warning(tab).is_empty()
+}
