@@ -1,13 +1,13 @@
 // Opens the page on random books, and compares all that a guest reads with the slow model.
-import test_tabs { BrowserTab, css }
+import test_tabs { BrowserTab, css, role }
 import ./allergens { Allergen }
 import ./book { Book }
 import ./model { Plate, every_plate, kitchen_menu, random_needs }
 import ./needs { Needs }
 import ./order { Order }
 import ./random_books { book_with_stand_ins, random_book, ticked_book }
-import ./reading { dishes, open_with, printed, toggle }
-import ./recipe { Id, Recipe, Rule }
+import ./reading { dishes, named, open_with, printed, toggle }
+import ./recipe { Id, Recipe, Rule, Swap }
 
 with test_tabs
 
@@ -352,6 +352,45 @@ test "with stand-ins, each menu and dialog goes by what's on the plate, and give
       }
     }
   }
+}
+
+// Gives words such as "brings egg and soy", or none if the owner needn't hear of this swap.
+fn what_it_brings(swap: Swap, book: Book) -> Text? {
+  usual = book.entries[named(book, swap.in_place_of)].allergens else []
+  ticked = book.entries[swap.stand_in].allergens else return "may bring any allergen"
+  added = Allergen.all.filter(it => ticked.has(it) and not usual.has(it)).map(it => "{it.label}")
+  if added.is_empty() { none } else { "brings {series(added, "and")}" }
+}
+
+test "the owner is warned of just the swaps that bring an allergen, and of each dish's gain" {
+  seed = u32(each(0..book_count))
+  book = book_with_stand_ins(seed)
+  (tab, today) = (open_with(book), day_of(book, Needs {}))
+  choose(tab, ".guest", random_needs(seed))
+  counted = tab.texts(css(".print-again")).map(text => text.cut(' ').0.to_int() else -1)
+  tab.click(role(:tab, "Ripple"))
+
+  var rows = Map<Text, Set<Text>>(), warned = Set<Text>()
+  usual = kitchen_menu(book, with_stand_ins: false).parts.flat_map(section => section.parts)
+  for at, dish in kitchen_menu(book).parts.flat_map(section => section.parts) {
+    for swap in Set.of(today.plates(dish).flat_map(plate => plate.swaps)) {
+      words = what_it_brings(swap, book) else continue
+      rows.get_or_insert("{swap.name} in place of {swap.in_place_of} {words}", Set()).add(dish.name)
+      warned.add(dish.name)
+    }
+
+    // Whatever the rule, a dish is named if it has an allergen that a full pantry never gives it.
+    before = every_plate(usual[at], Set()).flat_map(plate => plate.allergens)
+    if today.plates(dish).any(plate => plate.allergens.any(it => not before.has(it))) {
+      lists = tab.texts(css(".new-allergens li span"))
+      expect lists.any(it => is_named_in(it.replace(",", ""), dish.name))
+    }
+  }
+
+  expect tab.texts(css(".new-allergens li")).sorted()
+    == rows.map((swap, names) => "{swap} {series(names.keys(), "and")}").sorted()
+  expect counted == if warned.is_empty() { [] } else { [warned.size] }
+  expect rows.is_empty() or not tab.is_visible("The sea is calm")
 }
 
 fn expect_order(tab: BrowserTab, dish: Recipe, day: Day) {
