@@ -114,7 +114,7 @@ pub fn Book.swap_for(self, id: Id) -> Swap? {
   stand_in = try usual.stand_in
   other = try @entries.get(stand_in)
   if not usual.is_sold_out or other.is_sold_out { return none }
-  Swap { stand_in, name: other.name, in_place_of: usual.name }
+  Swap { stand_in, name: other.name, usual: id, in_place_of: usual.name }
 }
 
 // Only a fixed part is ever swapped.

@@ -41,7 +41,7 @@ fn as_made(book: Book, id: Id, price: Int, with_stand_ins: Bool) -> Recipe {
     if with_stand_ins and entry.kind is :set | :dish | :sauce and listed.is_sold_out {
       if listed.stand_in is some(stand_in) and not book.entries[stand_in].is_sold_out {
         part = as_made(book, stand_in, 0, with_stand_ins)
-        part.swap = Swap { stand_in, name: part.name, in_place_of: listed.name }
+        part.swap = Swap { stand_in, name: part.name, usual: line.part, in_place_of: listed.name }
       }
     }
 

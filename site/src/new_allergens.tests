@@ -1,6 +1,8 @@
 // What the owner is told when a stand-in brings an allergen.
-import test_tabs { BrowserTab, css, role }
-import ./reading { dishes, name_stand_in, open_using, show_menu, tick, toggle }
+import json
+import test_tabs { BrowserTab, css, role, wait }
+import ./book { Book, menu_id }
+import ./reading { add, dishes, name_stand_in, open_entry, open_using, show_menu, tick, toggle }
 
 with test_tabs
 
@@ -82,4 +84,30 @@ test "a swap that no dish prints brings nothing" {
   expect warning(tab) == warning_for(2)
   toggle(tab, ["Sticky rice"])
   expect listed_swaps(tab).is_empty() and warning(tab).is_empty()
+}
+
+test "swaps come in the menu's order, and a dish counts once however often it's printed" {
+  tab = open_using("Peanuts", "Banana")
+  expect warning(tab) == warning_for(1)
+  name_stand_in(tab, "Flour", "Egg")
+  toggle(tab, ["Flour"])
+  open_entry(tab, ["Drinks section"])
+  add(tab, "Banana roti", "Banana roti dish")
+  expect listed_swaps(tab) == [
+    "Egg in place of Flour brings egg",
+    "Sunset for two, Spring rolls and Banana roti",
+    "Peanuts in place of Banana brings peanuts",
+    "Banana roti",
+  ]
+  expect warning(tab) == warning_for(3)
+}
+
+test "the list follows the menu's order when another tab changes that" {
+  tab = open_using("Oyster sauce", "Shrimp paste")
+  tab.click("See why")
+  var book = json.decode<Book>(tab.stored(:local, "book") else panic("it has been saved"))
+  book.entry(menu_id).lines.reverse()
+  tab.store(:local, "book", json.encode(book))
+  wait(1s)
+  expect tab.texts(css(".new-allergens li span")) == ["Green curry and Sunset for two"]
 }

@@ -5,6 +5,7 @@ import ./book { Book, Line, is_written_out }
 import ./following { is_from }
 import ./labels { Labels, are_labels_for, is_on_plate, some_order_has }
 import ./needs { Needs }
+import ./new_allergens { NewAllergens, are_new_allergens, is_listed }
 import ./order { Order, is_complete }
 import ./picking { is_under_way }
 import ./recipe { Id, Recipe, Rule, Swap }
@@ -218,6 +219,31 @@ pub proof fn no_stand_in_goes_unsaid(
   }
 
   a_change_is_a_swap(book, recipe, order, terms, served, usual)
+}
+
+// If an order on today's menu has a stand-in that may have an allergen that its ingredient hasn't,
+// the owner is told of that swap and that dish. `warned` is what `new_allergens` is proved to
+// return.
+pub proof fn no_swap_brings_an_allergen_unsaid(
+  book: Book,
+  menu: Recipe,
+  warned: NewAllergens,
+  dish: Recipe,
+  order: Order,
+  served: Id,
+  usual: Id,
+  allergen: Allergen,
+) {
+  require has_good_stand_ins(book) and are_new_allergens(warned, menu.parts, book)
+  require is_from(book, dish) and any section in menu.parts { section.parts.has(dish) }
+  require is_complete(dish, order, book.today()) and has_in_place_of(book, order, served, usual)
+  require is_unticked_food(book, served)
+    or is_ticked(book, served, allergen) and not is_ticked(book, usual, allergen)
+  claim any swap: Swap {
+    swap.stand_in == served and swap.usual == usual and is_listed(warned, swap, dish.id)
+  }
+
+  a_change_is_a_swap(book, dish, order, book.today(), served, usual)
 }
 
 proof fn a_change_is_a_swap(

@@ -34,8 +34,8 @@ pub fn is_unknown_ingredient(kind: Kind, ticks: Ticks) -> Bool {
   kind is :ingredient(source) and source != :request and ticks is none
 }
 
-// A stand-in that's in use, and the name of the ingredient that it takes the place of.
-pub data Swap { stand_in: Id, name: Text, in_place_of: Text }
+// A stand-in that's in use, and the ingredient that it takes the place of, each with its name.
+pub data Swap { stand_in: Id, name: Text, usual: Id, in_place_of: Text }
 
 pub fn Swap.sentence(self) -> Text { "Today with {@name} in place of {@in_place_of}" }
 

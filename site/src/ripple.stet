@@ -3,9 +3,13 @@ import icons { Icon }
 import ./cafe
 import ./effects { Outcome, effects }
 import ./labels { swaps_on_menu }
+import ./new_allergens { count_dishes, new_allergens, what_it_brings }
 import ./ripple_map { RippleMap }
+import ./wording { listed }
 
 live all = effects(cafe.menu, cafe.book)
+live risky_swaps = new_allergens(cafe.menu, cafe.book)
+live is_calm = @all.is_empty() and @risky_swaps.is_empty()
 
 live calm_text = if cafe.terms.sold_out.is_empty() {
   "Tap an ingredient to mark it sold out."
@@ -20,7 +24,7 @@ live calm_text = if cafe.terms.sold_out.is_empty() {
 pub view Ripple() {
   <div class="stack">
     if not cafe.terms.sold_out.is_empty() { <RippleMap/> }
-    if @all.is_empty() {
+    if @is_calm {
       <div class="empty">
         <Icon name={icons.waves}/>
         <h2>"The sea is calm"</h2>
@@ -28,6 +32,7 @@ pub view Ripple() {
       </div>
     }
     <div class="outcomes">
+      if not @risky_swaps.is_empty() { <NewAllergensList/> }
       for outcome in Outcome.all {
         these = @all.filter(effect => effect.outcome == outcome)
         if these.is_empty() { continue }
@@ -44,12 +49,31 @@ pub view Ripple() {
   </div>
 }
 
+view NewAllergensList() {
+  <section class="card new-allergens">
+    <h2>"New allergens " <span class="badge danger">"{@risky_swaps.size}"</span></h2>
+    <ul>
+      for swap, dishes in @risky_swaps key swap {
+        <li>
+          <b>{what_it_brings(swap, cafe.book)}</b> " " <span>{listed(dishes.values(), "and")}</span>
+        </li>
+      }
+    </ul>
+  </section>
+}
+
 // A line above the menu that counts the changes.
 pub view Summary(on.open) {
   <div class="summary row" role="status">
-    if @all.is_empty() {
+    if @is_calm {
       <span class="muted">{@calm_text} " Tap a dish to price an order."</span>
     } else {
+      if not @risky_swaps.is_empty() {
+        <b class="print-again danger">
+          "{count_dishes(@risky_swaps).with_noun("dish", "dishes")} may have new allergens from "
+          "stand-ins. Print the menu again."
+        </b>
+      }
       for outcome in Outcome.all {
         count = @all.count(effect => effect.outcome == outcome)
         if count > 0 {

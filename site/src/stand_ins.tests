@@ -2,8 +2,8 @@
 import test_tabs { BrowserTab, css, open_tab, role, wait }
 import ./book { Entry, Line }
 import ./reading {
-  add, dishes, name_stand_in, named, open_entry, open_ingredient, open_using, open_with, printed, show_menu,
-  stand_in_shown, toggle,
+  add, dishes, name_stand_in, named, open_entry, open_ingredient, open_using, open_with, printed,
+  show_menu, stand_in_shown, toggle,
 }
 import ./sample { sample_book }
 

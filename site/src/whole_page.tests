@@ -6,7 +6,7 @@ import ./model { Plate, every_plate, kitchen_menu, random_needs }
 import ./needs { Needs }
 import ./order { Order }
 import ./random_books { book_with_stand_ins, random_book, ticked_book }
-import ./reading { dishes, named, open_with, printed, toggle }
+import ./reading { dishes, open_with, printed, toggle }
 import ./recipe { Id, Recipe, Rule, Swap }
 
 with test_tabs
@@ -356,7 +356,7 @@ test "with stand-ins, each menu and dialog goes by what's on the plate, and give
 
 // Gives words such as "brings egg and soy", or none if the owner needn't hear of this swap.
 fn what_it_brings(swap: Swap, book: Book) -> Text? {
-  usual = book.entries[named(book, swap.in_place_of)].allergens else []
+  usual = book.entries[swap.usual].allergens else []
   ticked = book.entries[swap.stand_in].allergens else return "may bring any allergen"
   added = Allergen.all.filter(it => ticked.has(it) and not usual.has(it)).map(it => "{it.label}")
   if added.is_empty() { none } else { "brings {series(added, "and")}" }
