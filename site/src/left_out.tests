@@ -1,5 +1,7 @@
-import test_tabs { BrowserTab, css, open_tab }
-import ./reading { add, open_entry, open_with_older_sample, show_menu, toggle }
+import test_tabs { BrowserTab, css, open_tab, role }
+import ./book { Line }
+import ./reading { add, named, open_entry, open_with, open_with_older_sample, show_menu, toggle }
+import ./sample { sample_book }
 
 with test_tabs
 
@@ -61,4 +63,56 @@ test "in an older book, each reason says that allergens are unknown" {
   tab.click("Avoid peanuts")
   reasons = tab.texts(css(".left-out dd"))
   expect reasons.size == 20 and reasons.all(it => it.contains("Allergens are unknown for"))
+}
+
+fn reason_for(tab: BrowserTab, dish: Str) -> Text? {
+  listed(tab).chunks(2).first_where(row => row[0] == dish)?.last()
+}
+
+// Opens the sample with one more line in a recipe, which is its first or its last.
+fn open_adding(part: Str, to: Str, is_first: Bool) -> BrowserTab {
+  var book = sample_book()
+  (line, outer) = (Line { part: named(book, part) }, named(book, to))
+  edit lines = book.entry(outer).lines
+  lines.insert(if is_first { 0 } else { lines.size }, line)
+  open_with(book)
+}
+
+test "a dish that has fish sauce itself doesn't blame only its dip" {
+  tab = open_adding("Fish sauce", "Grilled squid", each(true, false))
+  tab.click("Avoid fish")
+  reason = "Fish sauce has fish (in Nam jim and Grilled squid itself)."
+  expect reason_for(tab, "Grilled squid") == reason
+  expect reason_for(tab, "Tamarind prawns") == "Fish sauce has fish."
+  expect reason_for(tab, "Lime sea bass") == "Sea bass has fish. Fish sauce has fish (in Nam jim)."
+  expect reason_for(tab, "Fisherman's supper")
+    == "From the boat has no suitable option today. Fish sauce has fish "
+      + "(in Nam jim, Grilled squid itself, Tamarind prawns and Lime sea bass). "
+      + "Sea bass has fish (in Lime sea bass)."
+
+  tab.click("Clear needs")
+  tab.click("Grilled squid")
+  tab.click(css(`dialog [aria-label="Avoid fish"]`))
+  expect tab.texts(css(".obstacles p")) == [reason]
+}
+
+test "nor does one that's short of lime, in the ripple or on its form" {
+  tab = open_adding("Lime", "Grilled squid", each(true, false))
+  toggle(tab, ["Lime"])
+  reason = "We're out of Lime (in Nam jim and Grilled squid itself)."
+  tab.click(role(:tab, "Ripple"))
+  expect tab.texts(css(".off li")).has("Grilled squid {reason}")
+  open_entry(tab, ["From the grill section", "Grilled squid ฿220"])
+  expect tab.texts(css(".today p")) == ["Not available today. {reason}"]
+}
+
+test "a broth that has dried shrimp itself doesn't blame only its jam" {
+  tab = open_adding("Dried shrimp", "Tom yum broth", each(true, false))
+  tab.click("Avoid shellfish")
+  expect reason_for(tab, "Tom yum")
+    == "Dried shrimp has shellfish (in Chilli jam and Tom yum broth itself)."
+  expect reason_for(tab, "Fisherman's supper") is some(reason)
+    and reason.starts_with(
+      "Dried shrimp has shellfish (in Chilli jam, Tom yum broth itself and Tom yum)."
+    )
 }
