@@ -1,5 +1,7 @@
+import random
 import ./fixtures { avoiding, choice, curry, dish, food, grill, out_of, sauce, ticked }
 import ./model { random_days }
+import ./recipe { Kind }
 
 test "a reason says where the missing thing goes" {
   expect why_not(curry(), out_of(["Coconut"])) == ["We're out of Coconut (in Coconut milk)."]
@@ -92,4 +94,52 @@ test for_a_vegan_without_soy {
 test "a plant with fish ticked says why it isn't vegetarian" {
   expect why_not(ticked("Stock", :plant, [:fish, :egg]), Terms {}.for_vegetarian())
     == ["Stock has fish, so it isn't vegetarian."]
+}
+
+// Each holder has rice, and in any order some of the earlier ones and perhaps the culprit.
+fn random_holders(seed: u32, culprit: Recipe) -> List<Recipe> {
+  var rng = random.new(seed), holders = List<Recipe>()
+  for at, kind in [Kind.sauce, :sauce, :sauce, :dish, :dish, :set] {
+    var parts = (holders + [culprit]).filter(_ => rng.below(2) == 0)
+    parts.push(ticked("Rice", :plant, []))
+    rng.shuffle(edit parts)
+    holders.push(Recipe { ..sauce("Place{at}", parts), kind })
+  }
+
+  holders
+}
+
+fn holds(outer: Recipe, inner: Recipe) -> Bool {
+  outer.parts.any(part => part == inner or holds(part, inner))
+}
+
+test "whatever the trouble and the depth, itself marks just what has it and a named place too" (
+  seed: u32,
+) {
+  (culprit, terms) = each(
+    (ticked("Lime", :plant, []), out_of(["Lime"])),
+    (sauce("Stock", [ticked("Salt", :plant, [])]), out_of(["Stock"])),
+    (ticked("Pork", :meat, []), Terms {}.for_vegetarian()),
+    (ticked("Tofu", :plant, [:soy]), avoiding([:soy])),
+    (food("Cube", :plant), avoiding([:soy])),
+  )
+  holders = random_holders(seed, culprit)
+  for asked in holders.filter(it => holds(it, culprit)) {
+    within = holders.filter(it => it == asked or holds(asked, it))
+    for reason in why_not(asked, terms) + why_unsuitable(asked, terms) {
+      named = within.filter(it => reason.contains(it.name))
+      expect named.all(it => holds(it, culprit))
+      for it in within {
+        expect reason.contains("{it.name} itself")
+          == (it.parts.has(culprit) and named.any(place => holds(it, place)))
+      }
+
+      expect not (reason.contains("itself") and reason.contains(", in "))
+
+      // Nobody may take it that what's asked for is fine once some sauces are left out.
+      if asked.parts.has(culprit) and reason.contains("(in ") {
+        expect reason.ends_with(" and {asked.name} itself).")
+      }
+    }
+  }
 }
