@@ -59,15 +59,47 @@ test "places read as nested only if each is inside the next" {
   pork = food("Pork", :meat)
   (jam, oil) = (sauce("Jam", [pork]), sauce("Oil", [pork]))
   broth = sauce("Broth", [jam])
-  expect for_a_vegetarian([broth, jam, pork]) == "Pork isn't vegetarian (in Jam, in Broth)."
+  expect for_a_vegetarian([broth, jam]) == "Pork isn't vegetarian (in Jam, in Broth)."
   expect for_a_vegetarian([jam, broth]) == "Pork isn't vegetarian (in Jam, in Broth)."
   expect for_a_vegetarian([broth, oil, broth]) == "Pork isn't vegetarian (in Jam, Broth and Oil)."
   expect for_a_vegetarian([broth, sauce("Dip", [jam])])
     == "Pork isn't vegetarian (in Jam, Broth and Dip)."
 
   // The broth is met first, and it isn't inside the jam.
-  expect for_a_vegetarian([sauce("Broth", [pork, jam])])
-    == "Pork isn't vegetarian (in Broth and Jam)."
+  expect for_a_vegetarian([sauce("Broth", [choice("Meat", 1, 1, [pork]), jam])])
+    .ends_with("Pork isn't vegetarian (in Broth and Jam).")
+}
+
+test "what has it as a fixed part, and deeper too, is named with itself in a plain list" {
+  pork = food("Pork", :meat)
+  jam = sauce("Jam", [pork])
+  expect for_a_vegetarian([sauce("Broth", [jam]), jam, pork])
+    == "Pork isn't vegetarian (in Jam, Broth and Soup itself)."
+  expect for_a_vegetarian([pork, sauce("Broth", [pork, jam])])
+    == "Pork isn't vegetarian (in Jam, Broth itself and Soup itself)."
+
+  // A sauce that's an option counts if it's named, which it is only when its choice is short.
+  expect for_a_vegetarian([pork, choice("Dip", 1, 1, [jam])])
+    == "Pork isn't vegetarian (in Jam and Soup itself). Dip has no vegetarian option today."
+  expect for_a_vegetarian([pork, choice("Dip", 0, 1, [jam])]) == "Pork isn't vegetarian."
+
+  namesake = Recipe { ..jam, name: "Soup" }
+  expect for_a_vegetarian([namesake]) == "Pork isn't vegetarian (in Soup)."
+  expect for_a_vegetarian([namesake, pork]) == "Pork isn't vegetarian (in Soup and Soup itself)."
+}
+
+fn without_lime(parts: List<Recipe>) -> List<Text> {
+  why_not(dish("Supper", 0, parts), out_of(["Lime"]))
+}
+
+test "a shortage still gives only its first place, and whatever holds that and has it too" {
+  lime = food("Lime", :plant)
+  (dip, broth) = (sauce("Dip", [lime]), sauce("Broth", [lime]))
+  squid = dish("Squid", 0, [lime, dip])
+  expect without_lime([broth, dip]) == ["We're out of Lime (in Broth)."]
+  expect without_lime([broth, squid]) == ["We're out of Lime (in Broth)."]
+  expect without_lime([dip, squid]) == ["We're out of Lime (in Dip and Squid itself)."]
+  expect without_lime([lime, broth, dip]) == ["We're out of Lime (in Broth and Supper itself)."]
 }
 
 test "it names an option that has run out, and not one that's a draft" {
