@@ -175,6 +175,47 @@ test "an untouched dialog follows the cheapest order, and so does one that start
   expect counter.texts(css(".lost, .total")) == ["Total ฿110"]
 }
 
+test "a guest who presses Tofu, which is already picked, never gets chicken" {
+  (counter, kitchen) = (open_tab("/"), open_tab("/"))
+  open_dish(counter, "Pad thai")
+  match each("click", "click its name", "tap", "space", "enter") {
+    "click" => counter.click("Protein: Tofu")
+    "click its name" => counter.click(css(".answer .name", text: "Tofu"))
+    "tap" => counter.tap("Protein: Tofu")
+    key => counter.press_in("Protein: Tofu", key)
+  }
+
+  picked = css(".answer:has(:checked) .name, .lost, .total")
+  expect counter.texts(picked) == ["Tofu", "Fish sauce", "Total ฿110"]
+  toggle(kitchen, ["Tofu"])
+  wait(1s)
+  expect counter.texts(picked) == ["Fish sauce", "We took out Tofu, which could no longer be had."]
+  counter.click("Protein: Pork")
+  expect counter.texts(picked) == ["Pork", "Fish sauce", "Total ฿130"]
+}
+
+test "going past the picks with Tab leaves a dialog untouched" {
+  (counter, kitchen) = (open_tab("/"), open_tab("/"))
+  open_dish(counter, "Pad thai")
+  counter.press_in("Protein: Tofu", "tab")
+  toggle(kitchen, ["Tofu"])
+  wait(1s)
+  expect counter.texts(css(".answer:has(:checked) .name, .lost, .total"))
+    == ["Chicken", "Fish sauce", "Total ฿130"]
+}
+
+test "pressing a dish that's already picked keeps its picks, and the notice of one that it lost" {
+  (counter, kitchen) = (open_tab("/"), open_tab("/"))
+  open_dish(counter, "Hammock lunch")
+  counter.click("Pad thai, Toppings: Peanuts")
+  toggle(kitchen, ["Tofu"])
+  wait(1s)
+  before = bill(counter)
+  expect before.has("Peanuts ฿5") and counter.count(css(".lost")) == 1
+  counter.click("Main: Pad thai")
+  expect bill(counter) == before
+}
+
 test "a pick is named when the owner takes it, or its whole choice, out of the recipe" {
   (counter, office) = (open_tab("/"), open_tab("/"))
   open_dish(counter, "Hammock lunch")

@@ -159,6 +159,20 @@ test "a stand-in can make a sauce suit, and the restock then takes that pick out
     == ["We took out Nam jim, which didn't suit this guest.", "Pick 1 more for Dip."]
 }
 
+test "the restock takes out a pick that was already selected when the guest pressed it" {
+  (counter, kitchen) = (open_using("Soy sauce", "Shrimp paste"), open_tab("/"))
+  counter.click("Avoid shellfish")
+  counter.click("Green curry")
+  counter.click("Curry paste: House paste")
+  expect counter.texts(css(".total")) == ["Total ฿130"]
+
+  kitchen.click("Restock all")
+  wait(1s)
+  expect picked(counter) == ["Tofu", "Jasmine rice"]
+  expect verdict(counter)
+    == ["We took out House paste, which didn't suit this guest.", "Pick 1 more for Curry paste."]
+}
+
 test "a set names its stand-in once, a sauce that's sold alone is swapped, and a lime is off" {
   tab = open_tab("/")
   name_stand_in(tab, "Lime", "Tamarind")
