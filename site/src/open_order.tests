@@ -20,16 +20,21 @@ fn stock(tab: BrowserTab, sold_out: [Id]) {
   wait(1s)
 }
 
-fn press_any(tab: BrowserTab, edit rng: random.Rng) {
+fn inputs_that_are(tab: BrowserTab, state: Str) -> List<Text> {
   var inputs = List<Text>()
   for row in 1..=tab.count(css(".questions form")) {
     answer = ".questions form:nth-child({row}) .answer"
     for column in 1..=tab.count(css(answer)) {
-      input = css("{answer}:nth-child({column}) input:enabled:not([type=radio]:checked)")
+      input = css("{answer}:nth-child({column}) input{state}")
       if tab.count(input) == 1 { inputs.push(input) }
     }
   }
 
+  inputs
+}
+
+fn press_any(tab: BrowserTab, edit rng: random.Rng) {
+  inputs = inputs_that_are(tab, ":enabled")
   if not inputs.is_empty() { tab.click(inputs[rng.below(inputs.size)]) }
 }
 
@@ -112,5 +117,31 @@ test "whichever pick runs out, it's named, and only the guest puts anything in i
     expect (tab.count(css(".total")) == 0) == (tab.count(css(".missing")) > 0)
     stock(tab, [])
     expect picks(tab) == after and tab.texts(css(".lost")) == notes
+  }
+}
+
+test "once any of the first picks has been pressed, in any way, the page picks nothing for her" {
+  set_time_limit(120s)
+  book = sample_book()
+  tab = open_blank_tab()
+  tab.visit("/")
+  tab.click(dishes[each(0..dishes.size)])
+  way = each("click", "tap", "space")
+  for input in inputs_that_are(tab, ":checked") {
+    match way {
+      "click" => tab.click(input)
+      "tap" => tab.tap(input)
+      key => tab.press_in(input, key)
+    }
+
+    before = picks(tab)
+    if before.last() is some((_, gone)) {
+      stock(tab, book.entries.keys().filter(id => book.entry(id).name == gone))
+      expect picks(tab).all(pick => before.has(pick) and pick.1 != gone)
+      expect tab.count(css(".lost")) > 0 and tab.count(css(".total")) == 0
+      stock(tab, [])
+    }
+
+    tab.click("Back to the cheapest")
   }
 }
