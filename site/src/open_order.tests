@@ -126,7 +126,7 @@ test "once any of the first picks has been pressed, in any way, the page picks n
   tab = open_blank_tab()
   tab.visit("/")
   tab.click(dishes[each(0..dishes.size)])
-  way = each("click", "tap", "space")
+  way = each("click", "tap", "space", "enter")
   for input in inputs_that_are(tab, ":checked") {
     match way {
       "click" => tab.click(input)

@@ -68,7 +68,9 @@ pub view OrderDialog(recipe: Recipe, starts_with: Needs, on.close) {
           }
           for question in asked {
             // A form keeps its radio buttons apart from the other questions'.
-            <form><Choice question={question} on.step={press(value)}/></form>
+            <form>
+              <Choice question={question} on.step={press(value)} on.keep={@chosen = @order}/>
+            </form>
           }
         </div>
         <aside class="receipt">
@@ -102,7 +104,8 @@ pub view OrderDialog(recipe: Recipe, starts_with: Needs, on.close) {
   </dialog.Dialog>
 }
 
-view Choice(question: Question, on.step: Step) {
+// `on.keep` hears a press on an option that's already picked, which makes the order hers as it is.
+view Choice(question: Question, on.step: Step, on.keep) {
   <fieldset
     style.margin-inline-start="{min(question.depth, 4)}rem"
     class.inner={question.depth > 0}
@@ -111,7 +114,7 @@ view Choice(question: Question, on.step: Step) {
     <div class="answers">
       for answer in question.answers {
         <label class="answer" class.gone={answer.offer is none}>
-          <Tick question={question} answer={answer} on.step={on.step(value)}/>
+          <Tick question={question} answer={answer} on.step={on.step(value)} on.keep={on.keep()}/>
           <AnswerText answer={answer}/>
         </label>
       }
@@ -123,9 +126,14 @@ view Choice(question: Question, on.step: Step) {
   </fieldset>
 }
 
-view Tick(question: Question, answer: Answer, on.step: Step) {
+view Tick(question: Question, answer: Answer, on.step: Step, on.keep) {
   live label = "{question.label}: {answer.name}"
   live step = Step { path: question.path, option: answer.id, is_picked: not answer.is_picked }
+
+  // A radio button that's on sends no change when it's pressed, and for a key no click either.
+  fn press_key(key: Str) {
+    if answer.is_picked and key is " " | "Enter" { on.keep() }
+  }
 
   if question.rule.least == 1 and question.rule.most == 1 {
     <input
@@ -134,6 +142,8 @@ view Tick(question: Question, answer: Answer, on.step: Step) {
       aria-label={@label}
       checked={answer.is_picked}
       disabled={answer.offer is none}
+      on.click={if answer.is_picked { on.keep() }}
+      on.keydown={press_key(event.key)}
       on.change={on.step(@step)}
     />
   } else {
@@ -142,6 +152,7 @@ view Tick(question: Question, answer: Answer, on.step: Step) {
       aria-label={@label}
       checked={answer.is_picked}
       disabled={answer.offer is none or question.is_full() and not answer.is_picked}
+      on.keydown={press_key(event.key)}
       on.change={on.step(@step)}
     />
   }
