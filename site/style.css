@@ -39,6 +39,11 @@ h2 { font-family: var(--font-heading); font-weight: 700 }
 .notice { display: flex; flex-wrap: wrap; align-items: center; gap: .5rem; margin: 1rem 1.25rem 0 }
 .notice span { flex: 1 1 20rem }
 
+/* A message that appears during a press mustn't take its click. See steady.stet. */
+:is(.held .toasts, .held ~ #notices):not(:active) {
+  &, & * { pointer-events: none }
+}
+
 @media (width < 52rem) {
   .top-bar { gap: 0; padding-inline: .5rem }
   .top-bar .brand, .top-bar [role=tab] svg { display: none }

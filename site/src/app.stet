@@ -10,6 +10,7 @@ import ./editor { Editor }
 import ./pantry { Pantry }
 import ./paper { TodaysMenu }
 import ./ripple { Ripple, Summary }
+import ./steady
 import ./unread { UnreadNotices }
 
 const config = site.Config { base: "./" }
@@ -43,7 +44,7 @@ view Page() {
     }
   }
 
-  <div on.keydown={press(event)}>
+  <div class.held={steady.is_held} on.keydown={press(event)}>
     <TopBar/>
     <UnreadNotices/>
     <main>

@@ -4,6 +4,7 @@ import extra/tree_view
 import ./cafe
 import ./entry_form { EntryForm }
 import ./outline { crumbs, menu_path, outline }
+import ./steady { HoldDuringPresses }
 
 var selected: Text = menu_path
 
@@ -31,11 +32,12 @@ pub view Editor() {
     if path.has('/') or path == menu_path { @selected = path }
   }
 
+  <HoldDuringPresses is_typing={@is_typing}/>
   <aside class="contents">
     <h2>"Recipe book"</h2>
     <tree_view.Tree
       class="tree"
-      items={outline(cafe.book)}
+      items={outline(steady.book)}
       label="Recipe book"
       selected={@current.path}
       selects_branches={true}
@@ -50,7 +52,7 @@ pub view Editor() {
   >
     <nav class="crumbs" aria-label="Where this is">
       for i, crumb in @trail {
-        name = cafe.book.entries.get(crumb.id)?.name else ""
+        name = steady.book.entries.get(crumb.id)?.name else ""
         if i + 1 < @trail.size {
           <button class="link" on.click={@selected = crumb.path}>{name}</button> " › "
         } else {

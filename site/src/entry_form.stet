@@ -11,6 +11,7 @@ import ./numbering { numbered }
 import ./outline { path_to }
 import ./reasons { why_not }
 import ./recipe { Id, Rule, Source }
+import ./steady
 import ./suggestions { possible_stand_ins }
 import ./wording { rule_text }
 
@@ -31,7 +32,7 @@ pub view EntryForm(id: Id, entry: Entry, path: Str, on.go: Text) {
       }
     </div>
     if entry.kind is :choice(rule) {
-      <RuleFields rule={rule} on.change={cafe.change(:set_rule(id, value))}/>
+      <RuleFields id={id} rule={rule} on.change={cafe.change(:set_rule(id, value))}/>
     } else {
       <label>
         "Description"
@@ -135,7 +136,7 @@ view SaleFields(id: Id, is_ready: Bool) {
 type AtLeastOne = Size where it >= 1, "A guest has to be allowed at least one."
 
 // Each field takes the other along with it, so that the rule can always be met in principle.
-view RuleFields(rule: Rule, on.change: Rule) {
+view RuleFields(id: Id, rule: Rule, on.change: Rule) {
   live most: AtLeastOne = rule.most
 
   <div class="fields">
@@ -157,13 +158,15 @@ view RuleFields(rule: Rule, on.change: Rule) {
         on.change={on.change(Rule { least: min(rule.least, value), most: value })}
       />
     </label>
-    <p class="rule muted">"The menu says “{rule_text(rule)}”."</p>
+    if steady.book.entries.get(id)?.kind is some(:choice(shown)) {
+      <p class="rule muted">"The menu says “{rule_text(shown)}”."</p>
+    }
   </div>
 }
 
 // Says whether the entry can be made today, and made vegetarian, so a gap shows while it's edited.
 view Today(id: Id) {
-  live recipe = numbered(cafe.book.write_out(Line { part: id }))
+  live recipe = numbered(steady.book.write_out(Line { part: id }))
   live obstacles = why_not(@recipe, cafe.terms)
 
   <div class="today" role="status">

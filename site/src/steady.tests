@@ -28,6 +28,14 @@ test "a click in the tree after a rename opens what was clicked, and saves the n
   expect saved_has(tab, "Lime") and tab.is_disabled("Undo")
 }
 
+test "a double click in the tree after a rename opens what was clicked" {
+  tab = open_tab("/")
+  open_ingredient(tab, "Lime")
+  tab.type(name_field, "Thai lime")
+  tab.double_click(role(:treeitem, "Peanuts ingredient"))
+  expect tab.value(name_field) == "Peanuts"
+}
+
 const long_name = "Zesty little green limes from the morning market in Saladan, picked at sunrise, "
   + "washed twice and squeezed by hand for each and every plate"
 
