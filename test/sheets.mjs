@@ -7,6 +7,8 @@ import { sheetTexts } from "./support/pdf.mjs"
 // In inches.
 const papers = { A4: [8.27, 11.69], Letter: [8.5, 11], A5: [5.83, 8.27] }
 
+const randomMenuCount = Number(process.env.MENUS ?? 24)
+
 const letters = text => text.replace(/[^A-Za-z0-9]/g, "")
 const sorted = text => [...text].sort().join("")
 
@@ -20,6 +22,8 @@ function readMenu() {
       dishes: [...section.querySelectorAll(".dish")].map(dish => ({
         name: dish.dataset.dish,
         text: dish.innerText,
+        title: dish.querySelector(".title").innerText,
+        lastOption: [...dish.querySelectorAll(".option")].at(-1)?.innerText,
       })),
     })),
   }
@@ -30,21 +34,22 @@ function faultsOf(menu, sheets) {
   const sheetOf = text => sheets.findIndex(sheet => sheet.includes(letters(text)))
   const dishes = menu.sections.flatMap(section => section.dishes)
   for (const dish of dishes) {
-    if (sheetOf(dish.text) < 0) faults.push(`${dish.name} is split`)
+    // Only a feast may be too tall to keep whole. It ends with its last option.
+    const isFeast = dish.name == "Feast"
+    dish.from = sheetOf(dish.title)
+    dish.to = sheetOf(isFeast ? dish.lastOption : dish.text)
+    if (dish.from < 0 || dish.to < 0) faults.push(`${dish.name} is split`)
   }
 
   for (const at of sheets.keys()) {
-    if (!dishes.some(dish => sheetOf(dish.text) == at)) faults.push(`sheet ${at + 1} has no dish`)
+    if (!dishes.some(it => it.from <= at && at <= it.to)) faults.push(`sheet ${at + 1} has no dish`)
   }
 
   for (const { heading, dishes: [first] } of menu.sections) {
-    if (sheetOf(heading) != sheetOf(first.text)) faults.push(`${heading} is parted from its dish`)
+    if (sheetOf(heading) != first.from) faults.push(`${heading} is parted from its dish`)
   }
 
-  if (sheetOf(menu.notes) != sheetOf(dishes.at(-1).text)) {
-    faults.push("the notes aren't with the last dish")
-  }
-
+  if (sheetOf(menu.notes) != dishes.at(-1).to) faults.push("the notes aren't with the last dish")
   if (sorted(sheets.join("")) != sorted(letters(menu.all))) faults.push("it isn't all printed")
   return faults
 }
@@ -98,6 +103,39 @@ function inOneSection(sample) {
   return book
 }
 
+// Some of the sample's dishes, in sections of any length, so that a sheet may end anywhere. Every
+// third menu has a feast too, which may be taller than a sheet, and is often first or last.
+function randomMenu(sample, seed) {
+  let state = seed
+  const below = limit => (state = state * 48271 % 2147483647) % limit
+  const words = most => "fresh from the sea ".repeat(below(2) * below(most))
+  const book = structuredClone(sample)
+  const left = sectionsOf(book).flatMap(section => section.lines)
+  const lines = Array.from({ length: 1 + below(20) }, () => left.splice(below(left.length), 1)[0])
+  for (const { part } of lines) book.get(part).note = words(8)
+  if (seed % 3 == 0) {
+    const at = [0, below(lines.length), lines.length][below(3)]
+    lines.splice(at, 0, addFeast(book, 40 + below(300)))
+  }
+
+  book.get(0).note = words(8)
+  book.get(0).lines = []
+  while (lines.length > 0) {
+    const name = `Section ${book.size}`
+    const changes = { name, note: words(12), lines: lines.splice(0, 1 + below(12)) }
+    book.get(0).lines.push(addLike(book, "Sweets", changes))
+  }
+
+  return book
+}
+
+function addFeast(book, optionCount) {
+  const addCut = () => addLike(book, "Pork", { name: `Cut ${book.size}` })
+  const cuts = Array.from({ length: optionCount }, addCut)
+  const lines = [addLike(book, "Protein", { name: "Cuts", lines: cuts })]
+  return addLike(book, "Pad thai", { name: "Feast", lines })
+}
+
 await withChromium(process.env.SITE, async () => {
   // The sample is saved once it has been changed.
   await visit()
@@ -111,4 +149,8 @@ await withChromium(process.env.SITE, async () => {
   await check("Eight more dishes")
   await open(inOneSection(sample))
   await check("One section")
+  for (let seed = 1; seed <= randomMenuCount; seed++) {
+    await open(randomMenu(sample, seed))
+    await check(`Random menu ${seed}`)
+  }
 })

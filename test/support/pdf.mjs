@@ -10,7 +10,6 @@ export function sheetTexts(bytes) {
   }
 
   const linked = (head, key) => objects.get(head.match(`/${key} (\\d+) 0 R`)[1])
-  const unpacked = ({ stream }) => inflateSync(Buffer.from(stream, "latin1")).toString("latin1")
   const pages = [...objects.values()].filter(({ head }) => /\/Type \/Page\b/.test(head))
   return pages.map(({ head }) => {
     let text = "", font
@@ -22,6 +21,11 @@ export function sheetTexts(bytes) {
 
     return text
   })
+}
+
+function unpacked({ head, stream }) {
+  if (!head.includes("/FlateDecode")) return stream
+  return inflateSync(Buffer.from(stream, "latin1")).toString("latin1")
 }
 
 // Gives the pattern of one glyph's digits, and the text that each glyph stands for.
