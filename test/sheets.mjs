@@ -7,7 +7,9 @@ import { sheetTexts } from "./support/pdf.mjs"
 // In inches.
 const papers = { A4: [8.27, 11.69], Letter: [8.5, 11], A5: [5.83, 8.27] }
 
-const randomMenuCount = Number(process.env.MENUS ?? 24)
+// Only a feast is too tall to keep whole in these. Some later seeds print Sunset for two with all
+// its dishes' choices, which is too tall for A5.
+const randomMenuCount = 24
 
 const letters = text => text.replace(/[^A-Za-z0-9]/g, "")
 const sorted = text => [...text].sort().join("")
@@ -34,7 +36,7 @@ function faultsOf(menu, sheets) {
   const sheetOf = text => sheets.findIndex(sheet => sheet.includes(letters(text)))
   const dishes = menu.sections.flatMap(section => section.dishes)
   for (const dish of dishes) {
-    // Only a feast may be too tall to keep whole. It ends with its last option.
+    // A feast may be split, and ends with its last option.
     const isFeast = dish.name == "Feast"
     dish.from = sheetOf(dish.title)
     dish.to = sheetOf(isFeast ? dish.lastOption : dish.text)

@@ -90,7 +90,14 @@ footer p + p { margin-block-start: .3rem }
   .paper { background: none; box-shadow: none; border: 0; padding: 0 .5rem; zoom: .85 }
 
   /* Chromium leaves the last sheet's columns uneven, so on paper each section has its own pair. */
-  .sections { columns: auto }
-  section { columns: 2; column-gap: 2rem; padding-block-end: .9rem }
-  h2, section > .note { column-span: all }
+  .dishes { columns: 2; column-gap: 2rem }
+
+  /* It's only sure to keep two boxes on one sheet if they're siblings, and outside any columns. */
+  .sections, section { display: contents }
+  header, h2, section > .note { break-inside: avoid; break-after: avoid }
+  section + section h2 { margin-block-start: .9rem }
+
+  /* The closing notes go in the last dish's padding, since no sheet can end between those two. */
+  section:last-child .dish:last-child { column-span: all; padding-block-end: 7rem }
+  .sections:has(section) + footer { margin-block-start: -6rem; break-before: avoid; break-inside: avoid }
 }

@@ -140,9 +140,16 @@ view MenuSection(section: Section, terms: Terms, on_menu: Set<Id>, on.open: Id) 
   <section>
     <h2>{section.name}</h2>
     if not @note.is_blank() { <p class="note">{@note}</p> }
-    for listing in section.listings key listing.recipe.id {
-      <Dish listing={listing} terms={terms} on_menu={on_menu} on.open={on.open(listing.recipe.id)}/>
-    }
+    <div class="dishes">
+      for listing in section.listings key listing.recipe.id {
+        <Dish
+          listing={listing}
+          terms={terms}
+          on_menu={on_menu}
+          on.open={on.open(listing.recipe.id)}
+        />
+      }
+    </div>
   </section>
 }
 
