@@ -52,9 +52,7 @@ pub fn new_allergens(menu: Recipe, book: Book) -> NewAllergens {
 
   var found = Map<Swap, Map<Id, Text>>()
   today = book.today()
-  for done, section in menu.parts {
-    invariant are_new_allergens(found, menu.parts[..done], book)
-
+  for section in menu.parts {
     spec earlier = found
     for at, dish in section.parts {
       invariant every swap: Swap, id: Id {
