@@ -1,5 +1,6 @@
 import test_tabs { BrowserTab, css, open_tab, role, wait }
-import ./reading { dishes, enter, open_entry, printed, show_menu, toggle }
+import ./driving { enter, open_entry, show_menu, toggle }
+import ./reading { dishes, printed }
 
 with test_tabs
 

@@ -2,10 +2,10 @@ import json
 import random
 import ./book { menu_id }
 import ./card { sections }
+import ./driving { named }
 import ./effects { effects }
 import ./kinds { can_hold, is_in_pantry }
 import ./random_books { random_book }
-import ./reading { named }
 import ./recipe { Recipe }
 import ./sample { sample_book }
 import ./suggestions { suggestions }

@@ -1,6 +1,7 @@
 // The menu for a guest who has needs.
 import test_tabs { BrowserTab, css, open_tab, role, wait }
-import ./reading { dishes, open_with_older_sample, printed, show_menu, tick, toggle }
+import ./driving { open_with_older_sample, show_menu, tick, toggle }
+import ./reading { dishes, printed }
 
 with test_tabs
 

@@ -1,6 +1,7 @@
 // The dialog, for a guest who has needs.
 import test_tabs { BrowserTab, css, open_tab, wait }
-import ./reading { dishes, open_with_older_sample, printed, tick }
+import ./driving { open_with_older_sample, tick }
+import ./reading { dishes, printed }
 
 with test_tabs
 

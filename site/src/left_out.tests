@@ -1,6 +1,6 @@
 import test_tabs { BrowserTab, css, open_tab, role }
 import ./book { Line }
-import ./reading { add, named, open_entry, open_with, open_with_older_sample, show_menu, toggle }
+import ./driving { add, named, open_entry, open_with, open_with_older_sample, show_menu, toggle }
 import ./sample { sample_book }
 
 with test_tabs

@@ -1,8 +1,11 @@
 // What the owner is told when a stand-in brings an allergen.
 import json
-import test_tabs { BrowserTab, css, role, wait }
+import test_tabs { BrowserTab, css, role }
 import ./book { Book, menu_id }
-import ./reading { add, dishes, name_stand_in, open_entry, open_using, show_menu, tick, toggle }
+import ./driving {
+  add, name_stand_in, open_entry, open_using, save_elsewhere, show_menu, tick, toggle,
+}
+import ./reading { dishes }
 
 with test_tabs
 
@@ -107,7 +110,6 @@ test "the list follows the menu's order when another tab changes that" {
   tab.click("See why")
   var book = json.decode<Book>(tab.stored(:local, "book") else panic("it has been saved"))
   book.entry(menu_id).lines.reverse()
-  tab.store(:local, "book", json.encode(book))
-  wait(1s)
+  save_elsewhere(tab, book)
   expect tab.texts(css(".new-allergens li span")) == ["Green curry and Sunset for two"]
 }

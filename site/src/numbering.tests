@@ -1,7 +1,8 @@
 import test_tabs { css }
 import ./book { Entry, Line }
+import ./driving { named, open_with, toggle }
 import ./fixtures { choice, dish, food }
-import ./reading { named, open_with, printed, toggle }
+import ./reading { printed }
 import ./sample { sample_book }
 
 test "two choices called Side are numbered alike on both menus, in the advice and in the dialog"

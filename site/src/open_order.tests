@@ -1,8 +1,8 @@
 // Puts random orders together on the page, and then changes the pantry from another tab.
-import json
 import random
-import test_tabs { BrowserTab, css, open_blank_tab, wait }
+import test_tabs { BrowserTab, css, open_tab }
 import ./book { Book }
+import ./driving { save_elsewhere }
 import ./recipe { Id, Recipe }
 import ./sample { sample_book }
 
@@ -16,8 +16,7 @@ const dishes: List<Text> = [
 fn stock(tab: BrowserTab, sold_out: [Id]) {
   var book = sample_book()
   for id in sold_out { book.entry(id).is_sold_out = true }
-  tab.store(:local, "book", json.encode(book))
-  wait(1s)
+  save_elsewhere(tab, book)
 }
 
 fn inputs_that_are(tab: BrowserTab, state: Str) -> List<Text> {
@@ -50,8 +49,7 @@ test "an order stays as it is while other things run out and come back" {
   book = sample_book()
   dish = book.whole_menu().parts.flat_map(it => it.parts).first_where(it => it.name == name)
     else panic("it's in the sample")
-  tab = open_blank_tab()
-  tab.visit("/")
+  tab = open_tab("/")
   tab.click(name)
 
   // One of the cheapest picks is out at first, so that a restock has something better to offer.
@@ -94,8 +92,7 @@ test "whichever pick runs out, it's named, and only the guest puts anything in i
   at = each(0..dishes.size)
   var rng = random.new(u32(at * 3 + each(0..3)))
   book = sample_book()
-  tab = open_blank_tab()
-  tab.visit("/")
+  tab = open_tab("/")
   tab.click(dishes[at])
   for _ in 0..3 {
     press_any(tab, edit rng)
@@ -123,8 +120,7 @@ test "whichever pick runs out, it's named, and only the guest puts anything in i
 test "once any of the first picks has been pressed, in any way, the page picks nothing for her" {
   set_time_limit(120s)
   book = sample_book()
-  tab = open_blank_tab()
-  tab.visit("/")
+  tab = open_tab("/")
   tab.click(dishes[each(0..dishes.size)])
   way = each("click", "tap", "space", "enter")
   for input in inputs_that_are(tab, ":checked") {

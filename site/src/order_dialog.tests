@@ -1,5 +1,6 @@
 import test_tabs { BrowserTab, css, open_tab, wait }
-import ./reading { dishes, open_entry, printed, toggle }
+import ./driving { open_entry, toggle }
+import ./reading { dishes, printed }
 
 with test_tabs
 

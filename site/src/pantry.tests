@@ -1,5 +1,6 @@
 import test_tabs { css, open_tab, wait }
-import ./reading { dishes, printed, toggle }
+import ./driving { toggle }
+import ./reading { dishes, printed }
 
 with test_tabs
 

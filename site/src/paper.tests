@@ -1,5 +1,6 @@
 import test_tabs { css, open_tab, wait }
-import ./reading { dishes, open_entry, open_with_older_sample, printed, show_menu, toggle }
+import ./driving { open_entry, open_with_older_sample, show_menu, toggle }
+import ./reading { dishes, printed }
 
 with test_tabs
 

@@ -1,9 +1,5 @@
-// Reads figures back from the page, for the page tests.
-import json
-import test_tabs { BrowserTab, css, open_blank_tab, open_tab, role }
-import ./book { Book }
-import ./recipe { Id }
-import ./sample { sample_book }
+// Reads back what the page shows, for the page tests.
+import test_tabs { BrowserTab, css }
 
 pub fn dishes(tab: BrowserTab) -> List<Text> { tab.texts(css(".dish h3")) }
 
@@ -12,90 +8,7 @@ pub fn printed(tab: BrowserTab, dish: Str, part: Str) -> List<Text> {
   tab.texts(css("[data-dish=\"{dish}\"] {part}"))
 }
 
-// Marks each of these as sold out, or as back in stock.
-pub fn toggle(tab: BrowserTab, names: [Str]) {
-  for name in names { tab.click("{name} is sold out") }
-}
-
-// Opens the recipe book, and goes down its tree by these rows, such as "Pad thai ฿110".
-pub fn open_entry(tab: BrowserTab, rows: [Str]) {
-  tab.click(role(:tab, "Recipe book"))
-  for row in rows { tab.click(role(:treeitem, row)) }
-}
-
-pub fn show_menu(tab: BrowserTab) { tab.click(role(:tab, "Today's menu")) }
-
-// Types in a field and then leaves it, which is when it's saved.
-pub fn enter(tab: BrowserTab, field: Str, text: Str) {
-  tab.type(field, text)
-  tab.press_in(field, "tab")
-}
-
-// Adds a part to the entry that's open.
-pub fn add(tab: BrowserTab, typed: Str, suggestion: Str) {
-  tab.type("Add", typed)
-  tab.click(role(:option, suggestion))
-}
-
-// Opens the page in a browser that has this book saved.
-pub fn open_with(book: Book) -> BrowserTab {
-  tab = open_blank_tab()
-  tab.store(:local, "book", json.encode(book))
-  tab.visit("/")
-  tab
-}
-
-// Presses one box on an ingredient's form, such as "soy", and goes back to the menu.
-pub fn tick(tab: BrowserTab, ingredient: Str, box: Str) {
-  open_ingredient(tab, ingredient)
-  tab.click(box)
-  show_menu(tab)
-}
-
-// Picks an ingredient's stand-in on its form, or "None", and goes back to the menu.
-pub fn name_stand_in(tab: BrowserTab, ingredient: Str, stand_in: Str) {
-  open_ingredient(tab, ingredient)
-  tab.type("Stand-in", stand_in)
-  show_menu(tab)
-}
-
-// Opens the sample with this ingredient sold out, and a stand-in named for it.
-pub fn open_using(stand_in: Str, ingredient: Str) -> BrowserTab {
-  tab = open_tab("/")
-  name_stand_in(tab, ingredient, stand_in)
-  toggle(tab, [ingredient])
-  tab
-}
-
 // The stand-in that the open form shows.
 pub fn stand_in_shown(tab: BrowserTab) -> Text {
   tab.texts(css(".stand-in [value='{tab.value("Stand-in")}']")).join(", ")
-}
-
-// This is for the sample café, whose Pantry folder has 43 entries.
-pub fn open_ingredient(tab: BrowserTab, name: Str) {
-  open_entry(tab, [])
-  if tab.attribute(role(:treeitem, "Pantry 43"), "aria-expanded") != "true" {
-    open_entry(tab, ["Pantry 43"])
-  }
-
-  is_known = tab.count(role(:treeitem, "{name} ingredient")) > 0
-  open_entry(tab, ["{name} {if is_known { "ingredient" } else { "allergens unknown" }}"])
-}
-
-// The sample as the page saved it before it had allergens or stand-ins.
-pub fn open_with_older_sample() -> BrowserTab {
-  var book = sample_book()
-  for _, edit entry in book.entries { entry.allergens = none }
-  saved = json.encode(book).replace(`,"allergens":null`, "")
-  expect not saved.contains("allergens") and not saved.contains("stand_in")
-
-  tab = open_blank_tab()
-  tab.store(:local, "book", saved)
-  tab.visit("/")
-  tab
-}
-
-pub fn named(book: Book, name: Str) -> Id {
-  book.entries.keys().first_where(id => book.entry(id).name == name) else panic("no {name}")
 }

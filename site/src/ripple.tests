@@ -1,5 +1,6 @@
 import test_tabs { css, open_tab }
-import ./reading { open_entry, printed, show_menu, toggle }
+import ./driving { open_entry, show_menu, toggle }
+import ./reading { printed }
 
 with test_tabs
 

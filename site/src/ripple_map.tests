@@ -1,5 +1,5 @@
 import test_tabs { css, open_tab }
-import ./reading { toggle }
+import ./driving { toggle }
 
 test "the picture follows mango up to a dessert choice that holds" with test_tabs {
   tab = open_tab("/")

@@ -1,10 +1,10 @@
 // Names an ingredient's stand-in on its form.
-import json
-import test_tabs { BrowserTab, css, open_tab, role, wait }
+import test_tabs { BrowserTab, css, open_tab, role }
 import ./book { Entry }
-import ./reading {
-  name_stand_in, named, open_entry, open_ingredient, open_with_older_sample, stand_in_shown,
+import ./driving {
+  name_stand_in, named, open_entry, open_ingredient, open_with_older_sample, save_elsewhere,
 }
+import ./reading { stand_in_shown }
 import ./sample { sample_book }
 import ./soundness
 
@@ -87,7 +87,6 @@ test "the form follows another tab that adds an ingredient and names it" {
   var book = sample_book()
   lemon = book.add(Entry { name: "Lemon", kind: :ingredient(:plant) })
   book.entry(named(book, "Lime")).stand_in = lemon
-  tab.store(:local, "book", json.encode(book))
-  wait(1s)
+  save_elsewhere(tab, book)
   expect stand_in_shown(tab) == "Lemon"
 }

@@ -1,10 +1,10 @@
 // What each screen says while a stand-in is in use.
 import test_tabs { BrowserTab, css, open_tab, role, wait }
 import ./book { Entry, Line }
-import ./reading {
-  add, dishes, name_stand_in, named, open_entry, open_ingredient, open_using, open_with, printed,
-  show_menu, stand_in_shown, toggle,
+import ./driving {
+  add, name_stand_in, named, open_entry, open_ingredient, open_using, open_with, show_menu, toggle,
 }
+import ./reading { dishes, printed, stand_in_shown }
 import ./sample { sample_book }
 
 with test_tabs

@@ -1,6 +1,6 @@
 // A field is saved as it's left, which happens halfway through a click on something else.
 import test_tabs { BoundingBox, BrowserTab, css, open_tab, role, wait }
-import ./reading { open_entry, open_ingredient }
+import ./driving { open_entry, open_ingredient }
 
 with test_tabs
 

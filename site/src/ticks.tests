@@ -1,6 +1,6 @@
 // Ticks an ingredient's allergens on its form.
 import test_tabs { BrowserTab, css, open_tab, role }
-import ./reading { add, open_entry, open_ingredient, open_with_older_sample, tick }
+import ./driving { add, open_entry, open_ingredient, open_with_older_sample, tick }
 import ./soundness
 
 with test_tabs

@@ -2,9 +2,10 @@ import json
 import random
 import test_tabs { css, open_tab, role }
 import ./book { Entry, Line }
+import ./driving { enter, named, open_entry, open_with }
 import ./edits { Edit, apply }
 import ./random_books { random_book }
-import ./reading { enter, named, open_entry, open_with, printed }
+import ./reading { printed }
 import ./sample { sample_book }
 import ./soundness
 

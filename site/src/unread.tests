@@ -1,6 +1,7 @@
 import random
 import test_tabs { BrowserTab, css, open_tab, wait }
-import ./reading { dishes, toggle }
+import ./driving { toggle }
+import ./reading { dishes }
 
 with test_tabs
 

@@ -2,11 +2,12 @@
 import test_tabs { BrowserTab, css, role }
 import ./allergens { Allergen }
 import ./book { Book }
+import ./driving { open_with, toggle }
 import ./model { Plate, every_plate, kitchen_menu, random_needs }
 import ./needs { Needs }
 import ./order { Order }
 import ./random_books { book_with_stand_ins, random_book, ticked_book }
-import ./reading { dishes, open_with, printed, toggle }
+import ./reading { dishes, printed }
 import ./recipe { Id, Recipe, Rule, Swap }
 
 with test_tabs
