@@ -1,6 +1,6 @@
 import test_tabs { BrowserTab, css, open_tab, wait }
 import ./driving { add, enter, open_entry, show_menu, toggle }
-import ./reading { dishes, printed }
+import ./reading { dishes, printed, verdict }
 
 with test_tabs
 
@@ -76,7 +76,7 @@ test "a dish that's switched back to a draft leaves an open order, and the rippl
   open_entry(office, ["Small plates section", "Tom yum ฿140"])
   office.click("Ready")
   wait(1s)
-  expect counter.texts(css(".verdict p"))
+  expect verdict(counter)
     == ["We took out Tom yum, which could no longer be had.", "Pick 1 more for Starter."]
 
   office.click("Ripple")

@@ -1,6 +1,6 @@
 // Opens the page and works its controls, for the page tests.
 import json
-import test_tabs { BrowserTab, open_blank_tab, open_tab, role, wait }
+import test_tabs { BrowserTab, css, open_blank_tab, open_tab, role, wait }
 import ./book { Book }
 import ./recipe { Id }
 import ./sample { sample_book }
@@ -48,6 +48,11 @@ pub fn show_menu(tab: BrowserTab) { tab.click(role(:tab, "Today's menu")) }
 // Marks each of these as sold out, or as back in stock.
 pub fn toggle(tab: BrowserTab, names: [Str]) {
   for name in names { tab.click("{name} is sold out") }
+}
+
+// Avoids an allergen in the open dialog, or stops avoiding it.
+pub fn avoid_in_dialog(tab: BrowserTab, allergen: Str) {
+  tab.click(css("dialog [aria-label=\"Avoid {allergen}\"]"))
 }
 
 // Opens the recipe book, and goes down its tree by these rows, such as "Pad thai ฿110".

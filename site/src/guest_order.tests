@@ -1,19 +1,9 @@
 // The dialog, for a guest who has needs.
-import test_tabs { BrowserTab, css, open_tab, wait }
-import ./driving { open_with_older_sample, tick }
-import ./reading { dishes, printed }
+import test_tabs { css, open_tab, wait }
+import ./driving { avoid_in_dialog, open_with_older_sample, tick }
+import ./reading { dishes, obstacles, order_allergens, picked, printed, verdict }
 
 with test_tabs
-
-fn picked(tab: BrowserTab) -> List<Text> { tab.texts(css(".answer:has(:checked) .name")) }
-
-fn verdict(tab: BrowserTab) -> List<Text> { tab.texts(css(".verdict p")) }
-
-fn allergens(tab: BrowserTab) -> List<Text> { tab.texts(css(".warnings div")) }
-
-fn avoid(tab: BrowserTab, allergen: Str) {
-  tab.click(css("dialog [aria-label=\"Avoid {allergen}\"]"))
-}
 
 fn took_out(name: Str) -> Text { "We took out {name}, which didn't suit this guest." }
 
@@ -22,10 +12,10 @@ test "a need takes out just the picks that don't suit, and is for that order alo
   tab.click("Som tam")
   for pick in ["Heat: Thai hot", "Toppings: Peanuts", "Toppings: Dried shrimp"] { tab.click(pick) }
   expect verdict(tab) == ["Total ฿110", "Not vegetarian"]
-  expect allergens(tab)
+  expect order_allergens(tab)
     == ["peanuts from Peanuts", "shellfish from Dried shrimp", "fish from Fish sauce"]
 
-  avoid(tab, "shellfish")
+  avoid_in_dialog(tab, "shellfish")
   expect picked(tab) == ["Fish sauce", "Thai hot", "Peanuts"]
   expect verdict(tab) == [took_out("Dried shrimp"), "Total ฿95", "Not vegetarian"]
   expect tab.texts(css(".gone :is(.name, small)"))
@@ -35,9 +25,10 @@ test "a need takes out just the picks that don't suit, and is for that order alo
   expect picked(tab) == ["Thai hot", "Peanuts"]
   expect verdict(tab)
     == [took_out("Dried shrimp"), took_out("Fish sauce"), "Pick 1 more for Seasoning."]
-  expect allergens(tab).is_empty()
+  expect order_allergens(tab).is_empty()
   tab.click("Seasoning: Soy sauce")
-  expect allergens(tab) == ["peanuts from Peanuts", "gluten from Soy sauce", "soy from Soy sauce"]
+  expect order_allergens(tab)
+    == ["peanuts from Peanuts", "gluten from Soy sauce", "soy from Soy sauce"]
   expect verdict(tab) == [took_out("Dried shrimp"), "Total ฿95", "Vegetarian"]
 
   tab.click("Close")
@@ -63,7 +54,7 @@ test "an open order follows what another tab ticks" {
 
   tick(office, "Lemongrass", "None of these")
   wait(1s)
-  expect counter.texts(css(".obstacles :is(b, p)")) == [
+  expect obstacles(counter) == [
     "Green curry can't be made for this guest.",
     "Curry paste has no suitable option today.",
     "Allergens are unknown for Lemongrass (in House paste and Jay paste).",
@@ -83,7 +74,7 @@ test "an untouched dialog follows the cheapest order that suits" {
   expect verdict(tab) == ["Total ฿140", "Vegan"]
   tab.click(css("dialog .clear"))
   expect verdict(tab) == ["Total ฿130", "Not vegetarian"]
-  avoid(tab, "soy")
+  avoid_in_dialog(tab, "soy")
   expect picked(tab) == ["Chicken", "House paste", "Jasmine rice"]
   tab.click("Close")
   expect dishes(tab).size == 16 and tab.is_checked("Avoid shellfish")
@@ -94,7 +85,7 @@ test "inside a set's dish only the pick goes, and it stays out when the need is 
   tab.click("Hammock lunch")
   tab.click("Pad thai, Toppings: Peanuts")
   for _ in 0..2 {
-    avoid(tab, "peanuts")
+    avoid_in_dialog(tab, "peanuts")
     expect picked(tab) == ["Pad thai", "Tofu", "Fish sauce", "Young coconut"]
     expect verdict(tab) == [took_out("Peanuts"), "Total ฿160", "Not vegetarian"]
   }
@@ -111,17 +102,17 @@ test "an order names each ingredient that brings an allergen, however deep, and 
   tab = open_tab("/")
   tick(tab, "Lime", "None of these")
   tab.click("Fisherman's supper")
-  expect allergens(tab)
+  expect order_allergens(tab)
     == ["shellfish from Dried shrimp, Squid and Prawns", "fish from Fish sauce", "unknown for Lime"]
   tab.click("Close")
   tab.click("Young coconut")
-  expect allergens(tab) == ["None of the nine, though traces are possible."]
+  expect order_allergens(tab) == ["None of the nine, though traces are possible."]
 }
 
 test "an order from an older book names its food as unknown, and not its requests" {
   tab = open_with_older_sample()
   tab.click("Som tam")
-  expect allergens(tab) == ["unknown for Green papaya, Lime and Fish sauce"]
+  expect order_allergens(tab) == ["unknown for Green papaya, Lime and Fish sauce"]
 }
 
 test "on a phone, a struck-through name keeps to one line, above its reason" {

@@ -1,6 +1,9 @@
 import test_tabs { BrowserTab, css, open_tab, role }
 import ./book { Line }
-import ./driving { add, named, open_entry, open_with, open_with_older_sample, show_menu, toggle }
+import ./driving {
+  add, avoid_in_dialog, named, open_entry, open_with, open_with_older_sample, show_menu, toggle,
+}
+import ./reading { obstacles }
 import ./sample { sample_book }
 
 with test_tabs
@@ -92,8 +95,8 @@ test "a dish that has fish sauce itself doesn't blame only its dip" {
 
   tab.click("Clear needs")
   tab.click("Grilled squid")
-  tab.click(css(`dialog [aria-label="Avoid fish"]`))
-  expect tab.texts(css(".obstacles p")) == [reason]
+  avoid_in_dialog(tab, "fish")
+  expect obstacles(tab) == ["Grilled squid can't be made for this guest.", reason]
 }
 
 test "nor does one that's short of lime, in the ripple or on its form" {

@@ -3,6 +3,7 @@ import random
 import test_tabs { BrowserTab, css, open_tab }
 import ./book { Book }
 import ./driving { save_elsewhere }
+import ./reading { bill, picked }
 import ./recipe { Id, Recipe }
 import ./sample { sample_book }
 
@@ -53,14 +54,13 @@ test "an order stays as it is while other things run out and come back" {
   tab.click(name)
 
   // One of the cheapest picks is out at first, so that a restock has something better to offer.
-  cheapest = tab.texts(css(".answer:has(:checked) .name"))
+  cheapest = picked(tab)
   missing = cheapest[rng.below(cheapest.size)]
   stock(tab, book.entries.keys().filter(id => book.entry(id).name == missing))
 
-  receipt = css(".receipt li, .receipt p")
   for _ in 0..4 {
     press_any(tab, edit rng)
-    before = tab.texts(receipt)
+    before = bill(tab)
 
     // An unfinished order may need anything, so for that one everything comes back.
     used = on_plate(dish, tab.texts(css(".receipt li > :first-child")))
@@ -73,7 +73,7 @@ test "an order stays as it is while other things run out and come back" {
     }
 
     stock(tab, sold_out)
-    expect tab.texts(receipt) == before
+    expect bill(tab) == before
   }
 }
 

@@ -1,12 +1,12 @@
 import test_tabs { BrowserTab, css, open_tab, wait }
 import ./driving { open_entry, toggle }
-import ./reading { dishes, printed }
+import ./reading { bill, dishes, obstacles, picked, printed, verdict }
 
 with test_tabs
 
-fn open_dish(tab: BrowserTab, name: Str) { tab.click(css("[data-dish=\"{name}\"] button")) }
+const no_tofu = "We took out Tofu, which could no longer be had."
 
-fn bill(tab: BrowserTab) -> List<Text> { tab.texts(css(".receipt li, .receipt p")) }
+fn open_dish(tab: BrowserTab, name: Str) { tab.click(css("[data-dish=\"{name}\"] button")) }
 
 test "every starting price opens a complete order at that price" {
   tab = open_tab("/")
@@ -74,8 +74,10 @@ test "a dish that can't be vegetarian says why" {
   tab = open_tab("/")
   open_dish(tab, "Tom yum")
   tab.click("Make it vegetarian")
-  expect tab.texts(css(".obstacles p"))
-    == ["Dried shrimp isn't vegetarian (in Chilli jam, in Tom yum broth)."]
+  expect obstacles(tab) == [
+    "This can't be made vegetarian today.",
+    "Dried shrimp isn't vegetarian (in Chilli jam, in Tom yum broth).",
+  ]
 }
 
 test "the vegetarian switch offers nothing that has run out" {
@@ -90,7 +92,7 @@ test "the vegetarian switch offers nothing that has run out" {
   toggle(tab, ["Tofu"])
   open_dish(tab, "Pad thai")
   tab.click("Make it vegetarian")
-  expect tab.texts(css(".obstacles b, .obstacles p")) == [
+  expect obstacles(tab) == [
     "This can't be made vegetarian today.",
     "Protein has no vegetarian option today.",
     "We're out of Tofu.",
@@ -154,7 +156,7 @@ test "an open order follows what another tab sells out" {
   wait(1s)
   no_squid = "We took out Squid, which could no longer be had."
   counter.click("Curry paste: Jay paste")
-  expect counter.texts(css(".verdict p")) == [no_squid, "Pick 1 more for Protein."]
+  expect verdict(counter) == [no_squid, "Pick 1 more for Protein."]
   toggle(kitchen, ["Coconut"])
   wait(1s)
   expect counter.is_visible("This can't be made today.")
@@ -186,13 +188,15 @@ test "a guest who presses Tofu, which is already picked, never gets chicken" {
     key => counter.press_in("Protein: Tofu", key)
   }
 
-  picked = css(".answer:has(:checked) .name, .lost, .total")
-  expect counter.texts(picked) == ["Tofu", "Fish sauce", "Total ฿110"]
+  expect picked(counter) == ["Tofu", "Fish sauce"]
+  expect verdict(counter) == ["Total ฿110", "Not vegetarian"]
   toggle(kitchen, ["Tofu"])
   wait(1s)
-  expect counter.texts(picked) == ["Fish sauce", "We took out Tofu, which could no longer be had."]
+  expect picked(counter) == ["Fish sauce"]
+  expect verdict(counter) == [no_tofu, "Pick 1 more for Protein."]
   counter.click("Protein: Pork")
-  expect counter.texts(picked) == ["Pork", "Fish sauce", "Total ฿130"]
+  expect picked(counter) == ["Pork", "Fish sauce"]
+  expect verdict(counter) == ["Total ฿130", "Not vegetarian"]
 }
 
 test "going past the picks with Tab leaves a dialog untouched" {
@@ -201,8 +205,8 @@ test "going past the picks with Tab leaves a dialog untouched" {
   counter.press_in("Protein: Tofu", "tab")
   toggle(kitchen, ["Tofu"])
   wait(1s)
-  expect counter.texts(css(".answer:has(:checked) .name, .lost, .total"))
-    == ["Chicken", "Fish sauce", "Total ฿130"]
+  expect picked(counter) == ["Chicken", "Fish sauce"]
+  expect verdict(counter) == ["Total ฿130", "Not vegetarian"]
 }
 
 test "pressing a dish that's already picked keeps its picks, and the notice of one that it lost" {
@@ -234,13 +238,13 @@ test "a pick that runs out is taken out and named, and the others stay" {
   (counter, kitchen) = (open_tab("/"), open_tab("/"))
   open_dish(counter, "Pad thai")
   counter.click("Toppings: Peanuts")
-  picked = css(".answer:has(:checked) .name, .total")
-  expect counter.texts(picked) == ["Tofu", "Fish sauce", "Peanuts", "Total ฿115"]
+  expect picked(counter) == ["Tofu", "Fish sauce", "Peanuts"]
+  expect verdict(counter) == ["Total ฿115", "Not vegetarian"]
 
   toggle(kitchen, ["Tofu"])
   wait(1s)
-  expect counter.texts(picked) == ["Fish sauce", "Peanuts"]
-  expect counter.texts(css(".lost")) == ["We took out Tofu, which could no longer be had."]
+  expect picked(counter) == ["Fish sauce", "Peanuts"]
+  expect verdict(counter) == [no_tofu, "Pick 1 more for Protein."]
   counter.click("Protein: Pork")
   expect counter.texts(css(".lost, .total")) == ["Total ฿135"]
 

@@ -4,7 +4,7 @@ import ./book { Entry, Line }
 import ./driving {
   add, name_stand_in, named, open_entry, open_ingredient, open_using, open_with, show_menu, toggle,
 }
-import ./reading { dishes, printed, stand_in_shown }
+import ./reading { dishes, obstacles, order_allergens, picked, printed, stand_in_shown, verdict }
 import ./sample { sample_book }
 
 with test_tabs
@@ -14,10 +14,6 @@ const for_lime = "Today with Tamarind in place of Lime"
 fn with_swaps(tab: BrowserTab) -> List<Text> { tab.texts(css(".dish:has(.swap) h3")) }
 
 fn swaps(tab: BrowserTab) -> List<Text> { tab.texts(css(".paper .swap")) }
-
-fn verdict(tab: BrowserTab) -> List<Text> { tab.texts(css(".verdict p")) }
-
-fn picked(tab: BrowserTab) -> List<Text> { tab.texts(css(".answer:has(:checked) .name")) }
 
 test "a stand-in keeps every dish at its price, and is printed until the restock" {
   tab = open_tab("/")
@@ -121,8 +117,7 @@ test "an open order keeps its picks when another tab brings in a stand-in" {
 
   toggle(kitchen, ["Tamarind"])
   wait(1s)
-  expect counter.texts(css(".obstacles :is(b, p)"))
-    == ["This can't be made today.", "We're out of Lime."]
+  expect obstacles(counter) == ["This can't be made today.", "We're out of Lime."]
 
   kitchen.click("Restock all")
   wait(1s)
@@ -133,7 +128,7 @@ test "a stand-in's allergens are labeled, and keep a dish from a guest who avoid
   tab = open_using("Peanuts", "Lime")
   expect printed(tab, "Grilled squid", ".allergens") == ["Contains peanuts, shellfish and fish"]
   tab.click("Grilled squid")
-  expect tab.texts(css(".warnings div"))[0] == "peanuts from Peanuts"
+  expect order_allergens(tab)[0] == "peanuts from Peanuts"
   tab.click("Close")
 
   tab.click("Avoid peanuts")
