@@ -3,28 +3,25 @@ import ./book { Line }
 import ./driving {
   add, avoid_in_dialog, named, open_entry, open_with, open_with_older_sample, show_menu, toggle,
 }
-import ./reading { obstacles }
+import ./reading { left_out_dishes, left_out_rows, obstacles, ripple_rows, why_left_out }
 import ./sample { sample_book }
 
 with test_tabs
-
-fn listed(tab: BrowserTab) -> List<Text> { tab.texts(css(".left-out :is(dt, dd)")) }
 
 test "the dishes that can't suit are listed under the menu with their reasons, on screen only" {
   tab = open_tab("/")
   expect not tab.is_visible(css(".left-out"))
   tab.click("Avoid shellfish")
-  expect listed(tab) == [
-    "Fisherman's supper",
-    "Dried shrimp has shellfish (in Chilli jam, in Tom yum broth, in Tom yum). "
-      + "From the boat needs 2 suitable options, and has only Lime sea bass. "
-      + "Squid has shellfish (in Grilled squid). Prawns has shellfish (in Tamarind prawns).",
-    "Tom yum",
-    "Dried shrimp has shellfish (in Chilli jam, in Tom yum broth).",
-    "Grilled squid",
-    "Squid has shellfish.",
-    "Tamarind prawns",
-    "Prawns has shellfish.",
+  expect left_out_rows(tab) == [
+    (
+      "Fisherman's supper",
+      "Dried shrimp has shellfish (in Chilli jam, in Tom yum broth, in Tom yum). "
+        + "From the boat needs 2 suitable options, and has only Lime sea bass. "
+        + "Squid has shellfish (in Grilled squid). Prawns has shellfish (in Tamarind prawns).",
+    ),
+    ("Tom yum", "Dried shrimp has shellfish (in Chilli jam, in Tom yum broth)."),
+    ("Grilled squid", "Squid has shellfish."),
+    ("Tamarind prawns", "Prawns has shellfish."),
   ]
   expect tab.is_visible(css(".left-out"))
   tab.set_printing(true)
@@ -34,19 +31,19 @@ test "the dishes that can't suit are listed under the menu with their reasons, o
 test "places that aren't each inside the next are a plain list" {
   tab = open_tab("/")
   tab.click("Avoid fish")
-  expect listed(tab)[..2] == [
-    "Fisherman's supper",
-    "From the boat has no suitable option today. "
-      + "Fish sauce has fish (in Nam jim, Grilled squid, Tamarind prawns and Lime sea bass). "
-      + "Sea bass has fish (in Lime sea bass).",
-  ]
+  expect left_out_rows(tab)[0]
+    == (
+      "Fisherman's supper",
+      "From the boat has no suitable option today. "
+        + "Fish sauce has fish (in Nam jim, Grilled squid, Tamarind prawns and Lime sea bass). "
+        + "Sea bass has fish (in Lime sea bass).",
+    )
 }
 
 test "a choice that two needs leave empty says what's wrong with each option" {
   tab = open_tab("/")
   for allergen in ["fish", "soy"] { tab.click("Avoid {allergen}") }
-  rows = listed(tab).chunks(2)
-  expect rows.first_where(row => row[0] == "Pad thai")?.last()
+  expect why_left_out(tab, "Pad thai")
     == "Seasoning has no suitable option today (in Pad thai sauce). "
       + "Fish sauce has fish (in Pad thai sauce). Soy sauce has soy (in Pad thai sauce)."
 }
@@ -58,18 +55,14 @@ test "a dish that's off for everyone isn't listed, and one in two sections is li
   show_menu(tab)
   toggle(tab, ["Squid", "Sea bass"])
   tab.click("Vegetarian menu")
-  expect tab.texts(css(".left-out dt")) == ["Tom yum", "Tamarind prawns"]
+  expect left_out_dishes(tab) == ["Tom yum", "Tamarind prawns"]
 }
 
 test "in an older book, each reason says that allergens are unknown" {
   tab = open_with_older_sample()
   tab.click("Avoid peanuts")
-  reasons = tab.texts(css(".left-out dd"))
+  reasons = left_out_rows(tab).map(row => row.1)
   expect reasons.size == 20 and reasons.all(it => it.contains("Allergens are unknown for"))
-}
-
-fn reason_for(tab: BrowserTab, dish: Str) -> Text? {
-  listed(tab).chunks(2).first_where(row => row[0] == dish)?.last()
 }
 
 // Opens the sample with one more line in a recipe, which is its first or its last.
@@ -85,10 +78,11 @@ test "a dish that has fish sauce itself doesn't blame only its dip" {
   tab = open_adding("Fish sauce", "Grilled squid", each(true, false))
   tab.click("Avoid fish")
   reason = "Fish sauce has fish (in Nam jim and Grilled squid itself)."
-  expect reason_for(tab, "Grilled squid") == reason
-  expect reason_for(tab, "Tamarind prawns") == "Fish sauce has fish."
-  expect reason_for(tab, "Lime sea bass") == "Sea bass has fish. Fish sauce has fish (in Nam jim)."
-  expect reason_for(tab, "Fisherman's supper")
+  expect why_left_out(tab, "Grilled squid") == reason
+  expect why_left_out(tab, "Tamarind prawns") == "Fish sauce has fish."
+  expect why_left_out(tab, "Lime sea bass")
+    == "Sea bass has fish. Fish sauce has fish (in Nam jim)."
+  expect why_left_out(tab, "Fisherman's supper")
     == "From the boat has no suitable option today. Fish sauce has fish "
       + "(in Nam jim, Grilled squid itself, Tamarind prawns and Lime sea bass). "
       + "Sea bass has fish (in Lime sea bass)."
@@ -104,7 +98,7 @@ test "nor does one that's short of lime, in the ripple or on its form" {
   toggle(tab, ["Lime"])
   reason = "We're out of Lime (in Nam jim and Grilled squid itself)."
   tab.click(role(:tab, "Ripple"))
-  expect tab.texts(css(".off li")).has("Grilled squid {reason}")
+  expect ripple_rows(tab, "Off the menu").has(("Grilled squid", reason))
   open_entry(tab, ["From the grill section", "Grilled squid ฿220"])
   expect tab.texts(css(".today p")) == ["Not available today. {reason}"]
 }
@@ -112,9 +106,9 @@ test "nor does one that's short of lime, in the ripple or on its form" {
 test "a broth that has dried shrimp itself doesn't blame only its jam" {
   tab = open_adding("Dried shrimp", "Tom yum broth", each(true, false))
   tab.click("Avoid shellfish")
-  expect reason_for(tab, "Tom yum")
+  expect why_left_out(tab, "Tom yum")
     == "Dried shrimp has shellfish (in Chilli jam and Tom yum broth itself)."
-  expect reason_for(tab, "Fisherman's supper") is some(reason)
+  expect why_left_out(tab, "Fisherman's supper") is some(reason)
     and reason.starts_with(
       "Dried shrimp has shellfish (in Chilli jam, Tom yum broth itself and Tom yum)."
     )

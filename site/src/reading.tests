@@ -8,6 +8,28 @@ pub fn printed(tab: BrowserTab, dish: Str, part: Str) -> List<Text> {
   tab.texts(css("[data-dish=\"{dish}\"] {part}"))
 }
 
+// The list under a guest's menu, with each dish and its reasons.
+pub fn left_out_rows(tab: BrowserTab) -> List<(Text, Text)> { pairs(tab, ".left-out :is(dt, dd)") }
+
+pub fn left_out_dishes(tab: BrowserTab) -> List<Text> { left_out_rows(tab).map(row => row.0) }
+
+pub fn why_left_out(tab: BrowserTab, dish: Str) -> Text? {
+  left_out_rows(tab).first_where(row => row.0 == dish)?.1
+}
+
+// Each of the ripple's lists has a heading such as "Off the menu 6".
+pub fn ripple_headings(tab: BrowserTab) -> List<Text> { tab.texts(css(".outcomes h2")) }
+
+// The rows under a heading such as "Off the menu", or none if the ripple hasn't that list.
+pub fn ripple_rows(tab: BrowserTab, heading: Str) -> List<(Text, Text)> {
+  at = ripple_headings(tab).find_where(it => it.starts_with(heading)) else return []
+  pairs(tab, ".outcomes > :nth-child({at + 1}) li > *")
+}
+
+fn pairs(tab: BrowserTab, selector: Str) -> List<(Text, Text)> {
+  tab.texts(css(selector)).chunks(2).map(pair => (pair[0], pair[1]))
+}
+
 // The options that are picked in the open dialog.
 pub fn picked(tab: BrowserTab) -> List<Text> { tab.texts(css(".answer:has(:checked) .name")) }
 

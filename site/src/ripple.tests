@@ -1,6 +1,6 @@
 import test_tabs { css, open_tab }
 import ./driving { open_entry, show_menu, toggle }
-import ./reading { printed }
+import ./reading { printed, ripple_headings, ripple_rows }
 
 with test_tabs
 
@@ -12,19 +12,19 @@ test "the summary counts what coconut does, and the next screen says why" {
     == ["6 off the menu", "1 starting higher", "1 no longer vegetarian", "4 with fewer options"]
 
   tab.click("See why")
-  expect tab.texts(css(".outcomes .off li"))[..3] == [
-    "Sunset for two Dessert has no option today.",
-    "Satay We're out of Coconut (in Coconut milk, in Peanut sauce).",
-    "Green curry We're out of Coconut (in Coconut milk).",
+  expect ripple_rows(tab, "Off the menu")[..3] == [
+    ("Sunset for two", "Dessert has no option today."),
+    ("Satay", "We're out of Coconut (in Coconut milk, in Peanut sauce)."),
+    ("Green curry", "We're out of Coconut (in Coconut milk)."),
   ]
-  expect tab.texts(css(".dearer li")) == ["Hammock lunch ฿160 → ฿170"]
-  expect tab.texts(css(".not_vegetarian li"))
-    == ["Beach skewers Dip has no vegetarian option today."]
-  expect tab.texts(css(".fewer_options li")) == [
-    "Hammock lunch No Coconut rice or Young coconut.",
-    "Fisherman's supper No Coconut rice.",
-    "Beach skewers No Peanut sauce.",
-    "Pad kra pao No Coconut rice.",
+  expect ripple_rows(tab, "Starting higher") == [("Hammock lunch", "฿160 → ฿170")]
+  expect ripple_rows(tab, "No longer vegetarian")
+    == [("Beach skewers", "Dip has no vegetarian option today.")]
+  expect ripple_rows(tab, "With fewer options") == [
+    ("Hammock lunch", "No Coconut rice or Young coconut."),
+    ("Fisherman's supper", "No Coconut rice."),
+    ("Beach skewers", "No Peanut sauce."),
+    ("Pad kra pao", "No Coconut rice."),
   ]
 }
 
@@ -33,10 +33,10 @@ test "a set goes when pick two has one option left" {
   tab.click("Ripple")
   expect tab.is_visible("The sea is calm")
   toggle(tab, ["Squid", "Prawns"])
-  expect tab.texts(css(".outcomes .off li")) == [
-    "Fisherman's supper From the boat needs 2 options, and has only Lime sea bass.",
-    "Grilled squid We're out of Squid.",
-    "Tamarind prawns We're out of Prawns.",
+  expect ripple_rows(tab, "Off the menu") == [
+    ("Fisherman's supper", "From the boat needs 2 options, and has only Lime sea bass."),
+    ("Grilled squid", "We're out of Squid."),
+    ("Tamarind prawns", "We're out of Prawns."),
   ]
 }
 
@@ -44,9 +44,9 @@ test "a rise in just the vegetarian price is reported" {
   tab = open_tab("/")
   tab.click("Ripple")
   toggle(tab, ["Green curry", "Jay paste"])
-  expect tab.texts(css(".dearer li")) == ["Sunset for two ฿420 → ฿440"]
+  expect ripple_rows(tab, "Starting higher") == [("Sunset for two", "฿420 → ฿440")]
   toggle(tab, ["Green curry"])
-  expect tab.texts(css(".dearer li")) == ["Sunset for two Vegetarian ฿430 → ฿440"]
+  expect ripple_rows(tab, "Starting higher") == [("Sunset for two", "Vegetarian ฿430 → ฿440")]
 }
 
 test "an option that's lost inside a set's dish is counted, since the printed advice changes" {
@@ -59,6 +59,7 @@ test "an option that's lost inside a set's dish is counted, since the printed ad
   expect printed(tab, "Hammock lunch", ".vegetarian") != advice
   expect tab.texts(css(".summary")) == ["2 with fewer options See why"]
   tab.click("See why")
-  expect tab.texts(css(".outcomes li"))
-    == ["Hammock lunch No Oyster sauce.", "Sunset for two No Oyster sauce."]
+  expect ripple_headings(tab) == ["With fewer options 2"]
+  expect ripple_rows(tab, "With fewer options")
+    == [("Hammock lunch", "No Oyster sauce."), ("Sunset for two", "No Oyster sauce.")]
 }

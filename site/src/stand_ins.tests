@@ -4,7 +4,10 @@ import ./book { Entry, Line }
 import ./driving {
   add, name_stand_in, named, open_entry, open_ingredient, open_using, open_with, show_menu, toggle,
 }
-import ./reading { dishes, obstacles, order_allergens, picked, printed, stand_in_shown, verdict }
+import ./reading {
+  dishes, obstacles, order_allergens, picked, printed, ripple_headings, ripple_rows, stand_in_shown,
+  verdict, why_left_out,
+}
 import ./sample { sample_book }
 
 with test_tabs
@@ -132,9 +135,7 @@ test "a stand-in's allergens are labeled, and keep a dish from a guest who avoid
   tab.click("Close")
 
   tab.click("Avoid peanuts")
-  expect tab.texts(css(".left-out :is(dt, dd)"))
-    .chunks(2)
-    .any(row => row == ["Grilled squid", "Peanuts has peanuts (in Nam jim)."])
+  expect why_left_out(tab, "Grilled squid") == "Peanuts has peanuts (in Nam jim)."
 
   // The set is still on, but none of her orders has the swap.
   expect dishes(tab).has("Sunset for two") and swaps(tab).is_empty()
@@ -202,8 +203,6 @@ test "the recipe book says so on a fixed part, and not on an option" {
   expect tab.texts(css(".line .badge")) == ["not today"]
 }
 
-fn ripple(tab: BrowserTab) -> List<Text> { tab.texts(css(".outcomes :is(h2, li)")) }
-
 fn wave(tab: BrowserTab, state: Str) -> List<Text> {
   tab.texts(css(".mark.{state} .name")).sorted()
 }
@@ -213,7 +212,7 @@ test "the ripple reports nothing that a stand-in has saved" {
   tab = open_using("Tamarind", "Lime")
   expect tab.texts(css(".summary")) == ["{calm} Tap a dish to price an order."]
   tab.click(role(:tab, "Ripple"))
-  expect ripple(tab).is_empty() and tab.is_visible(calm)
+  expect ripple_headings(tab).is_empty() and tab.is_visible(calm)
   expect wave(tab, "sold_out") == ["Lime"] and tab.count(css(".mark")) == 4
   expect wave(tab, "holds") == ["Nam jim", "Som tam", "Tom yum broth"]
 }
@@ -221,17 +220,18 @@ test "the ripple reports nothing that a stand-in has saved" {
 test "it still reports the ingredient where it's an option" {
   tab = open_using("Banana", "Mango")
   tab.click("See why")
-  expect ripple(tab) == ["With fewer options 1", "Fruit shake No Mango."]
+  expect ripple_headings(tab) == ["With fewer options 1"]
+  expect ripple_rows(tab, "With fewer options") == [("Fruit shake", "No Mango.")]
 }
 
 test "it reports what a stand-in costs a vegetarian" {
   tab = open_using("Pork", "Rice noodles")
   expect printed(tab, "Spring rolls", ".vegetarian").is_empty()
   tab.click("See why")
-  expect ripple(tab) == [
-    "Starting higher 1", "Sunset for two Vegetarian ฿430 → ฿450", "No longer vegetarian 2",
-    "Spring rolls Pork isn't vegetarian.", "Pad thai Pork isn't vegetarian.",
-  ]
+  expect ripple_headings(tab) == ["Starting higher 1", "No longer vegetarian 2"]
+  expect ripple_rows(tab, "Starting higher") == [("Sunset for two", "Vegetarian ฿430 → ฿450")]
+  expect ripple_rows(tab, "No longer vegetarian")
+    == [("Spring rolls", "Pork isn't vegetarian."), ("Pad thai", "Pork isn't vegetarian.")]
   expect wave(tab, "changed") == ["Mains", "Pad thai", "Spring rolls", "Sunset for two"]
 }
 

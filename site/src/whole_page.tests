@@ -7,7 +7,7 @@ import ./model { Plate, every_plate, kitchen_menu, random_needs }
 import ./needs { Needs }
 import ./order { Order }
 import ./random_books { book_with_stand_ins, random_book, ticked_book }
-import ./reading { dishes, printed }
+import ./reading { dishes, left_out_dishes, printed, ripple_rows }
 import ./recipe { Id, Recipe, Rule, Swap }
 
 with test_tabs
@@ -290,7 +290,7 @@ test "a guest's menu prints just what suits and adds up, and the rest is listed 
   day = day_of(book, random_needs(seed))
   choose(tab, ".guest", day.needs)
   expect printout(tab) == day.menu(book.whole_menu())
-  expect tab.texts(css(".left-out dt")) == day.left_out(book.whole_menu())
+  expect left_out_dishes(tab) == day.left_out(book.whole_menu())
   expect_sums(tab, book, day)
 }
 
@@ -339,7 +339,7 @@ test "with stand-ins, each menu and dialog goes by what's on the plate, and give
     day = day_of(book, needs)
     choose(tab, ".guest", needs)
     expect printout(tab) == day.menu(menu)
-    expect tab.texts(css(".left-out dt")) == day.left_out(menu)
+    expect left_out_dishes(tab) == day.left_out(menu)
     for row, section in menu.parts.filter(it => not day.on_offer(it).is_empty()) {
       for dish in day.on_offer(section) {
         place = ".sections > :nth-child({row + 1}) [data-dish={dish.name}]"
@@ -370,6 +370,7 @@ test "the owner is warned of just the swaps that bring an allergen, and of each 
   choose(tab, ".guest", random_needs(seed))
   counted = tab.texts(css(".print-again")).map(text => text.cut(' ').0.to_int() else -1)
   tab.click(role(:tab, "Ripple"))
+  listed = ripple_rows(tab, "New allergens")
 
   var rows = Map<Text, Set<Text>>(), warned = Set<Text>()
   usual = kitchen_menu(book, with_stand_ins: false).parts.flat_map(section => section.parts)
@@ -383,13 +384,11 @@ test "the owner is warned of just the swaps that bring an allergen, and of each 
     // Whatever the rule, a dish is named if it has an allergen that a full pantry never gives it.
     before = every_plate(usual[at], Set()).flat_map(plate => plate.allergens)
     if today.plates(dish).any(plate => plate.allergens.any(it => not before.has(it))) {
-      lists = tab.texts(css(".new-allergens li span"))
-      expect lists.any(it => is_named_in(it.replace(",", ""), dish.name))
+      expect listed.any(row => is_named_in(row.1.replace(",", ""), dish.name))
     }
   }
 
-  expect tab.texts(css(".new-allergens li")).sorted()
-    == rows.map((swap, names) => "{swap} {series(names.keys(), "and")}").sorted()
+  expect listed.sorted() == rows.map((swap, names) => (swap, series(names.keys(), "and"))).sorted()
   expect counted == if warned.is_empty() { [] } else { [warned.size] }
   expect rows.is_empty() or not tab.is_visible("The sea is calm")
 }
