@@ -113,3 +113,14 @@ test "a broth that has dried shrimp itself doesn't blame only its jam" {
       "Dried shrimp has shellfish (in Chilli jam, Tom yum broth itself and Tom yum)."
     )
 }
+
+test "a sauce that's sold out is named with itself too" {
+  tab = open_adding("Coconut milk", "Satay", each(true, false))
+  toggle(tab, ["Coconut milk"])
+  reason = "We're out of Coconut milk (in Peanut sauce and Satay itself)."
+  tab.click(role(:tab, "Ripple"))
+  off = ripple_rows(tab, "Off the menu")
+  expect off.has(("Satay", reason)) and off.has(("Green curry", "We're out of Coconut milk."))
+  open_entry(tab, ["Small plates section", "Satay ฿110"])
+  expect tab.texts(css(".today p")) == ["Not available today. {reason}"]
+}

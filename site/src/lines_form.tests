@@ -79,6 +79,16 @@ test "a price that isn't a whole number of baht isn't saved" {
   expect printed(tab, "Banana roti", ".price") == ["฿60"]
 }
 
+test "a price may have a comma or Thai digits, but not the sign for baht" {
+  (typed, price) = each(("1,200", "฿1,200"), ("๑๒๐", "฿120"), ("฿120", "฿110"))
+  tab = open_tab("/")
+  open_entry(tab, ["Small plates section", "Satay ฿110"])
+  enter(tab, "Price in Small plates", typed)
+  expect tab.is_visible("Price in Small plates: This isn't valid.") == (typed == "฿120")
+  show_menu(tab)
+  expect printed(tab, "Satay", ".price") == [price]
+}
+
 test "a dish can't be one of its own options" {
   tab = open_tab("/")
   open_entry(tab, ["Wok and curry section", "Pad thai ฿110", "Protein pick 1"])

@@ -26,6 +26,12 @@ pub fn ripple_rows(tab: BrowserTab, heading: Str) -> List<(Text, Text)> {
   pairs(tab, ".outcomes > :nth-child({at + 1}) li > *")
 }
 
+// What the ripple's picture says under a name, such as "up ฿20", without the emoji before it.
+pub fn caption(tab: BrowserTab, name: Str) -> Text? {
+  (_, text) = try pairs(tab, ".mark text").first_where(mark => mark.0 == name)
+  if text[0] < 128 { text } else { try text.cut(' ').1 }
+}
+
 fn pairs(tab: BrowserTab, selector: Str) -> List<(Text, Text)> {
   tab.texts(css(selector)).chunks(2).map(pair => (pair[0], pair[1]))
 }

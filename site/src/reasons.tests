@@ -102,6 +102,13 @@ test "a shortage still gives only its first place, and whatever holds that and h
   expect without_lime([lime, broth, dip]) == ["We're out of Lime (in Broth and Supper itself)."]
 }
 
+test "a shortage names both a sauce and a dish that share a name, and a guest's reason just one" {
+  namesake = Recipe { ..sauce("Soup", [food("Pork", :meat)]), id: 1 }
+  set = dish("Supper", 0, [dish("Soup", 0, [namesake])])
+  expect why_not(set, out_of(["Pork"])) == ["We're out of Pork (in Soup, in Soup)."]
+  expect why_unsuitable(set, Terms {}.for_vegetarian()) == ["Pork isn't vegetarian (in Soup)."]
+}
+
 test "it names an option that has run out, and not one that's a draft" {
   draft = Recipe { ..dish("Larb", 0, []), is_draft: true }
   side = choice("Side", 1, 1, [food("Corn", :plant), food("Pork", :meat), draft])

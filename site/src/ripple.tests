@@ -1,6 +1,6 @@
 import test_tabs { css, open_tab }
-import ./driving { open_entry, show_menu, toggle }
-import ./reading { printed, ripple_headings, ripple_rows }
+import ./driving { open_entry, open_using, show_menu, toggle }
+import ./reading { caption, printed, ripple_headings, ripple_rows }
 
 with test_tabs
 
@@ -38,6 +38,7 @@ test "a set goes when pick two has one option left" {
     ("Grilled squid", "We're out of Squid."),
     ("Tamarind prawns", "We're out of Prawns."),
   ]
+  expect caption(tab, "From the boat") == "1 left, needs 2"
 }
 
 test "a rise in just the vegetarian price is reported" {
@@ -62,4 +63,35 @@ test "an option that's lost inside a set's dish is counted, since the printed ad
   expect ripple_headings(tab) == ["With fewer options 2"]
   expect ripple_rows(tab, "With fewer options")
     == [("Hammock lunch", "No Oyster sauce."), ("Sunset for two", "No Oyster sauce.")]
+}
+
+test "the picture and the lists agree on what's dearer and no longer vegetarian without tofu" {
+  tab = open_tab("/")
+  toggle(tab, ["Tofu"])
+  tab.click("See why")
+  for name in ["Protein", "Pad thai"] { expect caption(tab, name) == "up ฿20, no veggie" }
+  expect caption(tab, "Sunset for two") == "up ฿40, no veggie"
+  expect caption(tab, "Satay") == "no veggie" and caption(tab, "Starter") == "3 of 3 left"
+
+  expect ripple_rows(tab, "Starting higher").has(("Pad thai", "฿110 → ฿130"))
+  expect ripple_rows(tab, "No longer vegetarian")
+    .has(("Pad thai", "Protein has no vegetarian option today."))
+  expect ripple_rows(tab, "With fewer options").has(("Pad thai", "No Tofu."))
+}
+
+test "a swap's new allergens come first, above the menu and in the ripple" {
+  tab = open_using("Oyster sauce", "Mushrooms")
+  expect tab.texts(css(".summary :is(.print-again, .badge)")) == [
+    "2 dishes may have new allergens from stand-ins. Print the menu again.",
+    "2 no longer vegetarian",
+    "4 with fewer options",
+  ]
+
+  tab.click("See why")
+  expect ripple_headings(tab)
+    == ["New allergens 1", "No longer vegetarian 2", "With fewer options 4"]
+  swap = "Oyster sauce in place of Mushrooms brings shellfish, gluten and soy"
+  expect ripple_rows(tab, "New allergens") == [(swap, "Sunset for two and Spring rolls")]
+  expect ripple_rows(tab, "No longer vegetarian")
+    .has(("Spring rolls", "Oyster sauce isn't vegetarian."))
 }

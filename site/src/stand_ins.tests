@@ -2,7 +2,8 @@
 import test_tabs { BrowserTab, css, open_tab, role, wait }
 import ./book { Entry, Line }
 import ./driving {
-  add, name_stand_in, named, open_entry, open_ingredient, open_using, open_with, show_menu, toggle,
+  add, name_stand_in, named, open_entry, open_ingredient, open_using, open_with, show_menu, tick,
+  toggle,
 }
 import ./reading {
   dishes, obstacles, order_allergens, picked, printed, ripple_headings, ripple_rows, stand_in_shown,
@@ -139,6 +140,19 @@ test "a stand-in's allergens are labeled, and keep a dish from a guest who avoid
 
   // The set is still on, but none of her orders has the swap.
   expect dishes(tab).has("Sunset for two") and swaps(tab).is_empty()
+}
+
+test "a stand-in that's unknown is said to be, in an order and in a reason" {
+  tab = open_using("Tamarind", "Lime")
+  tick(tab, "Tamarind", "None of these")
+  tab.click("Som tam")
+  expect verdict(tab) == [for_lime, "Total ฿90", "Not vegetarian"]
+  expect order_allergens(tab) == ["fish from Fish sauce", "unknown for Tamarind"]
+  tab.click("Close")
+
+  tab.click("Avoid sesame")
+  expect why_left_out(tab, "Tom yum")
+    == "Allergens are unknown for Tamarind (in Chilli jam and Tom yum broth itself)."
 }
 
 test "a stand-in can make a sauce suit, and the restock then takes that pick out" {

@@ -106,3 +106,14 @@ test "everything is ready in a book from before there were drafts" {
   older = json.encode(sample_book()).replace(`,"is_ready":true`, "")
   expect not older.contains("is_ready") and soundness.read(older) == sample_book()
 }
+
+test "a name that was saved with two spaces is offered, and not made again" with test_tabs {
+  var book = sample_book()
+  sauce = named(book, "Fish sauce")
+  book.entry(sauce).name = "Fish  sauce"
+  tab = open_with(book)
+  open_entry(tab, ["Small plates section", "Satay ฿110"])
+  tab.type("Add", "FISH  sauce")
+  expect tab.texts(role(:option))
+    == ["Fish sauce ingredient", "New choice “FISH sauce”", "New dish “FISH sauce”"]
+}
