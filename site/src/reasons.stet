@@ -1,7 +1,8 @@
 // Explains why a recipe can't be made, or can't be made to suit a guest.
 import ./allergens { Allergen }
 import ./needs { Needs }
-import ./recipe { Id, Recipe, Rule }
+import ./places { Place, Places, Spot, Whereabouts }
+import ./recipe { Recipe, Rule }
 import ./terms { Terms, can_make, is_makeable, open_parts, waits_for_draft }
 import ./wording { allergen_list, listed }
 
@@ -10,7 +11,8 @@ import ./wording { allergen_list, listed }
 pub fn why_not(recipe: Recipe, terms: Terms) -> List<Text> {
   claim result.is_empty() == is_makeable(recipe, terms)
 
-  reasons(recipe, terms, in_full: false)
+  troubles = troubles_in(recipe, terms, :to_choices)
+  troubles.map((trouble, spots) => sentence(trouble, Whereabouts(recipe, spots).first_spot()))
 }
 
 // This is for a guest with needs. Where those leave a choice short, it goes on down to what's wrong
@@ -18,34 +20,32 @@ pub fn why_not(recipe: Recipe, terms: Terms) -> List<Text> {
 pub fn why_unsuitable(recipe: Recipe, terms: Terms) -> List<Text> {
   claim result.is_empty() == is_makeable(recipe, terms)
 
-  reasons(recipe, terms, in_full: can_make(recipe, terms.for_anyone()))
+  if not can_make(recipe, terms.for_anyone()) { return why_not(recipe, terms) }
+  troubles = troubles_in(recipe, terms, :to_options)
+  troubles.map((trouble, spots) => sentence(trouble, Whereabouts(recipe, spots).every_spot()))
 }
 
-// A set, a dish or a sauce. A dish may have the same name as a sauce.
-data Place { id: Id, name: Text }
+fn sentence(trouble: Str, places: Places) -> Text {
+  words = places.text()
+  if words.is_empty() { "{trouble}." } else { "{trouble} (in {words})." }
+}
 
-fn Place.of(recipe: Recipe) -> Place { Place { id: recipe.id, name: recipe.name } }
+// Whether to stop at a choice that's short, or go on to what's wrong with each of its options.
+type Depth = to_choices | to_options
 
-// One spot where a trouble turns up. `inside` has what holds it, from the innermost outward.
-data Spot { inside: List<Place> = [], is_fixed_part: Bool = false }
-
-fn reasons(recipe: Recipe, terms: Terms, in_full: Bool) -> List<Text> {
+fn troubles_in(recipe: Recipe, terms: Terms, depth: Depth) -> Map<Text, List<Spot>> {
   claim result.is_empty() == is_makeable(recipe, terms)
 
   var troubles = Map<Text, List<Spot>>()
-  add_troubles(recipe, terms, Spot {}, in_full, edit troubles)
-  troubles.map((trouble, spots) => {
-    places = places_with_itself(spots, Place.of(recipe), in_full)
-      else plain_places(spots, Place.of(recipe), in_full)
-    if places.is_empty() { "{trouble}." } else { "{trouble} (in {places})." }
-  })
+  add_troubles(recipe, terms, Spot {}, depth, edit troubles)
+  troubles
 }
 
 fn add_troubles(
   recipe: Recipe,
   terms: Terms,
   spot: Spot,
-  in_full: Bool,
+  depth: Depth,
   edit troubles: Map<Text, List<Spot>>,
 ) {
   claim troubles.is_empty() == ((old troubles).is_empty() and is_makeable(recipe, terms))
@@ -54,7 +54,7 @@ fn add_troubles(
   if own_trouble(recipe, terms) is some(trouble) {
     troubles.get_or_insert(trouble, []).push(spot)
     if not terms.allows(recipe) { return }
-    if not in_full {
+    if depth == :to_choices {
       for draft in awaited_drafts(recipe) { troubles.get_or_insert(draft, []).push(spot) }
       return
     }
@@ -70,58 +70,8 @@ fn add_troubles(
     // A guest isn't told of an option that's a draft.
     if recipe.is_choice() and waits_for_draft(part) { continue }
     inner.is_fixed_part = not recipe.is_choice() and not part.is_choice()
-    add_troubles(part, terms, inner, in_full, edit troubles)
+    add_troubles(part, terms, inner, depth, edit troubles)
   }
-}
-
-// Gives words such as "Nam jim and Grilled squid itself", so that nobody takes it to be enough to
-// leave out the sauce. It's none unless something has the trouble as a fixed part, and deeper too.
-fn places_with_itself(spots: [Spot], outermost: Place, in_full: Bool) -> Text? {
-  has_it = Set.of(spots.filter(it => it.is_fixed_part).map(it => it.inside[0]))
-  has_it_deeper = Set.of(spots.filter(it => it.inside.size > 1).flat_map(it => it.inside[1..]))
-
-  // Such a place is listed after one that's inside it, whichever line comes first in its recipe.
-  deepest = spots.filter(it => not (it.is_fixed_part and has_it_deeper.has(it.inside[0])))
-  named = Set.of(deepest[..if in_full { deepest.size } else { 1 }].flat_map(it => it.inside))
-  var itself = Set<Place>()
-  for spot in deepest {
-    first_named = spot.inside.find_where(place => named.has(place)) else continue
-    for place in spot.inside[first_named + 1..] {
-      if has_it.has(place) { itself.add(place) }
-    }
-  }
-
-  if itself.is_empty() { return none }
-
-  var words = Set<Text>()
-  for place in deepest.flat_map(it => it.inside).filter(it => it != outermost) {
-    if itself.has(place) {
-      words.add("{place.name} itself")
-    } else if named.has(place) {
-      words.add(place.name)
-    }
-  }
-
-  if itself.has(outermost) { words.add("{outermost.name} itself") }
-  listed(words.keys(), "and")
-}
-
-// The outermost recipe isn't named, since the reader is already looking at it. The others read as
-// nested if each is inside the next.
-fn plain_places(spots: [Spot], outermost: Place, in_full: Bool) -> Text {
-  var names = Set<Text>(), is_nested = true
-  for spot in spots {
-    inside = spot.inside.filter(it => it != outermost).map(it => it.name)
-    if not in_full { return inside.join(", in ") }
-
-    earlier = names.size
-    for name in inside { names.add(name) }
-    if names.size > earlier {
-      is_nested = names.size <= inside.size and names.keys() == Set.of(inside).keys()
-    }
-  }
-
-  if is_nested { names.keys().join(", in ") } else { listed(names.keys(), "and") }
 }
 
 // A choice that's short doesn't say why each option is off, but no restock would bring these back.
