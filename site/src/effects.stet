@@ -1,9 +1,9 @@
 // How today's menu differs from the one that a full pantry would give.
-import ./book { Book, Line }
-import ./listing { starting_price }
+import ./book { Book }
+import ./impact { Impact, Rise, impact_on }
 import ./reasons { why_not }
 import ./recipe { Recipe }
-import ./terms { Terms, can_make, waits_for_draft }
+import ./terms { Terms, can_make }
 import ./wording { baht, listed }
 
 pub table Outcome | heading: Str           | tone: Literal {
@@ -22,48 +22,26 @@ pub fn effects(menu: Recipe, book: Book) -> List<Effect> {
 }
 
 fn effects_on(dish: Recipe, full: Book, today: Terms) -> List<Effect> {
-  if waits_for_draft(dish) { return [] }
-
-  // A stand-in may not be vegetarian, so the dish is compared with its recipe without any.
-  usual = full.write_out(Line { part: dish.id, price: dish.price })
-  var found = List<Effect>()
-  for outcome in Outcome.all {
-    detail = describe(outcome, usual, dish, today) else continue
-    found.push(Effect { outcome, dish: dish.name, detail })
-    if outcome == :off { break }
-  }
-
-  found
+  impact = impact_on(dish, full, today) else return []
+  Outcome.all.filter_map(outcome => {
+    detail = try describe(outcome, impact, dish, today)
+    Effect { outcome, dish: dish.name, detail }
+  })
 }
 
-fn describe(outcome: Outcome, usual: Recipe, dish: Recipe, today: Terms) -> Text? {
-  match outcome {
-    :off => obstacles(dish, today)
-    :dearer => higher_start(usual, dish, today)
-    :not_vegetarian => {
-      _ = try starting_price(usual, Terms {}.for_vegetarian())
-      obstacles(dish, today.for_vegetarian())
-    }
-    :fewer_options => lost_options(dish, today)
+// This is none if the dish doesn't belong in that outcome's list.
+fn describe(outcome: Outcome, impact: Impact, dish: Recipe, today: Terms) -> Text? {
+  match (outcome, impact) {
+    (:off, :off) => why_not(dish, today).join(" ")
+    (:dearer, :on(some(rise), _)) => both_prices(rise)
+    (:not_vegetarian, :on(_, true)) => why_not(dish, today.for_vegetarian()).join(" ")
+    (:fewer_options, :on(_, _)) => lost_options(dish, today)
+    else => none
   }
 }
 
-fn obstacles(dish: Recipe, terms: Terms) -> Text? {
-  reasons = why_not(dish, terms)
-  if reasons.is_empty() { none } else { reasons.join(" ") }
-}
-
-fn higher_start(usual: Recipe, dish: Recipe, today: Terms) -> Text? {
-  if price_rise(usual, dish, today) is some((was, now)) { return "{baht(was)} → {baht(now)}" }
-  (was, now) = try price_rise(usual, dish, today.for_vegetarian())
-  "Vegetarian {baht(was)} → {baht(now)}"
-}
-
-// Returns the starting price with a full pantry and then today's, if today's is higher.
-pub fn price_rise(usual: Recipe, recipe: Recipe, terms: Terms) -> (Int, Int)? {
-  was = try starting_price(usual, Terms { needs: terms.needs })
-  now = try starting_price(recipe, terms)
-  if now > was { (was, now) } else { none }
+fn both_prices(rise: Rise) -> Text {
+  "{if rise.is_vegetarian { "Vegetarian " } else { "" }}{baht(rise.was)} → {baht(rise.now)}"
 }
 
 fn lost_options(dish: Recipe, today: Terms) -> Text? {

@@ -1,8 +1,8 @@
 // Follows what has run out up through the book, for as far as it makes a difference.
 import ./book { Book, Line }
-import ./effects { price_rise }
+import ./impact { Impact, Rise, impact_on }
 import ./recipe { Id, Recipe }
-import ./terms { Terms, can_make, open_parts, waits_for_draft }
+import ./terms { Terms, open_parts, waits_for_draft }
 import ./wording { baht }
 
 // The wave goes on from anything that it has changed, and stops at whatever `holds`.
@@ -49,38 +49,35 @@ fn visit(book: Book, full: Book, today: Terms, id: Id, edit seen: Map<Id, Mark?>
   }
 
   recipe = book.write_out(Line { part: id })
-  if waits_for_draft(recipe) {
+  impact = impact_on(recipe, full, today) else {
     seen[id] = none
     return
   }
 
-  (state, caption) = fate(recipe, full, today)
+  (state, caption) = fate(recipe, impact, today)
   seen[id] = Mark { id, name: entry.name, emoji: entry.emoji, state, caption, causes, level }
 }
 
-fn fate(recipe: Recipe, full: Book, today: Terms) -> (State, Text) {
+fn fate(recipe: Recipe, impact: Impact, today: Terms) -> (State, Text) {
   if today.sold_out.has(recipe.id) { return (:sold_out, "sold out") }
 
   left = open_parts(recipe, today).size
-  if not can_make(recipe, today) {
+  :on(rise, is_vegetarian_lost) = impact else {
     needs = "{left} left, needs {recipe.least()}"
     return (:blocked, if recipe.is_choice() { needs } else { "can't make" })
   }
 
-  usual = full.write_out(Line { part: recipe.id })
-  if change(usual, recipe, today) is some(caption) { return (:changed, caption) }
+  if change(rise, is_vegetarian_lost) is some(caption) { return (:changed, caption) }
   options = recipe.parts.count(part => not waits_for_draft(part))
   (:holds, if recipe.is_choice() { "{left} of {options} left" } else { "still on" })
 }
 
-fn change(usual: Recipe, recipe: Recipe, today: Terms) -> Text? {
-  is_vegetarian_lost =
-    can_make(usual, Terms {}.for_vegetarian()) and not can_make(recipe, today.for_vegetarian())
-  if price_rise(usual, recipe, today) is some((was, now)) {
-    return "up {baht(now - was)}{if is_vegetarian_lost { ", no veggie" } else { "" }}"
+fn change(rise: Rise?, is_vegetarian_lost: Bool) -> Text? {
+  var words = List<Text>()
+  if rise is some(it) {
+    words.push("{if it.is_vegetarian { "veggie " } else { "" }}up {baht(it.now - it.was)}")
   }
 
-  if is_vegetarian_lost { return "no veggie" }
-  (was, now) = try price_rise(usual, recipe, today.for_vegetarian())
-  "veggie up {baht(now - was)}"
+  if is_vegetarian_lost { words.push("no veggie") }
+  if words.is_empty() { none } else { words.join(", ") }
 }
