@@ -1,41 +1,10 @@
-// What a menu says about a dish's allergens and swaps, and the dialog about an order's.
+// What a menu says about a dish's allergens.
 import ./allergens { Allergen }
-import ./cheapest { complete_can_be_made }
-import ./order { Order, count_picks, is_complete }
-import ./recipe { Recipe, Swap }
+import ./concerns {
+  Concern, can_have, can_lack, counting_parts_is_right, some_order_has, some_order_lacks,
+}
+import ./recipe { Recipe }
 import ./terms { Terms, count_makeable, is_makeable }
-
-part proofs/labels
-
-// Something that a guest has to be told about.
-pub type Concern = allergen(Allergen) | unknown | swap(Swap)
-
-// This looks only at the recipe itself, and not at its parts.
-pub fn Concern.is_in(self, recipe: Recipe) -> Bool {
-  match self {
-    :allergen(allergen) => recipe.has(allergen)
-    :unknown => recipe.is_unknown()
-    :swap(swap) => recipe.swap == swap
-  }
-}
-
-pub spec fn is_on_plate(concern: Concern, recipe: Recipe, order: Order) -> Bool {
-  concern.is_in(recipe) or any i in 0..min(recipe.parts.size, order.picks.size) {
-    order.picks[i] is some(pick) and is_on_plate(concern, recipe.parts[i], pick)
-  }
-}
-
-pub spec fn some_order_has(concern: Concern, recipe: Recipe, terms: Terms) -> Bool {
-  any order: Order {
-    is_complete(recipe, order, terms) and is_on_plate(concern, recipe, order)
-  }
-}
-
-pub spec fn some_order_lacks(concern: Concern, recipe: Recipe, terms: Terms) -> Bool {
-  any order: Order {
-    is_complete(recipe, order, terms) and not is_on_plate(concern, recipe, order)
-  }
-}
 
 pub spec fn are_labels_for(given: Labels, recipe: Recipe, terms: Terms) -> Bool {
   given.has_unknown == some_order_has(:unknown, recipe, terms) and every it: Allergen {
@@ -104,87 +73,4 @@ fn orders_of(recipe: Recipe, terms: Terms, concern: Concern) -> Orders {
     some_have_it: open >= recipe.least() and (is_own or is_in_a_part),
     some_lack_it: free >= recipe.least() and not is_own,
   }
-}
-
-// `from` names what brings it.
-pub data Warning { key concern: Concern, from: List<Text> }
-
-// Lists an order's allergens, and then whatever is unknown in it.
-pub fn warnings(recipe: Recipe, order: Order) -> List<Warning> {
-  claim every concern: Concern {
-    (any it in result { it.concern == concern })
-      == (concern is not :swap(_) and is_on_plate(concern, recipe, order))
-  }
-
-  var found = List<Warning>()
-  for concern in Allergen.all.map(it => Concern.allergen(it)) + [Concern.unknown] {
-    var names = Set<Text>()
-    add_sources(recipe, order, concern, edit names)
-    if not names.is_empty() { found.push(Warning { concern, from: names.keys() }) }
-  }
-
-  found
-}
-
-fn add_sources(recipe: Recipe, order: Order, concern: Concern, edit names: Set<Text>) {
-  claim names.is_empty() == ((old names).is_empty() and not is_on_plate(concern, recipe, order))
-
-  if concern.is_in(recipe) { names.add(recipe.name) }
-  for at, part in recipe.parts {
-    if order.picks[at] is some(pick) { add_sources(part, pick, concern, edit names) }
-  }
-}
-
-// Each swap that any of a dish's orders has.
-pub fn swaps_on_menu(recipe: Recipe, terms: Terms) -> Set<Swap> {
-  claim every swap: Swap {
-    result.has(swap) == some_order_has(:swap(swap), recipe, terms)
-  }
-
-  prove every swap: Swap {
-    can_have(:swap(swap), recipe, terms) == some_order_has(:swap(swap), recipe, terms)
-  } by {
-    counting_parts_is_right(:swap(swap), recipe, terms)
-  }
-
-  Set.of(open_swaps(recipe, terms) else [])
-}
-
-// This is none for a recipe that has no complete order.
-fn open_swaps(recipe: Recipe, terms: Terms) -> List<Swap>? {
-  claim (result is not none) == is_makeable(recipe, terms)
-  claim every swap: Swap {
-    (result is some(all) and all.has(swap)) == can_have(:swap(swap), recipe, terms)
-  }
-
-  if not terms.allows(recipe) { return none }
-
-  var found = List<Swap>(), open = 0
-  if recipe.swap is some(swap) { found.push(swap) }
-  for at, part in recipe.parts {
-    invariant open == count_makeable(recipe.parts[..at], terms)
-    invariant every swap: Swap {
-      found.has(swap)
-        == (recipe.swap == swap or recipe.parts[..at].any(it => can_have(:swap(swap), it, terms)))
-    }
-
-    found.append(open_swaps(part, terms) else continue)
-    open += 1
-  }
-
-  if open >= recipe.least() { found } else { none }
-}
-
-// Each swap that an order has so far.
-pub fn swaps_in_order(recipe: Recipe, order: Order) -> Set<Swap> {
-  claim every swap: Swap { result.has(swap) == is_on_plate(:swap(swap), recipe, order) }
-
-  var found = Set<Swap>()
-  if recipe.swap is some(swap) { found.add(swap) }
-  for at, part in recipe.parts {
-    pick = order.picks[at] else continue
-    for swap in swaps_in_order(part, pick) { found.add(swap) }
-  }
-
-  found
 }

@@ -1,6 +1,5 @@
 import ./fixtures { avoiding, choice, dish, food, out_of, ticked }
-import ./model { every_plate, kitchen_menu, random_guests, random_needs }
-import ./random_books { book_with_stand_ins }
+import ./model { every_plate, random_guests }
 
 fn skewers(least: Size) -> Recipe {
   options = [
@@ -36,31 +35,6 @@ test "the labels match a list of every order" (seed: u32) {
         contains: Allergen.all.filter(it => counts[it] == plates.size),
         depends: Allergen.all.filter(it => 0 < counts[it] < plates.size),
         has_unknown: plates.any(plate => plate.has_unknown),
-      }
-    }
-  }
-}
-
-test "an order's warnings are just what's in it" (seed: u32) {
-  for (recipe, terms) in random_guests(seed) {
-    for plate in every_plate(recipe, terms.sold_out) {
-      var expected =
-        Allergen.all.filter(it => plate.allergens.has(it)).map(it => Concern.allergen(it))
-      if plate.has_unknown { expected.push(:unknown) }
-      expect warnings(recipe, plate.order).map(warning => warning.concern) == expected
-    }
-  }
-}
-
-test "the swaps match a list of every order" (seed: u32) {
-  book = book_with_stand_ins(seed)
-  expect book.whole_menu() == kitchen_menu(book)
-  for dish in book.whole_menu().parts.flat_map(section => section.parts) {
-    for terms in [book.today(), Terms { ..book.today(), needs: random_needs(seed) }] {
-      plates = every_plate(dish, terms.sold_out).filter(plate => plate.suits(terms.needs))
-      expect swaps_on_menu(dish, terms) == Set.of(plates.flat_map(plate => plate.swaps))
-      for plate in plates {
-        expect swaps_in_order(dish, plate.order) == Set.of(plate.swaps)
       }
     }
   }

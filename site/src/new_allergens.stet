@@ -1,8 +1,9 @@
 // The swaps that bring an allergen onto today's menu, which a full pantry's menu doesn't warn of.
 import ./allergens { Allergen, Ticks, has_tick, says_none }
 import ./book { Book }
-import ./labels { some_order_has, swaps_on_menu }
+import ./concerns { some_order_has }
 import ./recipe { Id, Recipe, Swap }
+import ./swaps { swaps_on_menu }
 import ./wording { allergen_list }
 
 fn ticks_of(book: Book, id: Id) -> Ticks { try book.entries.get(id)?.allergens }

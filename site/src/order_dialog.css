@@ -28,8 +28,8 @@ li:first-child { font-weight: 700 }
 .total { font-size: 1.3rem; font-weight: 700 }
 .diet, .missing, .lost { display: flex; align-items: center; gap: .3rem; margin: .2rem 0 .4rem }
 .swap { margin: .2rem 0 .4rem; font-size: .86rem; font-weight: 700; overflow-wrap: anywhere }
-.warnings { margin-block: .75rem .5rem; font-size: .86rem; overflow-wrap: anywhere }
-.warnings h3 { margin-block-end: .2rem }
+.order-allergens { margin-block: .75rem .5rem; font-size: .86rem; overflow-wrap: anywhere }
+.order-allergens h3 { margin-block-end: .2rem }
 .obstacles { display: block }
 .obstacles p { margin: .25rem 0 0 }
 

@@ -2,14 +2,15 @@
 import icons { Icon }
 import widgets/dialog
 import ./cafe
-import ./labels { swaps_in_order, warnings }
 import ./needs { Needs }
 import ./needs_picker { NeedsPicker }
 import ./order { Order }
+import ./order_allergens { order_allergens }
 import ./picking { Step, TakenOut, carry_over, current_order, is_ready, take_step, taken_out }
 import ./questions { Answer, Question, questions, receipt }
 import ./reasons { why_unsuitable }
 import ./recipe { Recipe }
+import ./swaps { swaps_in_order }
 import ./terms { Terms, can_make }
 import ./wording { baht, listed, rule_text }
 
@@ -80,7 +81,7 @@ pub view OrderDialog(recipe: Recipe, starts_with: Needs, on.close) {
           <Receipt order={order}/>
           <Verdict recipe={recipe} order={order} terms={@terms} asked={asked} lost={@lost}/>
           // An unfinished order's list could be taken for the whole of it.
-          if is_ready(recipe, order, @terms) { <OrderAllergens recipe={recipe} order={order}/> }
+          if is_ready(recipe, order, @terms) { <AllergenList recipe={recipe} order={order}/> }
           if @chosen is not none {
             <button class="link" on.click={start_over()}>"Back to the cheapest"</button>
           }
@@ -209,19 +210,15 @@ view Verdict(
   </div>
 }
 
-view OrderAllergens(recipe: Recipe, order: Order) {
-  live found = warnings(recipe, order)
+view AllergenList(recipe: Recipe, order: Order) {
+  live found = order_allergens(recipe, order)
 
-  <section class="warnings">
+  <section class="order-allergens">
     <h3>"Allergens"</h3>
     if @found.is_empty() { <div>"None of the nine, though traces are possible."</div> }
-    for warning in @found {
-      names = listed(warning.from, "and")
-      match warning.concern {
-        :allergen(allergen) => <div><b>{allergen.label}</b> " from {names}"</div>
-        :unknown => <div class="warning"><b>"unknown"</b> " for {names}"</div>
-        :swap(_) => {}
-      }
+    for it in @found.known { <div><b>{it.allergen.label}</b> " from {listed(it.from, "and")}"</div> }
+    if not @found.unknown_for.is_empty() {
+      <div class="warning"><b>"unknown"</b> " for {listed(@found.unknown_for, "and")}"</div>
     }
   </section>
 }

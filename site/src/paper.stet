@@ -6,13 +6,14 @@ import ./allergens { Allergen }
 import ./book { menu_id }
 import ./cafe
 import ./card { Section, ShownChoice }
-import ./labels { Labels, labels, swaps_on_menu }
+import ./labels { Labels, labels }
 import ./left_out { left_out }
 import ./listing { Listing }
 import ./needs { Needs }
 import ./needs_picker { NeedsPicker }
 import ./order_dialog { OrderDialog }
 import ./recipe { Id, Recipe }
+import ./swaps { swaps_on_menu }
 import ./terms { Terms }
 import ./wording { allergen_list, baht, listed, rule_text }
 

@@ -2,8 +2,9 @@
 // on the plate, and not at how the rules got it there.
 import ./allergens { Allergen }
 import ./book { Book, Line, is_written_out }
+import ./concerns { is_on_plate, some_order_has }
 import ./following { is_from }
-import ./labels { Labels, are_labels_for, is_on_plate, some_order_has }
+import ./labels { Labels, are_labels_for }
 import ./needs { Needs }
 import ./new_allergens { NewAllergens, are_new_allergens, is_listed }
 import ./order { Order, is_complete }

@@ -45,7 +45,7 @@ pub fn verdict(tab: BrowserTab) -> List<Text> { tab.texts(css(".verdict p")) }
 // The dialog's receipt, and then its verdict.
 pub fn bill(tab: BrowserTab) -> List<Text> { tab.texts(css(".receipt :is(li, p)")) }
 
-pub fn order_allergens(tab: BrowserTab) -> List<Text> { tab.texts(css(".warnings div")) }
+pub fn order_allergens(tab: BrowserTab) -> List<Text> { tab.texts(css(".order-allergens div")) }
 
 // What the dialog says in place of an order, when there can't be one.
 pub fn obstacles(tab: BrowserTab) -> List<Text> { tab.texts(css(".obstacles :is(b, p)")) }

@@ -2,9 +2,9 @@
 import icons { Icon }
 import ./cafe
 import ./effects { Outcome, effects }
-import ./labels { swaps_on_menu }
 import ./new_allergens { count_dishes, new_allergens, what_it_brings }
 import ./ripple_map { RippleMap }
+import ./swaps { swaps_on_menu }
 import ./wording { listed }
 
 live all = effects(cafe.menu, cafe.book)

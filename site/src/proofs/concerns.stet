@@ -1,18 +1,6 @@
-part of labels
+part of concerns
 
-// These two are what `orders_of` works out, part by part.
-spec fn can_have(concern: Concern, recipe: Recipe, terms: Terms) -> Bool {
-  is_makeable(recipe, terms)
-    and (concern.is_in(recipe) or recipe.parts.any(part => can_have(concern, part, terms)))
-}
-
-spec fn can_lack(concern: Concern, recipe: Recipe, terms: Terms) -> Bool {
-  terms.allows(recipe)
-    and not concern.is_in(recipe)
-    and recipe.parts.count(part => can_lack(concern, part, terms)) >= recipe.least()
-}
-
-proof fn counting_parts_is_right(concern: Concern, recipe: Recipe, terms: Terms) {
+pub proof fn counting_parts_is_right(concern: Concern, recipe: Recipe, terms: Terms) {
   claim can_have(concern, recipe, terms) == some_order_has(concern, recipe, terms)
   claim can_lack(concern, recipe, terms) == some_order_lacks(concern, recipe, terms)
 
