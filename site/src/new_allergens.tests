@@ -2,7 +2,9 @@
 import json
 import test_tabs { BrowserTab, css, role }
 import ./book { Book, menu_id }
-import ./driving { add, name_stand_in, open_entry, open_using, save_elsewhere, show_menu, tick, toggle }
+import ./driving {
+  add, name_stand_in, open_entry, open_using, save_elsewhere, show_menu, tick, toggle,
+}
 import ./reading { dishes, ripple_headings, ripple_rows }
 
 with test_tabs

@@ -4,7 +4,7 @@ import ./cafe
 import ./effects { Outcome, effects }
 import ./new_allergens { count_dishes, new_allergens, what_it_brings }
 import ./ripple_map { RippleMap }
-import ./swaps { swaps_on_menu }
+import ./swaps { prints_any_swap }
 import ./wording { listed }
 
 live all = effects(cafe.menu, cafe.book)
@@ -13,15 +13,17 @@ live is_calm = @all.is_empty() and @risky_swaps.is_empty()
 
 live calm_text = if cafe.terms.sold_out.is_empty() {
   "Tap an ingredient to mark it sold out."
-} else if cafe.menu.parts.any(
-  section => section.parts.any(dish => not swaps_on_menu(dish, cafe.terms).is_empty())
-) {
+} else if prints_any_swap(cafe.menu, cafe.terms) {
   "With stand-ins, everything is still on the menu."
 } else {
   "What has run out changes nothing on the menu."
 }
 
 pub view Ripple() {
+  live swap_rows = @risky_swaps.map(
+    (swap, dishes) => (what_it_brings(swap, cafe.book), listed(dishes.values(), "and"))
+  )
+
   <div class="stack">
     if not cafe.terms.sold_out.is_empty() { <RippleMap/> }
     if @is_calm {
@@ -32,32 +34,22 @@ pub view Ripple() {
       </div>
     }
     <div class="outcomes">
-      if not @risky_swaps.is_empty() { <NewAllergensList/> }
+      <ListCard name="new-allergens" heading="New allergens" tone="danger" rows={@swap_rows}/>
       for outcome in Outcome.all {
-        these = @all.filter(effect => effect.outcome == outcome)
-        if these.is_empty() { continue }
-        <section class="card {outcome.name}">
-          <h2>{outcome.heading} " " <span class="badge {outcome.tone}">"{these.size}"</span></h2>
-          <ul>
-            for i, effect in these key i {
-              <li><b>{effect.dish}</b> " " <span>{effect.detail}</span></li>
-            }
-          </ul>
-        </section>
+        rows = @all.filter(it => it.outcome == outcome).map(it => (it.dish, it.detail))
+        <ListCard name={outcome.name} heading={outcome.heading} tone={outcome.tone} rows={rows}/>
       }
     </div>
   </div>
 }
 
-view NewAllergensList() {
-  <section class="card new-allergens">
-    <h2>"New allergens " <span class="badge danger">"{@risky_swaps.size}"</span></h2>
+// Each row has a subject, and what's said of it. A list with no rows isn't drawn.
+view ListCard(name: Literal, heading: Str, tone: Literal, rows: List<(Text, Text)>) {
+  if rows.is_empty() { return }
+  <section class="card {name}">
+    <h2>{heading} " " <span class="badge {tone}">"{rows.size}"</span></h2>
     <ul>
-      for swap, dishes in @risky_swaps key swap {
-        <li>
-          <b>{what_it_brings(swap, cafe.book)}</b> " " <span>{listed(dishes.values(), "and")}</span>
-        </li>
-      }
+      for i, row in rows key i { <li><b>{row.0}</b> " " <span>{row.1}</span></li> }
     </ul>
   </section>
 }

@@ -19,6 +19,10 @@ pub fn swaps_on_menu(recipe: Recipe, terms: Terms) -> Set<Swap> {
   Set.of(open_swaps(recipe, terms) else [])
 }
 
+pub fn prints_any_swap(menu: Recipe, terms: Terms) -> Bool {
+  menu.parts.any(section => section.parts.any(dish => not swaps_on_menu(dish, terms).is_empty()))
+}
+
 // This is none for a recipe that has no complete order.
 fn open_swaps(recipe: Recipe, terms: Terms) -> List<Swap>? {
   claim (result is not none) == is_makeable(recipe, terms)
