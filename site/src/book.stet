@@ -141,6 +141,22 @@ pub spec fn is_written_out(recipe: Recipe, book: Book, line: Line) -> Bool {
     }
 }
 
+// The same, but the recipe's names may be numbered, as they are in all that the page draws. The
+// promises about a book start from this.
+pub spec fn is_from(book: Book, recipe: Recipe) -> Bool {
+  entry = book.entries.get(recipe.id) else return false
+  recipe.kind == entry.kind
+    and recipe.is_draft == entry.is_draft()
+    and recipe.allergens == entry.allergens
+    and recipe.parts.size == entry.lines.size
+    and every i in 0..recipe.parts.size {
+      recipe.parts[i].swap == book.swap_in(entry.kind, entry.lines[i])
+        and recipe.parts[i].id == entry.lines[i].after(recipe.parts[i].swap).part
+        and recipe.parts[i].price == entry.lines[i].price
+        and is_from(book, recipe.parts[i])
+    }
+}
+
 // Gives the recipe as it's made today, so prices, diets and allergens all go by its stand-ins. The
 // book has to be sound, or this may never end. See soundness.stet.
 pub fn Book.write_out(self, line: Line, swap: Swap? = none) -> Recipe {

@@ -1,9 +1,8 @@
 // What a guest gets by following the printed menu and its vegetarian advice. One choice may be in
 // several places in a recipe, and the guest keeps to the first line that names it, wherever it is.
-import ./book { Book, Line, is_written_out }
+import ./book { Book, is_from }
 import ./card { ShownChoice, are_shown_as, is_offered_as, is_shown_as, open_choices }
 import ./cheapest { complete_can_be_made }
-import ./numbering { is_numbering_of }
 import ./order { Order, cost, count_picks, is_complete }
 import ./recipe { Id, Recipe }
 import ./soundness { has_good_lines, has_good_stand_ins }
@@ -14,46 +13,6 @@ import ./vegetarian {
 
 part proofs/adding_up
 part proofs/following
-
-// The recipe has just what the book says, with today's swaps, but its names may be numbered.
-pub spec fn is_from(book: Book, recipe: Recipe) -> Bool {
-  entry = book.entries.get(recipe.id) else return false
-  recipe.kind == entry.kind
-    and recipe.is_draft == entry.is_draft()
-    and recipe.allergens == entry.allergens
-    and recipe.parts.size == entry.lines.size
-    and every i in 0..recipe.parts.size {
-      recipe.parts[i].swap == book.swap_in(entry.kind, entry.lines[i])
-        and recipe.parts[i].id == entry.lines[i].after(recipe.parts[i].swap).part
-        and recipe.parts[i].price == entry.lines[i].price
-        and is_from(book, recipe.parts[i])
-    }
-}
-
-// So what follows holds for the recipes that the page draws.
-pub proof fn a_numbered_recipe_is_from_its_book(
-  book: Book,
-  line: Line,
-  plain: Recipe,
-  shown: Recipe,
-) {
-  require is_written_out(plain, book, line) and is_numbering_of(shown, plain)
-  claim is_from(book, shown) and shown.id == line.part and shown.price == line.price
-
-  lines = book.entries[line.part].lines
-  prove every i in 0..shown.parts.size {
-    is_from(book, shown.parts[i])
-      and shown.parts[i].id == lines[i].after(plain.parts[i].swap).part
-      and shown.parts[i].price == lines[i].price
-  } by {
-    a_numbered_recipe_is_from_its_book(
-      book,
-      lines[i].after(plain.parts[i].swap),
-      plain.parts[i],
-      shown.parts[i],
-    )
-  }
-}
 
 // The guest takes the fixed parts on trust. Where there's a tip they go by that alone, and know
 // nothing of the pantry. At any other choice they pick as they like from what's offered.

@@ -1,5 +1,6 @@
 // Numbers the choices of a dish, and the options of a choice, that would read alike. Every screen
 // draws from the numbered recipe, so they agree, and no number depends on the pantry.
+import ./book { Book, Line, is_from, is_written_out }
 import ./names { Numberer }
 import ./recipe { Recipe }
 
@@ -18,6 +19,31 @@ pub fn numbered(recipe: Recipe) -> Recipe {
 
   var numberer = Numberer(read_together(recipe), first: 1)
   number_parts(recipe, edit numberer)
+}
+
+// So whatever is proved from `is_from` holds for the recipes that the page draws.
+pub proof fn a_numbered_recipe_is_from_its_book(
+  book: Book,
+  line: Line,
+  plain: Recipe,
+  shown: Recipe,
+) {
+  require is_written_out(plain, book, line) and is_numbering_of(shown, plain)
+  claim is_from(book, shown) and shown.id == line.part and shown.price == line.price
+
+  lines = book.entries[line.part].lines
+  prove every i in 0..shown.parts.size {
+    is_from(book, shown.parts[i])
+      and shown.parts[i].id == lines[i].after(plain.parts[i].swap).part
+      and shown.parts[i].price == lines[i].price
+  } by {
+    a_numbered_recipe_is_from_its_book(
+      book,
+      lines[i].after(plain.parts[i].swap),
+      plain.parts[i],
+      shown.parts[i],
+    )
+  }
 }
 
 // A guest reads a dish's choices and a choice's options. A draft is no option.

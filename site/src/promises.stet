@@ -1,9 +1,8 @@
 // What must never happen to a guest or to the owner, stated from their side. These look at what's
 // on the plate, and not at how the rules got it there.
 import ./allergens { Allergen }
-import ./book { Book, Line, is_written_out }
+import ./book { Book, is_from }
 import ./concerns { is_on_plate, some_order_has }
-import ./following { is_from }
 import ./labels { Labels, are_labels_for }
 import ./needs { Needs }
 import ./new_allergens { NewAllergens, are_new_allergens, is_listed }
@@ -45,25 +44,15 @@ pub proof fn nothing_sold_out_is_served(recipe: Recipe, order: Order, terms: Ter
 }
 
 // Nobody is sold a dish or a set that the owner hasn't called ready, however deep it is.
-pub proof fn no_draft_is_served(
-  book: Book,
-  line: Line,
-  recipe: Recipe,
-  order: Order,
-  terms: Terms,
-  id: Id,
-) {
-  require is_written_out(recipe, book, line) and is_complete(recipe, order, terms)
+pub proof fn no_draft_is_served(book: Book, recipe: Recipe, order: Order, terms: Terms, id: Id) {
+  require is_from(book, recipe) and is_complete(recipe, order, terms)
   require book.entries.get(id) is some(entry) and entry.kind is :dish | :set and not entry.is_ready
   claim not uses(order, id)
 
   prove every i in 0..order.picks.size {
     not (order.picks[i] is some(pick) and uses(pick, id))
   } by {
-    if order.picks[i] is some(pick) {
-      inner = book.entries[line.part].lines[i].after(recipe.parts[i].swap)
-      no_draft_is_served(book, inner, recipe.parts[i], pick, terms, id)
-    }
+    if order.picks[i] is some(pick) { no_draft_is_served(book, recipe.parts[i], pick, terms, id) }
   }
 }
 
