@@ -216,7 +216,9 @@ view AllergenList(recipe: Recipe, order: Order) {
   <section class="order-allergens">
     <h3>"Allergens"</h3>
     if @found.is_empty() { <div>"None of the nine, though traces are possible."</div> }
-    for it in @found.known { <div><b>{it.allergen.label}</b> " from {listed(it.from, "and")}"</div> }
+    for it in @found.known {
+      <div><b>{it.allergen.label}</b> " from {listed(it.from, "and")}"</div>
+    }
     if not @found.unknown_for.is_empty() {
       <div class="warning"><b>"unknown"</b> " for {listed(@found.unknown_for, "and")}"</div>
     }

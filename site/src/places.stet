@@ -11,7 +11,9 @@ pub fn Place.of(recipe: Recipe) -> Place { Place { id: recipe.id, name: recipe.n
 // One spot where a trouble turns up. `inside` has what holds it, from the innermost outward.
 pub data Spot { inside: List<Place> = [], is_fixed_part: Bool = false }
 
-fn Spot.fixed_in(self) -> Place? { if @is_fixed_part { @inside[0] } else { none } }
+fn Spot.fixed_in(self) -> Place? {
+  if @is_fixed_part { @inside[0] } else { none }
+}
 
 // Where one trouble is. `outermost` is what the reason is about. `twice_in` has each place that has
 // the trouble both as a fixed part and deeper.
@@ -77,8 +79,8 @@ fn Whereabouts.needing_itself(self, is_chosen: fn(Place) -> Bool) -> Set<Place> 
 fn Whereabouts.is_one_nest(self, names: [Text]) -> Bool {
   if names.size <= 1 { return true }
   last = names[names.size - 1]
-  spot = @spots.first_where(it => @inner_places(it).any(place => place.name == last))
-    else return false
+  spot =
+    @spots.first_where(it => @inner_places(it).any(place => place.name == last)) else return false
   Set.of(@inner_places(spot).map(it => it.name)).keys() == names
 }
 

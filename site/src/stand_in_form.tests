@@ -1,7 +1,9 @@
 // Names an ingredient's stand-in on its form.
 import test_tabs { BrowserTab, css, open_tab, role }
 import ./book { Entry }
-import ./driving { name_stand_in, named, open_entry, open_ingredient, open_with_older_sample, save_elsewhere }
+import ./driving {
+  name_stand_in, named, open_entry, open_ingredient, open_with_older_sample, save_elsewhere,
+}
 import ./reading { stand_in_shown }
 import ./sample { sample_book }
 import ./soundness
