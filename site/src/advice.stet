@@ -1,7 +1,7 @@
 // How to make something vegetarian, as the menu and an entry's form say it.
 import ./recipe { Recipe }
 import ./terms { Aim, Terms }
-import ./vegetarian { sentences, tips }
+import ./tips { own_line, sentences, tips }
 
 // A dish's advice runs on. A set's has a line for each choice, and one under that for each dish.
 pub view Advice(recipe: Recipe, terms: Terms) {
@@ -12,7 +12,9 @@ pub view Advice(recipe: Recipe, terms: Terms) {
       " "
       <span class="tip">{tip.brief_line()}</span>
       for option in tip.options key option.id {
-        if not option.tips.is_empty() { " " <span class="tip indented">{option.own_line()}</span> }
+        if not option.tips.is_empty() {
+          " " <span class="tip indented">{own_line(option.name, option.tips)}</span>
+        }
       }
     }
   } else {

@@ -4,7 +4,7 @@ import ./listing { Listing, has_order, is_honest, listings }
 import ./order { Order, cost, is_complete }
 import ./recipe { Id, Price, Recipe, Rule }
 import ./terms { Aim, Terms, can_make, is_makeable, open_parts }
-import ./vegetarian { SafeOption, is_advice_for, with_tips }
+import ./tips { Tip, are_tips_for, risky_choices, tips }
 import ./wording { baht, listed }
 
 pub data Section { key id: Id, name: Text, listings: List<Listing> }
@@ -91,7 +91,13 @@ fn has_extras(recipe: Recipe, terms: Terms, is_in_dish: Bool) -> Bool {
 pub data ShownChoice { id: Id, label: Text, rule: Rule, options: List<ShownOption> }
 
 // `extra` leaves out the picks inside the option, since each of those is printed with its own.
-pub data ShownOption { what: SafeOption, extra: Price, choices: List<ShownChoice> = [] }
+pub data ShownOption {
+  id: Id,
+  name: Text,
+  extra: Price,
+  choices: List<ShownChoice> = [],
+  tips: List<Tip> = [],
+}
 
 // The choices that every order meets, apart from any with nothing left.
 pub spec fn open_choices(recipe: Recipe, terms: Terms) -> [Recipe] {
@@ -134,16 +140,19 @@ pub spec fn is_offered_as(
   terms: Terms,
   on_menu: Set<Id>,
 ) -> Bool {
-  shown.extra == option.price
+  aim = Aim.from_whole_menu(terms)
+  shown.id == option.id
+    and shown.name == option.name
+    and shown.extra == option.price
     and if on_menu.has(option.id) {
       shown.choices.is_empty()
     } else {
       are_shown_as(shown.choices, open_choices(option, terms), terms, on_menu)
     }
     and if on_menu.has(option.id) and terms.needs.has_diet() {
-      is_advice_for(shown.what, option, Aim.from_whole_menu(terms))
+      are_tips_for(shown.tips, risky_choices(option, aim), aim)
     } else {
-      shown.what.id == option.id and shown.what.name == option.name and shown.what.tips.is_empty()
+      shown.tips.is_empty()
     }
 }
 
@@ -179,12 +188,12 @@ pub fn shown_choices(recipe: Recipe, terms: Terms, on_menu: Set<Id>) -> List<Sho
 fn shown_option(option: Recipe, terms: Terms, on_menu: Set<Id>) -> ShownOption {
   claim is_offered_as(result, option, terms, on_menu)
 
-  named = SafeOption { id: option.id, name: option.name, tips: [] }
+  var shown = ShownOption { id: option.id, name: option.name, extra: option.price }
   if not on_menu.has(option.id) {
-    choices = shown_choices(option, terms, on_menu)
-    return ShownOption { what: named, extra: option.price, choices }
+    shown.choices = shown_choices(option, terms, on_menu)
+  } else if terms.needs.has_diet() {
+    shown.tips = tips(option, Aim.from_whole_menu(terms))
   }
 
-  what = if terms.needs.has_diet() { with_tips(option, Aim.from_whole_menu(terms)) } else { named }
-  ShownOption { what, extra: option.price }
+  shown
 }

@@ -1,5 +1,6 @@
-// What a guest gets by following the printed menu and its vegetarian advice. One choice may be in
-// several places in a recipe, and the guest keeps to the first line that names it, wherever it is.
+// What a guest gets by following the printed menu and its advice, whatever her diet and the
+// allergens that she avoids. One choice may be in several places in a recipe, and the guest keeps
+// to the first line that names it, wherever it is.
 import ./book { Book, is_from }
 import ./card { ShownChoice, are_shown_as, is_offered_as, is_shown_as, open_choices }
 import ./cheapest { complete_can_be_made }
@@ -7,7 +8,7 @@ import ./order { Order, cost, count_picks, is_complete }
 import ./recipe { Id, Recipe }
 import ./soundness { has_good_lines, has_good_stand_ins }
 import ./terms { Aim, Terms, count_makeable, is_makeable }
-import ./vegetarian {
+import ./tips {
   Tip, any_order_suits, are_tips_for, has_no_pitfall, is_advice_for, is_tip_for, risky_choices,
 }
 
@@ -78,11 +79,11 @@ pub spec fn is_printed_pick(
   terms: Terms,
   on_menu: Set<Id>,
 ) -> Bool {
-  option = line.options.first_where(it => it.what.id == part.id) else return false
+  option = line.options.first_where(it => it.id == part.id) else return false
   if not on_menu.has(part.id) {
     keeps_to(part, pick, option.choices, terms, on_menu)
   } else if terms.needs.has_diet() {
-    follows(part, pick, option.what.tips, terms.for_anyone())
+    follows(part, pick, option.tips, terms.for_anyone())
   } else {
     is_complete(part, pick, terms)
   }
@@ -142,7 +143,7 @@ pub spec fn read_off(
 ) -> Int {
   id = choice else return printed_extras(pick, shown, paper)
   line = shown.first_where(it => it.id == id) else return 0
-  option = line.options.first_where(it => it.what.id == pick.id) else return 0
+  option = line.options.first_where(it => it.id == pick.id) else return 0
   dish = paper.get(pick.id) else return option.extra + printed_extras(pick, option.choices, paper)
   option.extra + printed_extras(pick, dish.choices, paper)
 }

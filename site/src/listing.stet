@@ -3,7 +3,7 @@ import ./cheapest { cheapest, complete_can_be_made, is_cheapest }
 import ./order { Order, cost, is_complete }
 import ./recipe { Recipe }
 import ./terms { Aim, Terms, is_makeable }
-import ./vegetarian { always_suits, any_order_suits }
+import ./tips { always_suits, any_order_suits }
 
 // `by_choice` has the vegetarian version's starting price. An order that has something which the
 // guest avoids counts neither way.

@@ -15,6 +15,7 @@ import ./order_dialog { OrderDialog }
 import ./recipe { Id, Recipe }
 import ./swaps { swaps_on_menu }
 import ./terms { Terms }
+import ./tips { own_line }
 import ./wording { allergen_list, baht, listed, rule_text }
 
 // A dish may be in several sections, at different prices.
@@ -191,18 +192,20 @@ view ChoiceLine(choice: ShownChoice, prefix: Str = "") {
     for at, option in choice.options key at {
       " "
       <span class="option">
-        {option.what.name}
+        {option.name}
         if option.extra > 0 { <span class="extra">" +{option.extra.with_commas()}"</span> }
         if at + 1 < choice.options.size { " ·" }
       </span>
     }
   </p>
   for at, option in choice.options key at {
-    if not option.what.tips.is_empty() { <p class="within advice">{option.what.own_line()}</p> }
+    if not option.tips.is_empty() {
+      <p class="within advice">{own_line(option.name, option.tips)}</p>
+    }
     if option.choices.is_empty() { continue }
     <div class="within">
       for i, inner in option.choices key i {
-        <ChoiceLine choice={inner} prefix="{option.what.name}, "/>
+        <ChoiceLine choice={inner} prefix="{option.name}, "/>
       }
     </div>
   }

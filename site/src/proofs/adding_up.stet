@@ -67,10 +67,10 @@ proof fn extras_cover(
         makeable_everywhere(book, part, printed[at].parts[i], terms)
         left = printed[at].parts.filter(it => is_makeable(it, terms))
         prove left.has(printed[at].parts[i])
-        prove every j in 0..left.size { shown[at].options[j].what.id == left[j].id }
-        if shown[at].options.find_where(it => it.what.id == part.id) is some(j) {
+        prove every j in 0..left.size { shown[at].options[j].id == left[j].id }
+        if shown[at].options.find_where(it => it.id == part.id) is some(j) {
           option = shown[at].options[j]
-          prove shown[at].options.first_where(it => it.what.id == pick.id) == option
+          prove shown[at].options.first_where(it => it.id == pick.id) == option
           prove is_offered_as(option, left[j], terms, on_menu)
           prove option.extra == part.price
           dish = paper.get(part.id) else PrintedDish { recipe: left[j], choices: option.choices }

@@ -305,7 +305,7 @@ proof fn printed_pick_is_complete(
   parts_are_from(book, choice)
   aim = Aim.from_whole_menu(terms)
   left = choice.parts.filter(it => is_makeable(it, terms))
-  if line.options.find_where(it => it.what.id == part.id) is some(j) {
+  if line.options.find_where(it => it.id == part.id) is some(j) {
     makeable_everywhere(book, part, left[j], terms)
     if not on_menu.has(part.id) {
       open_everywhere(book, part, left[j], terms)
@@ -315,7 +315,7 @@ proof fn printed_pick_is_complete(
     } else if terms.needs.has_diet() {
       risky_everywhere(book, part, left[j], aim)
       risky_are_from(book, left[j], aim)
-      advice_covers(book, part, line.options[j].what.tips, risky_choices(left[j], aim), pick, aim)
+      advice_covers(book, part, line.options[j].tips, risky_choices(left[j], aim), pick, aim)
     }
   } else {
     // An option that isn't printed can't be made.

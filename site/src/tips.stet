@@ -1,4 +1,5 @@
-// Says by which choices a dish can be made vegetarian or vegan, with nothing that a guest avoids.
+// Says by which choices a dish can be made to suit a guest's needs, whether she's vegetarian or
+// vegan, and whatever allergens she avoids.
 import ./order { Order, is_complete }
 import ./recipe { Id, Recipe, Rule }
 import ./terms { Aim, can_make, is_makeable, open_parts }
@@ -101,7 +102,7 @@ pub fn tips(recipe: Recipe, aim: Aim) -> List<Tip> {
   found
 }
 
-pub fn with_tips(option: Recipe, aim: Aim) -> SafeOption {
+fn with_tips(option: Recipe, aim: Aim) -> SafeOption {
   claim is_advice_for(result, option, aim)
 
   SafeOption { id: option.id, name: option.name, tips: tips(option, aim) }
@@ -124,7 +125,7 @@ pub fn Tip.text(self) -> Text { "{@label}: {@advice(is_brief: false)}" }
 // This leaves out the options' own tips, so each option that has some needs its `own_line` too.
 pub fn Tip.brief_line(self) -> Text { "{@label}: {@advice(is_brief: true)}." }
 
-pub fn SafeOption.own_line(self) -> Text { "{@name} — {sentences(@tips)}" }
+pub fn own_line(option: Str, given: [Tip]) -> Text { "{option} — {sentences(given)}" }
 
 pub fn sentences(given: [Tip]) -> Text { given.map(tip => "{tip.text()}.").join(" ") }
 
