@@ -1,6 +1,6 @@
 // What to offer when the owner types the name of something to add, or picks a stand-in.
 import text_search
-import unicode
+import unicode { name_key }
 import ./book { Book }
 import ./edits { Edit }
 import ./kinds { can_be_swapped, can_hold, need_different_names, noun }
@@ -21,7 +21,8 @@ const new_kinds: List<Kind> = [
 
 pub data Suggestion { label: Text, detail: Text, change: Edit }
 
-// What the book has already comes first, so that dishes share it.
+// What the book has already comes first, so that dishes share it. Its names are all tidy, since
+// they're tidied as they're typed in and as a book is read.
 pub fn suggestions(book: Book, outer: Id, typed: Str) -> List<Suggestion> {
   name = tidy(typed)
   repeats(book, outer, name) + matches(book, outer, name) + new_entries(book, outer, name)
@@ -46,7 +47,7 @@ fn matches(book: Book, outer: Id, name: Str) -> List<Suggestion> {
     id => id != outer
       and not holder.uses(id)
       and can_hold(holder.kind, book.entry(id).kind)
-      and text_search.contains(tidy(book.entry(id).name), name)
+      and text_search.contains(book.entry(id).name, name)
   )
 
   // Names that begin with what's typed come first, and a whole match is then the first of those.
@@ -101,6 +102,3 @@ pub fn possible_stand_ins(book: Book, ingredient: Id) -> List<Candidate> {
 }
 
 fn is_same_name(a: Str, b: Str) -> Bool { name_key(a) == name_key(b) }
-
-// A name from a file, or from an older book, may never have been tidied.
-fn name_key(name: Str) -> Text { unicode.name_key(tidy(name)) }

@@ -1,3 +1,4 @@
+import json
 import ./book { Entry, menu_id }
 import ./edits { apply }
 import ./random_books { random_book }
@@ -51,6 +52,7 @@ test "a name that was saved with a stray space is still found" {
   var book = Book("Café")
   sauce = book.add(Entry { name: "Fish  sauce", kind: :ingredient(:seafood) })
   broth = book.add(Entry { name: "Broth", kind: :sauce })
-  expect suggestions(book, broth, "fish sauce").map(it => it.change)
+  opened = soundness.read(json.encode(book))
+  expect suggestions(opened, broth, "fish sauce").map(it => it.change)
     == [:add_line(broth, sauce), :add_new(broth, "fish sauce", :choice(Rule { least: 1, most: 1 }))]
 }
