@@ -32,7 +32,9 @@ pub view EntryForm(id: Id, entry: Entry, path: Str, on.go: Text) {
       }
     </div>
     if entry.kind is :choice(rule) {
-      <RuleFields id={id} rule={rule} on.change={cafe.change(:set_rule(id, value))}/>
+      <RuleFields rule={rule} on.change={cafe.change(:set_rule(id, value))}>
+        <RuleAsPrinted id={id}/>
+      </RuleFields>
     } else {
       <label>
         "Description"
@@ -136,7 +138,8 @@ view SaleFields(id: Id, is_ready: Bool) {
 type AtLeastOne = Size where it >= 1, "A guest has to be allowed at least one."
 
 // Each field takes the other along with it, so that the rule can always be met in principle.
-view RuleFields(id: Id, rule: Rule, on.change: Rule) {
+// `children` goes beside them.
+view RuleFields(rule: Rule, children: view(), on.change: Rule) {
   live most: AtLeastOne = rule.most
 
   <div class="fields">
@@ -158,10 +161,16 @@ view RuleFields(id: Id, rule: Rule, on.change: Rule) {
         on.change={on.change(Rule { least: min(rule.least, value), most: value })}
       />
     </label>
-    if steady.book.entries.get(id)?.kind is some(:choice(shown)) {
-      <p class="rule muted">"The menu says “{rule_text(shown)}”."</p>
-    }
+    children()
   </div>
+}
+
+// This reads the steady book, and not the fields' rule, since longer words could wrap and move
+// whatever is being pressed.
+view RuleAsPrinted(id: Id) {
+  if steady.book.entries.get(id)?.kind is some(:choice(rule)) {
+    <p class="rule muted">"The menu says “{rule_text(rule)}”."</p>
+  }
 }
 
 // Says whether the entry can be made today, and made vegetarian, so a gap shows while it's edited.
