@@ -19,11 +19,11 @@ import ./tips { own_line }
 import ./wording { allergen_list, baht, listed, rule_text }
 
 // A dish may be in several sections, at different prices.
-data Place { section: Id, dish: Id }
+data DishInSection { section: Id, dish: Id }
 
-fn find(menu: Recipe, place: Place) -> Recipe? {
-  section = try menu.parts.first_where(it => it.id == place.section)
-  section.parts.first_where(it => it.id == place.dish)
+fn find(menu: Recipe, wanted: DishInSection) -> Recipe? {
+  section = try menu.parts.first_where(it => it.id == wanted.section)
+  section.parts.first_where(it => it.id == wanted.dish)
 }
 
 // These outlast a visit to the recipe book, where a guest's question may send the owner.
@@ -31,10 +31,10 @@ var needs = Needs {}
 
 // `children` goes at the start of the toolbar.
 pub view TodaysMenu(children: view()) {
-  var opened: Place? = none
+  var opened: DishInSection? = none
   live terms = Terms { ..cafe.terms, needs: @needs }
   live drafts = cafe.book.draft_names()
-  live open_dish = if @opened is some(place) { find(cafe.menu, place) } else { none }
+  live open_dish = if @opened is some(it) { find(cafe.menu, it) } else { none }
 
   // A dish that has been taken out may come back, and shouldn't then open by itself.
   task forget_what_has_gone {
@@ -78,7 +78,7 @@ view LeftOutList(terms: Terms) {
   }
 }
 
-view Paper(terms: Terms, on.open: Place) {
+view Paper(terms: Terms, on.open: DishInSection) {
   live sections = card.sections(cafe.menu, terms)
   live on_menu = card.printed_ids(@sections)
 
@@ -91,7 +91,7 @@ view Paper(terms: Terms, on.open: Place) {
           section={section}
           terms={terms}
           on_menu={@on_menu}
-          on.open={on.open(Place { section: section.id, dish: value })}
+          on.open={on.open(DishInSection { section: section.id, dish: value })}
         />
       }
     </div>
